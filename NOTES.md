@@ -1,0 +1,17 @@
+# Notes
+
+## Open questions about the spec
+1. **Which methods are there?** The spec gives the two ends of the ranking and one rank between. We have four, from the weakest: `single_valve`, `double_block`, `double_block_and_bleed` and `double_block_and_bleed_spool_removed`. Electrical points use the same ranking, though they have no valves. Do they need their own?
+2. **What if no rule matches a point?** Any method is approved for it, as the spec's rule implies. So with no rules saved, every procedure is approved. A lead can set a floor with a rule whose condition is `true`.
+3. **Who may change the registry?** Only safety leads, since a planner who could lower a point's pressure could get round a rule.
+4. **Which procedures are open?** For the nightly recheck, those that are approved and haven't been closed. A draft or a returned procedure has no approval to lose, and is judged when it's submitted.
+5. **Which units and energy types?** Pressure is in psi, voltage in volts and temperature in °F. The energy types are a fixed list, so that a misspelling can't hide a point from a rule.
+
+## What must always hold
+1. A procedure is approved only if every point's method ranks at or above the strictest rule that matches that point. Otherwise each shortfall is named.
+2. If a rule can't be decided for a point because an attribute is missing, the procedure isn't approved, and the point and the rule are named.
+3. Changing a rule saves a new version. It never alters an earlier version, or an earlier approval, which cites the versions that it was judged by.
+4. A saved rule names only attributes that points have.
+5. Only safety leads change rules, and only planners submit.
+6. A preview shows just the points that a submission would find the rule to match.
+7. An approved procedure that no longer complies is flagged by the next morning, and one that's been edited is no longer approved.
