@@ -1,0 +1,52 @@
+// A registry of isolation points, and of the rules that say how each has to be isolated. Any number
+// of copies can share the database.
+//
+// Settings: DATABASE_URL, HOST, PORT, HOSTS, ADMIN_NAME and ADMIN_PASSWORD.
+
+import cores
+import settings
+import server/config
+import server/db { Db }
+import server/http
+import server/members
+import server/members_sql
+import server/session
+import server/session_sql
+import ./accounts
+import ./database
+
+fn add_routes(edit router: http.Router<Text>) {
+  accounts.add_routes(edit router)
+  router.health("/healthz", () => true)
+}
+
+fn main() {
+  host = settings.host("HOST") else "127.0.0.1"
+  port = settings.port("PORT") else 8080
+  http_config = http.Config { max_body: 65_536 }
+  session.bearer_only()
+
+  // Check the settings first, since a migration can't be undone.
+  http_config.validate(host)
+
+  // Transactions behave as if they ran one at a time, across all copies of the server. So what a
+  // handler has checked is still true when it commits.
+  var opened = db.open_from_settings(db.all_serializable())
+  opened.migrate<database.Migrations>()
+  with Db = opened {
+    members.add_admin_from_env("ADMIN_NAME", "ADMIN_PASSWORD", database.accounts)
+  }
+
+  cores.each(config.core_count(port), _ => {
+    with Db = opened, session.Sessions = session_sql.in_db() {
+      http.serve(
+        host,
+        port,
+        http_config,
+        request => members_sql.identify_caller(request, database.accounts),
+        http.json_errors,
+        add_routes,
+      )
+    }
+  })
+}
