@@ -15,6 +15,16 @@ pub fn try_login(name: Str, password: Str) -> Reply {
   anonymous().post("/login", json.object().put("name", name).put("password", password).finish())
 }
 
-pub fn log_in(name: Str) -> TestClient {
+pub fn logged_in(name: Str) -> TestClient {
   as_user(name).with_login(try_login(name, "password of {name}"))
+}
+
+pub fn post_account(admin: TestClient, name: Str, role: Str) -> Reply {
+  body = json.object().put("name", name).put("password", "password of {name}").put("role", role)
+  admin.post("/accounts", body.finish())
+}
+
+pub fn new_member(name: Str, role: Str) -> TestClient {
+  expect post_account(logged_in("admin"), name, role).status() == 201
+  logged_in(name)
 }

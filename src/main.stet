@@ -12,6 +12,7 @@ import server/members
 import server/members_sql
 import server/session
 import server/session_sql
+import ./access { Role }
 import ./accounts
 import ./database
 
@@ -23,7 +24,7 @@ fn add_routes(edit router: http.Router<Text>) {
 fn main() {
   host = settings.host("HOST") else "127.0.0.1"
   port = settings.port("PORT") else 8080
-  http_config = http.Config { max_body: 65_536 }
+  http_config = http.Config { max_body: 65_536, staff_role: Role.admin.rank() }
   session.bearer_only()
 
   // Check the settings first, since a migration can't be undone.
@@ -34,7 +35,7 @@ fn main() {
   var opened = db.open_from_settings(db.all_serializable())
   opened.migrate<database.Migrations>()
   with Db = opened {
-    members.add_admin_from_env("ADMIN_NAME", "ADMIN_PASSWORD", database.accounts)
+    members.add_admin_from_env("ADMIN_NAME", "ADMIN_PASSWORD", database.accounts, Role.admin.rank())
   }
 
   cores.each(config.core_count(port), _ => {
