@@ -1,5 +1,14 @@
-// Who is calling, and which rows they may reach.
+// Who is calling, and which rows they may reach. A statement takes each table from a function here,
+// and one that returns rows to write asks for the caller who may write them.
+import error
 import json { Json }
+import sql
+import server/http { SignedIn }
+import server/row_ids
+import server/tables
+import server/verbs
+
+// ## Callers
 
 // Each account has one role. Everyone may read, and no role includes another's right to write.
 pub type Role = crew | planner | safety_lead | admin
@@ -17,3 +26,39 @@ pub table Role.rank(self) -> Int {
 pub fn role_with_rank(rank: Int) -> Role {
   Role.all.first_where(role => role.rank() == rank) else panic("only a Role's rank is ever saved")
 }
+
+fn check_role(caller: SignedIn<Text>, role: Role) {
+  claim succeeds == (caller.role == role.rank())
+
+  if caller.role != role.rank() { fail error.forbidden("only a {role} may do that") }
+}
+
+// The roles that a caller's type refuses, so that a review sees when a route lets another in.
+fn roles_other_than(role: Role) -> List<Str> {
+  Role.all.filter(other => other != role).map(other => other.name)
+}
+
+pub check SafetyLead { pub id: Text }
+
+pub SafetyLead is verbs.Caller<Text> {
+  checks = roles_other_than(:safety_lead)
+
+  fn admit(take by: SignedIn<Text>, _given: (), edit _tx: verbs.NoDatabase) -> SafetyLead {
+    check_role(by, :safety_lead)
+    SafetyLead { id: by.id }
+  }
+}
+
+// ## Tables
+// There's one plant, so whoever is signed in may read all of these.
+
+pub type Points {}
+Points is tables.Shared { name = "point" }
+
+pub Points is row_ids.Table {
+  Key = Int
+  fn column() -> row_ids.Column { Points.whole().ids_in("id") }
+}
+
+pub fn points() -> sql.Rows<Points> { Points.rows().read_only() }
+pub fn points_to_write(_: SafetyLead) -> sql.Writable<Points, sql.Everyone> { Points.rows() }

@@ -16,5 +16,20 @@ pub Migrations is db.Schema {
     members_sql.create_table,
     session_sql.create_table,
     idempotency_sql.create_table,
+    db.step(
+      "create_point",
+      """
+        create table point (
+          id bigserial primary key,
+          tag text not null,
+          energy text,
+          pressure_psi numeric(12, 2),
+          voltage_v numeric(12, 2),
+          temperature_f numeric(12, 2),
+          medium text,
+          area text);
+        create unique index point_by_tag on point (lower(tag))
+        """,
+    ),
   ]
 }

@@ -28,3 +28,9 @@ pub fn new_member(name: Str, role: Str) -> TestClient {
   expect post_account(logged_in("admin"), name, role).status() == 201
   logged_in(name)
 }
+
+pub fn new_lead() -> TestClient { new_member("lena", "safety_lead") }
+pub fn new_planner() -> TestClient { new_member("paul", "planner") }
+
+// Returns the point's id.
+pub fn new_point(lead: TestClient, entry: Str) -> Int { lead.post("/points", entry).int_at("id") }

@@ -15,9 +15,11 @@ import server/session_sql
 import ./access { Role }
 import ./accounts
 import ./database
+import ./registry
 
 fn add_routes(edit router: http.Router<Text>) {
   accounts.add_routes(edit router)
+  registry.add_routes(edit router)
   router.health("/healthz", () => true)
 }
 

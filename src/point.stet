@@ -1,0 +1,44 @@
+// An isolation point, and what the registry knows about it.
+import json { Json }
+import sql { Row }
+import unicode
+import server/row_ids { Id }
+import ./access { Points }
+
+pub type Energy = electrical | mechanical | hydraulic | pneumatic | chemical | thermal | other
+pub Energy is Json
+pub Energy is Row
+
+pub type Measure = Decimal(2)
+
+// Gauge pressure, so a vacuum is below zero.
+pub type Psi = Measure where -15 <= it <= 1_000_000_000
+
+// A magnitude. If -125 V were allowed, it would slip under `voltage_v > 50`.
+pub type Volts = Measure where 0 <= it <= 1_000_000_000
+
+pub type Fahrenheit = Measure where -459.67 <= it <= 1_000_000_000
+
+// An attribute is none if it isn't known. `medium` and `area` are in the form that `label` returns.
+pub data Point {
+  id: Id<Points>,
+  tag: Text,
+  energy: Energy? = none,
+  pressure_psi: Psi? = none,
+  voltage_v: Volts? = none,
+  temperature_f: Fahrenheit? = none,
+  medium: Text? = none,
+  area: Text? = none,
+}
+
+pub Point is Json { writes_null = true }
+pub Point is Row
+
+// Points and rules both spell a medium or an area this way, so that a rule about "steam" covers a
+// point that was entered as "Steam ".
+pub fn label(text: Str) -> Text { fold_case(unicode.trim(text)) }
+
+pub fn fold_case(text: Str) -> Text { unicode.nfc(unicode.fold_full(text)) }
+
+expect label(" Crude OIL\u{a0}") == "crude oil"
+expect label("E\u{301}thane") == label("éthane")

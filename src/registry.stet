@@ -1,0 +1,80 @@
+// The routes for isolation points. A point is never deleted, since procedures list it.
+import error
+import json { Json }
+import unicode
+import server/db { Page, Tx }
+import server/http { Created, SignedIn }
+import server/owned
+import server/row
+import server/verbs { Verbs }
+import ./access { SafetyLead }
+import ./point { Energy, Fahrenheit, Point, Psi, Volts }
+
+pub fn add_routes(edit router: http.Router<Text>) {
+  router.read("GET /points", list_points)
+  router.read("GET /points/:id", show_point)
+  router.change("POST /points", add_point)
+  router.change("PUT /points/:id", replace_point)
+}
+
+data Search is http.Query { tag: Text? = none }
+
+fn list_points(_: SignedIn<Text>, search: Search, paging: owned.Wanted<100>) -> Page<Point> {
+  var rows = access.points()
+  if search.tag is some(tag) { rows = rows.where("lower(tag) = lower({tag})") }
+  db.page<Point>(rows, "id", paging.page())
+}
+
+fn show_point(_: SignedIn<Text>, id: Int) -> Point {
+  error.found(db.find<Point>(access.points(), id))
+}
+
+type Tag = Text
+  where 1 <= it.size <= 40 and unicode.trim(it) == it,
+    "must be 1 to 40 bytes, with no space at either end"
+
+// A blank one would count as known, and so let the point past the rules that ask about it.
+type Label = Text
+  where it.size <= 100 and not unicode.trim(it).is_empty(), "must be up to 100 bytes, and not blank"
+
+data Entry is Json {
+  tag: Tag,
+  energy: Energy? = none,
+  pressure_psi: Psi? = none,
+  voltage_v: Volts? = none,
+  temperature_f: Fahrenheit? = none,
+  medium: Label? = none,
+  area: Label? = none,
+}
+
+fn add_point(lead: SafetyLead, edit tx: Tx, entry: Entry) -> Created<Point> {
+  check_tag_is_free(edit tx, entry.tag, except_id: none)
+  Created(row.required(tx.execute_one<Point>("""
+    insert into {access.points_to_write(lead)}
+      (tag, energy, pressure_psi, voltage_v, temperature_f, medium, area)
+    values ({entry.tag}, {entry.energy}, {entry.pressure_psi}, {entry.voltage_v},
+      {entry.temperature_f}, {stored_label(entry.medium)}, {stored_label(entry.area)})
+    returning *
+    """)))
+}
+
+// An attribute that's left out becomes unknown.
+fn replace_point(lead: SafetyLead, edit tx: Tx, id: Int, entry: Entry) -> Point {
+  check_tag_is_free(edit tx, entry.tag, except_id: id)
+  error.found(tx.execute_one<Point>("""
+    update {access.points_to_write(lead)}
+    set tag = {entry.tag}, energy = {entry.energy}, pressure_psi = {entry.pressure_psi},
+      voltage_v = {entry.voltage_v}, temperature_f = {entry.temperature_f},
+      medium = {stored_label(entry.medium)}, area = {stored_label(entry.area)}
+    where id = {id} returning *
+    """))
+}
+
+fn stored_label(typed: Label?) -> Text? { point.label(try typed) }
+
+fn check_tag_is_free(edit tx: Tx, tag: Str, except_id: Int?) {
+  holder = tx.one<Int>("select id from {access.points()} where lower(tag) = lower({tag})")
+  if holder is some(id) and holder != except_id {
+    fail error.conflict("point {id} has that tag", code: "tag_taken")
+  }
+}

@@ -1,0 +1,77 @@
+import server/scenarios { anonymous }
+import ./helpers { new_lead, new_member, new_point, with_server }
+
+with scenarios
+
+test "a point is saved with its attributes, and found by its id or its tag" {
+  with_server(() => {
+    lead = new_lead()
+    _ = new_point(lead, `{"tag":"MCC-4"}`)
+    added = lead.post(
+      "/points",
+      """
+        \{"tag":"HV-101","energy":"hydraulic","pressure_psi":3000.5,"voltage_v":0,
+        "temperature_f":-40,"medium":" Mineral Oil","area":"Unit 4"}
+        """,
+    )
+    expect added.status() == 201
+    expect added.body
+      == `{"id":2,"tag":"HV-101","energy":"hydraulic","pressure_psi":3000.50,`
+        + `"voltage_v":0.00,"temperature_f":-40.00,"medium":"mineral oil","area":"unit 4"}`
+
+    expect lead.get("/points/2").body == added.body
+    expect lead.get("/points?tag=hv-101").json_at("items") == "[{added.body}]"
+    expect lead.get("/points").int_at("items.size") == 2
+    expect lead.get("/points/3").status() == 404
+  })
+}
+
+test "replacing a point forgets the attributes that are left out" {
+  with_server(() => {
+    lead = new_lead()
+    id = new_point(lead, `{"tag":"HV-101","energy":"hydraulic","pressure_psi":3500}`)
+    expect lead.put("/points/{id}", `{"tag":"HV-101","area":"Yard"}`).status() == 200
+    saved = lead.get("/points/{id}")
+    expect saved.json_at("pressure_psi") == "null" and saved.text_at("area") == "yard"
+    expect lead.put("/points/99", `{"tag":"HV-199"}`).status() == 404
+  })
+}
+
+test "two points can't share a tag" {
+  with_server(() => {
+    lead = new_lead()
+    (_, other) = (new_point(lead, `{"tag":"HV-101"}`), new_point(lead, `{"tag":"HV-102"}`))
+    expect lead.post("/points", `{"tag":"hv-101"}`).text_at("code") == "tag_taken"
+    expect lead.put("/points/{other}", `{"tag":"HV-101"}`).text_at("code") == "tag_taken"
+  })
+}
+
+test "an entry that could hide a point from a rule is refused" {
+  with_server(() => {
+    lead = new_lead()
+    for entry in [
+      `{"tag":"A","energy":"hydralic"}`,
+      `{"tag":"A","pressure":3500}`,
+      `{"tag":"A","pressure_psi":3000.001}`,
+      `{"tag":"A","pressure_psi":-3500}`,
+      `{"tag":"A","voltage_v":-125}`,
+      `{"tag":"A","temperature_f":-460}`,
+      `{"tag":"A","medium":" "}`,
+      `{"tag":"A","area":"a\u0000"}`,
+      `{"tag":"A "}`,
+    ] {
+      expect lead.post("/points", entry).status() == 400
+    }
+  })
+}
+
+test "everyone who's signed in reads the registry, and only a safety lead changes it" {
+  with_server(() => {
+    id = new_point(new_lead(), `{"tag":"HV-101"}`)
+    member = new_member("ann", each("crew", "planner", "admin"))
+    expect member.get("/points/{id}").status() == 200
+    expect member.post("/points", `{"tag":"HV-102"}`).status() == 403
+    expect member.put("/points/{id}", `{"tag":"HV-102"}`).status() == 403
+    expect anonymous().get("/points").status() == 401
+  })
+}
