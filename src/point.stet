@@ -1,4 +1,6 @@
 // An isolation point, and what the registry knows about it.
+import decimal
+import filters { Value }
 import json { Json }
 import sql { Row }
 import unicode
@@ -33,6 +35,25 @@ pub data Point {
 
 pub Point is Json { writes_null = true }
 pub Point is Row
+
+// What a rule may ask about a point.
+pub type Attribute = energy | pressure_psi | voltage_v | temperature_f | medium | area
+pub Attribute is Json
+
+// Returns none if the attribute is missing, and never a null. A comparison with a null would be
+// false, where it has to be undecided.
+pub fn Point.value_of(self, attribute: Attribute) -> Value? {
+  match attribute {
+    :energy => :text((try @energy).name)
+    :pressure_psi => number(try @pressure_psi)
+    :voltage_v => number(try @voltage_v)
+    :temperature_f => number(try @temperature_f)
+    :medium => :text(try @medium)
+    :area => :text(try @area)
+  }
+}
+
+fn number(measure: Measure) -> Value { :decimal(decimal.Unbounded.of(measure)) }
 
 // Points and rules both spell a medium or an area this way, so that a rule about "steam" covers a
 // point that was entered as "Steam ".

@@ -1,0 +1,126 @@
+// A rule's condition, such as `energy = "hydraulic" and pressure_psi > 3000`.
+import error
+import filters { Comparison, Filter, Operand, Value }
+import ./point { Attribute, Energy, Point }
+
+// Only `parse` makes one. `text` is what the safety lead wrote, and is what's saved.
+pub type Condition { pub readonly text: Text, pub readonly filter: Filter }
+  claim names_only_attributes(@filter)
+
+spec fn names_only_attributes(filter: Filter) -> Bool {
+  match filter {
+    :all_of(parts) | :any_of(parts) | :none_of(parts) => every part in parts {
+      names_only_attributes(part)
+    }
+    :compare(left, _, right) => is_attribute(left) and right is :value(_)
+    :one_of(operand, _) | :is_null(operand) => is_attribute(operand)
+    :exists(_, _) => false
+  }
+}
+
+spec fn is_attribute(operand: Operand) -> Bool {
+  operand is :field(name) and name.levels_up == 0 and Attribute.from_name(name.text) is not none
+}
+
+// Fails with a 400 that says what's wrong. It refuses whatever couldn't be decided for a point that
+// has all of its attributes, so a missing attribute is the only reason that a rule is undecided.
+pub fn parse(text: Str) -> Condition { Condition { text, filter: checked(filters.parse(text)) } }
+
+// Returns none if the answer depends on an attribute that the point lacks. So
+// `energy = "hydraulic" and pressure_psi > 3000` is false of an electrical point with no pressure,
+// and none for a hydraulic one.
+pub fn Condition.matches(self, subject: Point) -> Bool? {
+  @filter.evaluate(name => subject.value_of(try Attribute.from_name(name.text)), (_, _) => none)
+}
+
+pub fn Condition.names(self, attribute: Attribute) -> Bool { mentions(@filter, attribute) }
+
+fn mentions(filter: Filter, attribute: Attribute) -> Bool {
+  match filter {
+    :all_of(parts) | :any_of(parts) | :none_of(parts) =>
+      parts.any(part => mentions(part, attribute))
+    :compare(operand, _, _) | :one_of(operand, _) | :is_null(operand) =>
+      operand is :field(name) and name.text == attribute.name
+    :exists(_, _) => false
+  }
+}
+
+// Returns the filter with its texts spelled as a point's are. `filters.parse` limits the depth.
+fn checked(filter: Filter) -> Filter {
+  claim if succeeds { names_only_attributes(result) }
+
+  match filter {
+    :all_of(parts) => :all_of(all_checked(parts))
+    :any_of(parts) => :any_of(all_checked(parts))
+    :none_of(parts) => :none_of(all_checked(parts))
+    :compare(left, comparison, right) => {
+      attribute = attribute_in(left)
+      :value(value) = right else fail refusal(attribute.name, "has to be compared with a value")
+      :compare(left, comparison, :value(checked_value(attribute, comparison, value)))
+    }
+    :one_of(operand, values) => {
+      attribute = attribute_in(operand)
+      if values.is_empty() { fail refusal(attribute.name, "has an empty list") }
+      :one_of(operand, values.map(value => checked_value(attribute, :equal, value)))
+    }
+    // `pressure_psi != null and …` would let a point through because its pressure is missing.
+    :is_null(operand) => fail refusal(attribute_in(operand).name, "can't be compared with null")
+    :exists(name, _) => fail not_an_attribute(name.text)
+  }
+}
+
+fn all_checked(parts: [Filter]) -> List<Filter> {
+  claim if succeeds {
+    every part in result { names_only_attributes(part) }
+  }
+
+  parts.map(part => checked(part))
+}
+
+fn attribute_in(operand: Operand) -> Attribute {
+  :field(name) = operand else fail error.bad_request("a comparison has to begin with an attribute")
+  if name.levels_up != 0 { fail not_an_attribute("^{name.text}") }
+  Attribute.from_name(name.text) else fail not_an_attribute(name.text)
+}
+
+fn checked_value(attribute: Attribute, comparison: Comparison, value: Value) -> Value {
+  match attribute {
+    :pressure_psi | :voltage_v | :temperature_f => {
+      if comparison is :contains | :starts_with | :like or value is not :int(_) | :decimal(_) {
+        fail refusal(attribute.name, "is a number, and has to be compared with one")
+      }
+
+      value
+    }
+    :energy => {
+      if comparison is :equal
+          and value is :text(text)
+          and Energy.from_name(point.label(text)) is some(energy) {
+        return :text(energy.name)
+      }
+
+      fail refusal(
+        attribute.name,
+        "has to equal electrical, mechanical, hydraulic, pneumatic, chemical, thermal or other",
+      )
+    }
+    :medium | :area => {
+      :text(text) =
+        value else fail refusal(attribute.name, "has to be compared with a text in quotes")
+      match comparison {
+        :equal => :text(point.label(text))
+        :contains | :starts_with | :like => :text(point.fold_case(text))
+        :less | :at_most | :greater | :at_least =>
+          fail refusal(attribute.name, "is a text, which has no order")
+      }
+    }
+  }
+}
+
+fn not_an_attribute(name: Str) -> error.Error {
+  refusal(name, "isn't one of energy, pressure_psi, voltage_v, temperature_f, medium and area")
+}
+
+fn refusal(name: Str, take reason: error.Sentence) -> error.Error {
+  error.with_field(error.bad_request(reason), name)
+}

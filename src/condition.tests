@@ -1,0 +1,91 @@
+import server/row_ids { Id }
+
+fn pump() -> Point {
+  Point {
+    id: Id(1),
+    tag: "HV-101",
+    energy: :hydraulic,
+    pressure_psi: 3000,
+    voltage_v: 24,
+    temperature_f: -40,
+    medium: "mineral oil",
+    area: "unité 4",
+  }
+}
+
+fn of_pump(text: Str) -> Bool? { parse(text).matches(pump()) }
+
+test "each attribute is compared exactly" {
+  expect of_pump(`energy = "hydraulic" and pressure_psi >= 3000`) == true
+  expect of_pump(`energy = "hydraulic" and pressure_psi > 3000`) == false
+  expect of_pump("pressure_psi > 2999.9999999999999999999") == true
+  expect of_pump("voltage_v in (12, 24.0)") == true
+  expect of_pump("temperature_f < -39.5") == true
+  expect of_pump(`energy not in ("hydraulic", "pneumatic")`) == false
+  expect of_pump(`medium contains "oil" or area = "yard"`) == true
+  expect of_pump("true") == true
+}
+
+test "texts match whatever their case" {
+  expect of_pump(`energy = "Hydraulic" and medium in ("Mineral Oil ")`) == true
+  expect of_pump(`area = "UNITÉ 4" and area starts_with "UNITÉ" and area like "%É _"`) == true
+  expect of_pump(`medium contains "oil "`) == false
+}
+
+test "a condition is undecided only if a missing attribute could change the answer" {
+  unmeasured = Point { ..pump(), pressure_psi: none }
+  expect parse(`energy = "hydraulic" and pressure_psi > 3000`).matches(unmeasured) is none
+  expect parse("not pressure_psi > 3000").matches(unmeasured) is none
+  expect parse("pressure_psi != 3000").matches(unmeasured) is none
+  expect parse(`pressure_psi > 3000 and energy = "thermal"`).matches(unmeasured) == false
+  expect parse(`pressure_psi > 3000 or energy = "hydraulic"`).matches(unmeasured) == true
+}
+
+fn complaint(text: Str) -> Text {
+  _ = parse(text) catch e {
+    expect e.status == 400
+    return e.public_message()
+  }
+
+  "accepted"
+}
+
+test "a name that isn't an attribute is refused, wherever it is" {
+  expect complaint("presure > 3000").starts_with("presure: isn't one of")
+  expect complaint(`true or not (voltage_v > 1 and tag in ("A"))`).starts_with("tag: isn't one of")
+  expect complaint("id = null").starts_with("id: isn't one of")
+  expect complaint(`area.name = "yard"`).starts_with("area: isn't one of")
+  expect complaint("^voltage_v > 1").starts_with("^voltage_v: isn't one of")
+  expect complaint("voltage_v > limit") == "voltage_v: has to be compared with a value"
+}
+
+test "a comparison that can't mean what was intended is refused" {
+  text = each(
+    `energy = "hydralic"`,
+    `energy in ("thermal", "steam")`,
+    `energy > "hydraulic"`,
+    `pressure_psi > "3000"`,
+    "pressure_psi contains 3",
+    "pressure_psi > 2027-01-01",
+    "pressure_psi != null and pressure_psi > 3000",
+    "pressure_psi in ()",
+    "pressure_psi",
+    "3000 < pressure_psi",
+    "area = 4",
+    `area > "unit 10"`,
+    "voltage_v >",
+    "",
+  )
+  expect complaint(text) != "accepted"
+}
+
+test "a refusal lists every attribute, or every energy type" {
+  expect Attribute.all.all(attribute => complaint("x = 1").contains(attribute.name))
+  expect Energy.all.all(energy => complaint("energy = 1").contains(energy.name))
+}
+
+test "a condition knows which attributes it names" {
+  condition = parse(`not (area = "yard" or voltage_v in (1)) and energy = "other"`)
+  expect Attribute.all.filter(attribute => condition.names(attribute))
+    == [:energy, :voltage_v, :area]
+}
