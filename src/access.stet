@@ -62,3 +62,21 @@ pub Points is row_ids.Table {
 
 pub fn points() -> sql.Rows<Points> { Points.rows().read_only() }
 pub fn points_to_write(_: SafetyLead) -> sql.Writable<Points, sql.Everyone> { Points.rows() }
+
+pub type Rules {}
+Rules is tables.Shared { name = "rule" }
+
+pub Rules is row_ids.Table {
+  Key = Int
+  fn column() -> row_ids.Column { Rules.whole().ids_in("id") }
+}
+
+pub type RuleVersions {}
+RuleVersions is tables.Shared { name = "rule_version" }
+
+pub fn rule_versions() -> sql.Rows<RuleVersions> { RuleVersions.rows().read_only() }
+pub fn rules_to_write(_: SafetyLead) -> sql.Writable<Rules, sql.Everyone> { Rules.rows() }
+
+pub fn rule_versions_to_write(_: SafetyLead) -> sql.Writable<RuleVersions, sql.Everyone> {
+  RuleVersions.rows()
+}

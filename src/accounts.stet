@@ -1,4 +1,5 @@
 // Logging in and out, and the admin's routes for accounts.
+import error
 import json { Json }
 import server/account { Password }
 import server/db { Tx }
@@ -12,6 +13,7 @@ import ./database
 pub fn add_routes(edit router: http.Router<Text>) {
   router.write("POST /logout", log_out)
   router.read("GET /accounts", list_accounts)
+  router.read("GET /accounts/:id", show_account)
   router.change("PUT /accounts/:id", set_access)
 
   // These hash a password, so they get a longer time limit.
@@ -60,6 +62,11 @@ fn account_reply(member: members.Member) -> Response {
 
 fn list_accounts(_: Staff<Text>) -> Accounts {
   Accounts { items: members_sql.list().items.map(account_of) }
+}
+
+// Anyone who's signed in may look up who saved a rule or submitted a procedure.
+fn show_account(_: SignedIn<Text>, id: Str) -> Account {
+  account_of(error.found(members_sql.get(id)))
 }
 
 data NewAccount is Json { name: Text, password: Text, role: Role }

@@ -1,5 +1,6 @@
 // The tables, and the rules that the database itself keeps.
 import server/db
+import server/db_rules
 import server/idempotency_sql
 import server/members_sql
 import server/session_sql
@@ -31,5 +32,23 @@ pub Migrations is db.Schema {
         create unique index point_by_tag on point (lower(tag))
         """,
     ),
+    db.step(
+      "create_rule",
+      """
+        create table rule (id bigserial primary key, created_at timestamptz not null);
+        create table rule_version (
+          rule_id bigint not null references rule,
+          version bigint not null,
+          name text not null,
+          condition text not null,
+          method text not null,
+          is_retired boolean not null,
+          saved_by text not null references st_member,
+          saved_at timestamptz not null default now(),
+          primary key (rule_id, version))
+        """,
+    ),
+    db_rules.on_update("rule_version_is_final", "rule_version", "false"),
+    db_rules.on_delete("rule_version_is_kept", "rule_version", "false"),
   ]
 }

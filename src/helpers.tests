@@ -1,6 +1,7 @@
 // Steps for the tests that run the real server beside an empty database.
 import json
-import server/db { Schema }
+import sql
+import server/db { Db, Schema }
 import server/scenarios { Reply, TestClient, anonymous, as_user }
 import server/test_db
 import ./database
@@ -34,3 +35,34 @@ pub fn new_planner() -> TestClient { new_member("paul", "planner") }
 
 // Returns the point's id.
 pub fn new_point(lead: TestClient, entry: Str) -> Int { lead.post("/points", entry).int_at("id") }
+
+pub fn post_rule(lead: TestClient, condition: Str, method: Str, name: Str = "A rule") -> Reply {
+  body = json.object().put("name", name).put("condition", condition).put("method", method)
+  lead.post("/rules", body.finish())
+}
+
+pub fn put_rule(
+  lead: TestClient,
+  id: Int,
+  replaces_version: Int,
+  condition: Str,
+  method: Str,
+  is_retired: Bool = false,
+) -> Reply {
+  body =
+    json.object().put("name", "A changed rule").put("condition", condition).put("method", method)
+  lead.put(
+    "/rules/{id}",
+    body.put("replaces_version", replaces_version).put("is_retired", is_retired).finish(),
+  )
+}
+
+// Sends a statement straight to the database, as a faulty route or another program might.
+pub fn database_accepts(statement: sql.Statement) -> Bool {
+  with db.Pool = db.new_pool(), Db = test_db.of_scene() {
+    changed = db.execute(statement) catch _ { return false }
+    expect changed > 0
+  }
+
+  true
+}

@@ -16,10 +16,12 @@ import ./access { Role }
 import ./accounts
 import ./database
 import ./registry
+import ./rules
 
 fn add_routes(edit router: http.Router<Text>) {
   accounts.add_routes(edit router)
   registry.add_routes(edit router)
+  rules.add_routes(edit router)
   router.health("/healthz", () => true)
 }
 

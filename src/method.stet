@@ -1,0 +1,21 @@
+// The ways to isolate a point.
+import json { Json }
+import sql { Row }
+
+// A method is saved by its name, so another can be added anywhere in the ranking.
+pub type Method =
+  | single_valve
+  | double_block
+  | double_block_and_bleed
+  | double_block_and_bleed_spool_removed
+
+pub Method is Json
+pub Method is Row
+
+// The stricter method has the higher rank.
+pub table Method.rank(self) -> Int {
+  :single_valve                         => 1
+  :double_block                         => 2
+  :double_block_and_bleed               => 3
+  :double_block_and_bleed_spool_removed => 4
+}

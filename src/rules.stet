@@ -1,0 +1,132 @@
+// The routes for rules. A rule is a series of versions, of which the latest applies.
+import error
+import json { Json }
+import sql { Row }
+import server/db { Page, Tx }
+import server/http { Created, SignedIn }
+import server/owned
+import server/row
+import server/row_ids { Id }
+import server/verbs { Verbs }
+import ./access { Rules, RuleVersions, SafetyLead }
+import ./condition { Condition }
+import ./method { Method }
+
+pub fn add_routes(edit router: http.Router<Text>) {
+  router.read("GET /rules", list_rules)
+  router.read("GET /rules/:id", show_rule)
+  router.query("GET /rules/:id/versions", list_versions)
+  router.change("POST /rules", add_rule)
+  router.change("PUT /rules/:id", change_rule)
+}
+
+// A submission tests every point against every rule, so this bounds its work.
+const max_rules_in_force = 500
+
+data Version {
+  id: Id<Rules>,
+  version: Int,
+  name: Text,
+  condition: Text,
+  method: Method,
+  is_retired: Bool,
+  saved_by: Text,
+  saved_at: Moment,
+}
+
+Version is Json
+
+Version is Row {
+  id as "rule_id"
+  keyed_by = ["rule_id"]
+}
+
+fn latest_versions() -> sql.Rows<RuleVersions> {
+  access.rule_versions().where("""
+    not exists (
+      select 1 from {access.rule_versions()} later
+      where later.rule_id = rule_version.rule_id and later.version > rule_version.version)
+    """)
+}
+
+fn versions_in_force() -> sql.Rows<RuleVersions> { latest_versions().where("not is_retired") }
+
+fn list_rules(_: SignedIn<Text>, paging: owned.Wanted<100>) -> Page<Version> {
+  db.page<Version>(latest_versions(), "rule_id", paging.page())
+}
+
+fn show_rule(_: SignedIn<Text>, id: Int) -> Version {
+  error.found(db.find<Version>(latest_versions(), id))
+}
+
+fn list_versions(
+  _: SignedIn<Text>,
+  edit tx: Tx,
+  id: Int,
+  paging: owned.Wanted<100>,
+) -> Page<Version> {
+  _ = error.found(tx.find<Version>(latest_versions(), id))
+  tx.page<Version>(access.rule_versions().where("rule_id = {id}"), "version", paging.page())
+}
+
+type Name = Text where 1 <= it.size <= 120, "must be 1 to 120 bytes"
+type ConditionText = Text where it.size <= 1000, "must be up to 1,000 bytes"
+
+data NewRule is Json { name: Name, condition: ConditionText, method: Method }
+
+// `replaces_version` keeps two leads who edit at once from undoing each other's change unseen.
+data Change is Json {
+  replaces_version: Int,
+  name: Name,
+  condition: ConditionText,
+  method: Method,
+  is_retired: Bool = false,
+}
+
+// What a new version says. It holds a Condition, so it can't be saved until that's been checked.
+data Wording { name: Text, condition: Condition, method: Method, is_retired: Bool = false }
+
+fn add_rule(lead: SafetyLead, edit tx: Tx, new: NewRule) -> Created<Version> {
+  wording = Wording {
+    name: new.name,
+    condition: condition.parse(new.condition),
+    method: new.method,
+  }
+
+  id = row.required(
+    tx.execute_one<Int>(
+      "insert into {access.rules_to_write(lead)} (created_at) values (now()) returning id"
+    )
+  )
+  Created(save_version(lead, edit tx, id, 1, wording))
+}
+
+fn change_rule(lead: SafetyLead, edit tx: Tx, id: Int, change: Change) -> Version {
+  latest = error.found(tx.find<Version>(latest_versions(), id))
+  if latest.version != change.replaces_version {
+    fail error.conflict("the latest version is {latest.version}", code: "stale_version")
+  }
+
+  save_version(lead, edit tx, id, latest.version + 1, Wording {
+    name: change.name,
+    condition: condition.parse(change.condition),
+    method: change.method,
+    is_retired: change.is_retired,
+  })
+}
+
+fn save_version(lead: SafetyLead, edit tx: Tx, id: Int, version: Int, wording: Wording) -> Version {
+  others =
+    row.required(tx.one<Int>("select count(*) from {versions_in_force()} where rule_id <> {id}"))
+  if not wording.is_retired and others >= max_rules_in_force {
+    fail error.conflict("{max_rules_in_force} rules are in force already", code: "too_many_rules")
+  }
+
+  row.required(tx.execute_one<Version>("""
+    insert into {access.rule_versions_to_write(lead)}
+      (rule_id, version, name, condition, method, is_retired, saved_by)
+    values ({id}, {version}, {wording.name}, {wording.condition.text}, {wording.method},
+      {wording.is_retired}, {lead.id})
+    returning *
+    """))
+}

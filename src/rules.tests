@@ -1,0 +1,80 @@
+import tasks
+import server/scenarios
+import ./helpers { database_accepts, new_lead, new_member, post_rule, put_rule, with_server }
+
+with scenarios
+
+test "a change saves a new version, and leaves the earlier one as it was" {
+  with_server(() => {
+    lead = new_lead()
+    id = post_rule(lead, "pressure_psi > 3000", "double_block", name: "High pressure").int_at("id")
+    first = lead.get("/rules/{id}")
+    expect first.int_at("version") == 1 and first.text_at("name") == "High pressure"
+    expect lead.get("/accounts/{first.text_at("saved_by")}").text_at("name") == "lena"
+
+    expect put_rule(lead, id, 1, "pressure_psi > 2000", "double_block_and_bleed").status() == 200
+    second = lead.get("/rules/{id}")
+    expect second.int_at("version") == 2 and second.text_at("condition") == "pressure_psi > 2000"
+    expect second.text_at("method") == "double_block_and_bleed"
+    expect lead.get("/rules/{id}/versions").json_at("items") == "[{first.body},{second.body}]"
+    expect lead.get("/rules").json_at("items") == "[{second.body}]"
+
+    expect lead.get("/rules/99").status() == 404 and lead.get("/rules/99/versions").status() == 404
+    expect put_rule(lead, 99, 1, "true", "double_block").status() == 404
+  })
+}
+
+test "a rule that names an unknown attribute isn't saved" {
+  with_server(() => {
+    lead = new_lead()
+    refused = post_rule(lead, "flow_gpm > 10", "double_block")
+    expect refused.status() == 400 and refused.text_at("field") == "flow_gpm"
+    expect lead.get("/rules").int_at("items.size") == 0
+
+    id = post_rule(lead, "true", "double_block").int_at("id")
+    expect put_rule(lead, id, 1, "flow_gpm > 10", "double_block").status() == 400
+    expect lead.get("/rules/{id}").int_at("version") == 1
+  })
+}
+
+test "only a safety lead changes rules" {
+  with_server(() => {
+    id = post_rule(new_lead(), "true", "double_block").int_at("id")
+    member = new_member("ann", each("crew", "planner", "admin"))
+    expect post_rule(member, "true", "single_valve").status() == 403
+    expect put_rule(member, id, 1, "true", "single_valve").status() == 403
+    expect member.get("/rules/{id}").int_at("version") == 1
+  })
+}
+
+test "when two leads change a rule at once, one is told of the other's version" {
+  with_server(() => {
+    leads = [new_lead(), new_member("lou", "safety_lead")]
+    id = post_rule(leads[0], "true", "double_block").int_at("id")
+    replies = simulate(only: [], () => {
+      tasks.map_index(2, i => put_rule(leads[i], id, 1, "voltage_v > {i}", "double_block"))
+    })
+
+    expect replies.count(reply => reply.status() == 200) == 1
+    expect replies.any(reply => reply.status() == 409 and reply.contains("stale_version"))
+    expect leads[0].get("/rules/{id}/versions").int_at("items.size") == 2
+  })
+}
+
+test "a rule that's sent again under its idempotency key is saved once" {
+  with_server(() => {
+    lead = new_lead().with_header("idempotency-key", "k")
+    _ = simulate(only: [:lost_reply], () => post_rule(lead, "true", "double_block"))
+    expect post_rule(lead, "true", "double_block").status() == 201
+    expect lead.get("/rules").int_at("items.size") == 1
+  })
+}
+
+test "the database refuses to alter or delete a version" {
+  with_server(() => {
+    _ = post_rule(new_lead(), "true", "double_block")
+    expect database_accepts("update rule set created_at = now()")
+    expect not database_accepts("update rule_version set method = 'single_valve'")
+    expect not database_accepts("delete from rule_version")
+  })
+}
