@@ -1,5 +1,6 @@
 // The routes for rules. A rule is a series of versions, of which the latest applies.
 import error
+import format
 import json { Json }
 import sql { Row }
 import server/db { Page, Tx }
@@ -11,11 +12,14 @@ import server/verbs { Verbs }
 import ./access { Rules, RuleVersions, SafetyLead }
 import ./condition { Condition }
 import ./method { Method }
+import ./preview { Cursors, Preview }
 
 pub fn add_routes(edit router: http.Router<Text>) {
   router.read("GET /rules", list_rules)
   router.read("GET /rules/:id", show_rule)
   router.query("GET /rules/:id/versions", list_versions)
+  router.query("GET /rules/:id/preview", preview_rule)
+  router.query("GET /preview", preview_condition)
   router.change("POST /rules", add_rule)
   router.change("PUT /rules/:id", change_rule)
 }
@@ -51,6 +55,8 @@ fn latest_versions() -> sql.Rows<RuleVersions> {
 
 fn versions_in_force() -> sql.Rows<RuleVersions> { latest_versions().where("not is_retired") }
 
+// ## Reading
+
 fn list_rules(_: SignedIn<Text>, paging: owned.Wanted<100>) -> Page<Version> {
   db.page<Version>(latest_versions(), "rule_id", paging.page())
 }
@@ -69,6 +75,8 @@ fn list_versions(
   tx.page<Version>(access.rule_versions().where("rule_id = {id}"), "version", paging.page())
 }
 
+// ## Saving
+
 type Name = Text where 1 <= it.size <= 120, "must be 1 to 120 bytes"
 type ConditionText = Text where it.size <= 1000, "must be up to 1,000 bytes"
 
@@ -86,7 +94,9 @@ data Change is Json {
 // What a new version says. It holds a Condition, so it can't be saved until that's been checked.
 data Wording { name: Text, condition: Condition, method: Method, is_retired: Bool = false }
 
-fn add_rule(lead: SafetyLead, edit tx: Tx, new: NewRule) -> Created<Version> {
+data Saved is Json { rule: format.Flat<Version>, preview: Preview }
+
+fn add_rule(lead: SafetyLead, edit tx: Tx, new: NewRule) -> Created<Saved> {
   wording = Wording {
     name: new.name,
     condition: condition.parse(new.condition),
@@ -101,7 +111,7 @@ fn add_rule(lead: SafetyLead, edit tx: Tx, new: NewRule) -> Created<Version> {
   Created(save_version(lead, edit tx, id, 1, wording))
 }
 
-fn change_rule(lead: SafetyLead, edit tx: Tx, id: Int, change: Change) -> Version {
+fn change_rule(lead: SafetyLead, edit tx: Tx, id: Int, change: Change) -> Saved {
   latest = error.found(tx.find<Version>(latest_versions(), id))
   if latest.version != change.replaces_version {
     fail error.conflict("the latest version is {latest.version}", code: "stale_version")
@@ -115,18 +125,42 @@ fn change_rule(lead: SafetyLead, edit tx: Tx, id: Int, change: Change) -> Versio
   })
 }
 
-fn save_version(lead: SafetyLead, edit tx: Tx, id: Int, version: Int, wording: Wording) -> Version {
+fn save_version(lead: SafetyLead, edit tx: Tx, id: Int, version: Int, wording: Wording) -> Saved {
   others =
     row.required(tx.one<Int>("select count(*) from {versions_in_force()} where rule_id <> {id}"))
   if not wording.is_retired and others >= max_rules_in_force {
     fail error.conflict("{max_rules_in_force} rules are in force already", code: "too_many_rules")
   }
 
-  row.required(tx.execute_one<Version>("""
+  saved = row.required(tx.execute_one<Version>("""
     insert into {access.rule_versions_to_write(lead)}
       (rule_id, version, name, condition, method, is_retired, saved_by)
     values ({id}, {version}, {wording.name}, {wording.condition.text}, {wording.method},
       {wording.is_retired}, {lead.id})
     returning *
     """))
+  Saved { preview: saved.preview(edit tx, Cursors {}), rule: format.Flat(saved) }
+}
+
+// ## Previews
+
+fn preview_rule(_: SignedIn<Text>, edit tx: Tx, id: Int, cursors: Cursors) -> Preview {
+  error.found(tx.find<Version>(latest_versions(), id)).preview(edit tx, cursors)
+}
+
+data Trial is http.Query { condition: ConditionText }
+
+// Lets a lead try a condition before saving it.
+fn preview_condition(_: SignedIn<Text>, edit tx: Tx, trial: Trial, cursors: Cursors) -> Preview {
+  preview.of_condition(edit tx, condition.parse(trial.condition), cursors)
+}
+
+// A retired rule covers nothing.
+fn Version.preview(self, edit tx: Tx, cursors: Cursors) -> Preview {
+  covers = if @is_retired { condition.parse("false") } else { @parsed_condition() }
+  preview.of_condition(edit tx, covers, cursors)
+}
+
+fn Version.parsed_condition(self) -> Condition {
+  condition.parse(@condition) catch _ { panic("a condition is parsed before it's saved") }
 }

@@ -1,0 +1,91 @@
+// Which points a condition covers. The database works that out, so the registry can be any size.
+import filters { Filter }
+import json { Json }
+import server/db { Tx }
+import server/db_query { column }
+import server/http
+import server/row
+import server/row_ids
+import ./access
+import ./condition { Condition }
+import ./point { Point }
+
+// `undecided` has the points that lack an attribute which the condition needs. No procedure that
+// lists one of those would be approved.
+pub data Preview is Json { covered: PointList, undecided: PointList }
+
+// `count` is for all of the pages.
+pub data PointList is Json { count: Int, items: List<Point>, next: Text? }
+pub PointList is row_ids.Searchable { skip next }
+
+// Each is the `next` of that list's previous page.
+pub data Cursors is http.Query { covered_after: Text? = none, undecided_after: Text? = none }
+
+pub fn of_condition(edit tx: Tx, wanted: Condition, cursors: Cursors = Cursors {}) -> Preview {
+  Preview {
+    covered: points_where(edit tx, surely(wanted.filter, true), cursors.covered_after),
+    undecided: points_where(edit tx, undecided(wanted.filter), cursors.undecided_after),
+  }
+}
+
+// In SQL a missing attribute is a null, and db_query takes a comparison with one to be false. So it
+// would say that `not pressure_psi > 3000` covers a point with no pressure. This returns a filter
+// for the points where `filter` is known to be `answer`, whatever their missing attributes are.
+fn surely(filter: Filter, answer: Bool) -> Filter {
+  match filter {
+    :all_of(parts) => if answer { all_surely(parts, true) } else { any_surely(parts, false) }
+    :any_of(parts) => if answer { any_surely(parts, true) } else { all_surely(parts, false) }
+    :none_of(parts) => if answer { all_surely(parts, false) } else { any_surely(parts, true) }
+    :compare(attribute, _, _) | :one_of(attribute, _) => if answer {
+      filter
+    } else {
+      :none_of([filter, :is_null(attribute)])
+    }
+    :is_null(_) | :exists(_, _) => panic("condition.parse refuses these")
+  }
+}
+
+fn all_surely(parts: [Filter], answer: Bool) -> Filter {
+  :all_of(parts.map(part => surely(part, answer)))
+}
+
+fn any_surely(parts: [Filter], answer: Bool) -> Filter {
+  :any_of(parts.map(part => surely(part, answer)))
+}
+
+fn undecided(filter: Filter) -> Filter { :none_of([surely(filter, true), surely(filter, false)]) }
+
+const page_size = 100
+
+// A condition's own size is limited already. These leave room for what `undecided` makes of the
+// largest, which has three terms for each of its own.
+const limits = db_query.Limits { max_terms: 2000, max_depth: 200 }
+
+fn points_where(edit tx: Tx, filter: Filter, after: Text?) -> PointList {
+  query = db_query.build("points", filter, [], _ => point_table(), limits)
+  page = query.page_in<Point>(edit tx, db.PageRequest { after, limit: page_size })
+  PointList {
+    count: row.required(tx.one(query.select_count())),
+    items: page.items,
+    next: page.next,
+  }
+}
+
+fn point_table() -> db_query.Table {
+  from constants
+
+  db_query.table(
+    access.points(),
+    fields: [
+      column("id", :int),
+      column("tag", :text),
+      column("energy", :text),
+      column("pressure_psi", :decimal),
+      column("voltage_v", :decimal),
+      column("temperature_f", :decimal),
+      column("medium", :text),
+      column("area", :text),
+    ],
+    rule: filters.everything(),
+  )
+}

@@ -1,0 +1,149 @@
+import random
+import server/scenarios { Reply, TestClient }
+import ./helpers { new_lead, new_point, post_rule, put_rule, with_server }
+
+with scenarios
+
+fn tags(reply: Reply, list: Str) -> List<Text> {
+  List.filled_by(reply.int_at("{list}.items.size"), i => reply.text_at("{list}.items.{i}.tag"))
+}
+
+fn try_condition(client: TestClient, text: Str) -> Reply {
+  client.get("/preview?condition={text.percent_encode()}")
+}
+
+test "saving a rule shows the points that it now covers, and those that it can't decide" {
+  with_server(() => {
+    lead = new_lead()
+    _ = new_point(lead, `{"tag":"high","energy":"hydraulic","pressure_psi":3500}`)
+    _ = new_point(lead, `{"tag":"edge","energy":"hydraulic","pressure_psi":3000}`)
+    _ = new_point(lead, `{"tag":"unmeasured","energy":"hydraulic"}`)
+    _ = new_point(lead, `{"tag":"panel","energy":"electrical"}`)
+
+    added = post_rule(lead, `energy = "hydraulic" and pressure_psi > 3000`, "double_block")
+    expect tags(added, "preview.covered") == ["high"]
+    expect tags(added, "preview.undecided") == ["unmeasured"]
+
+    id = added.int_at("id")
+    changed = put_rule(lead, id, 1, "not pressure_psi > 3000", "double_block")
+    expect tags(changed, "preview.covered") == ["edge"]
+    expect tags(changed, "preview.undecided") == ["unmeasured", "panel"]
+    expect lead.get("/rules/{id}/preview").body == changed.json_at("preview")
+
+    retired = put_rule(lead, id, 2, "not pressure_psi > 3000", "double_block", is_retired: true)
+    expect retired.int_at("preview.covered.count") == 0
+    expect retired.int_at("preview.undecided.count") == 0
+  })
+}
+
+test "a condition can be tried without saving it, a page at a time" {
+  with_server(() => {
+    lead = new_lead()
+    expect helpers.database_accepts("""
+      insert into point (tag, voltage_v)
+      select 'P' || n, case when n <= 101 then 480 end from generate_series(1, 203) n
+      """)
+
+    path = "/preview?condition=voltage_v%3E50"
+    first = lead.get(path)
+    expect first.int_at("covered.count") == 101 and first.int_at("covered.items.size") == 100
+    expect first.int_at("undecided.count") == 102
+    rest = lead.get(
+      "{path}&covered_after={first.text_at("covered.next")}&undecided_after={first.text_at("undecided.next")}"
+    )
+    expect tags(rest, "covered") == ["P101"] and tags(rest, "undecided") == ["P202", "P203"]
+
+    expect try_condition(lead, "volts > 50").status() == 400
+    expect lead.get("/rules").int_at("items.size") == 0
+  })
+}
+
+const comparisons: [Str] = [
+  `energy = "hydraulic"`,
+  `energy not in ("hydraulic", "other")`,
+  "pressure_psi > 3000",
+  "pressure_psi != 3000.00",
+  "pressure_psi <= 3000.005",
+  "pressure_psi in (3000.01, 7)",
+  `medium contains "É"`,
+  `medium like "%_ 5_ oil"`,
+  `medium starts_with "_"`,
+  `medium = "Éthane"`,
+  "true",
+  "false",
+]
+
+// Every mix of known and missing values for the attributes that `comparisons` names.
+fn add_every_kind_of_point(lead: TestClient) -> List<Point> {
+  var points = List<Point>()
+  for energy in [`"hydraulic"`, `"thermal"`, "null"] {
+    for pressure in ["3000", "3000.01", "null"] {
+      for medium in [`"ÉTHANE"`, `"ISO 5% Oil"`, "null"] {
+        entry = "\{\"tag\":\"P{points.size}\",\"energy\":{energy},\"pressure_psi\":{pressure},\"medium\":{medium}}"
+        points.push(json.decode<Point>(lead.post("/points", entry).body))
+      }
+    }
+  }
+
+  points
+}
+
+fn expect_same_as_judging(lead: TestClient, points: [Point], text: Str) {
+  (shown, parsed) = (try_condition(lead, text), condition.parse(text))
+  expect shown.status() == 200
+  expect tags(shown, "covered")
+    == points.filter(one => parsed.matches(one) == true).map(one => copy one.tag)
+  expect tags(shown, "undecided")
+    == points.filter(one => parsed.matches(one) is none).map(one => copy one.tag)
+}
+
+fn random_condition(edit rng: random.Rng, depth: Int) -> Text {
+  if depth == 0 { return comparisons[rng.below(comparisons.size)] }
+  (left, right) =
+    (random_condition(edit rng, depth - 1), random_condition(edit rng, rng.below(depth)))
+  negation = if rng.below(2) == 0 { "not " } else { "" }
+  "{negation}({left} {if rng.below(2) == 0 { "and" } else { "or" }} {right})"
+}
+
+test "the database's answer is the one that a submission gets, for every kind of point" {
+  set_time_limit(120s)
+  with_server(() => {
+    lead = new_lead()
+    points = add_every_kind_of_point(lead)
+    for text in comparisons { expect_same_as_judging(lead, points, text) }
+    var rng = random.new(1)
+    for i in 0..120 {
+      expect_same_as_judging(lead, points, random_condition(edit rng, 1 + i % 3))
+    }
+  })
+}
+
+test "the longest, deepest and oddest conditions can be previewed" {
+  set_time_limit(120s)
+  with_server(() => {
+    lead = new_lead()
+    points = add_every_kind_of_point(lead)
+    for text in [
+      `area=""or `.repeat(99) + `area=""`,
+      "pressure_psi in (" + "1,".repeat(489) + "3000)",
+      "not ".repeat(99) + "pressure_psi > 3000",
+      `not(area=""or `.repeat(49) + "pressure_psi > 3000" + ")".repeat(49),
+      `(true and(false or`.repeat(49) + " pressure_psi > 3000" + ")".repeat(98),
+      "pressure_psi < 1e400 and pressure_psi > -99999999999999999999999",
+      `medium like "\\" or medium = "'; drop table point"`,
+    ] {
+      expect_same_as_judging(lead, points, text)
+    }
+  })
+}
+
+test "a rule that the database can't evaluate isn't saved" {
+  with_server(() => {
+    lead = new_lead()
+    for text in ["pressure_psi > 1e-400000", "pressure_psi < 1e400000", "area = \"\u{0}\""] {
+      expect post_rule(lead, text, "double_block").status() == 400
+    }
+
+    expect lead.get("/rules").int_at("items.size") == 0
+  })
+}
