@@ -19,3 +19,11 @@ pub table Method.rank(self) -> Int {
   :double_block_and_bleed               => 3
   :double_block_and_bleed_spool_removed => 4
 }
+
+claim every method: Method {
+  Method.single_valve.rank() <= method.rank() <= Method.double_block_and_bleed_spool_removed.rank()
+}
+
+claim every a: Method, b: Method {
+  if a.rank() == b.rank() { a == b }
+}

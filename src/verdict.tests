@@ -1,0 +1,98 @@
+import ./point { Energy }
+
+fn rule(id: Int, text: Str, method: Method) -> Rule {
+  Rule { citation: cite(id), condition: condition.parse(text), method }
+}
+
+fn cite(id: Int) -> Citation { Citation { id: Id(id), version: 1, name: "Rule {id}" } }
+
+fn plant_rules() -> List<Rule> {
+  [
+    rule(1, `energy = "hydraulic"`, :double_block),
+    rule(2, `energy = "hydraulic" and pressure_psi > 3000`, :double_block_and_bleed),
+    rule(3, "true", :single_valve),
+  ]
+}
+
+fn line() -> Point {
+  Point { id: Id(1), tag: "HV-101", energy: :hydraulic, pressure_psi: 3500 }
+}
+
+test "the strictest matching rule is demanded" {
+  verdict = judge([Step { point: line(), method: :single_valve }], plant_rules())
+  expect not verdict.is_approval() and verdict.undecided.is_empty()
+  expect verdict.shortfalls == [
+    Shortfall {
+      point_id: Id(1),
+      tag: "HV-101",
+      chosen: :single_valve,
+      required: :double_block_and_bleed,
+      rules: [cite(1), cite(2)],
+    },
+  ]
+}
+
+test "a method at or above the strictest is approved, and cites every rule" {
+  method = each(Method.all)
+  verdict = judge([Step { point: line(), method }], plant_rules())
+  expect verdict.is_approval()
+    == (method is :double_block_and_bleed | :double_block_and_bleed_spool_removed)
+  expect verdict.judged_by == [cite(1), cite(2), cite(3)]
+}
+
+test "even the strictest method isn't approved while a rule is undecided" {
+  step = Step {
+    point: Point { ..line(), pressure_psi: none },
+    method: :double_block_and_bleed_spool_removed,
+  }
+
+  verdict = judge([step], plant_rules())
+  expect not verdict.is_approval() and verdict.shortfalls.is_empty()
+  expect verdict.undecided
+    == [Undecided { point_id: Id(1), tag: "HV-101", missing: [:pressure_psi], rules: [cite(2)] }]
+}
+
+test "a point that no rule matches may have any method" {
+  panel = Step {
+    point: Point { id: Id(2), tag: "MCC-4", energy: :electrical },
+    method: :single_valve,
+  }
+
+  expect judge([panel], plant_rules()[..2]).is_approval()
+  expect judge([panel], []).is_approval()
+}
+
+const conditions: [Str] = [
+  `energy = "hydraulic" and pressure_psi > 3000`,
+  `not (energy = "hydraulic" or voltage_v <= 50)`,
+  `temperature_f > 140 or medium != "water"`,
+  `area not in ("yard") and not medium contains "oil"`,
+]
+
+test "forgetting an attribute never gets a point approved" (
+  full: Point,
+  method: Method,
+  required: Method,
+) {
+  for text in conditions {
+    rules = [rule(1, text, required)]
+    if judge([Step { point: full, method }], rules).is_approval() { continue }
+    for point in [
+      Point { ..full, energy: none },
+      Point { ..full, pressure_psi: none },
+      Point { ..full, voltage_v: none },
+      Point { ..full, temperature_f: none },
+      Point { ..full, medium: none },
+      Point { ..full, area: none },
+    ] {
+      expect not judge([Step { point, method }], rules).is_approval()
+    }
+  }
+}
+
+test "a rule is undecided only for an attribute that's named as missing" (point: Point) {
+  rules = conditions.map(text => rule(1, text, :single_valve))
+  for found in judge([Step { point, method: :single_valve }], rules).undecided {
+    expect not found.missing.is_empty()
+  }
+}
