@@ -49,6 +49,17 @@ pub SafetyLead is verbs.Caller<Text> {
   }
 }
 
+pub check Planner { pub id: Text }
+
+pub Planner is verbs.Caller<Text> {
+  checks = roles_other_than(:planner)
+
+  fn admit(take by: SignedIn<Text>, _given: (), edit _tx: verbs.NoDatabase) -> Planner {
+    check_role(by, :planner)
+    Planner { id: by.id }
+  }
+}
+
 // ## Tables
 // There's one plant, so whoever is signed in may read all of these.
 
@@ -80,3 +91,23 @@ pub fn rules_to_write(_: SafetyLead) -> sql.Writable<Rules, sql.Everyone> { Rule
 pub fn rule_versions_to_write(_: SafetyLead) -> sql.Writable<RuleVersions, sql.Everyone> {
   RuleVersions.rows()
 }
+
+pub type Procedures {}
+Procedures is tables.Shared { name = "procedure" }
+
+pub Procedures is row_ids.Table {
+  Key = Int
+  fn column() -> row_ids.Column { Procedures.whole().ids_in("id") }
+}
+
+pub type Steps {}
+Steps is tables.Shared { name = "step" }
+
+pub fn procedures() -> sql.Rows<Procedures> { Procedures.rows().read_only() }
+pub fn steps() -> sql.Rows<Steps> { Steps.rows().read_only() }
+
+pub fn procedures_to_write(_: Planner) -> sql.Writable<Procedures, sql.Everyone> {
+  Procedures.rows()
+}
+
+pub fn steps_to_write(_: Planner) -> sql.Writable<Steps, sql.Everyone> { Steps.rows() }

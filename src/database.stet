@@ -50,5 +50,23 @@ pub Migrations is db.Schema {
     ),
     db_rules.on_update("rule_version_is_final", "rule_version", "false"),
     db_rules.on_delete("rule_version_is_kept", "rule_version", "false"),
+    db.step(
+      "create_procedure",
+      """
+        create table procedure (
+          id bigserial primary key,
+          title text not null,
+          status text not null,
+          written_by text not null references st_member);
+        create index procedure_by_status on procedure (status, id);
+        create table step (
+          procedure_id bigint not null references procedure,
+          position bigint not null,
+          point_id bigint not null references point,
+          method text not null,
+          primary key (procedure_id, position),
+          unique (procedure_id, point_id))
+        """,
+    ),
   ]
 }

@@ -66,3 +66,16 @@ pub fn database_accepts(statement: sql.Statement) -> Bool {
 
   true
 }
+
+data PlannedStep is json.Json { point_id: Int, method: Text }
+
+// Returns a procedure's body. Each step is a point's id and a method.
+pub fn plan(steps: [(Int, Str)]) -> Text {
+  listed = steps.map(((point_id, method)) => PlannedStep { point_id, method })
+  json.object().put("title", "Replace the seal").put("steps", listed).finish()
+}
+
+// Returns the procedure's path.
+pub fn new_procedure(planner: TestClient, steps: [(Int, Str)]) -> Text {
+  "/procedures/{planner.post("/procedures", plan(steps)).int_at("id")}"
+}

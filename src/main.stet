@@ -15,6 +15,7 @@ import server/session_sql
 import ./access { Role }
 import ./accounts
 import ./database
+import ./procedures
 import ./registry
 import ./rules
 
@@ -22,6 +23,7 @@ fn add_routes(edit router: http.Router<Text>) {
   accounts.add_routes(edit router)
   registry.add_routes(edit router)
   rules.add_routes(edit router)
+  procedures.add_routes(edit router)
   router.health("/healthz", () => true)
 }
 
