@@ -7,4 +7,5 @@ limits src/main.stet
 
   // One file says which rows a statement can reach.
   only src/access may use server/tables
+  only src/judgements may use src/access.judgements_to_record, src/access.procedures_to_judge
   nobody may use db.unchecked

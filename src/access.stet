@@ -111,3 +111,17 @@ pub fn procedures_to_write(_: Planner) -> sql.Writable<Procedures, sql.Everyone>
 }
 
 pub fn steps_to_write(_: Planner) -> sql.Writable<Steps, sql.Everyone> { Steps.rows() }
+
+pub type Judgements {}
+Judgements is tables.Shared { name = "judgement" }
+
+pub Judgements is row_ids.Table {
+  Key = Int
+  fn column() -> row_ids.Column { Judgements.whole().ids_in("id") }
+}
+
+pub fn judgements() -> sql.Rows<Judgements> { Judgements.rows().read_only() }
+
+// These ask for no caller, so package.stet says which module may use each.
+pub fn judgements_to_record() -> sql.Writable<Judgements, sql.Everyone> { Judgements.rows() }
+pub fn procedures_to_judge() -> sql.Writable<Procedures, sql.Everyone> { Procedures.rows() }

@@ -68,5 +68,47 @@ pub Migrations is db.Schema {
           unique (procedure_id, point_id))
         """,
     ),
+    db.step(
+      "create_judgement",
+      """
+        create table judgement (
+          id bigserial primary key,
+          procedure_id bigint not null references procedure,
+          outcome text not null,
+          submitted_by text references st_member,
+          judged_at timestamptz not null default now(),
+          findings jsonb not null,
+          constraint approval_has_no_findings check (
+            outcome <> 'approved' or (findings -> 'shortfalls', findings -> 'undecided')
+              is not distinct from ('[]'::jsonb, '[]'::jsonb)));
+        create index judgement_by_procedure on judgement (procedure_id, id);
+        alter table procedure add judgement_id bigint references judgement;
+        create index procedure_by_judgement on procedure (judgement_id)
+        """,
+    ),
+    db_rules.on_update("judgement_is_final", "judgement", "false"),
+    db_rules.on_delete("judgement_is_kept", "judgement", "false"),
+    db_rules.always(
+      "status_is_as_judged",
+      "procedure",
+      """
+        status in ('draft', 'closed') or exists (
+          select 1 from judgement
+          where judgement.id = procedure.judgement_id and judgement.procedure_id = procedure.id
+            and judgement.outcome = procedure.status)
+        """,
+    ),
+    // Steps are only ever replaced, and only in a draft, so an approval can't pass to other steps.
+    db_rules.on_update("step_is_final", "step", "false"),
+    db_rules.on_insert(
+      "step_is_added_to_draft",
+      "step",
+      "exists (select 1 from procedure where id = new.procedure_id and status = 'draft')",
+    ),
+    db_rules.on_delete(
+      "step_is_taken_from_draft",
+      "step",
+      "exists (select 1 from procedure where id = old.procedure_id and status = 'draft')",
+    ),
   ]
 }

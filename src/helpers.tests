@@ -79,3 +79,14 @@ pub fn plan(steps: [(Int, Str)]) -> Text {
 pub fn new_procedure(planner: TestClient, steps: [(Int, Str)]) -> Text {
   "/procedures/{planner.post("/procedures", plan(steps)).int_at("id")}"
 }
+
+pub const high_pressure: Str = `energy = "hydraulic" and pressure_psi > 3000`
+
+// Adds rule 1, which demands double block and bleed at `high_pressure`, and point 1, which it
+// matches. Returns a safety lead and a planner.
+pub fn set_up_plant() -> (TestClient, TestClient) {
+  lead = new_lead()
+  expect new_point(lead, `{"tag":"HV-101","energy":"hydraulic","pressure_psi":3500}`) == 1
+  expect post_rule(lead, high_pressure, "double_block_and_bleed", "High pressure").int_at("id") == 1
+  (lead, new_planner())
+}

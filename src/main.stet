@@ -15,6 +15,7 @@ import server/session_sql
 import ./access { Role }
 import ./accounts
 import ./database
+import ./judgements
 import ./procedures
 import ./registry
 import ./rules
@@ -24,6 +25,7 @@ fn add_routes(edit router: http.Router<Text>) {
   registry.add_routes(edit router)
   rules.add_routes(edit router)
   procedures.add_routes(edit router)
+  judgements.add_routes(edit router)
   router.health("/healthz", () => true)
 }
 

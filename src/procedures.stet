@@ -20,12 +20,19 @@ pub fn add_routes(edit router: http.Router<Text>) {
   router.change("POST /procedures/:id/close", close_procedure)
 }
 
-pub type Status = draft | closed
+pub type Status = draft | returned | approved | closed
 pub Status is Json
 pub Status is Row
 pub Status is http.Query
 
-data Procedure is Json, Row { id: Id<Procedures>, title: Text, status: Status, written_by: Text }
+data Procedure is Json, Row {
+  id: Id<Procedures>,
+  title: Text,
+  status: Status,
+  written_by: Text,
+  judgement_id: Int?,  // the latest judgement of these steps
+}
+
 data ListedStep is Json, Row { point_id: Id<Points>, tag: Text, method: Method }
 data WithSteps is Json { procedure: format.Flat<Procedure>, steps: List<ListedStep> }
 
@@ -72,11 +79,12 @@ fn add_procedure(planner: Planner, edit tx: Tx, plan: Plan) -> Created<WithSteps
   Created(with_steps(edit tx, id))
 }
 
+// An approval was for the steps as they were, so this makes the procedure a draft again.
 fn replace_procedure(planner: Planner, edit tx: Tx, id: Int, plan: Plan) -> WithSteps {
   _ = lock_unless_closed(planner, edit tx, id)
   tx.must_change("""
     update {access.procedures_to_write(planner)}
-    set title = {plan.title}, status = 'draft', written_by = {planner.id}
+    set title = {plan.title}, status = 'draft', judgement_id = null, written_by = {planner.id}
     where id = {id}
     """)
 

@@ -13,6 +13,7 @@ import ./access { Rules, RuleVersions, SafetyLead }
 import ./condition { Condition }
 import ./method { Method }
 import ./preview { Cursors, Preview }
+import ./verdict { Citation, Rule }
 
 pub fn add_routes(edit router: http.Router<Text>) {
   router.read("GET /rules", list_rules)
@@ -56,6 +57,14 @@ fn latest_versions() -> sql.Rows<RuleVersions> {
 fn versions_in_force() -> sql.Rows<RuleVersions> { latest_versions().where("not is_retired") }
 
 // ## Reading
+
+pub fn in_force(edit tx: Tx) -> List<Rule> {
+  tx.all<Version>("select * from {versions_in_force()} order by rule_id").map(saved => Rule {
+    citation: Citation { id: saved.id, version: saved.version, name: saved.name },
+    condition: saved.parsed_condition(),
+    method: saved.method,
+  })
+}
 
 fn list_rules(_: SignedIn<Text>, paging: owned.Wanted<100>) -> Page<Version> {
   db.page<Version>(latest_versions(), "rule_id", paging.page())

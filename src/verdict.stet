@@ -1,5 +1,6 @@
 // Judges a procedure's steps by a set of rules.
 import json { Json }
+import sql { Row }
 import server/row_ids { Id }
 import ./access { Points, Rules }
 import ./condition { Condition }
@@ -10,7 +11,7 @@ import ./point { Attribute, Point }
 pub data Citation is Json { id: Id<Rules>, version: Int, name: Text }
 
 pub data Rule { citation: Citation, condition: Condition, method: Method }
-pub data Step is Json { point: Point, method: Method }
+pub data Step is Json, Row { point: Point, method: Method }
 
 // `rules` are the matching rules that ask for more than was chosen, and `required` is the most that
 // any of them asks for.

@@ -1,0 +1,164 @@
+import tasks
+import server/scenarios { kill, start }
+import ./helpers {
+  database_accepts, high_pressure, new_member, new_point, new_procedure, plan, post_rule, put_rule,
+  set_up_plant, with_server,
+}
+
+with scenarios
+
+const first_version: Str = `{"id":1,"version":1,"name":"High pressure"}`
+
+test "a procedure is returned with each shortfall named, and approved once it's mended" {
+  with_server(() => {
+    (lead, planner) = set_up_plant()
+    _ = new_point(lead, `{"tag":"HV-102","energy":"hydraulic","pressure_psi":3000}`)
+    _ = new_point(lead, `{"tag":"HV-103","energy":"hydraulic","pressure_psi":3000.01}`)
+    path = new_procedure(planner, [(1, "double_block"), (2, "single_valve"), (3, "single_valve")])
+    returned = planner.post("{path}/submit", "")
+    expect returned.text_at("outcome") == "returned" and returned.int_at("shortfalls.size") == 2
+    expect returned.json_at("shortfalls.0")
+      == `{"point_id":1,"tag":"HV-101","chosen":"double_block",`
+        + `"required":"double_block_and_bleed","rules":[`
+        + first_version
+        + "]}"
+    expect returned.text_at("shortfalls.1.tag") == "HV-103"
+    expect planner.get(path).text_at("status") == "returned"
+
+    _ = planner.put(path, plan([
+      (1, "double_block_and_bleed"),
+      (2, "single_valve"),
+      (3, "double_block_and_bleed_spool_removed"),
+    ]))
+    approved = planner.post("{path}/submit", "")
+    expect approved.text_at("outcome") == "approved"
+    expect planner.get(path).text_at("status") == "approved"
+    expect planner.get(path).int_at("judgement_id") == approved.int_at("id")
+    expect planner.get("{path}/judgements").int_at("items.size") == 2
+  })
+}
+
+test "a missing attribute holds up a procedure until the registry has it" {
+  with_server(() => {
+    (lead, planner) = set_up_plant()
+    id = new_point(lead, `{"tag":"HV-102","energy":"hydraulic"}`)
+    path = new_procedure(planner, [(id, "double_block_and_bleed_spool_removed")])
+    returned = planner.post("{path}/submit", "")
+    expect returned.text_at("outcome") == "returned"
+    expect returned.json_at("undecided")
+      == `[{"point_id":2,"tag":"HV-102","missing":["pressure_psi"],"rules":[`
+        + first_version
+        + "]}]"
+
+    _ = lead.put("/points/{id}", `{"tag":"HV-102","energy":"hydraulic","pressure_psi":90}`)
+    expect planner.post("{path}/submit", "").text_at("outcome") == "approved"
+  })
+}
+
+test "a submission is judged by the latest version of each rule that isn't retired" {
+  with_server(() => {
+    (lead, planner) = set_up_plant()
+    _ = post_rule(lead, "true", "double_block")
+    path = new_procedure(planner, [(1, "single_valve")])
+    _ = put_rule(lead, 1, 1, high_pressure, "double_block_and_bleed", is_retired: true)
+    expect planner.post("{path}/submit", "").text_at("shortfalls.0.required") == "double_block"
+
+    _ = put_rule(lead, 1, 2, high_pressure, "double_block_and_bleed_spool_removed")
+    returned = planner.post("{path}/submit", "")
+    expect returned.text_at("shortfalls.0.required") == "double_block_and_bleed_spool_removed"
+    expect returned.int_at("judged_by.size") == 2 and returned.int_at("judged_by.0.version") == 3
+  })
+}
+
+test "an approval outlasts changes to its rule, its point and its procedure, and a crash" {
+  with_server(() => {
+    (lead, planner) = set_up_plant()
+    path = new_procedure(planner, [(1, "double_block_and_bleed")])
+    approval = planner.post("{path}/submit", "")
+    expect approval.json_at("judged_by") == "[{first_version}]"
+
+    expect put_rule(lead, 1, 1, "true", "double_block_and_bleed_spool_removed").status() == 200
+    expect lead.put("/points/1", `{"tag":"HV-999"}`).status() == 200
+    edited = planner.put(path, plan([(1, "single_valve")]))
+    expect edited.text_at("status") == "draft" and not edited.contains("judgement_id")
+    kill()
+    start([])
+    expect lead.get("/judgements/{approval.int_at("id")}").body == approval.body
+  })
+}
+
+test "only a planner submits, and not what's approved or closed" {
+  with_server(() => {
+    (lead, planner) = set_up_plant()
+    path = new_procedure(planner, [(1, "double_block_and_bleed")])
+    for other in [lead, new_member("cal", "crew"), helpers.logged_in("admin")] {
+      expect other.post("{path}/submit", "").status() == 403
+    }
+
+    expect planner.post("{path}/submit", "").status() == 200
+    expect planner.post("{path}/submit", "").text_at("code") == "approved"
+    _ = planner.post("{path}/close", "")
+    expect planner.post("{path}/submit", "").text_at("code") == "closed"
+    expect planner.post("/procedures/99/submit", "").status() == 404
+  })
+}
+
+test "an edit that races with a submission never leaves the weaker steps approved" {
+  with_server(() => {
+    (_, planner) = set_up_plant()
+    path = new_procedure(planner, [(1, "double_block_and_bleed")])
+    (judged, edited) = simulate(only: [], () => {
+      tasks.all(
+        () => planner.post("{path}/submit", ""),
+        () => planner.put(path, plan([(1, "single_valve")])),
+      )
+    })
+
+    expect edited.status() == 200
+    was_first = judged.text_at("steps.0.method") == "double_block_and_bleed"
+    expect judged.text_at("outcome") == if was_first { "approved" } else { "returned" }
+    expect planner.get(path).text_at("status") == if was_first { "draft" } else { "returned" }
+  })
+}
+
+test "a submission that races with a rule's change cites the version that decided it" {
+  with_server(() => {
+    (lead, planner) = set_up_plant()
+    path = new_procedure(planner, [(1, "double_block_and_bleed")])
+    (judged, changed) = simulate(
+      only: [],
+      () => tasks.all(
+        () => planner.post("{path}/submit", ""),
+        () => put_rule(lead, 1, 1, "true", "double_block_and_bleed_spool_removed"),
+      ),
+    )
+
+    expect changed.status() == 200
+    expect (judged.text_at("outcome") == "approved") == (judged.int_at("judged_by.0.version") == 1)
+  })
+}
+
+test "the database refuses to alter an approval, or to let it cover other steps" {
+  with_server(() => {
+    (lead, planner) = set_up_plant()
+    _ = new_point(lead, `{"tag":"HV-102"}`)
+    _ = planner.post("{new_procedure(planner, [(1, "double_block_and_bleed")])}/submit", "")
+    path = new_procedure(planner, [(1, "single_valve")])
+    _ = planner.post("{path}/submit", "")
+
+    expect database_accepts("update procedure set title = 'Another title'")
+    expect not database_accepts("update judgement set judged_at = now()")
+    expect not database_accepts("update procedure set status = 'approved' where id = 2")
+    expect not database_accepts("update procedure set status = 'approved', judgement_id = 1")
+    expect not database_accepts("update step set method = 'single_valve'")
+    expect not database_accepts("insert into step values (1, 1, 2, 'single_valve')")
+    expect not database_accepts("delete from step where procedure_id = 1")
+    expect not database_accepts("""
+      insert into judgement (procedure_id, outcome, findings)
+      select 2, 'approved', findings from judgement where id = 2
+      """)
+
+    _ = planner.put(path, plan([(1, "double_block")]))  // Now nothing refers to its judgement.
+    expect not database_accepts("delete from judgement where id = 2")
+  })
+}
