@@ -4,8 +4,10 @@ stet 55 sha384:26ddffcae810c9e652173bd82c143449b901fbec22662ef3d37be99e9c436ea6b
 limits src/main.stet
   may listen on ($HOST or 127.0.0.1):($PORT or 8080)
   may connect to $DATABASE_URL
+  may read /etc/localtime, /usr/share/zoneinfo
 
   // One file says which rows a statement can reach.
   only src/access may use server/tables
   only src/judgements may use src/access.judgements_to_record, src/access.procedures_to_judge
+  only src/recheck may use src/access.procedures_to_recheck, src/access.recheck_times
   nobody may use db.unchecked

@@ -2,6 +2,7 @@
 import server/db
 import server/db_rules
 import server/idempotency_sql
+import server/jobs_sql
 import server/members_sql
 import server/session_sql
 
@@ -109,6 +110,14 @@ pub Migrations is db.Schema {
       "step_is_taken_from_draft",
       "step",
       "exists (select 1 from procedure where id = old.procedure_id and status = 'draft')",
+    ),
+    jobs_sql.create_calls_table,
+    db.step(
+      "add_recheck",
+      """
+        alter table procedure add recheck_at timestamptz, add rechecked_at timestamptz;
+        create index procedure_by_recheck on procedure (recheck_at, id) where recheck_at is not null
+        """,
     ),
   ]
 }

@@ -7,8 +7,11 @@ import server/test_db
 import ./database
 import ./main
 
-pub fn with_server(scene: fn()) {
-  settings: [Str] = ["ADMIN_NAME=admin", "ADMIN_PASSWORD=password of admin"]
+pub fn with_server(scene: fn()) { with_server_in("UTC", scene) }
+
+pub fn with_server_in(time_zone: Str, scene: fn()) {
+  zone_setting = "TZ={time_zone}"
+  settings: List<Str> = [zone_setting, "ADMIN_NAME=admin", "ADMIN_PASSWORD=password of admin"]
   test_db.run(main.main, database.Migrations.steps, settings: settings, scene)
 }
 

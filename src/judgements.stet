@@ -21,7 +21,7 @@ pub fn add_routes(edit router: http.Router<Text>) {
 }
 
 // Each is also the status that the procedure gets.
-type Outcome = approved | returned
+type Outcome = approved | returned | flagged
 Outcome is Json
 Outcome is Row
 
@@ -29,7 +29,7 @@ data Summary is Json, Row {
   id: Id<Judgements>,
   procedure_id: Int,
   outcome: Outcome,
-  submitted_by: Text?,
+  submitted_by: Text?,  // none for the nightly recheck
   judged_at: Moment,
 }
 
@@ -54,6 +54,17 @@ fn submit(planner: Planner, edit tx: Tx, id: Int) -> Judgement {
   judged = judge_now(edit tx, id)
   outcome: Outcome = if judged.is_approval() { :approved } else { :returned }
   record(edit tx, id, judged, outcome, submitted_by: copy planner.id)
+}
+
+// A flag is a new judgement, so the approval stays on record. Only a planner's submission lifts it.
+pub fn flag_unless_compliant(edit tx: Tx, procedure_id: Int) {
+  claim before record(_, _, _, outcome, _) { outcome == :flagged }
+
+  judged = judge_now(edit tx, procedure_id)
+  if not judged.is_approval() {
+    _ = record(edit tx, procedure_id, judged, :flagged, submitted_by: none)
+    tx.log_after_commit("procedure {procedure_id} no longer complies, and is flagged")
+  }
 }
 
 // Judges a procedure by the registry and the rules as this transaction sees them.

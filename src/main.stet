@@ -1,10 +1,12 @@
 // A registry of isolation points, and of the rules that say how each has to be isolated. Any number
 // of copies can share the database.
 //
-// Settings: DATABASE_URL, HOST, PORT, HOSTS, ADMIN_NAME and ADMIN_PASSWORD.
+// Settings: DATABASE_URL, HOST, PORT, HOSTS, TZ, ADMIN_NAME and ADMIN_PASSWORD.
 
 import cores
 import settings
+import system
+import zone { Zone }
 import server/config
 import server/db { Db }
 import server/http
@@ -17,21 +19,24 @@ import ./accounts
 import ./database
 import ./judgements
 import ./procedures
+import ./recheck
 import ./registry
 import ./rules
 
-fn add_routes(edit router: http.Router<Text>) {
+fn add_routes(edit router: http.Router<Text>, plant_zone: Zone) {
   accounts.add_routes(edit router)
   registry.add_routes(edit router)
   rules.add_routes(edit router)
   procedures.add_routes(edit router)
   judgements.add_routes(edit router)
+  recheck.add_jobs(edit router, plant_zone)
   router.health("/healthz", () => true)
 }
 
 fn main() {
   host = settings.host("HOST") else "127.0.0.1"
   port = settings.port("PORT") else 8080
+  plant_zone = zone.local(system.time_zone())
   http_config = http.Config { max_body: 65_536, staff_role: Role.admin.rank() }
   session.bearer_only()
 
@@ -54,7 +59,7 @@ fn main() {
         http_config,
         request => members_sql.identify_caller(request, database.accounts),
         http.json_errors,
-        add_routes,
+        (edit router: http.Router<Text>) => add_routes(edit router, plant_zone),
       )
     }
   })

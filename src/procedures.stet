@@ -20,7 +20,7 @@ pub fn add_routes(edit router: http.Router<Text>) {
   router.change("POST /procedures/:id/close", close_procedure)
 }
 
-pub type Status = draft | returned | approved | closed
+pub type Status = draft | returned | approved | flagged | closed
 pub Status is Json
 pub Status is Row
 pub Status is http.Query
@@ -31,6 +31,7 @@ data Procedure is Json, Row {
   status: Status,
   written_by: Text,
   judgement_id: Int?,  // the latest judgement of these steps
+  rechecked_at: Moment?,
 }
 
 data ListedStep is Json, Row { point_id: Id<Points>, tag: Text, method: Method }
@@ -84,7 +85,8 @@ fn replace_procedure(planner: Planner, edit tx: Tx, id: Int, plan: Plan) -> With
   _ = lock_unless_closed(planner, edit tx, id)
   tx.must_change("""
     update {access.procedures_to_write(planner)}
-    set title = {plan.title}, status = 'draft', judgement_id = null, written_by = {planner.id}
+    set title = {plan.title}, status = 'draft', judgement_id = null, rechecked_at = null,
+      written_by = {planner.id}
     where id = {id}
     """)
 
