@@ -1,10 +1,15 @@
 // A rule's condition, such as `energy = "hydraulic" and pressure_psi > 3000`.
+import decimal
 import error
-import filters { Comparison, Filter, Operand, Value }
-import ./point { Attribute, Energy, Point }
+import filters { Comparison, Filter, Operand, Record, Value }
+import ./point { Attribute, Energy }
 
 // Only `parse` makes one. `text` is what the safety lead wrote, and is what's saved.
-pub type Condition { pub readonly text: Text, pub readonly filter: Filter }
+pub type Condition {
+  pub readonly text: Text,
+  pub readonly filter: Filter,
+  pub readonly attributes: List<Attribute>,  // those that it names
+}
   claim names_only_attributes(@filter)
 
 spec fn names_only_attributes(filter: Filter) -> Bool {
@@ -24,16 +29,16 @@ spec fn is_attribute(operand: Operand) -> Bool {
 
 // Fails with a 400 that says what's wrong. It refuses whatever couldn't be decided for a point that
 // has all of its attributes, so a missing attribute is the only reason that a rule is undecided.
-pub fn parse(text: Str) -> Condition { Condition { text, filter: checked(filters.parse(text)) } }
+pub fn parse(text: Str) -> Condition {
+  filter = checked(filters.parse(text))
+  attributes = Attribute.all.filter(attribute => mentions(filter, attribute))
+  Condition { text, filter, attributes }
+}
 
 // Returns none if the answer depends on an attribute that the point lacks. So
 // `energy = "hydraulic" and pressure_psi > 3000` is false of an electrical point with no pressure,
 // and none for a hydraulic one.
-pub fn Condition.matches(self, subject: Point) -> Bool? {
-  @filter.evaluate(name => subject.value_of(try Attribute.from_name(name.text)), (_, _) => none)
-}
-
-pub fn Condition.names(self, attribute: Attribute) -> Bool { mentions(@filter, attribute) }
+pub fn Condition.matches(self, point_values: Record) -> Bool? { @filter.matches(point_values) }
 
 fn mentions(filter: Filter, attribute: Attribute) -> Bool {
   match filter {
@@ -90,7 +95,8 @@ fn checked_value(attribute: Attribute, comparison: Comparison, value: Value) -> 
         fail refusal(attribute.name, "is a number, and has to be compared with one")
       }
 
-      value
+      // A point's numbers are decimals, and converting once halves the time to compare them.
+      if value is :int(whole) { :decimal(decimal.Unbounded.of_int(whole)) } else { value }
     }
     :energy => {
       if comparison is :equal

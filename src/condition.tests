@@ -1,4 +1,5 @@
 import server/row_ids { Id }
+import ./point { Point }
 
 fn pump() -> Point {
   Point {
@@ -13,7 +14,7 @@ fn pump() -> Point {
   }
 }
 
-fn of_pump(text: Str) -> Bool? { parse(text).matches(pump()) }
+fn of_pump(text: Str) -> Bool? { parse(text).matches(pump().values()) }
 
 test "each attribute is compared exactly" {
   expect of_pump(`energy = "hydraulic" and pressure_psi >= 3000`) == true
@@ -33,7 +34,7 @@ test "texts match whatever their case" {
 }
 
 test "a condition is undecided only if a missing attribute could change the answer" {
-  unmeasured = Point { ..pump(), pressure_psi: none }
+  unmeasured = Point { ..pump(), pressure_psi: none }.values()
   expect parse(`energy = "hydraulic" and pressure_psi > 3000`).matches(unmeasured) is none
   expect parse("not pressure_psi > 3000").matches(unmeasured) is none
   expect parse("pressure_psi != 3000").matches(unmeasured) is none
@@ -86,6 +87,5 @@ test "a refusal lists every attribute, or every energy type" {
 
 test "a condition knows which attributes it names" {
   condition = parse(`not (area = "yard" or voltage_v in (1)) and energy = "other"`)
-  expect Attribute.all.filter(attribute => condition.names(attribute))
-    == [:energy, :voltage_v, :area]
+  expect condition.attributes == [:energy, :voltage_v, :area]
 }

@@ -14,8 +14,15 @@ import ./procedures
 import ./rules
 import ./verdict { Citation, Shortfall, Step, Undecided, Verdict }
 
+// A transaction can't pause for other tasks. Ordinary rules take milliseconds, but the largest
+// procedure takes several seconds under the slowest rules that can be saved.
+pub const max_judging_time = 30s
+
 pub fn add_routes(edit router: http.Router<Text>) {
-  router.change("POST /procedures/:id/submit", submit)
+  router.with(http.Options { cpu: max_judging_time, time_limit: 60s }, group => {
+    group.change("POST /procedures/:id/submit", submit)
+  })
+
   router.query("GET /procedures/:id/judgements", list_judgements)
   router.read("GET /judgements/:id", show_judgement)
 }

@@ -37,7 +37,12 @@ fn main() {
   host = settings.host("HOST") else "127.0.0.1"
   port = settings.port("PORT") else 8080
   plant_zone = zone.local(system.time_zone())
-  http_config = http.Config { max_body: 65_536, staff_role: Role.admin.rank() }
+  http_config = http.Config {
+    max_body: 65_536,
+    staff_role: Role.admin.rank(),
+    max_background_slice: judgements.max_judging_time,
+  }
+
   session.bearer_only()
 
   // Check the settings first, since a migration can't be undone.
@@ -46,6 +51,7 @@ fn main() {
   // Transactions behave as if they ran one at a time, across all copies of the server. So what a
   // handler has checked is still true when it commits.
   var opened = db.open_from_settings(db.all_serializable())
+  opened.idle_transaction_timeout = judgements.max_judging_time
   opened.migrate<database.Migrations>()
   with Db = opened {
     members.add_admin_from_env("ADMIN_NAME", "ADMIN_PASSWORD", database.accounts, Role.admin.rank())

@@ -1,6 +1,6 @@
 // An isolation point, and what the registry knows about it.
 import decimal
-import filters { Value }
+import filters { Record, Value }
 import json { Json }
 import sql { Row }
 import unicode
@@ -40,9 +40,18 @@ pub Point is Row
 pub type Attribute = energy | pressure_psi | voltage_v | temperature_f | medium | area
 pub Attribute is Json
 
-// Returns none if the attribute is missing, and never a null. A comparison with a null would be
-// false, where it has to be undecided.
-pub fn Point.value_of(self, attribute: Attribute) -> Value? {
+// What a condition is tested against. A missing attribute is left out, and is never a null. A
+// comparison with a null would be false, where it has to be undecided.
+pub fn Point.values(self) -> Record {
+  var values = Record()
+  for attribute in Attribute.all {
+    if @value_of(attribute) is some(value) { values[attribute.name] = value }
+  }
+
+  values
+}
+
+fn Point.value_of(self, attribute: Attribute) -> Value? {
   match attribute {
     :energy => :text((try @energy).name)
     :pressure_psi => number(try @pressure_psi)

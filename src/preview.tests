@@ -92,9 +92,9 @@ fn expect_same_as_judging(lead: TestClient, points: [Point], text: Str) {
   (shown, parsed) = (try_condition(lead, text), condition.parse(text))
   expect shown.status() == 200
   expect tags(shown, "covered")
-    == points.filter(one => parsed.matches(one) == true).map(one => copy one.tag)
+    == points.filter(one => parsed.matches(one.values()) == true).map(one => copy one.tag)
   expect tags(shown, "undecided")
-    == points.filter(one => parsed.matches(one) is none).map(one => copy one.tag)
+    == points.filter(one => parsed.matches(one.values()) is none).map(one => copy one.tag)
 }
 
 fn random_condition(edit rng: random.Rng, depth: Int) -> Text {

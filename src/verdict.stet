@@ -43,10 +43,13 @@ pub type Verdict {
 pub fn Verdict.is_approval(self) -> Bool { @shortfalls.is_empty() and @undecided.is_empty() }
 
 spec fn falls_short(step: Step, rule: Rule) -> Bool {
-  rule.condition.matches(step.point) == some(true) and step.method.rank() < rule.method.rank()
+  rule.condition.matches(step.point.values()) == some(true)
+    and step.method.rank() < rule.method.rank()
 }
 
-spec fn cannot_decide(step: Step, rule: Rule) -> Bool { rule.condition.matches(step.point) is none }
+spec fn cannot_decide(step: Step, rule: Rule) -> Bool {
+  rule.condition.matches(step.point.values()) is none
+}
 
 pub fn judge(steps: [Step], rules: [Rule]) -> Verdict {
   claim result.is_approval() == every step in steps {
@@ -78,17 +81,21 @@ pub fn judge(steps: [Step], rules: [Rule]) -> Verdict {
 
   claim result.steps == steps and result.judged_by == citations(rules)
 
-  Verdict {
-    steps: copy steps,
-    judged_by: citations(rules),
-    shortfalls: steps.filter_map(step => shortfall_at(step, rules)),
-    undecided: steps.filter_map(step => undecided_at(step, rules)),
+  var shortfalls = List<Shortfall>(), undecided = List<Undecided>()
+  for step in steps {
+    found = examine(step, rules)
+    if found.shortfall is some(shortfall) { shortfalls.push(shortfall) }
+    if found.undecided is some(open) { undecided.push(open) }
   }
+
+  Verdict { steps: copy steps, judged_by: citations(rules), shortfalls, undecided }
 }
 
-fn shortfall_at(step: Step, rules: [Rule]) -> Shortfall? {
-  claim (result is none) == every rule in rules { not falls_short(step, rule) }
-  claim if result is some(found) {
+data Finding { shortfall: Shortfall?, undecided: Undecided? }
+
+fn examine(step: Step, rules: [Rule]) -> Finding {
+  claim (result.shortfall is none) == every rule in rules { not falls_short(step, rule) }
+  claim if result.shortfall is some(found) {
     found.point_id == step.point.id and every rule in rules {
       if falls_short(step, rule) { found.rules.has(rule.citation) }
     }
@@ -96,45 +103,60 @@ fn shortfall_at(step: Step, rules: [Rule]) -> Shortfall? {
 
   // A planner who does what's demanded meets every matching rule, and isn't asked for more than
   // one of them requires.
-  claim if result is some(found) {
+  claim if result.shortfall is some(found) {
     every rule in rules {
       not falls_short(Step { ..step, method: found.required }, rule)
     }
   }
 
-  claim if result is some(found) {
+  claim if result.shortfall is some(found) {
     any rule in rules { falls_short(step, rule) and rule.method == found.required }
   }
 
-  unmet = rules.filter(rule => {
-    rule.method.rank() > step.method.rank() and rule.condition.matches(step.point) == true
-  })
-
-  strictest = try unmet.max_by(rule => rule.method.rank())
-  Shortfall {
-    point_id: step.point.id,
-    tag: step.point.tag,
-    chosen: step.method,
-    required: strictest.method,
-    rules: citations(unmet),
-  }
-}
-
-fn undecided_at(step: Step, rules: [Rule]) -> Undecided? {
-  claim (result is none) == every rule in rules { not cannot_decide(step, rule) }
-  claim if result is some(found) {
+  claim (result.undecided is none) == every rule in rules { not cannot_decide(step, rule) }
+  claim if result.undecided is some(found) {
     found.point_id == step.point.id and every rule in rules {
       if cannot_decide(step, rule) { found.rules.has(rule.citation) }
     }
   }
 
-  open = rules.filter(rule => rule.condition.matches(step.point) is none)
-  if open.is_empty() { return none }
-  missing = Attribute.all.filter(attribute => {
-    step.point.value_of(attribute) is none and open.any(rule => rule.condition.names(attribute))
-  })
+  values = step.point.values()
+  var required = step.method, unmet = List<Citation>()
+  var needed = List<Attribute>(), open = List<Citation>()
+  for at, rule in rules {
+    invariant if unmet.is_empty() {
+      required == step.method
+    } else {
+      any seen in rules[..at] { falls_short(step, seen) and seen.method == required }
+    }
 
-  Undecided { point_id: step.point.id, tag: step.point.tag, missing, rules: citations(open) }
+    match rule.condition.matches(values) {
+      some(true) if rule.method.rank() > step.method.rank() => {
+        unmet.push(rule.citation)
+        if rule.method.rank() > required.rank() { required = rule.method }
+      }
+      some(_) => {}
+      none => {
+        open.push(rule.citation)
+        for attribute in rule.condition.attributes { needed.push_unique(attribute) }
+      }
+    }
+  }
+
+  (point_id, tag) = (step.point.id, step.point.tag)
+  missing = needed.filter(attribute => not values.has(attribute.name))
+  Finding {
+    shortfall: if unmet.is_empty() {
+      none
+    } else {
+      Shortfall { point_id, tag, chosen: step.method, required, rules: unmet }
+    },
+    undecided: if open.is_empty() {
+      none
+    } else {
+      Undecided { point_id, tag, missing, rules: open }
+    },
+  }
 }
 
 fn citations(rules: [Rule]) -> List<Citation> { rules.map(rule => copy rule.citation) }
