@@ -1,0 +1,58 @@
+// These find each route by themselves, including any that's added later.
+import server/access_test { Customer }
+import server/request_search
+import server/scenarios
+import server/test_db
+import ./helpers {
+  logged_in, new_member, new_point, new_procedure, plan, post_rule, put_rule, with_server,
+}
+
+with scenarios
+
+fn set_up_shift(name: Str) -> Customer {
+  lead = new_member("{name}_lead", "safety_lead")
+  planner = new_member("{name}_planner", "planner")
+  crew = new_member("{name}_crew", "crew")
+
+  point_id = new_point(lead, json.object().put("tag", name).put("pressure_psi", 5).finish())
+  rule_id = post_rule(lead, "pressure_psi > 1", "single_valve", name).int_at("id")
+  _ = put_rule(lead, rule_id, 1, "pressure_psi > 2", "double_block")
+  _ = lead.get("/preview?condition=true")
+  path = new_procedure(planner, [(point_id, "single_valve")])
+  _ = planner.post("{path}/submit", "")
+  _ = planner.put(path, plan([(point_id, "double_block")]))
+  _ = planner.post("{path}/submit", "")
+  _ = new_procedure(planner, [(point_id, "double_block")])
+
+  Customer {
+    people: [lead, planner, crew],
+    never_changes: [
+      ([planner, crew], "select * from rule_version"),
+      ([planner, crew], "select * from point"),
+      ([lead, crew], "select * from judgement"),
+      ([lead, crew], "select * from procedure"),
+      ([lead, crew], "select * from step"),
+    ],
+  }
+}
+
+test "no route lets a role change what belongs to another" {
+  set_time_limit(5m)
+  access_test.run(
+    with_server,
+    set_up_shift,
+    [
+      :shared("/*"),
+      :untested("/accounts"),  // Only an admin can call these two, and accounts.tests tries them.
+      :untested("PUT /accounts/:id"),
+    ],
+    read_rows: test_db.rows,
+  )
+}
+
+test "no series of requests breaks a rule of the database's, or gets a 500" (
+  seed: request_search.Seed,
+) {
+  set_time_limit(5m)
+  request_search.run(with_server, seed, set_up_shift, requests: 200)
+}
