@@ -51,6 +51,13 @@ spec fn cannot_decide(step: Step, rule: Rule) -> Bool {
   rule.condition.matches(step.point.values()) is none
 }
 
+// A planner who does what's demanded meets every matching rule, and isn't asked for more than one
+// of them requires.
+spec fn is_strictest(required: Method, step: Step, rules: [Rule]) -> Bool {
+  (every rule in rules { not falls_short(Step { ..step, method: required }, rule) })
+    and any rule in rules { falls_short(step, rule) and rule.method == required }
+}
+
 pub fn judge(steps: [Step], rules: [Rule]) -> Verdict {
   claim result.is_approval() == every step in steps {
     every rule in rules {
@@ -79,7 +86,14 @@ pub fn judge(steps: [Step], rules: [Rule]) -> Verdict {
     }
   }
 
-  claim result.steps == steps and result.judged_by == citations(rules)
+  claim every found in result.shortfalls {
+    any step in steps {
+      found.point_id == step.point.id and is_strictest(found.required, step, rules)
+    }
+  }
+
+  claim result.steps == steps and result.judged_by.size == rules.size
+  claim every at, rule in rules { result.judged_by[at] == rule.citation }
 
   var shortfalls = List<Shortfall>(), undecided = List<Undecided>()
   for step in steps {
@@ -88,7 +102,8 @@ pub fn judge(steps: [Step], rules: [Rule]) -> Verdict {
     if found.undecided is some(open) { undecided.push(open) }
   }
 
-  Verdict { steps: copy steps, judged_by: citations(rules), shortfalls, undecided }
+  judged_by = rules.map(rule => copy rule.citation)
+  Verdict { steps: copy steps, judged_by, shortfalls, undecided }
 }
 
 data Finding { shortfall: Shortfall?, undecided: Undecided? }
@@ -101,18 +116,7 @@ fn examine(step: Step, rules: [Rule]) -> Finding {
     }
   }
 
-  // A planner who does what's demanded meets every matching rule, and isn't asked for more than
-  // one of them requires.
-  claim if result.shortfall is some(found) {
-    every rule in rules {
-      not falls_short(Step { ..step, method: found.required }, rule)
-    }
-  }
-
-  claim if result.shortfall is some(found) {
-    any rule in rules { falls_short(step, rule) and rule.method == found.required }
-  }
-
+  claim if result.shortfall is some(found) { is_strictest(found.required, step, rules) }
   claim (result.undecided is none) == every rule in rules { not cannot_decide(step, rule) }
   claim if result.undecided is some(found) {
     found.point_id == step.point.id and every rule in rules {
@@ -158,8 +162,6 @@ fn examine(step: Step, rules: [Rule]) -> Finding {
     },
   }
 }
-
-fn citations(rules: [Rule]) -> List<Citation> { rules.map(rule => copy rule.citation) }
 
 // A lenient rule can't cancel a strict one. Whatever is refused stays refused, when more rules are
 // saved, when they come in another order, or when other points are listed beside it.
