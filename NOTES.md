@@ -15,3 +15,16 @@
 5. Only safety leads change rules, and only planners submit.
 6. A preview shows just the points that a submission would find the rule to match.
 7. An approved procedure that no longer complies is flagged by the next morning, and one that's been edited is no longer approved.
+
+## Other rules
+- A rule is decided whenever the attributes that a point does have settle it. `energy = "hydraulic" and pressure_psi > 3000` doesn't match an electrical point that has no pressure, but `pressure_psi > 3000` alone is undecided for it.
+- An undecided rule holds up a procedure even if the chosen method would satisfy it.
+- A condition can't test for null, since that would let a point through for lacking an attribute.
+- A medium or an area is saved in lower case, without the space around it. It's free text, so a rule that misspells one just covers no points, as its preview shows.
+- Tags are unique, whatever their case. A voltage is a magnitude, so it can't be negative.
+- A procedure lists each point once. Any planner may edit, submit or close any procedure.
+- An approved procedure can't be submitted again until it's edited or flagged, and a closed one can't be changed at all.
+- A flag stays until a planner acts, even if the rule is relaxed again.
+- If the server is down at 02:00, the recheck runs when it next starts.
+- Nothing is ever deleted. A rule is retired, a procedure is closed and an account is disabled.
+- An admin can't change another admin's account, or their own role. Nobody can reset a forgotten password, so the admin disables that account and adds another.

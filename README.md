@@ -1,3 +1,72 @@
 # Isolation method rule registry
 
-An HTTP service on Postgres that judges isolation procedures by the rules that safety leads save. SPEC.md describes it.
+An HTTP service on Postgres. Safety leads keep a registry of isolation points, and save rules such as "hydraulic above 3000 psi needs double block and bleed". Planners submit procedures, and each is approved only if every point meets the strictest rule that matches it. Every night, approved procedures that no longer comply are flagged. NOTES.md has the open questions and the finer rules.
+
+## Running it
+Postgres 14 or later has to be installed. This serves http://127.0.0.1:8080, on a development database:
+
+    ADMIN_NAME=admin ADMIN_PASSWORD='choose a password' stet run
+
+`stet release` builds it into out/. That needs `DATABASE_URL`, and also reads `HOST`, `PORT`, `HOSTS` (the names that it answers to) and `TZ`. The recheck starts at 02:00 in that time zone.
+
+```sh
+api=127.0.0.1:8080
+login() { curl -s $api/login --json "{\"name\": \"$1\", \"password\": \"$2\"}" | sed 's/.*"token":"\([^"]*\)".*/\1/'; }
+post() { curl -s "$api$2" -H "Authorization: Bearer $1" --json "$3"; echo; }
+
+admin=$(login admin 'choose a password')
+post $admin /accounts '{"name": "lena", "password": "a password for lena", "role": "safety_lead"}'
+post $admin /accounts '{"name": "paul", "password": "a password for paul", "role": "planner"}'
+lead=$(login lena 'a password for lena')
+planner=$(login paul 'a password for paul')
+
+post $lead /points '{"tag": "HV-101", "energy": "hydraulic", "pressure_psi": 3500}'
+post $lead /rules '{"name": "High pressure", "method": "double_block_and_bleed",
+  "condition": "energy = \"hydraulic\" and pressure_psi > 3000"}'
+post $planner /procedures '{"title": "Replace the seal", "steps": [{"point_id": 1, "method": "single_valve"}]}'
+post $planner /procedures/1/submit ''
+```
+The last reply has `"outcome":"returned"`, and this among its `shortfalls`:
+
+    {"point_id":1,"tag":"HV-101","chosen":"single_valve","required":"double_block_and_bleed","rules":[{"id":1,"version":1,"name":"High pressure"}]}
+
+## The API
+The roles are `crew`, `planner`, `safety_lead` and `admin`. "Any" means anyone who's signed in.
+
+| Route | Who | |
+|-|-|-|
+| `POST /login` | Public | `name` and `password`. Returns a bearer `token` |
+| `POST /logout`, `PUT /password` | Any | The second takes `old_password` and `new_password` |
+| `GET /accounts`, `POST /accounts` | Admin | `name`, `password` and `role` |
+| `PUT /accounts/:id` | Admin | `role` and `is_disabled` |
+| `GET /accounts/:id` | Any | Who saved a rule, or submitted a procedure |
+| `GET /points?tag=`, `GET /points/:id` | Any | |
+| `POST /points`, `PUT /points/:id` | Safety lead | `tag`, and whichever attributes are known |
+| `GET /rules`, `GET /rules/:id`, `GET /rules/:id/versions` | Any | The first two show the latest version, even if it's retired |
+| `POST /rules` | Safety lead | `name`, `condition` and `method`. The reply has a `preview` |
+| `PUT /rules/:id` | Safety lead | The same, with `replaces_version` and perhaps `is_retired`. It's 409 if that version isn't the latest |
+| `GET /rules/:id/preview`, `GET /preview?condition=` | Any | The points that are `covered`, and those that are `undecided`. Page with `covered_after` and `undecided_after` |
+| `GET /procedures?status=`, `GET /procedures/:id` | Any | A status is `draft`, `returned`, `approved`, `flagged` or `closed` |
+| `POST /procedures`, `PUT /procedures/:id` | Planner | `title`, and `steps`, each a `point_id` and a `method`. An edit makes it a draft again |
+| `POST /procedures/:id/submit` | Planner | Returns a judgement, with 200 whether it's approved or returned |
+| `POST /procedures/:id/close` | Planner | Ends its rechecks, once the work is done |
+| `GET /procedures/:id/judgements`, `GET /judgements/:id` | Any | A judgement has its `outcome`, `shortfalls` and `undecided`, the `steps` with each point as it was, and the rule versions that it was `judged_by` |
+
+Lists other than accounts come 100 at a time, so pass a reply's `next` as `after`. To retry a change to a point, a rule or a procedure safely, send an `idempotency-key` header.
+
+- **Methods,** from the weakest: `single_valve`, `double_block`, `double_block_and_bleed` and `double_block_and_bleed_spool_removed`.
+- **Attributes:** `pressure_psi`, `voltage_v` and `temperature_f` are numbers of up to two decimal places. `medium` and `area` are texts. `energy` is `electrical`, `mechanical`, `hydraulic`, `pneumatic`, `chemical`, `thermal` or `other`.
+- **Conditions** compare an attribute, on the left, with a value. All have `=`, `!=` and `in (…)`. Numbers also have `<`, `<=`, `>` and `>=`, and texts have `contains`, `starts_with` and `like`. Case is ignored. Join them with `and`, `or`, `not` and parentheses, or write `true` for every point.
+- **Limits:** 500 rules in force, 1,000 bytes in a condition and 200 steps in a procedure. An ordinary submission takes milliseconds. At all three limits it can take ten seconds, and holds up one of the server's cores.
+
+## How we know that it's right
+**Proved,** for whatever steps and rules are judged:
+- They're approved exactly when every rule is decided for every point, and no matching rule ranks above that point's method. No judgement is recorded as an approval otherwise.
+- Each shortfall and each undecided rule is named with its point, and the method that's demanded is that of the strictest matching rule.
+- Adding rules or points, or reordering them, never turns a refusal into an approval.
+- The verdict cites every rule version that it was given.
+- The judgement that a recheck records is always a flag.
+
+**Checked at run time:** a condition is refused unless it names only attributes that points have, and it's proved that this check lets no other name through. The database refuses to alter or delete a rule's version or a judgement, to mark a procedure approved without an approval of its own, or to change its steps while it's approved.
+
+**Only tested:** whether a condition matches a point; that the procedure's own steps and the rules in force are what's judged and saved; that previews agree with submissions; who may call each route; the nightly schedule; and races, retries and crashes. test/largest.py runs the built server at its limits, and slow/ has the same with the slowest rules.
