@@ -50,9 +50,19 @@ test "no route lets a role change what belongs to another" {
   )
 }
 
+// The search goes on for longer while any route has saved nothing, so it needs an admin too.
+fn set_up_shift_and_admin(name: Str) -> Customer {
+  var shift = set_up_shift(name)
+  admin = logged_in("admin")
+  spare_id = helpers.post_account(admin, "{name}_spare", "crew").text_at("id")
+  _ = admin.put("/accounts/{spare_id}", `{"role":"planner","is_disabled":false}`)
+  shift.people.push(admin)
+  shift
+}
+
 test "no series of requests breaks a rule of the database's, or gets a 500" (
   seed: request_search.Seed,
 ) {
   set_time_limit(5m)
-  request_search.run(with_server, seed, set_up_shift, requests: 200)
+  request_search.run(with_server, seed, set_up_shift_and_admin, requests: 200)
 }
