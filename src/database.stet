@@ -99,7 +99,7 @@ pub Migrations is db.Schema {
             and judgement.outcome = procedure.status)
         """,
     ),
-    // Steps are only ever replaced, and only in a draft, so an approval can't pass to other steps.
+    // Steps are only ever replaced, and only in a draft.
     db_rules.on_update("step_is_final", "step", "false"),
     db_rules.on_insert(
       "step_is_added_to_draft",
@@ -117,6 +117,41 @@ pub Migrations is db.Schema {
       """
         alter table procedure add recheck_at timestamptz, add rechecked_at timestamptz;
         create index procedure_by_recheck on procedure (recheck_at, id) where recheck_at is not null
+        """,
+    ),
+    // An approval can't pass to other steps than those that were judged.
+    db_rules.always(
+      "steps_are_as_judged",
+      "procedure",
+      """
+        judgement_id is null or (
+          select jsonb_build_array(
+            jsonb_agg(step.point_id order by step.position),
+            jsonb_agg(step.method order by step.position))
+          from step where step.procedure_id = procedure.id
+        ) = (
+          select jsonb_build_array(
+            jsonb_path_query_array(judgement.findings, '$.steps[*].point.id'),
+            jsonb_path_query_array(judgement.findings, '$.steps[*].method'))
+          from judgement where judgement.id = procedure.judgement_id)
+        """,
+    ),
+    // Nor can it be brought back once a flag or a return has followed it.
+    db_rules.always(
+      "judgement_is_latest",
+      "procedure",
+      """
+        not exists (
+          select 1 from judgement
+          where judgement.procedure_id = procedure.id and judgement.id > procedure.judgement_id)
+        """,
+    ),
+    db_rules.on_update(
+      "closed_is_final",
+      "procedure",
+      """
+        old.status <> 'closed' or (new.status, new.title, new.written_by, new.judgement_id)
+          is not distinct from (old.status, old.title, old.written_by, old.judgement_id)
         """,
     ),
   ]

@@ -2,7 +2,7 @@
 import json
 import sql
 import server/db { Db, Schema }
-import server/scenarios { Reply, TestClient, anonymous, as_user }
+import server/scenarios { Reply, TestClient, anonymous, as_user, move_clock, wait }
 import server/test_db
 import ./database
 import ./main
@@ -83,6 +83,20 @@ pub fn new_procedure(planner: TestClient, steps: [(Int, Str)]) -> Text {
   "/procedures/{planner.post("/procedures", plan(steps)).int_at("id")}"
 }
 
+// Returns the procedure's path.
+pub fn approved_procedure(planner: TestClient, point_id: Int, method: Str) -> Text {
+  path = new_procedure(planner, [(point_id, method)])
+  expect planner.post("{path}/submit", "").text_at("outcome") == "approved"
+  path
+}
+
+// Moves the date on, and gives a recheck that's now due the time to finish.
+pub fn skip(time: Duration) {
+  move_clock(time)
+  wait(30s)
+}
+
+pub const strictest: Str = "double_block_and_bleed_spool_removed"
 pub const high_pressure: Str = `energy = "hydraulic" and pressure_psi > 3000`
 
 // Adds rule 1, which demands double block and bleed at `high_pressure`, and point 1, which it

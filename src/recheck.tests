@@ -1,28 +1,15 @@
 // A scene begins at 09:00 UTC, so the first night's recheck is 17 hours later.
 import tasks
-import server/scenarios { TestClient, becomes_true, kill, move_clock, start, wait }
+import server/scenarios { TestClient, becomes_true, kill, start, wait }
 import server/test_db
 import ./helpers {
-  high_pressure, new_point, new_procedure, plan, post_rule, put_rule, set_up_plant, with_server,
-  with_server_in,
+  approved_procedure, high_pressure, new_point, new_procedure, plan, post_rule, put_rule,
+  set_up_plant, skip, strictest, with_server, with_server_in,
 }
 
 with scenarios
 
-const strictest: Str = "double_block_and_bleed_spool_removed"
-
-fn approved_procedure(planner: TestClient, point_id: Int, method: Str) -> Text {
-  path = new_procedure(planner, [(point_id, method)])
-  expect planner.post("{path}/submit", "").text_at("outcome") == "approved"
-  path
-}
-
 fn status_of(client: TestClient, path: Str) -> Text { client.get(path).text_at("status") }
-
-fn skip(time: Duration) {
-  move_clock(time)
-  wait(30s)
-}
 
 test "overnight, the open procedures that a stricter rule fails are flagged, and no others" {
   with_server(() => {

@@ -1,0 +1,65 @@
+// The rules that the database keeps, whatever a faulty route or another program sends it.
+import server/scenarios { kill, start }
+import ./helpers {
+  approved_procedure, database_accepts, high_pressure, new_point, plan, put_rule, set_up_plant,
+  skip, strictest, with_server,
+}
+
+with scenarios
+
+fn can_restore_first_approval() -> Bool {
+  database_accepts("update procedure set status = 'approved', judgement_id = 1")
+}
+
+test "an old approval can't pass to the steps that replaced its own" {
+  with_server(() => {
+    (lead, planner) = set_up_plant()
+    _ = new_point(lead, `{"tag":"MCC-4","energy":"electrical"}`)
+    _ = new_point(lead, `{"tag":"HV-103","energy":"hydraulic","pressure_psi":9000}`)
+    strong: Str = "double_block_and_bleed"
+    judged = plan([(1, strong), (2, "single_valve")])
+    path = "/procedures/{planner.post("/procedures", judged).int_at("id")}"
+    expect planner.post("{path}/submit", "").text_at("outcome") == "approved"
+
+    for other in [
+      plan([(1, "single_valve"), (2, "single_valve")]),
+      plan([(1, "single_valve"), (2, strong)]),
+      plan([(2, strong), (1, "single_valve")]),
+      plan([(1, strong), (3, "single_valve")]),
+      plan([(1, strong), (2, "single_valve"), (3, "single_valve")]),
+      plan([(1, strong)]),
+    ] {
+      expect planner.put(path, other).status() == 200
+      expect not can_restore_first_approval()
+      expect planner.get(path).text_at("status") == "draft"
+    }
+
+    // Nor can the steps be changed under a draft that still points to its approval.
+    expect planner.put(path, judged).status() == 200
+    expect database_accepts("update procedure set judgement_id = 1")
+    expect not database_accepts("delete from step where point_id = 2")
+    expect not database_accepts("insert into step values (1, 2, 3, 'single_valve')")
+  })
+}
+
+test "an old approval can't lift a flag" {
+  with_server(() => {
+    (lead, planner) = set_up_plant()
+    path = approved_procedure(planner, 1, "double_block_and_bleed")
+    _ = put_rule(lead, 1, 1, high_pressure, strictest)
+    skip(17h)
+    expect not can_restore_first_approval()
+    expect planner.get(path).text_at("status") == "flagged"
+  })
+}
+
+test "a closed procedure can't be opened again, or retitled" {
+  with_server(() => {
+    (_, planner) = set_up_plant()
+    _ = planner.post("{approved_procedure(planner, 1, "double_block_and_bleed")}/close", "")
+    expect not can_restore_first_approval()
+    expect not database_accepts("update procedure set status = 'draft'")
+    expect not database_accepts("update procedure set title = 'Another title'")
+    expect not database_accepts("update procedure set judgement_id = null")
+  })
+}
