@@ -20,6 +20,12 @@ pub table Method.rank(self) -> Int {
   :double_block_and_bleed_spool_removed => 4
 }
 
+// The whole ranking, as NOTES.md gives it.
+claim Method.single_valve.rank()
+  < Method.double_block.rank()
+  < Method.double_block_and_bleed.rank()
+  < Method.double_block_and_bleed_spool_removed.rank()
+
 claim every method: Method {
   Method.single_valve.rank() <= method.rank() <= Method.double_block_and_bleed_spool_removed.rank()
 }

@@ -40,9 +40,22 @@ pub Point is Row
 pub type Attribute = energy | pressure_psi | voltage_v | temperature_f | medium | area
 pub Attribute is Json
 
+pub spec fn Point.lacks(self, attribute: Attribute) -> Bool {
+  match attribute {
+    :energy => @energy is none
+    :pressure_psi => @pressure_psi is none
+    :voltage_v => @voltage_v is none
+    :temperature_f => @temperature_f is none
+    :medium => @medium is none
+    :area => @area is none
+  }
+}
+
 // What a condition is tested against. A missing attribute is left out, and is never a null. A
 // comparison with a null would be false, where it has to be undecided.
 pub fn Point.values(self) -> Record {
+  claim every attribute: Attribute { result.has(attribute.name) == not @lacks(attribute) }
+
   var values = Record()
   for attribute in Attribute.all {
     if @value_of(attribute) is some(value) { values[attribute.name] = value }

@@ -58,6 +58,33 @@ spec fn is_strictest(required: Method, step: Step, rules: [Rule]) -> Bool {
     and any rule in rules { falls_short(step, rule) and rule.method == required }
 }
 
+// All that a shortfall says is so.
+spec fn is_true_shortfall(found: Shortfall, step: Step, rules: [Rule]) -> Bool {
+  found.point_id == step.point.id
+    and found.tag == step.point.tag
+    and found.chosen == step.method
+    and is_strictest(found.required, step, rules)
+    and every cited in found.rules {
+      any rule in rules { rule.citation == cited and falls_short(step, rule) }
+    }
+}
+
+// All that an undecided entry says is so, and it leaves out no attribute that has to be found.
+spec fn is_truly_undecided(found: Undecided, step: Step, rules: [Rule]) -> Bool {
+  found.point_id == step.point.id
+    and found.tag == step.point.tag
+    and not found.rules.is_empty()
+    and (every cited in found.rules {
+      any rule in rules { rule.citation == cited and cannot_decide(step, rule) }
+    })
+    and every attribute: Attribute {
+      found.missing.has(attribute)
+        == (step.point.lacks(attribute) and any rule in rules {
+          cannot_decide(step, rule) and rule.condition.attributes.has(attribute)
+        })
+    }
+}
+
 pub fn judge(steps: [Step], rules: [Rule]) -> Verdict {
   claim result.is_approval() == every step in steps {
     every rule in rules {
@@ -86,10 +113,13 @@ pub fn judge(steps: [Step], rules: [Rule]) -> Verdict {
     }
   }
 
+  // And nothing else is.
   claim every found in result.shortfalls {
-    any step in steps {
-      found.point_id == step.point.id and is_strictest(found.required, step, rules)
-    }
+    any step in steps { is_true_shortfall(found, step, rules) }
+  }
+
+  claim every found in result.undecided {
+    any step in steps { is_truly_undecided(found, step, rules) }
   }
 
   claim result.steps == steps and result.judged_by.size == rules.size
@@ -116,13 +146,15 @@ fn examine(step: Step, rules: [Rule]) -> Finding {
     }
   }
 
-  claim if result.shortfall is some(found) { is_strictest(found.required, step, rules) }
+  claim if result.shortfall is some(found) { is_true_shortfall(found, step, rules) }
   claim (result.undecided is none) == every rule in rules { not cannot_decide(step, rule) }
   claim if result.undecided is some(found) {
     found.point_id == step.point.id and every rule in rules {
       if cannot_decide(step, rule) { found.rules.has(rule.citation) }
     }
   }
+
+  claim if result.undecided is some(found) { is_truly_undecided(found, step, rules) }
 
   values = step.point.values()
   var required = step.method, unmet = List<Citation>()
@@ -132,6 +164,31 @@ fn examine(step: Step, rules: [Rule]) -> Finding {
       required == step.method
     } else {
       any seen in rules[..at] { falls_short(step, seen) and seen.method == required }
+    }
+
+    invariant every seen in rules[..at] {
+      if falls_short(step, seen) {
+        unmet.has(seen.citation) and seen.method.rank() <= required.rank()
+      }
+    }
+
+    invariant required.rank() >= step.method.rank()
+    invariant every cited in unmet {
+      any seen in rules[..at] { seen.citation == cited and falls_short(step, seen) }
+    }
+
+    invariant every seen in rules[..at] {
+      if cannot_decide(step, seen) { open.has(seen.citation) }
+    }
+
+    invariant every cited in open {
+      any seen in rules[..at] { seen.citation == cited and cannot_decide(step, seen) }
+    }
+
+    invariant every attribute: Attribute {
+      needed.has(attribute) == any seen in rules[..at] {
+        cannot_decide(step, seen) and seen.condition.attributes.has(attribute)
+      }
     }
 
     match rule.condition.matches(values) {
