@@ -27,9 +27,82 @@ spec fn is_attribute(operand: Operand) -> Bool {
   operand is :field(name) and name.levels_up == 0 and Attribute.from_name(name.text) is not none
 }
 
+// What a lead may write. Saved conditions are parsed again whenever they're used, so taking
+// anything out of this would strand the rules that plants have already saved.
+spec fn is_allowed(written: Filter) -> Bool {
+  match written {
+    :all_of(parts) | :any_of(parts) | :none_of(parts) => every part in parts { is_allowed(part) }
+    :compare(left, comparison, right) => right is :value(value) and can_ask(left, comparison, value)
+    :one_of(operand, values) => not values.is_empty()
+      and every value in values { can_ask(operand, :equal, value) }
+    :is_null(_) | :exists(_, _) => false
+  }
+}
+
+spec fn can_ask(operand: Operand, comparison: Comparison, value: Value) -> Bool {
+  operand is :field(name)
+    and name.levels_up == 0
+    and Attribute.from_name(name.text) is some(attribute)
+    and suits(attribute, comparison, value)
+}
+
+spec fn suits(attribute: Attribute, comparison: Comparison, value: Value) -> Bool {
+  match attribute {
+    :pressure_psi | :voltage_v | :temperature_f => comparison is :equal | :less | :at_most
+        | :greater | :at_least
+      and value is :int(_) | :decimal(_)
+    :medium | :area => comparison is :equal | :contains | :starts_with | :like and value is :text(_)
+    :energy => comparison is :equal
+      and value is :text(text)
+      and Energy.from_name(point.label(text)) is not none
+  }
+}
+
+// The two have the same comparisons, of the same attributes, joined in the same way.
+spec fn says_the_same(written: Filter, kept: Filter) -> Bool {
+  match written {
+    :all_of(parts) => kept is :all_of(others) and all_say_the_same(parts, others)
+    :any_of(parts) => kept is :any_of(others) and all_say_the_same(parts, others)
+    :none_of(parts) => kept is :none_of(others) and all_say_the_same(parts, others)
+    :compare(left, comparison, right) => kept
+        is :compare(kept_left, kept_comparison, :value(kept_value))
+      and identical(kept_left, left)
+      and kept_comparison == comparison
+      and right is :value(value)
+      and is_respelled(value, kept_value, comparison)
+    :one_of(operand, values) => kept is :one_of(kept_operand, others)
+      and identical(kept_operand, operand)
+      and others.size == values.size
+      and every at, value in values { is_respelled(value, others[at], :equal) }
+    :is_null(_) | :exists(_, _) => false
+  }
+}
+
+spec fn all_say_the_same(written: [Filter], kept: [Filter]) -> Bool {
+  kept.size == written.size and every at, part in written { says_the_same(part, kept[at]) }
+}
+
+// A number keeps its value. A text loses its case, and a whole one loses the space around it too.
+spec fn is_respelled(written: Value, kept: Value, comparison: Comparison) -> Bool {
+  match written {
+    :int(whole) => kept is :decimal(number) and number == decimal.Unbounded.of_int(whole)
+    :decimal(_) => identical(kept, written)
+    :text(text) => kept is :text(spelled)
+      and spelled == if comparison == :equal { point.label(text) } else { point.fold_case(text) }
+    else => false
+  }
+}
+
 // Fails with a 400 that says what's wrong. It refuses whatever couldn't be decided for a point that
 // has all of its attributes, so a missing attribute is the only reason that a rule is undecided.
 pub fn parse(text: Str) -> Condition {
+  claim if filters.parse(text) returns written { succeeds == is_allowed(written) }
+  claim if succeeds {
+    result.text == text
+      and filters.parse(text) returns written
+      and says_the_same(written, result.filter)
+  }
+
   filter = checked(filters.parse(text))
   attributes = Attribute.all.filter(attribute => mentions(filter, attribute))
   Condition { text, filter, attributes }
@@ -52,7 +125,10 @@ fn mentions(filter: Filter, attribute: Attribute) -> Bool {
 
 // Returns the filter with its texts spelled as a point's are. `filters.parse` limits the depth.
 fn checked(filter: Filter) -> Filter {
-  claim if succeeds { names_only_attributes(result) }
+  claim succeeds == is_allowed(filter)
+  claim if succeeds {
+    names_only_attributes(result) and says_the_same(filter, result)
+  }
 
   match filter {
     :all_of(parts) => :all_of(all_checked(parts))
@@ -75,6 +151,8 @@ fn checked(filter: Filter) -> Filter {
 }
 
 fn all_checked(parts: [Filter]) -> List<Filter> {
+  claim succeeds == every part in parts { is_allowed(part) }
+  claim if succeeds { all_say_the_same(parts, result) }
   claim if succeeds {
     every part in result { names_only_attributes(part) }
   }
@@ -89,6 +167,9 @@ fn attribute_in(operand: Operand) -> Attribute {
 }
 
 fn checked_value(attribute: Attribute, comparison: Comparison, value: Value) -> Value {
+  claim succeeds == suits(attribute, comparison, value)
+  claim if succeeds { is_respelled(value, result, comparison) }
+
   match attribute {
     :pressure_psi | :voltage_v | :temperature_f => {
       if comparison is :contains | :starts_with | :like or value is not :int(_) | :decimal(_) {

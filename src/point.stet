@@ -51,10 +51,24 @@ pub spec fn Point.lacks(self, attribute: Attribute) -> Bool {
   }
 }
 
+spec fn has_text(values: Record, name: Str, text: Str) -> Bool {
+  values.get(name) is some(:text(found)) and found == text
+}
+
+spec fn has_number(values: Record, name: Str, measure: Measure) -> Bool {
+  values.get(name) is some(:decimal(found)) and found == decimal.Unbounded.of(measure)
+}
+
 // What a condition is tested against. A missing attribute is left out, and is never a null. A
 // comparison with a null would be false, where it has to be undecided.
 pub fn Point.values(self) -> Record {
   claim every attribute: Attribute { result.has(attribute.name) == not @lacks(attribute) }
+  claim if @energy is some(energy) { has_text(result, "energy", energy.name) }
+  claim if @pressure_psi is some(psi) { has_number(result, "pressure_psi", psi) }
+  claim if @voltage_v is some(volts) { has_number(result, "voltage_v", volts) }
+  claim if @temperature_f is some(degrees) { has_number(result, "temperature_f", degrees) }
+  claim if @medium is some(medium) { has_text(result, "medium", medium) }
+  claim if @area is some(area) { has_text(result, "area", area) }
 
   var values = Record()
   for attribute in Attribute.all {
