@@ -1,4 +1,7 @@
+import json
+import random
 import server/row_ids { Id }
+import ./plain { Clause, Facts }
 import ./point { Point }
 
 fn pump() -> Point {
@@ -88,4 +91,46 @@ test "a refusal lists every attribute, or every energy type" {
 test "a condition knows which attributes it names" {
   condition = parse(`not (area = "yard" or voltage_v in (1)) and energy = "other"`)
   expect condition.attributes == [:energy, :voltage_v, :area]
+}
+
+fn expect_plain_answers(clause: Clause, points: [Facts]) {
+  parsed = parse(clause.written())
+  expect parsed.attributes.map(attribute => attribute.name)
+    == plain.attributes.filter(name => clause.names(name))
+  for facts in points {
+    point = json.decode<Point>("\{\"id\":1,{facts.members("P", is_careless: false)}}")
+    expect parsed.matches(point.values()) == clause.answer(facts)
+  }
+}
+
+test "every operator on every attribute gives the plain version's answer" {
+  var rng = random.new(1)
+  points = List.filled_by(80, _ => plain.draw_facts(edit rng))
+  for clause in plain.comparisons_of(each(plain.attributes)) {
+    expect_plain_answers(clause, points)
+  }
+}
+
+test "a nested condition gives the plain version's answer" (seed: u64) {
+  var rng = random.new(seed)
+  points = List.filled_by(12, _ => plain.draw_facts(edit rng))
+  for depth in 1..=4 {
+    expect_plain_answers(plain.draw_clause(edit rng, depth), points)
+  }
+}
+
+// The library that evaluates a condition gives up at some depth, and would then call it undecided.
+test "however deep a condition is, it's either refused or decided" {
+  (opening, closing, flips) = each(
+    ("not ", "", true),
+    ("not(", ")", true),
+    ("(", ")", false),
+    ("not(false or ", ")", true),
+    ("(true and(false or ", "))", false),
+  )
+  for depth in 1..=250 {
+    text = opening.repeat(depth) + "voltage_v != 0" + closing.repeat(depth)
+    if depth > 49 and complaint(text) != "accepted" { continue }
+    expect of_pump(text) == not (flips and depth % 2 == 1)
+  }
 }

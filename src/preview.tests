@@ -1,6 +1,7 @@
 import random
 import server/scenarios { Reply, TestClient }
 import ./helpers { new_lead, new_point, post_rule, put_rule, with_server }
+import ./plain { Clause, Facts }
 
 with scenarios
 
@@ -114,6 +115,48 @@ test "the database's answer is the one that a submission gets, for every kind of
     var rng = random.new(1)
     for i in 0..120 {
       expect_same_as_judging(lead, points, random_condition(edit rng, 1 + i % 3))
+    }
+  })
+}
+
+// Returns the points' facts. The first is tagged P0.
+fn add_drawn_points(lead: TestClient, edit rng: random.Rng) -> List<Facts> {
+  points = List.filled_by(40, _ => plain.draw_facts(edit rng))
+  for at, facts in points {
+    _ = new_point(lead, "\{{facts.members("P{at}", is_careless: true)}}")
+  }
+
+  points
+}
+
+fn expect_plain_preview(lead: TestClient, points: [Facts], clause: Clause) {
+  var covered = List<Text>(), open = List<Text>()
+  for at, facts in points {
+    match clause.answer(facts) {
+      some(true) => covered.push("P{at}")
+      some(false) => {}
+      none => open.push("P{at}")
+    }
+  }
+
+  shown = try_condition(lead, clause.written())
+  expect tags(shown, "covered") == covered and shown.int_at("covered.count") == covered.size
+  expect tags(shown, "undecided") == open and shown.int_at("undecided.count") == open.size
+}
+
+test "a preview gives the plain version's answer, for every operator on every attribute" {
+  set_time_limit(120s)
+  with_server(() => {
+    lead = new_lead()
+    at = each(0..plain.attributes.size)
+    var rng = random.new(u64(at))
+    points = add_drawn_points(lead, edit rng)
+    for clause in plain.comparisons_of(plain.attributes[at]) {
+      expect_plain_preview(lead, points, clause)
+    }
+
+    for i in 0..20 {
+      expect_plain_preview(lead, points, plain.draw_clause(edit rng, 1 + i % 4))
     }
   })
 }

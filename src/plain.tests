@@ -1,0 +1,211 @@
+// A slow, obvious version of points and conditions, written from README.md. It uses none of the
+// service's code, nor the library that parses and evaluates conditions.
+import json
+import random { Rng }
+import unicode
+
+pub const attributes: [Str] = [
+  "energy", "pressure_psi", "voltage_v", "temperature_f", "medium", "area",
+]
+
+const gauges: [Str] = ["pressure_psi", "voltage_v", "temperature_f"]
+const labels: [Str] = ["medium", "area"]
+
+// Numbers are in thousandths. There are few values, so that conditions often land right on one.
+const readings: [Int] = [-14_500, 0, 900_000, 2_999_990, 3_000_000, 3_000_010]
+const thresholds: [Int] = [-14_500, -1000, 0, 2_999_990, 3_000_000, 3_000_005]
+
+const energies: [Str] = [
+  "electrical", "mechanical", "hydraulic", "pneumatic", "chemical", "thermal", "other",
+]
+
+const words: [Str] = ["éthane", "oil", "iso 5% oil", "oil_2"]
+const fragments: [Str] = ["é", "oil", " oil", "%", "_", "%oil", "_thane", "%5_ o%"]
+
+// ## Points
+
+// The attributes that are known, by name.
+pub data Facts { numbers: Map<Text, Int> = Map(), texts: Map<Text, Text> = Map() }
+
+pub fn Facts.knows(self, attribute: Str) -> Bool {
+  @numbers.has(attribute) or @texts.has(attribute)
+}
+
+// Each attribute is missing one time in `missing_one_in`.
+pub fn draw_facts(edit rng: Rng, missing_one_in: Int = 4) -> Facts {
+  var facts = Facts {}
+  for attribute in attributes {
+    if rng.below(missing_one_in) == 0 { continue }
+    if gauges.has(attribute) {
+      reading = readings[rng.below(readings.size)]
+      facts.numbers[attribute] = if attribute == "voltage_v" { reading.abs() } else { reading }
+    } else {
+      choices = if attribute == "energy" { energies } else { words }
+      facts.texts[attribute] = choices[rng.below(choices.size)]
+    }
+  }
+
+  facts
+}
+
+// The members of a JSON object, as the registry shows them or as a careless lead types them.
+pub fn Facts.members(self, tag: Str, is_careless: Bool) -> Text {
+  var members = "\"tag\":{json.quote(tag)}"
+  for name, number in @numbers { members.add(",\"{name}\":{number_text(number)}") }
+  for name, text in @texts {
+    typed = if is_careless and name != "energy" { " {unicode.upper(text)} " } else { copy text }
+    members.add(",\"{name}\":{json.quote(typed)}")
+  }
+
+  members
+}
+
+// As in 3000, -14.5 and 3000.005.
+fn number_text(thousandths: Int) -> Text {
+  var digits = "{thousandths.abs() / 1000}.{(thousandths.abs() % 1000).zero_pad(3)}"
+  while digits.ends_with("0") { _ = digits.pop() }
+  "{if thousandths < 0 { "-" } else { "" }}{digits.trim_suffix(".")}"
+}
+
+// ## Conditions
+
+// A comparison has an attribute, an operator as it's written, and the values on its right.
+pub type Clause =
+  | constant(Bool)
+  | of_number(Text, Text, List<Int>)
+  | of_text(Text, Text, List<Text>)
+  | negation(Clause)
+  | both(Clause, Clause)
+  | either(Clause, Clause)
+
+// The attribute with every operator that it has, and with several values for each.
+pub fn comparisons_of(attribute: Str) -> List<Clause> {
+  var all = List<Clause>()
+  if gauges.has(attribute) {
+    for operator in ["=", "!=", "<", "<=", ">", ">="] {
+      for threshold in thresholds { all.push(:of_number(attribute, operator, [threshold])) }
+    }
+
+    for operator in ["in", "not in"] {
+      all.push(:of_number(attribute, operator, [3_000_000]))
+      all.push(:of_number(attribute, operator, [0, 3_000_005, 2_999_990]))
+    }
+
+    return all
+  }
+
+  choices = if attribute == "energy" { energies } else { words }
+  for word in choices {
+    for operator in ["=", "!="] { all.push(:of_text(attribute, operator, [word])) }
+    for operator in ["in", "not in"] { all.push(:of_text(attribute, operator, [choices[1], word])) }
+  }
+
+  if labels.has(attribute) {
+    for operator in ["contains", "starts_with", "like", "not like"] {
+      for fragment in fragments { all.push(:of_text(attribute, operator, [fragment])) }
+    }
+  }
+
+  all
+}
+
+pub fn draw_clause(edit rng: Rng, depth: Int) -> Clause {
+  if depth == 0 {
+    if rng.below(12) == 0 { return :constant(rng.below(2) == 0) }
+    choices = comparisons_of(attributes[rng.below(attributes.size)])
+    return choices[rng.below(choices.size)]
+  }
+
+  (deep, other) = (draw_clause(edit rng, depth - 1), draw_clause(edit rng, rng.below(depth)))
+  (left, right) = if rng.below(2) == 0 { (deep, other) } else { (other, deep) }
+  match rng.below(5) {
+    0 => :negation(left)
+    1 | 2 => :both(left, right)
+    else => :either(left, right)
+  }
+}
+
+// It has only the parentheses that it needs, and its texts are in capitals.
+pub fn Clause.written(self) -> Text {
+  match self {
+    :constant(answer) => "{answer}"
+    :of_number(attribute, operator, numbers) =>
+      comparison_text(attribute, operator, numbers.map(number_text))
+    :of_text(attribute, operator, texts) =>
+      comparison_text(attribute, operator, texts.map(text => "\"{unicode.upper(text)}\""))
+    :negation(inner) => "not {inner.bracketed_if(inner is :both(_, _) | :either(_, _))}"
+    :both(left, right) =>
+      "{left.bracketed_if(left is :either(_, _))} and {right.bracketed_if(right is :either(_, _))}"
+    :either(left, right) => "{left.written()} or {right.written()}"
+  }
+}
+
+fn Clause.bracketed_if(self, is_needed: Bool) -> Text {
+  if is_needed { "({@written()})" } else { @written() }
+}
+
+fn comparison_text(attribute: Str, operator: Str, values: [Text]) -> Text {
+  right = if operator is "in" | "not in" { "({values.join(", ")})" } else { copy values[0] }
+  "{attribute} {operator} {right}"
+}
+
+pub fn Clause.names(self, attribute: Str) -> Bool {
+  match self {
+    :constant(_) => false
+    :of_number(named, _, _) | :of_text(named, _, _) => named == attribute
+    :negation(inner) => inner.names(attribute)
+    :both(left, right) | :either(left, right) => left.names(attribute) or right.names(attribute)
+  }
+}
+
+// Returns none if it can't be decided.
+pub fn Clause.answer(self, facts: Facts) -> Bool? {
+  match self {
+    :constant(answer) => answer
+    :of_number(attribute, operator, numbers) =>
+      number_fits(try facts.numbers.get(attribute), operator, numbers)
+    :of_text(attribute, operator, texts) =>
+      text_fits(try facts.texts.get(attribute), operator, texts)
+    :negation(inner) => not try inner.answer(facts)
+    :both(left, right) => joined(left.answer(facts), right.answer(facts), settled_by: false)
+    :either(left, right) => joined(left.answer(facts), right.answer(facts), settled_by: true)
+  }
+}
+
+fn joined(left: Bool?, right: Bool?, settled_by: Bool) -> Bool? {
+  if left == settled_by or right == settled_by { return settled_by }
+  if left is none or right is none { none } else { not settled_by }
+}
+
+fn number_fits(number: Int, operator: Str, values: [Int]) -> Bool {
+  match operator {
+    "=" | "in" => values.has(number)
+    "!=" | "not in" => not values.has(number)
+    "<" => number < values[0]
+    "<=" => number <= values[0]
+    ">" => number > values[0]
+    ">=" => number >= values[0]
+    else => panic("a number has no other operator")
+  }
+}
+
+fn text_fits(text: Str, operator: Str, values: [Text]) -> Bool {
+  match operator {
+    "=" | "in" => values.any(value => value == text)
+    "!=" | "not in" => values.all(value => value != text)
+    "contains" => text.contains(values[0])
+    "starts_with" => text.starts_with(values[0])
+    "like" => is_like(text.char_list(), values[0].char_list())
+    "not like" => not is_like(text.char_list(), values[0].char_list())
+    else => panic("a text has no other operator")
+  }
+}
+
+fn is_like(text: [Char], pattern: [Char]) -> Bool {
+  first = pattern.first() else return text.is_empty()
+  if first == '%' {
+    return is_like(text, pattern[1..]) or (not text.is_empty() and is_like(text[1..], pattern))
+  }
+
+  not text.is_empty() and (first == '_' or first == text[0]) and is_like(text[1..], pattern[1..])
+}
