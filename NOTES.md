@@ -6,6 +6,7 @@
 3. **Who may change the registry?** Only safety leads, since a planner who could lower a point's pressure could get round a rule.
 4. **Which procedures are open?** For the nightly recheck, those that are approved and haven't been closed. A draft or a returned procedure has no approval to lose, and is judged when it's submitted.
 5. **Which units and energy types?** Pressure is in psi, voltage in volts and temperature in °F. The energy types are a fixed list, so that a misspelling can't hide a point from a rule.
+6. **What if a saved condition can't be read?** That takes a later build with a stricter parser, or a rule that's written straight to the database. The rule might cover any point, so it's undecided for all of them, with nothing `missing`, and is logged. Until a lead changes or retires it, submissions are returned, and the recheck flags every open procedure. Would you rather that the recheck left those approved?
 
 ## What must always hold
 1. A procedure is approved only if every point's method ranks at or above the strictest rule that matches that point. Otherwise each shortfall is named.

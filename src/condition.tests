@@ -83,6 +83,21 @@ test "a comparison that can't mean what was intended is refused" {
   expect complaint(text) != "accepted"
 }
 
+// Plants may have saved any of these, so a later parser has to go on reading them in the same way.
+test "unusual ways to write a condition keep their meaning" {
+  (text, answer) = each(
+    (`energy='hydraulic'`, true),
+    ("`voltage_v` = 24", true),
+    ("\tpressure_psi>=3e3\r\nand\ntemperature_f<-0.0 ", true),
+    ("pressure_psi < 99999999999999999999999", true),
+    (`area != "the \"old\" yard\\"`, true),
+    (`medium not contains "oil" or medium not starts_with "min"`, false),
+    (`medium = "" or medium like ""`, false),
+    ("not not ((false))", false),
+  )
+  expect of_pump(text) == answer
+}
+
 test "a refusal lists every attribute, or every energy type" {
   expect Attribute.all.all(attribute => complaint("x = 1").contains(attribute.name))
   expect Energy.all.all(energy => complaint("energy = 1").contains(energy.name))

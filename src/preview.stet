@@ -28,6 +28,14 @@ pub fn of_condition(edit tx: Tx, wanted: Condition, cursors: Cursors = Cursors {
   }
 }
 
+// For a saved rule whose condition can't be read.
+pub fn all_undecided(edit tx: Tx, cursors: Cursors) -> Preview {
+  Preview {
+    covered: points_where(edit tx, filters.no_rows(), cursors.covered_after),
+    undecided: points_where(edit tx, filters.everything(), cursors.undecided_after),
+  }
+}
+
 // In SQL a missing attribute is a null, and db_query takes a comparison with one to be false. So it
 // would say that `not pressure_psi > 3000` covers a point with no pressure. This returns a filter
 // for the points where `filter` is known to be `answer`, whatever their missing attributes are.

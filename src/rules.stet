@@ -59,11 +59,22 @@ fn versions_in_force() -> sql.Rows<RuleVersions> { latest_versions().where("not 
 // ## Reading
 
 pub fn in_force(edit tx: Tx) -> List<Rule> {
-  tx.all<Version>("select * from {versions_in_force()} order by rule_id").map(saved => Rule {
-    citation: Citation { id: saved.id, version: saved.version, name: saved.name },
-    condition: saved.parsed_condition(),
-    method: saved.method,
-  })
+  found = tx.all<Version>("select * from {versions_in_force()} order by rule_id")
+    .map(saved => Rule {
+      citation: Citation { id: saved.id, version: saved.version, name: saved.name },
+      condition: saved.parsed_condition(),
+      method: saved.method,
+    })
+
+  for rule in found {
+    if rule.condition is none {
+      tx.log_after_commit(
+        "the condition of rule {rule.citation.id} can't be read, so nothing is approved"
+      )
+    }
+  }
+
+  found
 }
 
 fn list_rules(_: SignedIn<Text>, paging: owned.Wanted<100>) -> Page<Version> {
@@ -166,10 +177,12 @@ fn preview_condition(_: SignedIn<Text>, edit tx: Tx, trial: Trial, cursors: Curs
 
 // A retired rule covers nothing.
 fn Version.preview(self, edit tx: Tx, cursors: Cursors) -> Preview {
-  covers = if @is_retired { condition.parse("false") } else { @parsed_condition() }
-  preview.of_condition(edit tx, covers, cursors)
+  covers = if @is_retired { some(condition.parse("false")) } else { @parsed_condition() }
+  readable = covers else return preview.all_undecided(edit tx, cursors)
+  preview.of_condition(edit tx, readable, cursors)
 }
 
-fn Version.parsed_condition(self) -> Condition {
-  condition.parse(@condition) catch _ { panic("a condition is parsed before it's saved") }
+// It was parsed before it was saved, but that may have been by an earlier build.
+fn Version.parsed_condition(self) -> Condition? {
+  condition.parse(@condition) catch _ { return none }
 }

@@ -1,6 +1,9 @@
 import tasks
-import server/scenarios
-import ./helpers { database_accepts, new_lead, new_member, post_rule, put_rule, with_server }
+import server/scenarios { checkpoint }
+import ./helpers {
+  approved_procedure, database_accepts, high_pressure, new_lead, new_member, new_procedure,
+  post_rule, put_rule, set_up_plant, skip, strictest, with_server,
+}
 
 with scenarios
 
@@ -76,5 +79,37 @@ test "the database refuses to alter or delete a version" {
     expect database_accepts("update rule set created_at = now()")
     expect not database_accepts("update rule_version set method = 'single_valve'")
     expect not database_accepts("delete from rule_version")
+  })
+}
+
+test "a saved condition that can't be read holds up approvals, by name, until a lead mends it" {
+  with_server(() => {
+    (lead, planner) = set_up_plant()
+    earlier = approved_procedure(planner, 1, strictest)
+    expect database_accepts("""
+      insert into rule_version (rule_id, version, name, condition, method, is_retired, saved_by)
+      select 1, 2, 'From an earlier build', 'flow_gpm > 10', method, false, saved_by
+      from rule_version
+      """)
+
+    since = checkpoint()
+    path = new_procedure(planner, [(1, strictest)])
+    returned = planner.post("{path}/submit", "")
+    expect returned.text_at("outcome") == "returned"
+    expect returned.json_at("undecided")
+      == `[{"point_id":1,"tag":"HV-101","missing":[],`
+        + `"rules":[{"id":1,"version":2,"name":"From an earlier build"}]}]`
+    expect since.was_logged("the condition of rule 1 can't be read")
+
+    shown = lead.get("/rules/1/preview")
+    expect shown.int_at("covered.count") == 0 and shown.int_at("undecided.count") == 1
+    skip(17h)
+    expect lead.get(earlier).text_at("status") == "flagged"
+
+    expect put_rule(lead, 1, 2, high_pressure, strictest, is_retired: each(false, true)).status()
+      == 200
+    for waiting in [path, earlier] {
+      expect planner.post("{waiting}/submit", "").text_at("outcome") == "approved"
+    }
   })
 }

@@ -1,4 +1,5 @@
 // Judges a procedure's steps by a set of rules.
+import filters { Record }
 import json { Json }
 import sql { Row }
 import server/row_ids { Id }
@@ -10,7 +11,11 @@ import ./point { Attribute, Point }
 // One version of one rule.
 pub data Citation is Json { id: Id<Rules>, version: Int, name: Text }
 
-pub data Rule { citation: Citation, condition: Condition, method: Method }
+// `condition` is none if what was saved can't be read any more. Such a rule might cover any point.
+pub data Rule { citation: Citation, condition: Condition?, method: Method }
+
+fn Rule.matches(self, point_values: Record) -> Bool? { (try @condition).matches(point_values) }
+
 pub data Step is Json, Row { point: Point, method: Method }
 
 // `rules` are the matching rules that ask for more than was chosen, and `required` is the most that
@@ -43,12 +48,17 @@ pub type Verdict {
 pub fn Verdict.is_approval(self) -> Bool { @shortfalls.is_empty() and @undecided.is_empty() }
 
 spec fn falls_short(step: Step, rule: Rule) -> Bool {
-  rule.condition.matches(step.point.values()) == some(true)
+  rule.condition is some(wording)
+    and wording.matches(step.point.values()) == some(true)
     and step.method.rank() < rule.method.rank()
 }
 
 spec fn cannot_decide(step: Step, rule: Rule) -> Bool {
-  rule.condition.matches(step.point.values()) is none
+  rule.condition is not some(wording) or wording.matches(step.point.values()) is none
+}
+
+spec fn asks_about(rule: Rule, attribute: Attribute) -> Bool {
+  rule.condition is some(wording) and wording.attributes.has(attribute)
 }
 
 // A planner who does what's demanded meets every matching rule, and isn't asked for more than one
@@ -79,9 +89,8 @@ spec fn is_truly_undecided(found: Undecided, step: Step, rules: [Rule]) -> Bool 
     })
     and every attribute: Attribute {
       found.missing.has(attribute)
-        == (step.point.lacks(attribute) and any rule in rules {
-          cannot_decide(step, rule) and rule.condition.attributes.has(attribute)
-        })
+        == (step.point.lacks(attribute)
+          and any rule in rules { cannot_decide(step, rule) and asks_about(rule, attribute) })
     }
 }
 
@@ -186,12 +195,11 @@ fn examine(step: Step, rules: [Rule]) -> Finding {
     }
 
     invariant every attribute: Attribute {
-      needed.has(attribute) == any seen in rules[..at] {
-        cannot_decide(step, seen) and seen.condition.attributes.has(attribute)
-      }
+      needed.has(attribute)
+        == any seen in rules[..at] { cannot_decide(step, seen) and asks_about(seen, attribute) }
     }
 
-    match rule.condition.matches(values) {
+    match rule.matches(values) {
       some(true) if rule.method.rank() > step.method.rank() => {
         unmet.push(rule.citation)
         if rule.method.rank() > required.rank() { required = rule.method }
@@ -199,7 +207,7 @@ fn examine(step: Step, rules: [Rule]) -> Finding {
       some(_) => {}
       none => {
         open.push(rule.citation)
-        for attribute in rule.condition.attributes { needed.push_unique(attribute) }
+        add_attributes(edit needed, rule)
       }
     }
   }
@@ -218,6 +226,15 @@ fn examine(step: Step, rules: [Rule]) -> Finding {
       Undecided { point_id, tag, missing, rules: open }
     },
   }
+}
+
+fn add_attributes(edit needed: List<Attribute>, rule: Rule) {
+  claim every attribute: Attribute {
+    needed.has(attribute) == ((old needed).has(attribute) or asks_about(rule, attribute))
+  }
+
+  wording = rule.condition else return
+  for attribute in wording.attributes { needed.push_unique(attribute) }
 }
 
 // A lenient rule can't cancel a strict one. Whatever is refused stays refused, when more rules are
