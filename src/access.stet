@@ -24,6 +24,12 @@ pub table Role.rank(self) -> Int {
   :admin       => 10
 }
 
+claim every a: Role, b: Role {
+  if a.rank() == b.rank() { a == b }
+}
+
+expect Role.all.map(role => role.rank()) == [0, 1, 2, 10]
+
 pub fn role_with_rank(rank: Int) -> Role {
   Role.all.first_where(role => role.rank() == rank) else panic("only a Role's rank is ever saved")
 }
@@ -45,6 +51,9 @@ pub SafetyLead is verbs.Caller<Text> {
   checks = roles_other_than(:safety_lead)
 
   fn admit(take by: SignedIn<Text>, _given: (), edit _tx: verbs.NoDatabase) -> SafetyLead {
+    claim succeeds == (by.role == Role.safety_lead.rank())
+    claim if succeeds { result.id == by.id }
+
     check_role(by, :safety_lead)
     SafetyLead { id: by.id }
   }
@@ -56,6 +65,9 @@ pub Planner is verbs.Caller<Text> {
   checks = roles_other_than(:planner)
 
   fn admit(take by: SignedIn<Text>, _given: (), edit _tx: verbs.NoDatabase) -> Planner {
+    claim succeeds == (by.role == Role.planner.rank())
+    claim if succeeds { result.id == by.id }
+
     check_role(by, :planner)
     Planner { id: by.id }
   }

@@ -53,58 +53,106 @@ Findings is Json { is_saved = true }
 data Stored is Row { summary: Summary, findings: json.AsText<Findings> }
 data Judgement is Json { summary: format.Flat<Summary>, findings: format.Flat<Findings> }
 
+// These are the verdict on this procedure's steps, under the rules in force, as they were both read
+// in this call. Nothing has been added to it or left out.
+spec fn is_as_found(procedure_id: Int, findings: Findings) -> Bool {
+  any steps_of(_, read_id) returned steps {
+    read_id == procedure_id and any rules.in_force(_) returned in_force {
+      is_copy_of(findings, verdict.judge(steps, in_force))
+    }
+  }
+}
+
+spec fn is_copy_of(findings: Findings, judged: Verdict) -> Bool {
+  identical(findings.shortfalls, judged.shortfalls)
+    and identical(findings.undecided, judged.undecided)
+    and identical(findings.steps, judged.steps)
+    and identical(findings.judged_by, judged.judged_by)
+}
+
+spec fn finds_nothing(findings: Findings) -> Bool {
+  findings.shortfalls.is_empty() and findings.undecided.is_empty()
+}
+
 fn submit(planner: Planner, edit tx: Tx, id: Int) -> Judgement {
+  claim before steps_of(_, _) { procedures.lock_unless_closed(id: id) returned _ }
+  claim before record(_, procedure_id, findings, outcome, submitted_by) {
+    procedure_id == id
+      and is_as_found(id, findings)
+      and outcome != :flagged
+      and submitted_by == some(planner.id)
+  }
+
+  claim if succeeds { last record returned saved and identical(result, saved) }
+
   if procedures.lock_unless_closed(planner, edit tx, id) == :approved {
     fail error.conflict("the procedure is approved already", code: "approved")
   }
 
   judged = judge_now(edit tx, id)
   outcome: Outcome = if judged.is_approval() { :approved } else { :returned }
-  record(edit tx, id, judged, outcome, submitted_by: copy planner.id)
+  record(edit tx, id, findings_of(judged), outcome, submitted_by: copy planner.id)
 }
 
 // A flag is a new judgement, so the approval stays on record. Only a planner's submission lifts it.
-pub fn flag_unless_compliant(edit tx: Tx, procedure_id: Int) {
-  claim before record(_, _, _, outcome, _) { outcome == :flagged }
+pub fn flag_unless_compliant(edit tx: Tx, id: Int) {
+  claim before record(_, procedure_id, findings, outcome, _) {
+    procedure_id == id and is_as_found(id, findings) and outcome == :flagged
+  }
 
-  judged = judge_now(edit tx, procedure_id)
+  // It's only left alone if it would be approved now.
+  claim if succeeds {
+    record returned _ or any steps_of(_, read_id) returned steps {
+      read_id == id
+        and any rules.in_force(_) returned in_force { verdict.judge(steps, in_force).is_approval() }
+    }
+  }
+
+  judged = judge_now(edit tx, id)
   if not judged.is_approval() {
-    _ = record(edit tx, procedure_id, judged, :flagged, submitted_by: none)
-    tx.log_after_commit("procedure {procedure_id} no longer complies, and is flagged")
+    _ = record(edit tx, id, findings_of(judged), :flagged, submitted_by: none)
+    tx.log_after_commit("procedure {id} no longer complies, and is flagged")
   }
 }
 
 // Judges a procedure by the registry and the rules as this transaction sees them.
 fn judge_now(edit tx: Tx, procedure_id: Int) -> Verdict {
-  steps = tx.all<Step>("""
+  steps = steps_of(edit tx, procedure_id)
+  verdict.judge(steps, rules.in_force(edit tx))
+}
+
+fn steps_of(edit tx: Tx, procedure_id: Int) -> List<Step> {
+  tx.all<Step>("""
     select point.*, step.method
     from {access.steps()} join {access.points()} on point.id = step.point_id
     where step.procedure_id = {procedure_id} order by step.position
     """)
+}
 
-  verdict.judge(steps, rules.in_force(edit tx))
+fn findings_of(take judged: Verdict) -> Findings {
+  Findings {
+    shortfalls: judged.shortfalls,
+    undecided: judged.undecided,
+    steps: judged.steps,
+    judged_by: judged.judged_by,
+  }
 }
 
 // This is the only way that a procedure becomes approved.
 fn record(
   edit tx: Tx,
   procedure_id: Int,
-  judged: Verdict,
+  take findings: Findings,
   outcome: Outcome,
   submitted_by: Text?,
 ) -> Judgement {
-  proved require (outcome == :approved) == judged.is_approval()
+  proved require (outcome == :approved) == finds_nothing(findings)
+  claim if succeeds { identical(result.findings.value, findings) }
 
-  findings = json.AsText(Findings {
-    shortfalls: judged.shortfalls,
-    undecided: judged.undecided,
-    steps: judged.steps,
-    judged_by: judged.judged_by,
-  })
-
+  saved = json.AsText(findings)
   summary = row.required(tx.execute_one<Summary>("""
     insert into {access.judgements_to_record()} (procedure_id, outcome, submitted_by, findings)
-    values ({procedure_id}, {outcome}, {submitted_by}, {findings})
+    values ({procedure_id}, {outcome}, {submitted_by}, {saved})
     returning id, procedure_id, outcome, submitted_by, judged_at
     """))
 
@@ -113,7 +161,7 @@ fn record(
     where id = {procedure_id}
     """)
 
-  Judgement { summary: format.Flat(summary), findings: format.Flat(findings.value) }
+  Judgement { summary: format.Flat(summary), findings: format.Flat(saved.value) }
 }
 
 fn list_judgements(

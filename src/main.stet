@@ -23,6 +23,14 @@ import ./recheck
 import ./registry
 import ./rules
 
+// The claims on these two say what's recorded, and there's no other way to record a judgement.
+claim never uses judgements.record except [judgements.submit, judgements.flag_unless_compliant]
+claim never uses access.judgements_to_record except [judgements.record]
+claim never uses access.procedures_to_judge except [judgements.record]
+
+// This takes a condition that has been checked.
+claim never uses access.rule_versions_to_write except [rules.save_version]
+
 fn add_routes(edit router: http.Router<Text>, plant_zone: Zone) {
   accounts.add_routes(edit router)
   registry.add_routes(edit router)

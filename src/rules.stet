@@ -58,14 +58,24 @@ fn versions_in_force() -> sql.Rows<RuleVersions> { latest_versions().where("not 
 
 // ## Reading
 
-pub fn in_force(edit tx: Tx) -> List<Rule> {
-  found = tx.all<Version>("select * from {versions_in_force()} order by rule_id")
-    .map(saved => Rule {
-      citation: Citation { id: saved.id, version: saved.version, name: saved.name },
-      condition: saved.parsed_condition(),
-      method: saved.method,
-    })
+// The rule demands this version's method, where this version's condition says, and cites it.
+spec fn is_rule_of(rule: Rule, saved: Version) -> Bool {
+  rule.citation.id == saved.id
+    and rule.citation.version == saved.version
+    and rule.citation.name == saved.name
+    and rule.method == saved.method
+    and identical(rule.condition, saved.parsed_condition())
+}
 
+pub fn in_force(edit tx: Tx) -> List<Rule> {
+  // No version that the query finds is left out.
+  claim if succeeds {
+    any Tx.all<Version>(_, _) returned versions {
+      result.size == versions.size and every at, saved in versions { is_rule_of(result[at], saved) }
+    }
+  }
+
+  found = tx.all<Version>("select * from {versions_in_force()} order by rule_id").map(as_rule)
   for rule in found {
     if rule.condition is none {
       tx.log_after_commit(
@@ -75,6 +85,14 @@ pub fn in_force(edit tx: Tx) -> List<Rule> {
   }
 
   found
+}
+
+fn as_rule(saved: Version) -> Rule {
+  Rule {
+    citation: Citation { id: saved.id, version: saved.version, name: saved.name },
+    condition: saved.parsed_condition(),
+    method: saved.method,
+  }
 }
 
 fn list_rules(_: SignedIn<Text>, paging: owned.Wanted<100>) -> Page<Version> {
@@ -184,5 +202,8 @@ fn Version.preview(self, edit tx: Tx, cursors: Cursors) -> Preview {
 
 // It was parsed before it was saved, but that may have been by an earlier build.
 fn Version.parsed_condition(self) -> Condition? {
+  claim if result is some(parsed) { parsed.text == @condition }
+  claim if condition.parse(@condition) returns parsed { identical(result, some(parsed)) }
+
   condition.parse(@condition) catch _ { return none }
 }
