@@ -1,0 +1,255 @@
+// Runs days of random work on the real server and on a plain model of the spec, and compares them.
+// This is what checks the statements that read a procedure's steps and the rules in force.
+import json { Json }
+import random { Rng }
+import server/scenarios { Reply, TestClient, kill, start }
+import ./helpers { new_lead, new_planner, plan, post_rule, put_rule, skip, with_server }
+import ./plain { Clause, Facts }
+
+with scenarios
+
+// From the weakest. The model keeps a method as its place in this list.
+const methods: [Str] = [
+  "single_valve", "double_block", "double_block_and_bleed", "double_block_and_bleed_spool_removed",
+]
+
+data Cited is Json { id: Int, version: Int, name: Text }
+data Short is Json { point_id: Int, tag: Text, chosen: Text, required: Text, rules: List<Cited> }
+data Open is Json { point_id: Int, tag: Text, missing: List<Text>, rules: List<Cited> }
+
+data ModelPoint { tag: Text, facts: Facts, shown: Text }
+data ModelRule { latest: Cited, clause: Clause, method: Int, is_retired: Bool }
+data ModelStep { point_id: Int, method: Int }
+data ModelProcedure { steps: List<ModelStep>, status: Text, judgements: Int = 0 }
+
+data Findings { shortfalls: List<Short> = [], undecided: List<Open> = [] }
+
+fn Findings.is_empty(self) -> Bool { @shortfalls.is_empty() and @undecided.is_empty() }
+
+// A point's, a rule's or a procedure's id is one more than its place in its list.
+type Plant {
+  lead: TestClient,
+  planner: TestClient,
+  rng: Rng,
+  points: List<ModelPoint> = [],
+  rules: List<ModelRule> = [],
+  procedures: List<ModelProcedure> = [],
+  records: List<(Text, Text)> = [],  // Each judgement's path, and what it said at first.
+  seen: Set<Text> = Set(),           // The kinds of judgement that have come up.
+}
+
+// ## The spec
+
+fn Plant.in_force(self) -> List<ModelRule> { @rules.filter(rule => not rule.is_retired) }
+
+fn Plant.findings(self, steps: [ModelStep]) -> Findings {
+  var found = Findings {}
+  for step in steps {
+    point = @points[step.point_id - 1]
+    matching = @in_force().filter(rule => rule.clause.answer(point.facts) == true)
+    required = matching.map(rule => rule.method).max() else 0
+    if step.method < required {
+      found.shortfalls.push(Short {
+        point_id: step.point_id,
+        tag: point.tag,
+        chosen: methods[step.method],
+        required: methods[required],
+        rules: matching.filter(rule => rule.method > step.method).map(rule => copy rule.latest),
+      })
+    }
+
+    open = @in_force().filter(rule => rule.clause.answer(point.facts) is none)
+    if not open.is_empty() {
+      missing = plain.attributes.filter(
+        name => not point.facts.knows(name) and open.any(rule => rule.clause.names(name))
+      )
+      found.undecided.push(Open {
+        point_id: step.point_id,
+        tag: point.tag,
+        missing: missing.sorted().map(name => "{name}"),
+        rules: open.map(rule => copy rule.latest),
+      })
+    }
+  }
+
+  found
+}
+
+fn Plant.expect_judgement(edit self, reply: Reply, at: Int, outcome: Str) {
+  steps = copy @procedures[at].steps
+  found = @findings(steps)
+  expect reply.int_at("procedure_id") == at + 1 and reply.text_at("outcome") == outcome
+  expect reply.json_at("shortfalls") == json.encode(found.shortfalls)
+  expect reply.json_at("judged_by") == json.encode(@in_force().map(rule => copy rule.latest))
+
+  var undecided = json.decode<List<Open>>(reply.json_at("undecided"))
+  for edit entry in undecided { entry.missing.sort() }
+  expect undecided == found.undecided
+
+  expect reply.int_at("steps.size") == steps.size
+  for position, step in steps {
+    expect reply.json_at("steps.{position}.point") == @points[step.point_id - 1].shown
+    expect reply.text_at("steps.{position}.method") == methods[step.method]
+  }
+
+  @procedures[at].status = outcome
+  @procedures[at].judgements += 1
+  @records.push(("/judgements/{reply.int_at("id")}", copy reply.body))
+  @seen.add(outcome)
+  if not found.shortfalls.is_empty() { @seen.add("shortfall") }
+  if not found.undecided.is_empty() { @seen.add("undecided") }
+}
+
+// ## What people do
+
+fn Plant.save_point(edit self, at: Int) {
+  facts = plain.draw_facts(edit @rng, missing_one_in: 5)
+  tag = "P{at}-{@rng.below(100)}"
+  entry = "\{{facts.members(tag, is_careless: true)}}"
+  is_new = at == @points.size
+  reply = if is_new { @lead.post("/points", entry) } else { @lead.put("/points/{at + 1}", entry) }
+  expect reply.int_at("id") == at + 1
+  point = ModelPoint { tag, facts, shown: reply.body }
+  if is_new { @points.push(point) } else { @points[at] = point }
+}
+
+fn Plant.save_rule(edit self, at: Int) {
+  depth = @rng.below(3)
+  (clause, method) = (plain.draw_clause(edit @rng, depth), @rng.below(methods.size))
+  if at == @rules.size {
+    name = "Rule {at + 1}"
+    expect post_rule(@lead, clause.written(), methods[method], name).int_at("id") == at + 1
+    @rules.push(ModelRule {
+      latest: Cited { id: at + 1, version: 1, name },
+      clause,
+      method,
+      is_retired: false,
+    })
+
+    return
+  }
+
+  (version, is_retired) = (@rules[at].latest.version, @rng.below(3) == 0)
+  expect put_rule(@lead, at + 1, version, clause.written(), methods[method], is_retired).status()
+    == 200
+  latest = Cited { id: at + 1, version: version + 1, name: "A changed rule" }
+  @rules[at] = ModelRule { latest, clause, method, is_retired }
+}
+
+// Half of the time, the planner chooses just what the rules demand.
+fn Plant.draw_steps(edit self) -> List<ModelStep> {
+  var ids = List.filled_by(@points.size, at => at + 1), steps = List<ModelStep>()
+  @rng.shuffle(edit ids)
+  for point_id in ids.first_items(1 + @rng.below(3)) {
+    steps.push(ModelStep { point_id, method: @rng.below(methods.size) })
+  }
+
+  if @rng.below(2) == 0 {
+    for edit step in steps {
+      while not @findings([step]).shortfalls.is_empty() { step.method += 1 }
+    }
+  }
+
+  steps
+}
+
+fn Plant.save_procedure(edit self, at: Int) {
+  steps = @draw_steps()
+  body = plan(steps.map(step => (step.point_id, methods[step.method])))
+  if at == @procedures.size {
+    expect @planner.post("/procedures", body).int_at("id") == at + 1
+    @procedures.push(ModelProcedure { steps, status: "draft" })
+  } else if @procedures[at].status == "closed" {
+    expect @planner.put("/procedures/{at + 1}", body).status() == 409
+  } else {
+    expect @planner.put("/procedures/{at + 1}", body).status() == 200
+    @procedures[at] = ModelProcedure { ..@procedures[at], steps, status: "draft" }
+  }
+}
+
+fn Plant.submit(edit self, at: Int) {
+  reply = @planner.post("/procedures/{at + 1}/submit", "")
+  if @procedures[at].status is "approved" | "closed" {
+    expect reply.status() == 409
+  } else {
+    is_approved = @findings(@procedures[at].steps).is_empty()
+    @expect_judgement(reply, at, if is_approved { "approved" } else { "returned" })
+  }
+}
+
+fn Plant.close(edit self, at: Int) {
+  status = @planner.post("/procedures/{at + 1}/close", "").status()
+  expect status == if @procedures[at].status == "closed" { 409 } else { 200 }
+  @procedures[at].status = "closed"
+}
+
+fn Plant.act(edit self) {
+  procedure = @rng.below(@procedures.size)
+  match @rng.below(20) {
+    0..=2 => @save_point(@rng.below(@points.size + 1))
+    3..=7 => @save_rule(@rng.below(@rules.size + 1))
+    8..=11 => @submit(procedure)
+    12..=14 => {
+      @save_procedure(@procedures.size)
+      @submit(@procedures.size - 1)
+    }
+    15..=17 => @save_procedure(procedure)
+    18 => @close(procedure)
+    else => {
+      kill()
+      start([])
+    }
+  }
+}
+
+fn Plant.expect_same_procedures(self) {
+  listed = @lead.get("/procedures")
+  expect listed.int_at("items.size") == @procedures.size
+  for at, procedure in @procedures {
+    expect listed.text_at("items.{at}.status") == procedure.status
+  }
+}
+
+fn Plant.pass_the_night(edit self) {
+  skip(24h)
+  for at in 0..@procedures.size {
+    if @procedures[at].status == "approved" and not @findings(@procedures[at].steps).is_empty() {
+      id = @lead.get("/procedures/{at + 1}").int_at("judgement_id")
+      @expect_judgement(@lead.get("/judgements/{id}"), at, "flagged")
+    }
+  }
+}
+
+// Returns the kinds of judgement that came up.
+fn work_for_four_days(seed: u64) -> Set<Text> {
+  var plant = Plant { lead: new_lead(), planner: new_planner(), rng: random.new(seed) }
+  for at in 0..4 { plant.save_point(at) }
+  plant.save_procedure(0)
+  for _ in 0..4 {
+    for _ in 0..15 { plant.act() }
+    plant.expect_same_procedures()
+    plant.pass_the_night()
+    plant.expect_same_procedures()
+  }
+
+  for (path, body) in plant.records { expect plant.lead.get(path).body == body }
+  for at, procedure in plant.procedures {
+    expect plant.lead.get("/procedures/{at + 1}/judgements").int_at("items.size")
+      == procedure.judgements
+  }
+
+  plant.seen
+}
+
+test "the server agrees with a plain model, on days that have every kind of judgement" {
+  set_time_limit(120s)
+  with_server(() => {
+    seen = work_for_four_days(each(1, 2, 3))
+    expect seen.keys().sorted() == ["approved", "flagged", "returned", "shortfall", "undecided"]
+  })
+}
+
+test "the server agrees with a plain model, on any days" (seed: u64) {
+  set_time_limit(120s)
+  with_server(() => { _ = work_for_four_days(seed) })
+}
