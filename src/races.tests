@@ -1,0 +1,207 @@
+// A simulation of a whole server only has time for about ten orders of its tasks. So here the
+// database is slowed, and each race is run over and over with a different head start, so that one
+// request begins between each two of the other's statements.
+import sim
+import tasks
+import time
+import server/scenarios { Reply, TestClient, becomes_true, move_clock, set_peer, wait }
+import server/test_db
+import ./helpers {
+  approved_procedure, database_accepts, high_pressure, new_member, new_procedure, plan, post_rule,
+  put_rule, set_up_plant, strictest, with_server,
+}
+
+with scenarios
+
+const enough: Str = "double_block_and_bleed"
+const round_trip = 10ms
+
+// It's longer than any request here takes by itself, so the head starts span every overlap.
+const longest_start = round_trip * 35
+
+// `round` runs the race with the head start that it's given, and returns whether the first request
+// won.
+fn with_every_head_start(round: fn(Duration) -> Bool) {
+  set_peer("sql", :slow(round_trip))
+  sim.set_max_delay(round_trip / 10)
+  wins =
+    simulate(only: [], () => List.filled_by(71, step => round(round_trip * step - longest_start)))
+  expect wins.has(true) and wins.has(false)
+}
+
+// If the head start is negative, `second` has it.
+fn race(
+  head_start: Duration,
+  first: concurrent fn() -> Reply,
+  second: concurrent fn() -> Reply,
+) -> (Reply, Reply) {
+  tasks.all(() => send_ahead_by(head_start, first), () => send_ahead_by(0s - head_start, second))
+}
+
+fn send_ahead_by(head_start: Duration, request: fn() -> Reply) -> Reply {
+  if head_start < 0s { wait(0s - head_start) }
+  began = Clock.monotonic()
+  reply = request()
+  if head_start == longest_start { expect Clock.monotonic() - began < longest_start }
+  reply
+}
+
+test "wherever an edit falls in a submission, the weaker steps aren't approved" {
+  set_time_limit(120s)
+  with_server(() => {
+    (_, planner) = set_up_plant()
+    with_every_head_start(head_start => {
+      path = new_procedure(planner, [(1, enough)])
+      (judged, edited) = race(
+        head_start,
+        () => planner.post("{path}/submit", ""),
+        () => planner.put(path, plan([(1, "single_valve")])),
+      )
+      expect edited.status() == 200
+      was_first = judged.text_at("steps.0.method") == enough
+      expect judged.text_at("outcome") == if was_first { "approved" } else { "returned" }
+      shown = planner.get(path)
+      expect shown.text_at("status") == if was_first { "draft" } else { "returned" }
+      expect shown.text_at("steps.0.method") == "single_valve"
+      was_first
+    })
+  })
+}
+
+test "wherever a rule's change falls in a submission, the version that's cited decided it" {
+  set_time_limit(120s)
+  with_server(() => {
+    (lead, planner) = set_up_plant()
+    with_every_head_start(head_start => {
+      lenient = lead.get("/rules/1").int_at("version")
+      path = new_procedure(planner, [(1, enough)])
+      (judged, changed) = race(
+        head_start,
+        () => planner.post("{path}/submit", ""),
+        () => put_rule(lead, 1, lenient, high_pressure, strictest),
+      )
+      expect changed.status() == 200 and judged.int_at("judged_by.size") == 1
+      was_first = judged.text_at("outcome") == "approved"
+      expect judged.int_at("judged_by.0.version") == if was_first { lenient } else { lenient + 1 }
+      expect put_rule(lead, 1, lenient + 1, high_pressure, enough).status() == 200
+      was_first
+    })
+  })
+}
+
+test "wherever one lead's change falls in another's, just one is saved" {
+  set_time_limit(120s)
+  with_server(() => {
+    (lena, _) = set_up_plant()
+    lou = new_member("lou", "safety_lead")
+    with_every_head_start(head_start => {
+      version = lena.get("/rules/1").int_at("version")
+      (first, second) = race(
+        head_start,
+        () => put_rule(lena, 1, version, "true", enough),
+        () => put_rule(lou, 1, version, "false", enough),
+      )
+      was_first = first.status() == 200
+      (saved, refused) = if was_first { (first, second) } else { (second, first) }
+      expect saved.status() == 200 and refused.text_at("code") == "stale_version"
+      latest = lena.get("/rules/1")
+      expect latest.int_at("version") == version + 1
+      expect latest.text_at("condition") == if was_first { "true" } else { "false" }
+      was_first
+    })
+  })
+}
+
+test "wherever a second submission or a closing falls in a submission, it's approved at most once" {
+  set_time_limit(120s)
+  with_server(() => {
+    (_, planner) = set_up_plant()
+    action = each("submit", "close")
+    with_every_head_start(head_start => {
+      path = new_procedure(planner, [(1, enough)])
+      (first, second) = race(
+        head_start,
+        () => planner.post("{path}/submit", ""),
+        () => planner.post("{path}/{action}", ""),
+      )
+      was_first = first.status() == 200
+      is_closing = action == "close"
+      status = if is_closing { "closed" } else { "approved" }
+      if not was_first { expect first.text_at("code") == status }
+      expect second.status() == if was_first and not is_closing { 409 } else { 200 }
+      expect planner.get(path).text_at("status") == status
+      expect planner.get("{path}/judgements").int_at("items.size")
+        == if was_first or not is_closing { 1 } else { 0 }
+      was_first
+    })
+  })
+}
+
+test "wherever an edit or a closing falls in a recheck, the planner's change stands" {
+  set_time_limit(120s)
+  with_server(() => {
+    (lead, planner) = set_up_plant()
+    paths = List.filled_by(60, _ => approved_procedure(planner, 1, enough))
+    expect put_rule(lead, 1, 1, high_pressure, strictest).status() == 200
+    is_closing = each(false, true)
+    set_peer("sql", :slow(round_trip))
+
+    // The recheck looks for work every half second, and the waits span that.
+    var flags = 0
+    for at, path in paths {
+      expect database_accepts("update procedure set recheck_at = now() where id = {at + 1}")
+      wait(round_trip * at)
+      changed = if is_closing {
+        planner.post("{path}/close", "")
+      } else {
+        planner.put(path, plan([(1, "single_valve")]))
+      }
+
+      expect changed.status() == 200
+      expect becomes_true(
+        10s,
+        () => test_db.rows("select id from procedure where recheck_at is not null").is_empty(),
+      )
+      expect planner.get(path).text_at("status") == if is_closing { "closed" } else { "draft" }
+      judgements = planner.get("{path}/judgements")
+      if judgements.int_at("items.size") != 1 {
+        expect judgements.int_at("items.size") == 2
+        flag = planner.get("/judgements/{judgements.int_at("items.1.id")}")
+        expect flag.text_at("outcome") == "flagged" and flag.text_at("steps.0.method") == enough
+        flags += 1
+      }
+    }
+
+    expect 0 < flags < paths.size
+  })
+}
+
+// It could be judged by the old rule, and yet be approved too late for the recheck to find it.
+test "a submission that's held up past a rule's change and the night's recheck doesn't slip by both" {
+  set_time_limit(120s)
+  with_server(() => {
+    (lead, planner) = set_up_plant()
+    path = new_procedure(planner, [(1, enough)])
+    move_clock(16h + 59m)
+    wait((time.parse("2027-03-02T01:59:58Z") else panic("that's a time")) - Clock.now())
+    set_peer("sql", :slow(round_trip))
+    held_after = round_trip * each(1..=20)
+    (judged, changed) = tasks.all(
+      () => planner.post("{path}/submit", ""),
+      () => {
+        wait(held_after)
+
+        // This holds up the submission's next statement, if it still has one.
+        set_peer("sql", :slow(8s), optional: true)
+        wait(round_trip * 3 / 2)
+        set_peer("sql", :ok)
+        put_rule(lead, 1, 1, high_pressure, strictest)
+      },
+    )
+
+    expect judged.status() == 200 and changed.status() == 200
+    wait(30s)
+    expect planner.get(path).text_at("status")
+      == if judged.text_at("outcome") == "approved" { "flagged" } else { "returned" }
+  })
+}
