@@ -1,5 +1,8 @@
-import server/scenarios
-import ./helpers { post_account, logged_in, new_member, try_login, with_server }
+import server/scenarios { checkpoint, count_writes_containing }
+import ./helpers {
+  logged_in, new_member, new_procedure, post_account, post_rule, set_up_plant, try_login,
+  with_server,
+}
 
 with scenarios
 
@@ -57,5 +60,77 @@ test "logging out ends a session, and a new password ends them all" {
     expect third.post("/logout", "").status() == 401
     expect try_login("ann", "password of ann").status() == 401
     expect try_login("ann", "a better password").status() == 200
+  })
+}
+
+test "a session loses its rights as soon as its account changes role" {
+  with_server(() => {
+    (lead, planner) = set_up_plant()
+    path = new_procedure(planner, [(1, "double_block_and_bleed")])
+    admin = logged_in("admin")
+    for (name, role) in [("lena", "planner"), ("paul", "safety_lead")] {
+      id = try_login(name, "password of {name}").text_at("id")
+      expect admin.put("/accounts/{id}", `{"is_disabled":false,"role":"` + role + `"}`).status()
+        == 204
+    }
+
+    expect post_rule(lead, "true", "single_valve").status() == 403
+    expect planner.post("{path}/submit", "").status() == 403
+    expect post_rule(logged_in("paul"), "true", "single_valve").status() == 201
+    expect logged_in("lena").post("{path}/submit", "").status() == 200
+  })
+}
+
+test "an admin can't take another role, or change another admin" {
+  with_server(() => {
+    admin = logged_in("admin")
+    own_id = try_login("admin", "password of admin").text_at("id")
+    other_id = post_account(admin, "ada", "admin").text_at("id")
+    before = admin.get("/accounts").body
+    lead_access = `{"role":"safety_lead","is_disabled":false}`
+    expect admin.put("/accounts/{own_id}", lead_access).status() == 403
+    expect admin.put("/accounts/{other_id}", lead_access).status() == 403
+    expect admin.put("/accounts/{other_id}", `{"role":"admin","is_disabled":true}`).status() == 403
+    expect admin.get("/accounts").body == before
+  })
+}
+
+test "no password or token is saved or logged, and no reply has a password or its hash" {
+  with_server(() => {
+    since = checkpoint()
+    admin = logged_in("admin")
+    added = post_account(admin, "annika", "crew")
+    login = try_login("annika", "password of annika")
+    annika = logged_in("annika")
+    replies = [
+      added,
+      login,
+      post_account(admin, "annika", "crew"),
+      try_login("annika", "a mistyped password"),
+      try_login("nobody", "password of annika"),
+      annika.put(
+        "/password",
+        `{"old_password":"a mistyped password","new_password":"a better password"}`,
+      ),
+      admin.get("/accounts"),
+      annika.get("/accounts/{added.text_at("id")}"),
+      annika.put(
+        "/password",
+        `{"old_password":"password of annika","new_password":"a better password"}`,
+      ),
+    ]
+
+    expect replies.map(reply => reply.status()) == [201, 200, 409, 401, 401, 403, 200, 200, 200]
+    expect count_writes_containing("annika") > 0  // so a password would be found too
+    passwords: List<Str> = ["password of annika", "a mistyped password", "a better password"]
+    for secret in passwords.map(password => "{password}") + [login.text_at("token")] {
+      expect count_writes_containing(secret) == 0 and since.places_reached(secret).is_empty()
+    }
+
+    hash_prefix: Str = "$argon2"
+    expect count_writes_containing(hash_prefix) > 0
+    for secret in passwords + [hash_prefix] {
+      expect not replies.any(reply => reply.contains(secret))
+    }
   })
 }
