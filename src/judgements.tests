@@ -1,5 +1,5 @@
 import tasks
-import server/scenarios { kill, start }
+import server/scenarios { kill, start, wait }
 import ./helpers {
   database_accepts, high_pressure, new_member, new_point, new_procedure, plan, post_rule, put_rule,
   set_up_plant, with_server,
@@ -160,5 +160,25 @@ test "the database refuses to alter an approval, or to let it cover other steps"
 
     _ = planner.put(path, plan([(1, "double_block")]))  // Now nothing refers to its judgement.
     expect not database_accepts("delete from judgement where id = 2")
+  })
+}
+
+test "whatever fails during a submission, sending it again leaves one whole judgement" {
+  set_time_limit(120s)
+  with_server(() => {
+    (lead, planner) = set_up_plant()
+    path = new_procedure(planner, [(1, "double_block_and_bleed")])
+    retrying = planner.with_header("idempotency-key", "k")
+    first =
+      simulate(only: [:crash, :lost_request, :lost_reply], () => retrying.post("{path}/submit", ""))
+
+    // Until Postgres ends a transaction whose connection went silent, a repeat is told to wait.
+    wait(max_judging_time * 2)
+    again = retrying.post("{path}/submit", "")
+    expect again.text_at("outcome") == "approved"
+    if first.end is :status(200) { expect again.body == first.body }
+    expect lead.get("{path}/judgements").int_at("items.size") == 1
+    expect lead.get(path).text_at("status") == "approved"
+    expect lead.get("/judgements/{lead.get(path).int_at("judgement_id")}").body == again.body
   })
 }

@@ -1,6 +1,6 @@
 // A scene begins at 09:00 UTC, so the first night's recheck is 17 hours later.
 import tasks
-import server/scenarios { TestClient, becomes_true, kill, start, wait }
+import server/scenarios { TestClient, becomes_true, kill, move_clock, start, wait }
 import server/test_db
 import ./helpers {
   approved_procedure, high_pressure, new_point, new_procedure, plan, post_rule, put_rule,
@@ -119,5 +119,33 @@ test "a procedure that's closed or edited while it waits for its recheck isn't f
     wait(30s)
     expect status_of(lead, closed) == "closed" and status_of(lead, edited) == "draft"
     expect test_db.rows("select id from procedure where recheck_at is not null").is_empty()
+  })
+}
+
+test "the recheck still runs on the night when the clocks change" {
+  // These zones change on the scene's first night. The first has no 02:00 then.
+  with_server_in(each("CST6CDT,M3.1.2,M11.1.0", "CST6CDT,M10.1.0,M3.1.2"), () => {
+    (lead, planner) = set_up_plant()
+    path = approved_procedure(planner, 1, "double_block_and_bleed")
+    _ = put_rule(lead, 1, 1, high_pressure, strictest)
+    skip(21h)
+    expect status_of(lead, path) == "approved"
+    skip(2h)
+    expect status_of(lead, path) == "flagged"
+  })
+}
+
+test "whatever fails during the recheck, the procedure is flagged once" {
+  set_time_limit(120s)
+  with_server(() => {
+    (lead, planner) = set_up_plant()
+    path = approved_procedure(planner, 1, "double_block_and_bleed")
+    _ = put_rule(lead, 1, 1, high_pressure, strictest)
+    move_clock(16h + 59m + 45s)
+    wait(12s)
+    expect status_of(lead, path) == "approved"
+    simulate(only: [:crash, :lost_request, :lost_reply], () => wait(4s))
+    expect becomes_true(15m, () => status_of(lead, path) == "flagged")
+    expect lead.get("{path}/judgements").int_at("items.size") == 2
   })
 }
