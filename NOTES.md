@@ -16,6 +16,8 @@
 5. Only safety leads change rules, and only planners submit.
 6. A preview shows just the points that a submission would find the rule to match.
 7. An approved procedure that no longer complies is flagged by the next morning, and one that's been edited is no longer approved.
+8. An approval covers only the steps that were judged, and can't be brought back once a flag or a return has followed it.
+9. A condition that could once be saved stays readable, with the same meaning.
 
 ## Other rules
 - A rule is decided whenever the attributes that a point does have settle it. `energy = "hydraulic" and pressure_psi > 3000` doesn't match an electrical point that has no pressure, but `pressure_psi > 3000` alone is undecided for it.

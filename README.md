@@ -60,13 +60,36 @@ Lists other than accounts come 100 at a time, so pass a reply's `next` as `after
 - **Limits:** 500 rules in force, 1,000 bytes in a condition and 200 steps in a procedure. An ordinary submission takes milliseconds. At all three limits it can take ten seconds, and holds up one of the server's cores.
 
 ## How we know that it's right
-**Proved,** for whatever steps and rules are judged:
-- They're approved exactly when every rule is decided for every point, and no matching rule ranks above that point's method. No judgement is recorded as an approval otherwise.
+**Proved, of a verdict,** for whatever steps and rules are judged:
+- They're approved exactly when every rule is decided for every point, and no matching rule ranks above that point's method. The methods rank in the order that's listed above.
 - Each shortfall and each undecided rule is named with its point, and the method that's demanded is that of the strictest matching rule.
+- All that's named is so. A shortfall has its point's own tag and chosen method, and cites only rules that match and ask for more. An undecided entry cites only undecided rules, and lists as `missing` the attributes that the point lacks, of those found in their conditions.
 - Adding rules or points, or reordering them, never turns a refusal into an approval.
 - The verdict cites every rule version that it was given.
-- The judgement that a recheck records is always a flag.
 
-**Checked at run time:** a condition is refused unless it names only attributes that points have, and it's proved that this check lets no other name through. The database refuses to alter or delete a rule's version or a judgement, to mark a procedure approved without an approval of its own, or to change its steps while it's approved.
+**Proved, of a condition,** once the `filters` library has parsed its text:
+- It's accepted exactly when it compares attributes that points have with values that suit them. The check itself runs whenever a condition is parsed.
+- What's tested against a point has the comparisons that were parsed, joined in the same way. Only the spelling of its values changes.
+- It's given each of the point's known attributes under that attribute's name, and no value for a missing one.
 
-**Only tested:** whether a condition matches a point; that the procedure's own steps and the rules in force are what's judged and saved; that previews agree with submissions; who may call each route; the nightly schedule; and races, retries and crashes. test/largest.py runs the built server at its limits, and slow/ has the same with the slowest rules.
+**Proved, of a submission and a recheck:**
+- What's handed on to be saved is the whole verdict on the steps that were read for that procedure, under every rule version that was read in the same call. It's an approval exactly when it has no shortfall and no undecided rule.
+- A recheck only ever records a flag, and one that finishes without a flag found that the procedure would be approved now.
+- The routes that change rules and points admit exactly the safety leads, and those that write and submit procedures admit exactly the planners, by the role that signing in found. The compiler checks that only a submission or a recheck records a judgement.
+
+**Where the proofs stop.** They can't see what a SQL statement does. So it's only tested that the queries find the procedure's own steps and the rules in force, and that the insert saves what it's given. It's also only tested how a text is parsed, whether a condition matches a point, which attributes are found in it, and how case is folded and numbers are converted. The proofs say nothing of a call that panics.
+
+**Checked by the database,** at every commit, whichever program sends it:
+- A rule's version or a judgement can't be altered or deleted, and an approval can't have a shortfall or an undecided rule.
+- An approved, returned or flagged procedure has its own latest judgement, with that outcome, and exactly the points and methods that the judgement lists.
+- Steps change only in a draft, and a closed procedure stays closed.
+
+It doesn't evaluate rules, so it can't tell a forged judgement from a real one.
+
+**Only tested:**
+- Matching and previews, against a plain version that shares no code with them (src/plain.tests), for each kind of comparison on every attribute.
+- The whole server, against a model of the spec over days of random work (src/model.tests). That compares each judgement with the model's, and reads it back at the end.
+- Races between submissions, edits, closings, rule changes and the recheck, each at many offsets (src/races.tests). These are on one copy of the server, and two copies are never run together.
+- Submissions and rechecks under crashes and lost messages, and the nightly schedule.
+- Signing in, who may call each route, and that no password is saved, logged or sent back.
+- The limits: test/largest.py runs the built server at them, and slow/ has the same with the slowest rules.
