@@ -74,10 +74,10 @@ Lists other than accounts come 100 at a time, so pass a reply's `next` as `after
 
 **Proved, of a submission and a recheck:**
 - What's handed on to be saved is the whole verdict on the steps that were read for that procedure, under every rule version that was read in the same call. It's an approval exactly when it has no shortfall and no undecided rule.
-- A recheck only ever records a flag, and one that finishes without a flag found that the procedure would be approved now.
+- A recheck only ever records a flag. Once it has judged a procedure, it leaves that unflagged only if it would be approved now.
 - The routes that change rules and points admit exactly the safety leads, and those that write and submit procedures admit exactly the planners, by the role that signing in found. The compiler checks that only a submission or a recheck records a judgement.
 
-**Where the proofs stop.** They can't see what a SQL statement does. So it's only tested that the queries find the procedure's own steps and the rules in force, and that the insert saves what it's given. It's also only tested how a text is parsed, whether a condition matches a point, which attributes are found in it, and how case is folded and numbers are converted. The proofs say nothing of a call that panics.
+**Where the proofs stop.** They can't see what a SQL statement does. So it's only tested that the queries find the procedure's own steps, the rules in force and the procedures to recheck, and that the insert saves what it's given. It's also only tested how a text is parsed, whether a condition matches a point, which attributes are found in it, and how case is folded and numbers are converted. The proofs say nothing of a call that panics.
 
 **Checked by the database,** at every commit, whichever program sends it:
 - A rule's version or a judgement can't be altered or deleted, and an approval can't have a shortfall or an undecided rule.

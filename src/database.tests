@@ -63,3 +63,15 @@ test "a closed procedure can't be opened again, or retitled" {
     expect not database_accepts("update procedure set judgement_id = null")
   })
 }
+
+test "no table's history can be wiped out in one go" {
+  with_server(() => {
+    (lead, planner) = set_up_plant()
+    path = approved_procedure(planner, 1, "double_block_and_bleed")
+    before = [lead.get(path).body, lead.get("/judgements/1").body, lead.get("/rules").body]
+    expect not database_accepts("truncate rule_version")
+    expect not database_accepts("truncate step")
+    expect not database_accepts("truncate judgement cascade")
+    expect [lead.get(path).body, lead.get("/judgements/1").body, lead.get("/rules").body] == before
+  })
+}
