@@ -182,3 +182,16 @@ test "whatever fails during a submission, sending it again leaves one whole judg
     expect lead.get("/judgements/{lead.get(path).int_at("judgement_id")}").body == again.body
   })
 }
+
+test "a rule holds for a point whose medium was pasted in with a character that doesn't show" {
+  with_server(() => {
+    (lead, planner) = (helpers.new_lead(), helpers.new_planner())
+    _ = post_rule(lead, `medium = "crude oil"`, "double_block_and_bleed")
+    pasted: [Str] = ["crude\u{a0}oil", "crude  oil", "\u{feff}crude oil", "crude oil\u{200b}"]
+    for at, medium in pasted {
+      id = new_point(lead, json.object().put("tag", "P{at}").put("medium", medium).finish())
+      judged = planner.post("{new_procedure(planner, [(id, "single_valve")])}/submit", "")
+      expect judged.text_at("outcome") == "returned"
+    }
+  })
+}

@@ -46,6 +46,14 @@ test "two points can't share a tag" {
   })
 }
 
+test "a tag can't be added again with a character that doesn't show" {
+  with_server(() => {
+    lead = new_lead()
+    _ = new_point(lead, `{"tag":"HV-101"}`)
+    expect lead.post("/points", `{"tag":"\ufeffHV-101"}`).status() == 400
+  })
+}
+
 test "an entry that could hide a point from a rule is refused" {
   with_server(() => {
     lead = new_lead()
