@@ -36,6 +36,17 @@ test "texts match whatever their case" {
   expect of_pump(`medium contains "oil "`) == false
 }
 
+test "a condition's text means what it looks like, whatever it was pasted in with" {
+  gaps = plain.spaces.flat_map(space => ["{space}", " {space}"])
+    + plain.unseen.flat_map(c => ["{c} ", " {c} "])
+  comparison =
+    each(`= "l@oil"`, `in ("l@oil")`, `contains "l@o"`, `starts_with "l@"`, `like "%@o%"`)
+  point_values = Point { ..pump(), medium: "l oil" }.values()
+  for gap in gaps {
+    expect parse("medium " + comparison.replace("@", gap)).matches(point_values) == true
+  }
+}
+
 test "a condition is undecided only if a missing attribute could change the answer" {
   unmeasured = Point { ..pump(), pressure_psi: none }.values()
   expect parse(`energy = "hydraulic" and pressure_psi > 3000`).matches(unmeasured) is none
@@ -113,7 +124,7 @@ fn expect_plain_answers(clause: Clause, points: [Facts]) {
   expect parsed.attributes.map(attribute => attribute.name)
     == plain.attributes.filter(name => clause.names(name))
   for facts in points {
-    point = json.decode<Point>("\{\"id\":1,{facts.members("P", is_careless: false)}}")
+    point = json.decode<Point>("\{\"id\":1,{facts.members("P")}}")
     expect parsed.matches(point.values()) == clause.answer(facts)
   }
 }

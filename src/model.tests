@@ -105,7 +105,7 @@ fn Plant.expect_judgement(edit self, reply: Reply, at: Int, outcome: Str) {
 fn Plant.save_point(edit self, at: Int) {
   facts = plain.draw_facts(edit @rng, missing_one_in: 5)
   tag = "P{at}-{@rng.below(100)}"
-  entry = "\{{facts.members(tag, is_careless: true)}}"
+  entry = "\{{facts.careless(edit @rng).members(tag)}}"
   is_new = at == @points.size
   reply = if is_new { @lead.post("/points", entry) } else { @lead.put("/points/{at + 1}", entry) }
   expect reply.int_at("id") == at + 1

@@ -22,6 +22,43 @@ const energies: [Str] = [
 const words: [Str] = ["éthane", "oil", "iso 5% oil", "oil_2"]
 const fragments: [Str] = ["é", "oil", " oil", "%", "_", "%oil", "_thane", "%5_ o%"]
 
+// ## Texts
+
+fn chars_with(property: Str) -> List<Char> {
+  ranges = unicode.property_ranges(property) else panic("Unicode has this property")
+  var chars = List<Char>()
+  for range in ranges.chunks(2) {
+    for code in range[0]..=range[1] {
+      chars.push(Char.of(u32(code)) else panic("no surrogate has this property"))
+    }
+  }
+
+  chars
+}
+
+// Every character that shows as a gap.
+pub const spaces: List<Char> = chars_with("White_Space")
+
+// Every character that doesn't show at all, apart from NUL, which is refused.
+pub const unseen: List<Char> = chars_with("Default_Ignorable_Code_Point")
+  + chars_with("Control").filter(c => c != '\u{0}' and not spaces.has(c))
+
+// Returns a text that reads the same, as it might come out of a spreadsheet or a web page.
+fn pasted(edit rng: Rng, text: Str) -> Text {
+  var typed = ""
+  for c in text.chars {
+    if rng.below(8) == 0 { typed.push_char(unseen[rng.below(unseen.size)]) }
+    if c != ' ' {
+      typed.push_char(c)
+      continue
+    }
+
+    for _ in 0..=rng.below(2) { typed.push_char(spaces[rng.below(spaces.size)]) }
+  }
+
+  typed
+}
+
 // ## Points
 
 // The attributes that are known, by name.
@@ -48,16 +85,24 @@ pub fn draw_facts(edit rng: Rng, missing_one_in: Int = 4) -> Facts {
   facts
 }
 
-// The members of a JSON object, as the registry shows them or as a careless lead types them.
-pub fn Facts.members(self, tag: Str, is_careless: Bool) -> Text {
+// The members of a JSON object, as the registry shows them.
+pub fn Facts.members(self, tag: Str) -> Text {
   var members = "\"tag\":{json.quote(tag)}"
   for name, number in @numbers { members.add(",\"{name}\":{number_text(number)}") }
+  for name, text in @texts { members.add(",\"{name}\":{json.quote(text)}") }
+  members
+}
+
+// The same facts, as a careless lead enters them.
+pub fn Facts.careless(self, edit rng: Rng) -> Facts {
+  var typed = copy self
   for name, text in @texts {
-    typed = if is_careless and name != "energy" { " {unicode.upper(text)} " } else { copy text }
-    members.add(",\"{name}\":{json.quote(typed)}")
+    if labels.has(name) {
+      typed.texts[name] = pasted(edit rng, " {unicode.upper(text)} ")
+    }
   }
 
-  members
+  typed
 }
 
 // As in 3000, -14.5 and 3000.005.

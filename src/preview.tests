@@ -123,7 +123,7 @@ test "the database's answer is the one that a submission gets, for every kind of
 fn add_drawn_points(lead: TestClient, edit rng: random.Rng) -> List<Facts> {
   points = List.filled_by(40, _ => plain.draw_facts(edit rng))
   for at, facts in points {
-    _ = new_point(lead, "\{{facts.members("P{at}", is_careless: true)}}")
+    _ = new_point(lead, "\{{facts.careless(edit rng).members("P{at}")}}")
   }
 
   points

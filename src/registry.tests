@@ -1,5 +1,8 @@
+import json
+import random
 import server/scenarios { anonymous }
 import ./helpers { new_lead, new_member, new_point, with_server }
+import ./plain
 
 with scenarios
 
@@ -51,6 +54,27 @@ test "a tag can't be added again with a character that doesn't show" {
     lead = new_lead()
     _ = new_point(lead, `{"tag":"HV-101"}`)
     expect lead.post("/points", `{"tag":"\ufeffHV-101"}`).status() == 400
+  })
+}
+
+test "no tag can pass for another, and no attribute that looks blank counts as known" (seed: u64) {
+  with_server(() => {
+    lead = new_lead()
+    _ = new_point(lead, `{"tag":"VANNE É1"}`)
+    var rng = random.new(seed)
+    for _ in 0..10 {
+      unseen = plain.unseen[rng.below(plain.unseen.size)]
+      space = plain.spaces[rng.below(plain.spaces.size)]
+      for tag in ["VANNE {unseen}É1", "VANNE {space}É1", "VANNE{space}É1", "VANNE E\u{301}1"] {
+        status = lead.post("/points", json.object().put("tag", tag).finish()).status()
+        expect status == if tag == "VANNE É1" { 409 } else { 400 }
+      }
+
+      for attribute in ["medium", "area"] {
+        entry = json.object().put("tag", "A").put(attribute, "{unseen}{space}")
+        expect lead.post("/points", entry.finish()).status() == 400
+      }
+    }
   })
 }
 
