@@ -23,8 +23,8 @@
 - A rule is decided whenever the attributes that a point does have settle it. `energy = "hydraulic" and pressure_psi > 3000` doesn't match an electrical point that has no pressure, but `pressure_psi > 3000` alone is undecided for it.
 - An undecided rule holds up a procedure even if the chosen method would satisfy it.
 - A condition can't test for null, since that would let a point through for lacking an attribute.
-- A medium or an area is saved in lower case, without the space around it. It's free text, so a rule that misspells one just covers no points, as its preview shows.
-- Tags are unique, whatever their case. A voltage is a magnitude, so it can't be negative.
+- A medium or an area is saved in lower case, without the space around it or any character that doesn't show, and with one ordinary space for each gap. A condition's texts are read in the same way. It's free text, so a rule that misspells one just covers no points, as its preview shows.
+- Tags are unique, whatever their case. A tag is refused if it has a character that doesn't show, an accent that could be joined to its letter, or any gap but one ordinary space. A voltage is a magnitude, so it can't be negative.
 - A procedure lists each point once. Any planner may edit, submit or close any procedure.
 - An approved procedure can't be submitted again until it's edited or flagged, and a closed one can't be changed at all.
 - A flag stays until a planner acts, even if the rule is relaxed again.

@@ -82,13 +82,13 @@ spec fn all_say_the_same(written: [Filter], kept: [Filter]) -> Bool {
   kept.size == written.size and every at, part in written { says_the_same(part, kept[at]) }
 }
 
-// A number keeps its value. A text loses its case, and a whole one loses the space around it too.
+// A number keeps its value. A text is spelled as a point's label is, or as a part of one.
 spec fn is_respelled(written: Value, kept: Value, comparison: Comparison) -> Bool {
   match written {
     :int(whole) => kept is :decimal(number) and number == decimal.Unbounded.of_int(whole)
     :decimal(_) => identical(kept, written)
     :text(text) => kept is :text(spelled)
-      and spelled == if comparison == :equal { point.label(text) } else { point.fold_case(text) }
+      and spelled == if comparison == :equal { point.label(text) } else { point.label_part(text) }
     else => false
   }
 }
@@ -196,7 +196,7 @@ fn checked_value(attribute: Attribute, comparison: Comparison, value: Value) -> 
         value else fail refusal(attribute.name, "has to be compared with a text in quotes")
       match comparison {
         :equal => :text(point.label(text))
-        :contains | :starts_with | :like => :text(point.fold_case(text))
+        :contains | :starts_with | :like => :text(point.label_part(text))
         :less | :at_most | :greater | :at_least =>
           fail refusal(attribute.name, "is a text, which has no order")
       }

@@ -154,5 +154,26 @@ pub Migrations is db.Schema {
           is not distinct from (old.status, old.title, old.written_by, old.judgement_id)
         """,
     ),
+    // Does what `point.as_seen` does to the labels that were saved without it. One that showed
+    // nothing becomes unknown.
+    db.step(
+      "respell_labels",
+      """
+        create function label_as_seen(text) returns text language sql as $$
+          select nullif(normalize(btrim(regexp_replace(
+            regexp_replace($1,
+              '[\\u0001-\\u0008\\u000e-\\u001f\\u007f-\\u0084\\u0086-\\u009f\\u00ad\\u034f\\u061c'
+                || '\\u115f\\u1160\\u17b4\\u17b5\\u180b-\\u180f\\u200b-\\u200f\\u202a-\\u202e'
+                || '\\u2060-\\u206f\\u3164\\ufe00-\\ufe0f\\ufeff\\uffa0\\ufff0-\\ufff8'
+                || '\\U0001bca0-\\U0001bca3\\U0001d173-\\U0001d17a\\U000e0000-\\U000e0fff]',
+              '', 'g'),
+            '[\\u0009-\\u000d \\u0085\\u00a0\\u1680\\u2000-\\u200a\\u2028\\u2029\\u202f\\u205f\\u3000]+',
+            ' ', 'g'))), '')
+          $$;
+        update point set medium = label_as_seen(medium), area = label_as_seen(area)
+        where (medium, area) is distinct from (label_as_seen(medium), label_as_seen(area));
+        drop function label_as_seen
+        """,
+    ),
   ]
 }

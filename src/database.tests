@@ -1,9 +1,14 @@
 // The rules that the database keeps, whatever a faulty route or another program sends it.
+import sql
 import server/scenarios { kill, start }
+import server/test_db
 import ./helpers {
   approved_procedure, database_accepts, high_pressure, new_point, plan, put_rule, set_up_plant,
   skip, strictest, with_server,
 }
+import ./main
+import ./plain
+import ./point
 
 with scenarios
 
@@ -73,5 +78,27 @@ test "no table's history can be wiped out in one go" {
     expect not database_accepts("truncate step")
     expect not database_accepts("truncate judgement cascade")
     expect [lead.get(path).body, lead.get("/judgements/1").body, lead.get("/rules").body] == before
+  })
+}
+
+test "labels that an earlier build saved are respelled as new ones are" {
+  // Each space and unseen character, with those on either side of it.
+  near = (plain.spaces + plain.unseen).flat_map(c => [Int(c) - 1, Int(c), Int(c) + 1])
+  codes = Set.of(near).keys().filter(code => code > 0)
+  old_points: sql.Sql = """
+    insert into point (tag, medium, area)
+    select code, 'e' || chr(code) || chr(769) || ' ' || chr(code) || ' b', chr(code)
+    from unnest({codes}::int8[]::int[]) code
+    """
+
+  test_db.run(main.main, Migrations.steps[..21], inserts: [old_points], () => {
+    saved = test_db.rows("select tag, medium, area from point order by id")
+    expect saved.size == codes.size
+    for at, code in codes {
+      c = Char.of(u32(code)) else panic("none of these is a surrogate")
+      area = point.label("{c}")
+      expect saved[at][1] == point.label("e{c}\u{301} {c} b")
+      expect saved[at][2] == if area.is_empty() { none } else { some(area) }
+    }
   })
 }

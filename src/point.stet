@@ -93,9 +93,30 @@ fn number(measure: Measure) -> Value { :decimal(decimal.Unbounded.of(measure)) }
 
 // Points and rules both spell a medium or an area this way, so that a rule about "steam" covers a
 // point that was entered as "Steam ".
-pub fn label(text: Str) -> Text { fold_case(unicode.trim(text)) }
+pub fn label(text: Str) -> Text { unicode.trim(label_part(text)) }
 
-pub fn fold_case(text: Str) -> Text { unicode.nfc(unicode.fold_full(text)) }
+// For what a rule looks for inside a label, where a space at either end counts.
+pub fn label_part(text: Str) -> Text { unicode.nfc(unicode.fold_full(as_seen(text))) }
+
+// Leaves out the characters that don't show, and makes each gap one ordinary space.
+pub fn as_seen(text: Str) -> Text {
+  var seen = ""
+  for c in text.chars {
+    if c.is_space() {
+      if not seen.ends_with(" ") { seen.push(' ') }
+    } else if not is_unseen(c) {
+      seen.push_char(c)
+    }
+  }
+
+  seen
+}
+
+// A NUL is left in, for the database to refuse.
+fn is_unseen(c: Char) -> Bool {
+  unicode.is_default_ignorable(c) or (unicode.category(c) == :control and c != '\u{0}')
+}
 
 expect label(" Crude OIL\u{a0}") == "crude oil"
 expect label("E\u{301}thane") == label("éthane")
+expect label("\u{feff}crude\u{a0}\u{200b} oil") == "crude oil"

@@ -29,13 +29,14 @@ fn show_point(_: SignedIn<Text>, id: Int) -> Point {
   error.found(db.find<Point>(access.points(), id))
 }
 
+// A tag is saved as it's typed, so it has just one spelling, or one point could pass for another.
 type Tag = Text
-  where 1 <= it.size <= 40 and unicode.trim(it) == it,
-    "must be 1 to 40 bytes, with no space at either end"
+  where 1 <= it.size <= 40 and unicode.nfc(unicode.trim(point.as_seen(it))) == it,
+    "must be 1 to 40 bytes, with no hidden character, loose accent, or odd or extra space"
 
 // A blank one would count as known, and so let the point past the rules that ask about it.
 type Label = Text
-  where it.size <= 100 and not unicode.trim(it).is_empty(), "must be up to 100 bytes, and not blank"
+  where it.size <= 100 and not point.label(it).is_empty(), "must be up to 100 bytes, and not blank"
 
 data Entry is Json {
   tag: Tag,
