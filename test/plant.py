@@ -11,6 +11,11 @@ PORT = int(os.environ["PORT"])
 MAX_RULES, MAX_STEPS = 500, 200
 STRICTEST = "double_block_and_bleed_spool_removed"
 
+# False of LONG_AREA, and as slow to find so as a condition can be, since each pattern nearly matches
+# at every position. It's the start of a condition.
+SLOWEST_FALSE_PART = f'area like"%{"_" * 30}b"or ' * 21
+LONG_AREA = "a" * 100
+
 
 def start(seconds_until_recheck):
     """Starts the server in a time zone where it's nearly 02:00, and waits until it's listening."""
