@@ -5,25 +5,26 @@ import sys
 import urllib.parse
 
 from plant import (
-    MAX_RULES, MAX_STEPS, STRICTEST, add_points, call, new_member, restart_for_recheck, start, submit,
-    wait_until_flagged,
+    LONG_AREA, MAX_RULES, MAX_STEPS, SLOWEST_FALSE_PART, STRICTEST, add_points, call, new_member,
+    restart_for_recheck, start, submit, wait_until_flagged,
 )
 
 server = start(seconds_until_recheck=12 * 3600)
 try:
     lead, planner = new_member("lena", "safety_lead"), new_member("paul", "planner")
 
-    # Only the last comparison can be true, so all of them have to be tried. The slowest are patterns
-    # that nearly match at every position.
-    false_part = f'area like "%{"a" * 50}b" or ' * 14 if "--slowest" in sys.argv else "voltage_v<1 or " * 65
+    measured = add_points(lead, "M", {"voltage_v": 24, "area": LONG_AREA, "pressure_psi": 3500})
+    unmeasured = add_points(lead, "U", {"voltage_v": 24, "area": LONG_AREA})
+    approved_before_rules = [submit(planner, points, "single_valve") for points in (measured, unmeasured)]
+
+    # Only the last comparison can be true, so all of them have to be tried.
+    false_part = SLOWEST_FALSE_PART if "--slowest" in sys.argv else "voltage_v<1 or " * 65
     condition = false_part + "pressure_psi > 3000"
     rule = {"name": "R" * 120, "condition": condition, "method": "double_block_and_bleed"}
     for _ in range(MAX_RULES):
         call(lead, "POST", "/rules", rule, 201)
     assert call(lead, "POST", "/rules", rule, 409)["code"] == "too_many_rules"
 
-    measured = add_points(lead, "M", {"voltage_v": 24, "area": "a" * 100, "pressure_psi": 3500})
-    unmeasured = add_points(lead, "U", {"voltage_v": 24, "area": "a" * 100})
     preview = call(lead, "GET", "/preview?condition=" + urllib.parse.quote(condition))
     assert preview["covered"]["count"] == preview["undecided"]["count"] == MAX_STEPS
 
@@ -42,6 +43,13 @@ try:
     server = restart_for_recheck(server)
     wait_until_flagged(lead, approval["procedure_id"])
     assert call(lead, "GET", f"/judgements/{approval['id']}") == approval
+
+    # Whatever a submission can judge, so can the recheck, and it finds the same.
+    flagged = [wait_until_flagged(lead, earlier["procedure_id"]) for earlier in approved_before_rules]
+    for procedure in flagged:
+        flag = call(lead, "GET", f"/judgements/{procedure['judgement_id']}")
+        returned = call(planner, "POST", f"/procedures/{procedure['id']}/submit")
+        assert all(flag[part] == returned[part] for part in ("shortfalls", "undecided", "steps", "judged_by"))
 finally:
     server.kill()
     server.wait()
