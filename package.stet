@@ -9,5 +9,5 @@ limits src/main.stet
   // One file says which rows a statement can reach.
   only src/access may use server/tables
   only src/judgements may use src/access.judgements_to_record, src/access.procedures_to_judge
-  only src/recheck may use src/access.procedures_to_recheck, src/access.recheck_times
+  only src/recheck may use src/access.procedures_to_recheck
   nobody may use db.unchecked

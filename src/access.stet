@@ -4,7 +4,6 @@ import error
 import json { Json }
 import sql
 import server/http { SignedIn }
-import server/jobs_sql
 import server/row_ids
 import server/tables
 import server/verbs
@@ -139,7 +138,3 @@ pub fn judgements() -> sql.Rows<Judgements> { Judgements.rows().read_only() }
 pub fn judgements_to_record() -> sql.Writable<Judgements, sql.Everyone> { Judgements.rows() }
 pub fn procedures_to_judge() -> sql.Writable<Procedures, sql.Everyone> { Procedures.rows() }
 pub fn procedures_to_recheck() -> sql.Writable<Procedures, sql.Everyone> { Procedures.rows() }
-
-pub fn recheck_times() -> jobs_sql.Times<Procedures, tables.Nobody> {
-  jobs_sql.times(Procedures.whole(), "recheck_at", key: "id")
-}

@@ -149,3 +149,21 @@ test "whatever fails during the recheck, the procedure is flagged once" {
     expect lead.get("{path}/judgements").int_at("items.size") == 2
   })
 }
+
+test "procedures whose recheck fails hold up no others, and are tried again" {
+  set_time_limit(120s)
+  with_server(() => {
+    (lead, planner) = set_up_plant()
+    id = new_point(lead, `{"tag":"HV-102","energy":"hydraulic","pressure_psi":9000}`)
+    failing = List.filled_by(3, _ => approved_procedure(planner, id, "double_block_and_bleed"))
+    other = approved_procedure(planner, 1, "double_block_and_bleed")
+    _ = put_rule(lead, 1, 1, high_pressure, strictest)
+    expect helpers.database_accepts("update point set energy = 'unreadable' where id = {id}")
+    skip(17h)
+    expect status_of(lead, other) == "flagged"
+    expect test_db.rows("select id from procedure where recheck_at is not null").size == 3
+
+    expect helpers.database_accepts("update point set energy = 'hydraulic' where id = {id}")
+    expect becomes_true(2m, () => failing.all(path => status_of(lead, path) == "flagged"))
+  })
+}
