@@ -20,7 +20,9 @@ try:
     # Only the last comparison can be true, so all of them have to be tried.
     false_part = SLOWEST_FALSE_PART if "--slowest" in sys.argv else "voltage_v<1 or " * 65
     condition = false_part + "pressure_psi > 3000"
-    rule = {"name": "R" * 120, "condition": condition, "method": "double_block_and_bleed"}
+
+    # JSON takes six bytes for each of these, and a judgement has a rule's name once for each point.
+    rule = {"name": "\x01" * 120, "condition": condition, "method": "double_block_and_bleed"}
     for _ in range(MAX_RULES):
         call(lead, "POST", "/rules", rule, 201)
     assert call(lead, "POST", "/rules", rule, 409)["code"] == "too_many_rules"
