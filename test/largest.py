@@ -5,24 +5,47 @@ import sys
 import urllib.parse
 
 from plant import (
-    LONG_AREA, MAX_RULES, MAX_STEPS, SLOWEST_FALSE_PART, STRICTEST, add_points, call, new_member,
-    restart_for_recheck, start, submit, wait_until_flagged,
+    LONG_AREA, MAX_RULES, MAX_STEPS, SLOWEST_FALSE_PART, STRICTEST, WIDEST, add_points, call,
+    new_member, restart_for_recheck, start, submit, wait_until_flagged,
 )
+
+
+def read_all(token, path):
+    page = call(token, "GET", path)
+    items = page["items"]
+    while page.get("next"):
+        page = call(token, "GET", f"{path}?after={urllib.parse.quote(page['next'])}")
+        items += page["items"]
+    return items
+
+
+def read_everything(token):
+    """Whatever has been saved can be read again, by each route that shows it."""
+    points, rules = read_all(token, "/points"), read_all(token, "/rules")
+    assert (len(points), len(rules)) == (2 * MAX_STEPS, MAX_RULES)
+    assert call(token, "GET", "/points/1") == points[0] and call(token, "GET", "/rules/1") == rules[0]
+    assert read_all(token, "/rules/1/versions")[-1] == rules[0]
+    assert call(token, "GET", "/rules/1/preview")["covered"]["count"] == MAX_STEPS
+    for procedure in read_all(token, "/procedures"):
+        path = f"/procedures/{procedure['id']}"
+        assert len(call(token, "GET", path)["steps"]) == MAX_STEPS
+        for summary in read_all(token, f"{path}/judgements"):
+            assert summary.items() <= call(token, "GET", f"/judgements/{summary['id']}").items()
+
 
 server = start(seconds_until_recheck=12 * 3600)
 try:
     lead, planner = new_member("lena", "safety_lead"), new_member("paul", "planner")
 
-    measured = add_points(lead, "M", {"voltage_v": 24, "area": LONG_AREA, "pressure_psi": 3500})
-    unmeasured = add_points(lead, "U", {"voltage_v": 24, "area": LONG_AREA})
+    known = {"voltage_v": 24, "medium": '"' * 100, "area": LONG_AREA}
+    measured = add_points(lead, "M", {**known, "pressure_psi": 3500})
+    unmeasured = add_points(lead, "U", known)
     approved_before_rules = [submit(planner, points, "single_valve") for points in (measured, unmeasured)]
 
     # Only the last comparison can be true, so all of them have to be tried.
     false_part = SLOWEST_FALSE_PART if "--slowest" in sys.argv else "voltage_v<1 or " * 65
     condition = false_part + "pressure_psi > 3000"
-
-    # JSON takes six bytes for each of these, and a judgement has a rule's name once for each point.
-    rule = {"name": "\x01" * 120, "condition": condition, "method": "double_block_and_bleed"}
+    rule = {"name": WIDEST * 120, "condition": condition, "method": "double_block_and_bleed"}
     for _ in range(MAX_RULES):
         call(lead, "POST", "/rules", rule, 201)
     assert call(lead, "POST", "/rules", rule, 409)["code"] == "too_many_rules"
@@ -52,6 +75,8 @@ try:
         flag = call(lead, "GET", f"/judgements/{procedure['judgement_id']}")
         returned = call(planner, "POST", f"/procedures/{procedure['id']}/submit")
         assert all(flag[part] == returned[part] for part in ("shortfalls", "undecided", "steps", "judged_by"))
+
+    read_everything(new_member("cal", "crew"))
 finally:
     server.kill()
     server.wait()

@@ -16,6 +16,9 @@ STRICTEST = "double_block_and_bleed_spool_removed"
 SLOWEST_FALSE_PART = f'area like"%{"_" * 30}b"or ' * 21
 LONG_AREA = "a" * 100
 
+# The character that takes the most JSON, which is six bytes. In a tag or a label, that's a quote.
+WIDEST = "\x01"
+
 
 def start(seconds_until_recheck):
     """Starts the server in a time zone where it's nearly 02:00, and waits until it's listening."""
@@ -59,13 +62,13 @@ def new_member(name, role):
 
 
 def submit(planner, points, method):
-    plan = {"title": "T" * 200, "steps": [{"point_id": id, "method": method} for id in points]}
+    plan = {"title": WIDEST * 200, "steps": [{"point_id": id, "method": method} for id in points]}
     id = call(planner, "POST", "/procedures", plan, 201)["id"]
     return call(planner, "POST", f"/procedures/{id}/submit")
 
 
 def add_points(lead, prefix, attributes):
-    entries = [{"tag": f"{prefix}{n}".ljust(40, "x"), **attributes} for n in range(MAX_STEPS)]
+    entries = [{"tag": f"{prefix}{n}".ljust(40, '"'), **attributes} for n in range(MAX_STEPS)]
     return [call(lead, "POST", "/points", entry, 201)["id"] for entry in entries]
 
 
