@@ -21,10 +21,10 @@ pub const max_judging_time = 30s
 pub fn add_routes(edit router: http.Router<Text>) {
   router.with(http.Options { cpu: max_judging_time, time_limit: 60s }, group => {
     group.change("POST /procedures/:id/submit", submit)
+    group.read("GET /judgements/:id", show_judgement)  // The largest is over 70 MB of JSON.
   })
 
   router.query("GET /procedures/:id/judgements", list_judgements)
-  router.read("GET /judgements/:id", show_judgement)
 }
 
 // Each is also the status that the procedure gets.
