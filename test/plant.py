@@ -20,26 +20,27 @@ LONG_AREA = "a" * 100
 WIDEST = "\x01"
 
 
-def start(seconds_until_recheck):
+def start(seconds_until_recheck, port=PORT):
     """Starts the server in a time zone where it's nearly 02:00, and waits until it's listening."""
     offset = int(time.time() + seconds_until_recheck - 2 * 3600) % 86400
     zone = f"PLANT{offset // 3600}:{offset // 60 % 60:02}:{offset % 60:02}"
-    settings = {"TZ": zone, "ADMIN_NAME": "admin", "ADMIN_PASSWORD": "password of admin"}
+    settings = {"PORT": str(port), "TZ": zone, "ADMIN_NAME": "admin", "ADMIN_PASSWORD": "password of admin"}
     server = subprocess.Popen([os.environ["PROGRAM"]], env={**os.environ, **settings})
     while server.poll() is None:
         try:
-            socket.create_connection(("127.0.0.1", PORT)).close()
+            socket.create_connection(("127.0.0.1", port)).close()
             return server
         except ConnectionRefusedError:
             time.sleep(0.05)
     raise AssertionError("the server didn't start")
 
 
-def call(token, method, path, body=None, status=200):
+def send(token, method, path, body=None, port=PORT):
+    """Returns the reply's status and its body."""
     headers = {"Content-Type": "application/json"}
     if token:
         headers["Authorization"] = f"Bearer {token}"
-    connection = http.client.HTTPConnection("127.0.0.1", PORT, timeout=60)
+    connection = http.client.HTTPConnection("127.0.0.1", port, timeout=60)
     began = time.time()
     connection.request(method, path, None if body is None else json.dumps(body), headers)
     response = connection.getresponse()
@@ -47,7 +48,12 @@ def call(token, method, path, body=None, status=200):
     connection.close()
     if time.time() - began > 0.25:
         print(f"{method} {path[:40]}: {len(text)} bytes in {time.time() - began:.1f} s", flush=True)
-    assert response.status == status, (method, path, response.status, text[:300])
+    return response.status, text
+
+
+def call(token, method, path, body=None, status=200):
+    replied, text = send(token, method, path, body)
+    assert replied == status, (method, path, replied, text[:300])
     return json.loads(text)
 
 

@@ -1,0 +1,50 @@
+#!/usr/bin/env python3
+# Runs two copies of the built server on one database, and has them do the same thing at once.
+from concurrent.futures import ThreadPoolExecutor
+
+from plant import PORT, STRICTEST, call, new_member, send, start, wait_until_flagged
+
+PORTS = [PORT, PORT + 1]
+ROUNDS = 40
+
+
+def on_both(token, method, path, body=None):
+    """Returns the two statuses, the lower first."""
+    with ThreadPoolExecutor(2) as pool:
+        return sorted(pool.map(lambda port: send(token, method, path, body, port)[0], PORTS))
+
+
+def stop(servers):
+    while servers:
+        server = servers.pop()
+        server.kill()
+        server.wait()
+
+
+servers = []
+try:
+    for port in PORTS:
+        servers.append(start(12 * 3600, port))
+    lead, planner = new_member("lena", "safety_lead"), new_member("paul", "planner")
+    rule = {"name": "Everywhere", "condition": "true", "method": "double_block"}
+    call(lead, "POST", "/rules", rule, 201)
+    point = call(lead, "POST", "/points", {"tag": "HV-101"}, 201)
+    plan = {"title": "Replace the seal", "steps": [{"point_id": point["id"], "method": "double_block"}]}
+
+    ids = [call(planner, "POST", "/procedures", plan, 201)["id"] for _ in range(ROUNDS)]
+    for version, id in enumerate(ids, start=1):
+        assert on_both(planner, "POST", f"/procedures/{id}/submit") == [200, 409]
+        assert on_both(lead, "PUT", "/rules/1", {**rule, "replaces_version": version}) == [200, 409]
+    call(lead, "PUT", "/rules/1", {**rule, "method": STRICTEST, "replaces_version": ROUNDS + 1})
+
+    # Both are up at 02:00, and each procedure is flagged once.
+    stop(servers)
+    for port in PORTS:
+        servers.append(start(3, port))
+    for id in ids:
+        wait_until_flagged(lead, id)
+    for id in ids:
+        judgements = call(lead, "GET", f"/procedures/{id}/judgements")["items"]
+        assert [judgement["outcome"] for judgement in judgements] == ["approved", "flagged"]
+finally:
+    stop(servers)
