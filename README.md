@@ -56,8 +56,8 @@ Lists other than accounts come 100 at a time, so pass a reply's `next` as `after
 
 - **Methods,** from the weakest: `single_valve`, `double_block`, `double_block_and_bleed` and `double_block_and_bleed_spool_removed`.
 - **Attributes:** `pressure_psi`, `voltage_v` and `temperature_f` are numbers of up to two decimal places. `medium` and `area` are texts. `energy` is `electrical`, `mechanical`, `hydraulic`, `pneumatic`, `chemical`, `thermal` or `other`.
-- **Conditions** compare an attribute, on the left, with a value. All have `=`, `!=` and `in (…)`. Numbers also have `<`, `<=`, `>` and `>=`, and texts have `contains`, `starts_with` and `like`. Case is ignored. Join them with `and`, `or`, `not` and parentheses, or write `true` for every point.
-- **Limits:** 500 rules in force, 1,000 bytes in a condition and 200 steps in a procedure. An ordinary submission takes milliseconds. At all three limits it can take ten seconds, and holds up one of the server's cores.
+- **Conditions** compare an attribute, on the left, with a value. All have `=`, `!=` and `in (…)`. Numbers also have `<`, `<=`, `>` and `>=`, and texts have `contains`, `starts_with` and `like`. A text's case is ignored, as are characters that don't show. Join them with `and`, `or`, `not` and parentheses, or write `true` for every point.
+- **Limits:** 500 rules in force, 1,000 bytes in a condition and 200 steps in a procedure. An ordinary submission takes milliseconds. At all three limits it can take 15 seconds, and holds up one of the server's cores.
 
 ## How we know that it's right
 **Proved, of a verdict,** for whatever steps and rules are judged:
@@ -77,19 +77,19 @@ Lists other than accounts come 100 at a time, so pass a reply's `next` as `after
 - A recheck only ever records a flag. Once it has judged a procedure, it leaves that unflagged only if it would be approved now.
 - The routes that change rules and points admit exactly the safety leads, and those that write and submit procedures admit exactly the planners, by the role that signing in found. The compiler checks that only a submission or a recheck records a judgement.
 
-**Where the proofs stop.** They can't see what a SQL statement does. So it's only tested that the queries find the procedure's own steps, the rules in force and the procedures to recheck, and that the insert saves what it's given. It's also only tested how a text is parsed, whether a condition matches a point, which attributes are found in it, and how case is folded and numbers are converted. The proofs say nothing of a call that panics.
+**Where the proofs stop.** They can't see what a SQL statement does. So it's only tested that the queries find the procedure's own steps, the rules in force and the procedures to recheck, and that the insert saves what it's given. It's also only tested how a text is parsed, whether a condition matches a point, which attributes are found in it, how numbers are converted, and that a point's texts and a condition's are respelled in the same way. Nor is it proved that a submission or a recheck ever finishes. The proofs say nothing of a call that panics.
 
 **Checked by the database,** at every commit, whichever program sends it:
 - A rule's version or a judgement can't be altered or deleted, and an approval can't have a shortfall or an undecided rule.
 - An approved, returned or flagged procedure has its own latest judgement, with that outcome, and exactly the points and methods that the judgement lists.
 - Steps change only in a draft, and a closed procedure stays closed.
 
-It doesn't evaluate rules, so it can't tell a forged judgement from a real one.
+It doesn't evaluate rules, so it can't tell a forged judgement from a real one, though the next recheck flags a forged approval that doesn't comply. Nor does it respell a medium or an area, so add points through the API.
 
 **Only tested:**
 - Matching and previews, against a plain version that shares no code with them (src/plain.tests), for each kind of comparison on every attribute.
 - The whole server, against a model of the spec over days of random work (src/model.tests). That compares each judgement with the model's, and reads it back at the end.
-- Races between submissions, edits, closings, rule changes and the recheck, each at many offsets (src/races.tests). These are on one copy of the server, and two copies are never run together.
+- Races between submissions, edits, closings, rule changes and the recheck, each at many offsets (src/races.tests). These are on one copy of the server. test/two_copies.py races submissions, rule changes and the recheck on two.
 - Submissions and rechecks under crashes and lost messages, and the nightly schedule.
 - Signing in, who may call each route, and that no password is saved, logged or sent back.
-- The limits: test/largest.py runs the built server at them, and slow/ has the same with the slowest rules.
+- The limits: test/largest.py submits, rechecks and reads back at them on the built server, and slow/ has the same with the slowest rules.
