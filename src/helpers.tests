@@ -36,6 +36,11 @@ pub fn new_member(name: Str, role: Str) -> TestClient {
 pub fn new_lead() -> TestClient { new_member("lena", "safety_lead") }
 pub fn new_planner() -> TestClient { new_member("paul", "planner") }
 
+// `list` is "/media" or "/areas".
+pub fn post_name(client: TestClient, list: Str, name: Str) -> Reply {
+  client.post(list, json.object().put("name", name).finish())
+}
+
 // Returns the point's id.
 pub fn new_point(lead: TestClient, entry: Str) -> Int { lead.post("/points", entry).int_at("id") }
 

@@ -1,12 +1,10 @@
 import json
-import server/scenarios { Reply, TestClient }
-import ./helpers { new_lead, post_rule, with_server }
+import random
+import server/scenarios
+import ./helpers { new_lead, post_name, post_rule, put_rule, with_server }
+import ./plain { Clause, Label }
 
 with scenarios
-
-fn post_name(client: TestClient, list: Str, name: Str) -> Reply {
-  client.post(list, json.object().put("name", name).finish())
-}
 
 test "a misspelled medium can't take a point past its rule" {
   with_server(() => {
@@ -43,5 +41,40 @@ test "a rule about a misspelled medium isn't saved" {
     _ = lead.post("/points", `{"tag":"G-1","medium":"h2s"}`)
     tried = lead.get("/preview?condition=medium%3D%22h2z%22")
     expect tried.status() == 200 and tried.int_at("covered.count") == 0
+  })
+}
+
+test "a rule is saved exactly when each name that it's compared with is on that attribute's list" {
+  set_time_limit(120s)
+  with_server(() => {
+    lead = new_lead()
+    _ = post_rule(lead, "true", "double_block")
+
+    // One word is on both lists, one is on each alone, and one is on neither.
+    listed = [("medium", 1), ("area", 1), ("medium", 0), ("area", 2)].map(
+      ((attribute, at)) => Label { attribute, name: plain.words[at] }
+    )
+    for label in listed {
+      _ = post_name(lead, plain.list_path(label.attribute), label.name)
+    }
+
+    var rng = random.new(1), version = 1
+    for comparison in plain.comparisons_of(each(plain.labels)) {
+      other = plain.draw_clause(edit rng, 1)
+      nested: Clause = :both(:constant(true), :negation(:either(other, comparison)))
+      for clause in [comparison, nested] {
+        unlisted = clause.needs().filter(label => not listed.has(label))
+        reply = put_rule(lead, 1, version, clause.written(), "double_block")
+        if unlisted.is_empty() {
+          expect reply.status() == 200
+          version += 1
+        } else {
+          expect reply.status() == 400
+          expect unlisted.any(label => label.name == reply.text_at("field"))
+        }
+      }
+    }
+
+    expect lead.get("/rules/1").int_at("version") == version
   })
 }

@@ -3,8 +3,8 @@
 import json { Json }
 import random { Rng }
 import server/scenarios { Reply, TestClient, kill, start }
-import ./helpers { new_lead, new_planner, plan, post_rule, put_rule, skip, with_server }
-import ./plain { Clause, Facts }
+import ./helpers { new_lead, new_planner, plan, post_name, post_rule, put_rule, skip, with_server }
+import ./plain { Clause, Facts, Label }
 
 with scenarios
 
@@ -16,6 +16,7 @@ const methods: [Str] = [
 data Cited is Json { id: Int, version: Int, name: Text }
 data Short is Json { point_id: Int, tag: Text, chosen: Text, required: Text, rules: List<Cited> }
 data Open is Json { point_id: Int, tag: Text, missing: List<Text>, rules: List<Cited> }
+data Listed is Json { id: Int, name: Text, point_count: Int }
 
 data ModelPoint { tag: Text, facts: Facts, shown: Text }
 data ModelRule { latest: Cited, clause: Clause, method: Int, is_retired: Bool }
@@ -31,6 +32,7 @@ type Plant {
   lead: TestClient,
   planner: TestClient,
   rng: Rng,
+  listed: Map<Label, Int> = Map(),  // Each name's id.
   points: List<ModelPoint> = [],
   rules: List<ModelRule> = [],
   procedures: List<ModelProcedure> = [],
@@ -41,6 +43,10 @@ type Plant {
 // ## The spec
 
 fn Plant.in_force(self) -> List<ModelRule> { @rules.filter(rule => not rule.is_retired) }
+
+fn Plant.point_count(self, label: Label) -> Int {
+  @points.count(point => point.facts.needs().has(label))
+}
 
 fn Plant.findings(self, steps: [ModelStep]) -> Findings {
   var found = Findings {}
@@ -102,12 +108,49 @@ fn Plant.expect_judgement(edit self, reply: Reply, at: Int, outcome: Str) {
 
 // ## What people do
 
+// The lead is refused for as long as a name is unlisted, adds the one that `field_for` says was
+// refused, and tries again. Returns the last reply.
+fn Plant.save_once_listed(
+  edit self,
+  needs: [Label],
+  field_for: fn(Label) -> Text,
+  save: fn(TestClient) -> Reply,
+) -> Reply {
+  loop {
+    reply = save(@lead)
+    unlisted = needs.filter(label => not @listed.has(label))
+    if unlisted.is_empty() { return reply }
+    expect reply.status() == 400
+    named = unlisted.first_where(label => field_for(label) == reply.text_at("field"))
+      else panic("the refusal names nothing that's unlisted")
+    typed = plain.careless(edit @rng, named.name)
+    @listed[named] = post_name(@lead, plain.list_path(named.attribute), typed).int_at("id")
+  }
+}
+
+// Only the names that no point has are removed, whatever the rules say of them.
+fn Plant.try_to_empty_lists(edit self) {
+  for label, id in copy @listed {
+    is_used = @point_count(label) > 0
+    expect @lead.delete("{plain.list_path(label.attribute)}/{id}").status()
+      == if is_used { 409 } else { 204 }
+    if not is_used { _ = @listed.swap_remove(label) }
+  }
+}
+
 fn Plant.save_point(edit self, at: Int) {
   facts = plain.draw_facts(edit @rng, missing_one_in: 5)
   tag = "P{at}-{@rng.below(100)}"
   entry = "\{{facts.careless(edit @rng).members(tag)}}"
   is_new = at == @points.size
-  reply = if is_new { @lead.post("/points", entry) } else { @lead.put("/points/{at + 1}", entry) }
+  reply = @save_once_listed(
+    facts.needs(),
+    label => copy label.attribute,
+    lead => {
+      if is_new { lead.post("/points", entry) } else { lead.put("/points/{at + 1}", entry) }
+    },
+  )
+
   expect reply.int_at("id") == at + 1
   point = ModelPoint { tag, facts, shown: reply.body }
   if is_new { @points.push(point) } else { @points[at] = point }
@@ -118,7 +161,13 @@ fn Plant.save_rule(edit self, at: Int) {
   (clause, method) = (plain.draw_clause(edit @rng, depth), @rng.below(methods.size))
   if at == @rules.size {
     name = "Rule {at + 1}"
-    expect post_rule(@lead, clause.written(), methods[method], name).int_at("id") == at + 1
+    added = @save_once_listed(
+      clause.needs(),
+      label => copy label.name,
+      lead => { post_rule(lead, clause.written(), methods[method], name) },
+    )
+
+    expect added.int_at("id") == at + 1
     @rules.push(ModelRule {
       latest: Cited { id: at + 1, version: 1, name },
       clause,
@@ -130,8 +179,16 @@ fn Plant.save_rule(edit self, at: Int) {
   }
 
   (version, is_retired) = (@rules[at].latest.version, @rng.below(3) == 0)
-  expect put_rule(@lead, at + 1, version, clause.written(), methods[method], is_retired).status()
-    == 200
+  needs: List<Label> = if is_retired { [] } else { clause.needs() }
+  changed = @save_once_listed(
+    needs,
+    label => copy label.name,
+    lead => {
+      put_rule(lead, at + 1, version, clause.written(), methods[method], is_retired)
+    },
+  )
+
+  expect changed.status() == 200
   latest = Cited { id: at + 1, version: version + 1, name: "A changed rule" }
   @rules[at] = ModelRule { latest, clause, method, is_retired }
 }
@@ -185,7 +242,7 @@ fn Plant.close(edit self, at: Int) {
 
 fn Plant.act(edit self) {
   procedure = @rng.below(@procedures.size)
-  match @rng.below(20) {
+  match @rng.below(22) {
     0..=2 => @save_point(@rng.below(@points.size + 1))
     3..=7 => @save_rule(@rng.below(@rules.size + 1))
     8..=11 => @submit(procedure)
@@ -195,10 +252,21 @@ fn Plant.act(edit self) {
     }
     15..=17 => @save_procedure(procedure)
     18 => @close(procedure)
+    19..=20 => @try_to_empty_lists()
     else => {
       kill()
       start([])
     }
+  }
+}
+
+fn Plant.expect_same_lists(self) {
+  for attribute in plain.labels {
+    items = @listed
+      .filter((label, _) => label.attribute == attribute)
+      .map((label, id) => Listed { id, name: label.name, point_count: @point_count(label) })
+    expect @planner.get(plain.list_path(attribute)).json_at("items")
+      == json.encode(items.sorted_by(item => item.id))
   }
 }
 
@@ -227,6 +295,7 @@ fn work_for_four_days(seed: u64) -> Set<Text> {
   plant.save_procedure(0)
   for _ in 0..4 {
     for _ in 0..15 { plant.act() }
+    plant.expect_same_lists()
     plant.expect_same_procedures()
     plant.pass_the_night()
     plant.expect_same_procedures()

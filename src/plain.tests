@@ -9,7 +9,7 @@ pub const attributes: [Str] = [
 ]
 
 const gauges: [Str] = ["pressure_psi", "voltage_v", "temperature_f"]
-const labels: [Str] = ["medium", "area"]
+pub const labels: [Str] = ["medium", "area"]
 
 // Numbers are in thousandths. There are few values, so that conditions often land right on one.
 const readings: [Int] = [-14_500, 0, 900_000, 2_999_990, 3_000_000, 3_000_010]
@@ -19,7 +19,7 @@ const energies: [Str] = [
   "electrical", "mechanical", "hydraulic", "pneumatic", "chemical", "thermal", "other",
 ]
 
-const words: [Str] = ["éthane", "oil", "iso 5% oil", "oil_2"]
+pub const words: [Str] = ["éthane", "oil", "iso 5% oil", "oil_2"]
 const fragments: [Str] = ["é", "oil", " oil", "%", "_", "%oil", "_thane", "%5_ o%"]
 
 // ## Texts
@@ -59,6 +59,16 @@ fn pasted(edit rng: Rng, text: Str) -> Text {
   typed
 }
 
+// Returns the same medium or area, as a careless lead enters it.
+pub fn careless(edit rng: Rng, name: Str) -> Text { pasted(edit rng, " {unicode.upper(name)} ") }
+
+// ## Lists
+
+// A name on the list of media, or on that of areas.
+pub data Label { attribute: Text, name: Text }
+
+pub fn list_path(attribute: Str) -> Str { if attribute == "medium" { "/media" } else { "/areas" } }
+
 // ## Points
 
 // The attributes that are known, by name.
@@ -66,6 +76,11 @@ pub data Facts { numbers: Map<Text, Int> = Map(), texts: Map<Text, Text> = Map()
 
 pub fn Facts.knows(self, attribute: Str) -> Bool {
   @numbers.has(attribute) or @texts.has(attribute)
+}
+
+// What has to be listed before a point with these facts is saved.
+pub fn Facts.needs(self) -> List<Label> {
+  labels.filter_map(attribute => Label { attribute, name: try @texts.get(attribute) })
 }
 
 // Each attribute is missing one time in `missing_one_in`.
@@ -97,9 +112,7 @@ pub fn Facts.members(self, tag: Str) -> Text {
 pub fn Facts.careless(self, edit rng: Rng) -> Facts {
   var typed = copy self
   for name, text in @texts {
-    if labels.has(name) {
-      typed.texts[name] = pasted(edit rng, " {unicode.upper(text)} ")
-    }
+    if labels.has(name) { typed.texts[name] = careless(edit rng, text) }
   }
 
   typed
@@ -200,6 +213,17 @@ pub fn Clause.names(self, attribute: Str) -> Bool {
     :of_number(named, _, _) | :of_text(named, _, _) => named == attribute
     :negation(inner) => inner.names(attribute)
     :both(left, right) | :either(left, right) => left.names(attribute) or right.names(attribute)
+  }
+}
+
+// What has to be listed before a rule with this condition is saved.
+pub fn Clause.needs(self) -> List<Label> {
+  match self {
+    :of_text(attribute, "=" | "!=" | "in" | "not in", names) if labels.has(attribute) =>
+      names.map(name => Label { attribute, name })
+    :constant(_) | :of_number(_, _, _) | :of_text(_, _, _) => []
+    :negation(inner) => inner.needs()
+    :both(left, right) | :either(left, right) => left.needs() + right.needs()
   }
 }
 
