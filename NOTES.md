@@ -37,5 +37,5 @@
 - A submission that repeats an `idempotency-key` within a day gets the first judgement, even if the procedure has been edited since. So use a new key for each one.
 - A flag stays until a planner acts, even if the rule is relaxed again.
 - If the server is down at 02:00, the recheck runs when it next starts.
-- Nothing is ever deleted. A rule is retired, a procedure is closed and an account is disabled.
+- Nothing is ever deleted, apart from a name on a list. A rule is retired, a procedure is closed and an account is disabled.
 - An admin can't change another admin's account, or their own role. Nobody can reset a forgotten password, so the admin disables that account and adds another.

@@ -40,6 +40,9 @@ The roles are `crew`, `planner`, `safety_lead` and `admin`. "Any" means anyone w
 | `GET /accounts`, `POST /accounts` | Admin | `name`, `password` and `role` |
 | `PUT /accounts/:id` | Admin | `role` and `is_disabled` |
 | `GET /accounts/:id` | Any | Who saved a rule, or submitted a procedure |
+| `GET /media`, `GET /areas` | Any | Each has an `id`, a `name` and a `point_count` |
+| `POST /media`, `POST /areas` | Safety lead | `name`. It's 409 `name_taken` if that's listed already |
+| `DELETE /media/:id`, `DELETE /areas/:id` | Safety lead | It's 409 `name_in_use` while a point has it |
 | `GET /points?tag=`, `GET /points/:id` | Any | |
 | `POST /points`, `PUT /points/:id` | Safety lead | `tag`, and whichever attributes are known |
 | `GET /rules`, `GET /rules/:id`, `GET /rules/:id/versions` | Any | The first two show the latest version, even if it's retired |
@@ -52,7 +55,7 @@ The roles are `crew`, `planner`, `safety_lead` and `admin`. "Any" means anyone w
 | `POST /procedures/:id/close` | Planner | Ends its rechecks, once the work is done |
 | `GET /procedures/:id/judgements`, `GET /judgements/:id` | Any | A judgement has its `outcome`, `shortfalls` and `undecided`, the `steps` with each point as it was, and the rule versions that it was `judged_by` |
 
-Lists other than accounts come 100 at a time, so pass a reply's `next` as `after`. To retry a change to a point, a rule or a procedure safely, send an `idempotency-key` header.
+Lists other than accounts come 100 at a time, so pass a reply's `next` as `after`. To retry a change to a list, a point, a rule or a procedure safely, send an `idempotency-key` header.
 
 - **Methods,** from the weakest: `single_valve`, `double_block`, `double_block_and_bleed` and `double_block_and_bleed_spool_removed`.
 - **Attributes:** `pressure_psi`, `voltage_v` and `temperature_f` are numbers of up to two decimal places. `medium` and `area` are texts. `energy` is `electrical`, `mechanical`, `hydraulic`, `pneumatic`, `chemical`, `thermal` or `other`.

@@ -86,6 +86,28 @@ pub Points is row_ids.Table {
 pub fn points() -> sql.Rows<Points> { Points.rows().read_only() }
 pub fn points_to_write(_: SafetyLead) -> sql.Writable<Points, sql.Everyone> { Points.rows() }
 
+pub type Media {}
+Media is tables.Shared { name = "medium" }
+
+pub Media is row_ids.Table {
+  Key = Int
+  fn column() -> row_ids.Column { Media.whole().ids_in("id") }
+}
+
+pub fn media() -> sql.Rows<Media> { Media.rows().read_only() }
+pub fn media_to_write(_: SafetyLead) -> sql.Writable<Media, sql.Everyone> { Media.rows() }
+
+pub type Areas {}
+Areas is tables.Shared { name = "area" }
+
+pub Areas is row_ids.Table {
+  Key = Int
+  fn column() -> row_ids.Column { Areas.whole().ids_in("id") }
+}
+
+pub fn areas() -> sql.Rows<Areas> { Areas.rows().read_only() }
+pub fn areas_to_write(_: SafetyLead) -> sql.Writable<Areas, sql.Everyone> { Areas.rows() }
+
 pub type Rules {}
 Rules is tables.Shared { name = "rule" }
 

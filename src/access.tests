@@ -4,7 +4,8 @@ import server/request_search
 import server/scenarios
 import server/test_db
 import ./helpers {
-  logged_in, new_member, new_point, new_procedure, plan, post_rule, put_rule, with_server,
+  logged_in, new_member, new_point, new_procedure, plan, post_name, post_rule, put_rule,
+  with_server,
 }
 
 with scenarios
@@ -14,7 +15,12 @@ fn set_up_shift(name: Str) -> Customer {
   planner = new_member("{name}_planner", "planner")
   crew = new_member("{name}_crew", "crew")
 
-  point_id = new_point(lead, json.object().put("tag", name).put("pressure_psi", 5).finish())
+  for list in ["/media", "/areas"] {
+    for listed in [name, "{name} unused"] { _ = post_name(lead, list, listed) }
+  }
+
+  entry = json.object().put("tag", name).put("medium", name).put("area", name)
+  point_id = new_point(lead, entry.put("pressure_psi", 5).finish())
   rule_id = post_rule(lead, "pressure_psi > 1", "single_valve", name).int_at("id")
   _ = put_rule(lead, rule_id, 1, "pressure_psi > 2", "double_block")
   _ = lead.get("/preview?condition=true")
@@ -29,6 +35,8 @@ fn set_up_shift(name: Str) -> Customer {
     never_changes: [
       ([planner, crew], "select * from rule_version"),
       ([planner, crew], "select * from point"),
+      ([planner, crew], "select * from medium"),
+      ([planner, crew], "select * from area"),
       ([lead, crew], "select * from judgement"),
       ([lead, crew], "select * from procedure"),
       ([lead, crew], "select * from step"),

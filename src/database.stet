@@ -175,5 +175,20 @@ pub Migrations is db.Schema {
         drop function label_as_seen
         """,
     ),
+    db.step(
+      "create_lists",
+      """
+        create table medium (id bigserial primary key, name text not null unique);
+        create table area (id bigserial primary key, name text not null unique)
+        """,
+    ),
+    db.step(
+      "index_point_by_medium",
+      "create index concurrently if not exists point_by_medium on point (medium)",
+    ),
+    db.step(
+      "index_point_by_area",
+      "create index concurrently if not exists point_by_area on point (area)",
+    ),
   ]
 }

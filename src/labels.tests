@@ -1,10 +1,69 @@
 import json
 import random
-import server/scenarios
-import ./helpers { new_lead, post_name, post_rule, put_rule, with_server }
+import server/scenarios { anonymous }
+import ./helpers {
+  database_accepts, new_lead, new_member, new_point, post_name, post_rule, put_rule, with_server,
+}
 import ./plain { Clause, Label }
 
 with scenarios
+
+test "a name is listed once, spelled as a point's is, and can be removed" {
+  with_server(() => {
+    lead = new_lead()
+    (list, other) = each(("/media", "/areas"), ("/areas", "/media"))
+    added = post_name(lead, list, " Steam ")
+    expect added.status() == 201 and added.body == `{"id":1,"name":"steam","point_count":0}`
+    expect post_name(lead, list, "STEAM").status() == 409
+    for name in [" ", "\u{200b}", "a\u{0}", "a".repeat(101)] {
+      expect post_name(lead, list, name).status() == 400
+    }
+
+    expect lead.get(list).json_at("items") == "[{added.body}]"
+    expect lead.get(other).int_at("items.size") == 0 and lead.delete("{other}/1").status() == 404
+    expect lead.delete("{list}/1").status() == 204 and lead.get(list).int_at("items.size") == 0
+    expect lead.delete("{list}/1").status() == 404
+    expect post_name(lead, list, "steam").status() == 201
+  })
+}
+
+test "a name can't be removed while a point has it" {
+  with_server(() => {
+    lead = new_lead()
+    for list in ["/media", "/areas"] { _ = post_name(lead, list, "steam") }
+    (attribute, list, other) = each(("medium", "/media", "/areas"), ("area", "/areas", "/media"))
+    _ = new_point(lead, json.object().put("tag", "S-1").put(attribute, "Steam").finish())
+    expect lead.get(list).int_at("items.0.point_count") == 1
+    expect lead.delete("{list}/1").status() == 409 and lead.delete("{other}/1").status() == 204
+
+    expect lead.put("/points/1", `{"tag":"S-1"}`).status() == 200
+    expect lead.delete("{list}/1").status() == 204
+  })
+}
+
+test "everyone who's signed in reads the lists, and only a safety lead changes them" {
+  with_server(() => {
+    (lead, member) = (new_lead(), new_member("ann", each("crew", "planner", "admin")))
+    for list in ["/media", "/areas"] {
+      _ = post_name(lead, list, "steam")
+      expect post_name(member, list, "oil").status() == 403
+      expect member.delete("{list}/1").status() == 403
+      expect member.get(list).int_at("items.size") == 1
+      expect anonymous().get(list).status() == 401
+    }
+  })
+}
+
+test "a list comes a page at a time" {
+  with_server(() => {
+    lead = new_lead()
+    expect database_accepts("insert into area (name) select 'unit ' || generate_series(1, 101)")
+    first = lead.get("/areas")
+    expect first.int_at("items.size") == 100
+    expect lead.get("/areas?after={first.text_at("next")}").json_at("items")
+      == `[{"id":101,"name":"unit 101","point_count":0}]`
+  })
+}
 
 test "a misspelled medium can't take a point past its rule" {
   with_server(() => {

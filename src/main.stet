@@ -18,6 +18,7 @@ import ./access { Role }
 import ./accounts
 import ./database
 import ./judgements
+import ./labels
 import ./procedures
 import ./recheck
 import ./registry
@@ -33,6 +34,7 @@ claim never uses access.rule_versions_to_write except [rules.save_version]
 
 fn add_routes(edit router: http.Router<Text>, plant_zone: Zone) {
   accounts.add_routes(edit router)
+  labels.add_routes(edit router)
   registry.add_routes(edit router)
   rules.add_routes(edit router)
   procedures.add_routes(edit router)

@@ -67,7 +67,9 @@ pub fn careless(edit rng: Rng, name: Str) -> Text { pasted(edit rng, " {unicode.
 // A name on the list of media, or on that of areas.
 pub data Label { attribute: Text, name: Text }
 
-pub fn list_path(attribute: Str) -> Str { if attribute == "medium" { "/media" } else { "/areas" } }
+pub fn list_path(attribute: Str) -> Str {
+  if attribute == "medium" { "/media" } else { "/areas" }
+}
 
 // ## Points
 

@@ -8,6 +8,7 @@ import server/owned
 import server/row
 import server/verbs { Verbs }
 import ./access { SafetyLead }
+import ./labels { Label }
 import ./point { Energy, Fahrenheit, Point, Psi, Volts }
 
 pub fn add_routes(edit router: http.Router<Text>) {
@@ -33,10 +34,6 @@ fn show_point(_: SignedIn<Text>, id: Int) -> Point {
 type Tag = Text
   where 1 <= it.size <= 40 and unicode.nfc(unicode.trim(point.as_seen(it))) == it,
     "must be 1 to 40 bytes, with no hidden character, loose accent, or odd or extra space"
-
-// A blank one would count as known, and so let the point past the rules that ask about it.
-type Label = Text
-  where it.size <= 100 and not point.label(it).is_empty(), "must be up to 100 bytes, and not blank"
 
 data Entry is Json {
   tag: Tag,

@@ -1,0 +1,95 @@
+// The lists of media and of areas. Points and rules take their names from these, so that a
+// misspelling can't hide a point from a rule.
+import error
+import json { Json }
+import sql { Row }
+import server/db { Page, Tx }
+import server/http { Created, SignedIn }
+import server/owned
+import server/row_ids { Id }
+import server/verbs { Verbs }
+import ./access { Areas, Media, SafetyLead }
+import ./point
+
+pub fn add_routes(edit router: http.Router<Text>) {
+  router.read("GET /media", list_media)
+  router.change("POST /media", add_medium)
+  router.change("DELETE /media/:id", remove_medium)
+
+  router.read("GET /areas", list_areas)
+  router.change("POST /areas", add_area)
+  router.change("DELETE /areas/:id", remove_area)
+}
+
+// A medium or an area as it's typed. A blank one would count as known, and so let a point past the
+// rules that ask about it.
+pub type Label = Text
+  where it.size <= 100 and not point.label(it).is_empty(), "must be up to 100 bytes, and not blank"
+
+data NewName is Json { name: Label }
+
+// ## Media
+
+data Medium is Json, Row { id: Id<Media>, name: Text, point_count: Int }
+
+fn counted_media() -> sql.Rows<Medium> {
+  """
+    select id, name,
+      (select count(*) from {access.points()} where point.medium = medium.name) as point_count
+    from {access.media()}
+    """
+}
+
+fn list_media(_: SignedIn<Text>, paging: owned.Wanted<100>) -> Page<Medium> {
+  db.page<Medium>(counted_media(), "id", paging.page())
+}
+
+fn add_medium(lead: SafetyLead, edit tx: Tx, new: NewName) -> Created<Medium> {
+  added = tx.execute_one<Medium>("""
+    insert into {access.media_to_write(lead)} (name) values ({point.label(new.name)})
+    on conflict (name) do nothing returning id, name, 0 as point_count
+    """)
+  Created(added else fail listed_already())
+}
+
+fn remove_medium(lead: SafetyLead, edit tx: Tx, id: Int) {
+  if error.found(tx.find<Medium>(counted_media(), id)).point_count > 0 { fail still_in_use() }
+  tx.must_change("delete from {access.media_to_write(lead)} where id = {id}")
+}
+
+// ## Areas
+
+data Area is Json, Row { id: Id<Areas>, name: Text, point_count: Int }
+
+fn counted_areas() -> sql.Rows<Area> {
+  """
+    select id, name,
+      (select count(*) from {access.points()} where point.area = area.name) as point_count
+    from {access.areas()}
+    """
+}
+
+fn list_areas(_: SignedIn<Text>, paging: owned.Wanted<100>) -> Page<Area> {
+  db.page<Area>(counted_areas(), "id", paging.page())
+}
+
+fn add_area(lead: SafetyLead, edit tx: Tx, new: NewName) -> Created<Area> {
+  added = tx.execute_one<Area>("""
+    insert into {access.areas_to_write(lead)} (name) values ({point.label(new.name)})
+    on conflict (name) do nothing returning id, name, 0 as point_count
+    """)
+  Created(added else fail listed_already())
+}
+
+fn remove_area(lead: SafetyLead, edit tx: Tx, id: Int) {
+  if error.found(tx.find<Area>(counted_areas(), id)).point_count > 0 { fail still_in_use() }
+  tx.must_change("delete from {access.areas_to_write(lead)} where id = {id}")
+}
+
+// ## Both
+
+fn listed_already() -> error.Error {
+  error.conflict("that name is listed already", code: "name_taken")
+}
+
+fn still_in_use() -> error.Error { error.conflict("a point has that name", code: "name_in_use") }
