@@ -25,6 +25,7 @@
 9. A condition that could once be saved stays readable, with the same meaning.
 10. A character that doesn't show, or the kind or width of a space, never changes which rules match a point.
 11. Whatever a submission can judge, the recheck can too, and every judgement can be read back.
+12. Every medium and area that a point has is on its list, even when requests race.
 
 ## Other rules
 - A comparison on a missing attribute is undecided, but the rest of a condition may settle it. `energy = "hydraulic" and pressure_psi > 3000` doesn't match an electrical point that has no pressure, but `pressure_psi > 3000` alone is undecided for it.

@@ -44,7 +44,7 @@ The roles are `crew`, `planner`, `safety_lead` and `admin`. "Any" means anyone w
 | `POST /media`, `POST /areas` | Safety lead | `name`. It's 409 `name_taken` if that's listed already |
 | `DELETE /media/:id`, `DELETE /areas/:id` | Safety lead | It's 409 `name_in_use` while a point has it |
 | `GET /points?tag=`, `GET /points/:id` | Any | |
-| `POST /points`, `PUT /points/:id` | Safety lead | `tag`, and whichever attributes are known |
+| `POST /points`, `PUT /points/:id` | Safety lead | `tag`, and whichever attributes are known. A `medium` or an `area` that isn't listed is 400, with that `field` |
 | `GET /rules`, `GET /rules/:id`, `GET /rules/:id/versions` | Any | The first two show the latest version, even if it's retired |
 | `POST /rules` | Safety lead | `name`, `condition` and `method`. The reply has a `preview` |
 | `PUT /rules/:id` | Safety lead | The same, with `replaces_version` and perhaps `is_retired`. It's 409 if that version isn't the latest |

@@ -190,5 +190,21 @@ pub Migrations is db.Schema {
       "index_point_by_area",
       "create index concurrently if not exists point_by_area on point (area)",
     ),
+    // The lock keeps a build that's still serving from saving another name in between.
+    db.step(
+      "hold_points_to_lists",
+      """
+        lock table point in share row exclusive mode;
+        insert into medium (name)
+        select distinct medium from point where medium is not null order by medium
+        on conflict do nothing;
+        insert into area (name)
+        select distinct area from point where area is not null order by area
+        on conflict do nothing;
+        alter table point
+          add foreign key (medium) references medium (name),
+          add foreign key (area) references area (name)
+        """,
+    ),
   ]
 }

@@ -3,8 +3,8 @@ import sql
 import server/scenarios { kill, start }
 import server/test_db
 import ./helpers {
-  approved_procedure, database_accepts, high_pressure, new_point, plan, put_rule, set_up_plant,
-  skip, strictest, with_server,
+  add_names, approved_procedure, database_accepts, high_pressure, new_lead, new_point, plan,
+  put_rule, set_up_plant, skip, strictest, with_server,
 }
 import ./main
 import ./plain
@@ -78,6 +78,19 @@ test "no table's history can be wiped out in one go" {
     expect not database_accepts("truncate step")
     expect not database_accepts("truncate judgement cascade")
     expect [lead.get(path).body, lead.get("/judgements/1").body, lead.get("/rules").body] == before
+  })
+}
+
+test "a point can't have a medium or an area that isn't listed" {
+  with_server(() => {
+    lead = new_lead()
+    add_names(lead, "/media", ["steam"])
+    add_names(lead, "/areas", ["yard"])
+    expect database_accepts("insert into point (tag, medium, area) values ('A', 'steam', 'yard')")
+    expect not database_accepts("insert into point (tag, medium) values ('B', 'yard')")
+    expect not database_accepts("insert into point (tag, area) values ('B', 'steam')")
+    expect not database_accepts("delete from medium")
+    expect not database_accepts("update area set name = 'dock'")
   })
 }
 

@@ -41,6 +41,10 @@ pub fn post_name(client: TestClient, list: Str, name: Str) -> Reply {
   client.post(list, json.object().put("name", name).finish())
 }
 
+pub fn add_names(lead: TestClient, list: Str, names: [Str]) {
+  for name in names { expect post_name(lead, list, name).status() == 201 }
+}
+
 // Returns the point's id.
 pub fn new_point(lead: TestClient, entry: Str) -> Int { lead.post("/points", entry).int_at("id") }
 

@@ -186,6 +186,7 @@ test "whatever fails during a submission, sending it again leaves one whole judg
 test "a rule holds for a point whose medium was pasted in with a character that doesn't show" {
   with_server(() => {
     (lead, planner) = (helpers.new_lead(), helpers.new_planner())
+    helpers.add_names(lead, "/media", ["crude oil"])
     _ = post_rule(lead, `medium = "crude oil"`, "double_block_and_bleed")
     pasted: [Str] = ["crude\u{a0}oil", "crude  oil", "\u{feff}crude oil", "crude oil\u{200b}"]
     for at, medium in pasted {

@@ -88,6 +88,21 @@ fn remove_area(lead: SafetyLead, edit tx: Tx, id: Int) {
 
 // ## Both
 
+// The attributes that have a list.
+pub type Kind = medium | area
+
+// Returns one of `names` that isn't on the list, if there's any. They have to be spelled as
+// `point.label` does.
+pub fn find_unlisted(edit tx: Tx, kind: Kind, names: [Text]) -> Text? {
+  if names.is_empty() { return none }
+  listed = match kind {
+    :medium => tx.all<Text>("select name from {access.media()} where name = any({names})")
+    :area => tx.all<Text>("select name from {access.areas()} where name = any({names})")
+  }
+
+  names.first_where(name => not listed.has(name))
+}
+
 fn listed_already() -> error.Error {
   error.conflict("that name is listed already", code: "name_taken")
 }

@@ -2,7 +2,8 @@ import json
 import random
 import server/scenarios { anonymous }
 import ./helpers {
-  database_accepts, new_lead, new_member, new_point, post_name, post_rule, put_rule, with_server,
+  add_names, database_accepts, new_lead, new_member, new_point, post_name, post_rule, put_rule,
+  with_server,
 }
 import ./plain { Clause, Label }
 
@@ -68,7 +69,7 @@ test "a list comes a page at a time" {
 test "a misspelled medium can't take a point past its rule" {
   with_server(() => {
     lead = new_lead()
-    _ = post_name(lead, "/media", "steam")
+    add_names(lead, "/media", ["steam"])
     expect post_rule(lead, `medium = "steam"`, "double_block_and_bleed").status() == 201
     for medium in ["stem", "unknown", "n/a"] {
       refused = lead.post("/points", json.object().put("tag", "S-1").put("medium", medium).finish())
@@ -79,10 +80,30 @@ test "a misspelled medium can't take a point past its rule" {
   })
 }
 
+test "a point's medium and its area each have to be on their own list" {
+  with_server(() => {
+    lead = new_lead()
+    add_names(lead, "/media", ["steam"])
+    add_names(lead, "/areas", ["yard"])
+    saved = lead.post("/points", `{"tag":"S-1","medium":"Steam"}`)
+    expect saved.status() == 201
+    for (entry, field) in [
+      (`{"tag":"S-2","medium":"Steam","area":"steam"}`, "area"),
+      (`{"tag":"S-2","medium":"yard","area":"yard"}`, "medium"),
+    ] {
+      for refused in [lead.post("/points", entry), lead.put("/points/1", entry)] {
+        expect refused.status() == 400 and refused.text_at("field") == field
+      }
+    }
+
+    expect lead.get("/points").json_at("items") == "[{saved.body}]"
+  })
+}
+
 test "a rule about a misspelled medium isn't saved" {
   with_server(() => {
     lead = new_lead()
-    for name in ["steam", "h2s"] { _ = post_name(lead, "/media", name) }
+    add_names(lead, "/media", ["steam", "h2s"])
     for (text, name) in [
       (`medium = "h2z"`, "h2z"),
       (`medium in ("steam", "stem")`, "stem"),

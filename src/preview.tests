@@ -1,6 +1,6 @@
 import random
 import server/scenarios { Reply, TestClient }
-import ./helpers { new_lead, new_point, post_rule, put_rule, with_server }
+import ./helpers { add_names, new_lead, new_point, post_rule, put_rule, with_server }
 import ./plain { Clause, Facts }
 
 with scenarios
@@ -76,6 +76,7 @@ const comparisons: [Str] = [
 
 // Every mix of known and missing values for the attributes that `comparisons` names.
 fn add_every_kind_of_point(lead: TestClient) -> List<Point> {
+  add_names(lead, "/media", ["éthane", "iso 5% oil"])
   var points = List<Point>()
   for energy in [`"hydraulic"`, `"thermal"`, "null"] {
     for pressure in ["3000", "3000.01", "null"] {
@@ -121,6 +122,7 @@ test "the database's answer is the one that a submission gets, for every kind of
 
 // Returns the points' facts. The first is tagged P0.
 fn add_drawn_points(lead: TestClient, edit rng: random.Rng) -> List<Facts> {
+  for list in ["/media", "/areas"] { add_names(lead, list, plain.words) }
   points = List.filled_by(40, _ => plain.draw_facts(edit rng))
   for at, facts in points {
     _ = new_point(lead, "\{{facts.careless(edit rng).members("P{at}")}}")

@@ -1,14 +1,15 @@
 // A simulation of a whole server only has time for about ten orders of its tasks. So here the
 // database is slowed, and each race is run over and over with a different head start, so that one
 // request begins between each two of the other's statements.
+import json
 import sim
 import tasks
 import time
 import server/scenarios { Reply, TestClient, becomes_true, move_clock, set_peer, wait }
 import server/test_db
 import ./helpers {
-  approved_procedure, database_accepts, high_pressure, new_member, new_procedure, plan, post_rule,
-  put_rule, set_up_plant, strictest, with_server,
+  approved_procedure, database_accepts, high_pressure, new_member, new_procedure, plan, post_name,
+  post_rule, put_rule, set_up_plant, strictest, with_server,
 }
 
 with scenarios
@@ -107,6 +108,32 @@ test "wherever one lead's change falls in another's, just one is saved" {
       latest = lena.get("/rules/1")
       expect latest.int_at("version") == version + 1
       expect latest.text_at("condition") == if was_first { "true" } else { "false" }
+      was_first
+    })
+  })
+}
+
+test "wherever a name's removal falls in the saving of a point that has it, just one succeeds" {
+  set_time_limit(120s)
+  with_server(() => {
+    (lena, _) = set_up_plant()
+    lou = new_member("lou", "safety_lead")
+    (attribute, list) = each(("medium", "/media"), ("area", "/areas"))
+    with_every_head_start(head_start => {
+      name = "name {head_start.ms()}"
+      id = post_name(lena, list, name).int_at("id")
+      entry = json.object().put("tag", name).put(attribute, name).finish()
+      (saved, removed) =
+        race(head_start, () => lena.post("/points", entry), () => lou.delete("{list}/{id}"))
+      was_first = saved.status() == 201
+      if was_first {
+        expect removed.status() == 409 and removed.text_at("code") == "name_in_use"
+      } else {
+        expect removed.status() == 204
+        expect saved.status() == 400 and saved.text_at("field") == attribute
+      }
+
+      expect post_name(lena, list, name).status() == if was_first { 409 } else { 201 }
       was_first
     })
   })

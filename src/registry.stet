@@ -46,29 +46,41 @@ data Entry is Json {
 }
 
 fn add_point(lead: SafetyLead, edit tx: Tx, entry: Entry) -> Created<Point> {
+  medium = listed_label(edit tx, :medium, entry.medium)
+  area = listed_label(edit tx, :area, entry.area)
   check_tag_is_free(edit tx, entry.tag, except_id: none)
   Created(row.required(tx.execute_one<Point>("""
     insert into {access.points_to_write(lead)}
       (tag, energy, pressure_psi, voltage_v, temperature_f, medium, area)
     values ({entry.tag}, {entry.energy}, {entry.pressure_psi}, {entry.voltage_v},
-      {entry.temperature_f}, {stored_label(entry.medium)}, {stored_label(entry.area)})
+      {entry.temperature_f}, {medium}, {area})
     returning *
     """)))
 }
 
 // An attribute that's left out becomes unknown.
 fn replace_point(lead: SafetyLead, edit tx: Tx, id: Int, entry: Entry) -> Point {
+  medium = listed_label(edit tx, :medium, entry.medium)
+  area = listed_label(edit tx, :area, entry.area)
   check_tag_is_free(edit tx, entry.tag, except_id: id)
   error.found(tx.execute_one<Point>("""
     update {access.points_to_write(lead)}
     set tag = {entry.tag}, energy = {entry.energy}, pressure_psi = {entry.pressure_psi},
       voltage_v = {entry.voltage_v}, temperature_f = {entry.temperature_f},
-      medium = {stored_label(entry.medium)}, area = {stored_label(entry.area)}
+      medium = {medium}, area = {area}
     where id = {id} returning *
     """))
 }
 
-fn stored_label(typed: Label?) -> Text? { point.label(try typed) }
+// Returns the name as its list spells it, or fails with a 400 if it isn't there.
+fn listed_label(edit tx: Tx, kind: labels.Kind, typed: Label?) -> Text? {
+  name = point.label(try typed)
+  if labels.find_unlisted(edit tx, kind, [name]) is not none {
+    fail error.with_field(error.bad_request("isn't on the list"), kind.name)
+  }
+
+  name
+}
 
 fn check_tag_is_free(edit tx: Tx, tag: Str, except_id: Int?) {
   holder = tx.one<Int>("select id from {access.points()} where lower(tag) = lower({tag})")

@@ -1,7 +1,7 @@
 import json
 import random
 import server/scenarios { anonymous }
-import ./helpers { new_lead, new_member, new_point, with_server }
+import ./helpers { add_names, new_lead, new_member, new_point, with_server }
 import ./plain
 
 with scenarios
@@ -9,6 +9,8 @@ with scenarios
 test "a point is saved with its attributes, and found by its id or its tag" {
   with_server(() => {
     lead = new_lead()
+    add_names(lead, "/media", ["mineral oil"])
+    add_names(lead, "/areas", ["unit 4"])
     _ = new_point(lead, `{"tag":"MCC-4"}`)
     added = lead.post(
       "/points",
@@ -32,6 +34,7 @@ test "a point is saved with its attributes, and found by its id or its tag" {
 test "replacing a point forgets the attributes that are left out" {
   with_server(() => {
     lead = new_lead()
+    add_names(lead, "/areas", ["yard"])
     id = new_point(lead, `{"tag":"HV-101","energy":"hydraulic","pressure_psi":3500}`)
     expect lead.put("/points/{id}", `{"tag":"HV-101","area":"Yard"}`).status() == 200
     saved = lead.get("/points/{id}")

@@ -6,7 +6,7 @@ import urllib.parse
 
 from plant import (
     LONG_AREA, MAX_RULES, MAX_STEPS, SLOWEST_FALSE_PART, STRICTEST, WIDEST, add_points, call,
-    new_member, restart_for_recheck, start, submit, wait_until_flagged,
+    list_names, new_member, restart_for_recheck, start, submit, wait_until_flagged,
 )
 
 
@@ -24,6 +24,8 @@ def read_everything(token):
     points, rules = read_all(token, "/points"), read_all(token, "/rules")
     assert (len(points), len(rules)) == (2 * MAX_STEPS, MAX_RULES)
     assert call(token, "GET", "/points/1") == points[0] and call(token, "GET", "/rules/1") == rules[0]
+    for path in ("/media", "/areas"):
+        assert [listed["point_count"] for listed in read_all(token, path)] == [len(points)]
     assert read_all(token, "/rules/1/versions")[-1] == rules[0]
     assert call(token, "GET", "/rules/1/preview")["covered"]["count"] == MAX_STEPS
     for procedure in read_all(token, "/procedures"):
@@ -38,6 +40,8 @@ try:
     lead, planner = new_member("lena", "safety_lead"), new_member("paul", "planner")
 
     known = {"voltage_v": 24, "medium": '"' * 100, "area": LONG_AREA}
+    list_names(lead, "/media", known["medium"])
+    list_names(lead, "/areas", known["area"])
     measured = add_points(lead, "M", {**known, "pressure_psi": 3500})
     unmeasured = add_points(lead, "U", known)
     approved_before_rules = [submit(planner, points, "single_valve") for points in (measured, unmeasured)]

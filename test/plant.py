@@ -73,6 +73,11 @@ def submit(planner, points, method):
     return call(planner, "POST", f"/procedures/{id}/submit")
 
 
+def list_names(lead, path, *names):
+    for name in names:
+        call(lead, "POST", path, {"name": name}, 201)
+
+
 def add_points(lead, prefix, attributes):
     entries = [{"tag": f"{prefix}{n}".ljust(40, '"'), **attributes} for n in range(MAX_STEPS)]
     return [call(lead, "POST", "/points", entry, 201)["id"] for entry in entries]

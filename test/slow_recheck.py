@@ -3,8 +3,8 @@
 import time
 
 from plant import (
-    LONG_AREA, MAX_RULES, SLOWEST_FALSE_PART, add_points, call, new_member, restart_for_recheck, start,
-    submit, wait_until_flagged,
+    LONG_AREA, MAX_RULES, SLOWEST_FALSE_PART, add_points, call, list_names, new_member,
+    restart_for_recheck, start, submit, wait_until_flagged,
 )
 
 SECONDS_TO_JUDGE, SAMPLE = 13, 50
@@ -12,6 +12,7 @@ SECONDS_TO_JUDGE, SAMPLE = 13, 50
 server = start(seconds_until_recheck=12 * 3600)
 try:
     lead, planner = new_member("lena", "safety_lead"), new_member("paul", "planner")
+    list_names(lead, "/areas", LONG_AREA)
     points = add_points(lead, "P", {"area": LONG_AREA})
     rule = {"name": "Slow", "condition": SLOWEST_FALSE_PART + "false", "method": "double_block"}
     for _ in range(SAMPLE):
