@@ -7,7 +7,6 @@
 4. **Which procedures are open?** For the nightly recheck, those that are approved and haven't been closed. A draft or a returned procedure has no approval to lose, and is judged when it's submitted.
 5. **Which units and energy types?** Pressure is in psi, voltage in volts and temperature in °F. The energy types are a fixed list, so that a misspelling can't hide a point from a rule.
 6. **What if a saved condition can't be read?** That takes a later build with a stricter parser, or a rule that's written straight to the database. The rule might cover any point, so it's undecided for all of them, with nothing `missing`, and is logged. Until a lead changes or retires it, submissions are returned, and the recheck flags every open procedure. Would you rather that the recheck left those approved?
-7. **Should media and areas come from a list?** They're free text. So a point whose medium is entered as "stem", "unknown" or "H₂S" counts as known, a rule about "steam" or "H2S" doesn't match it, and its procedure is approved with no warning. A list that leads keep would stop that, as it does for energy types.
 8. **Should changing a point end its approvals at once?** It doesn't. They're only rechecked that night, and a point that's given another tag still shows as approved, under the new tag. Points have no versions either, so if two leads edit one at once, the later undoes the earlier unseen.
 9. **Who can remove an admin?** Nobody can disable or demote one, even if the role was given by mistake. An admin can also make both a lead's and a planner's account, and so change a rule and then submit under it.
 10. **What if a procedure's recheck keeps failing,** as when its point was written straight to the database with a value that can't be read? It stays approved, with an old `rechecked_at`, and is logged and tried again each minute. Should it be flagged instead?
@@ -22,7 +21,7 @@
 6. A preview shows just the points that a submission would find the rule to match.
 7. An approved procedure that no longer complies is flagged by the next morning, and one that's been edited is no longer approved.
 8. An approval covers only the steps that were judged, and can't be brought back once a flag or a return has followed it.
-9. A condition that could once be saved stays readable, with the same meaning.
+9. A condition that could once be saved stays readable, with the same meaning, whatever the lists become.
 10. A character that doesn't show, or the kind or width of a space, never changes which rules match a point.
 11. Whatever a submission can judge, the recheck can too, and every judgement can be read back.
 12. Every medium and area that a point has is on its list, even when requests race.
@@ -31,7 +30,9 @@
 - A comparison on a missing attribute is undecided, but the rest of a condition may settle it. `energy = "hydraulic" and pressure_psi > 3000` doesn't match an electrical point that has no pressure, but `pressure_psi > 3000` alone is undecided for it.
 - An undecided rule holds up a procedure even if the chosen method would satisfy it.
 - A condition can't test for null, since that would let a point through for lacking an attribute.
-- A medium or an area is saved in lower case, without the space around it or any character that doesn't show, and with one ordinary space for each gap. A condition's texts are read in the same way. It's free text, so a rule that misspells one just covers no points, as its preview shows.
+- A medium or an area is saved in lower case, without the space around it or any character that doesn't show, and with one ordinary space for each gap. A condition's texts are read in the same way.
+- Patterns and previews aren't checked against the lists, so a misspelled pattern just covers no points, as its preview shows. A name can be removed while a rule has it.
+- On a database from before the lists, they start with the names that its points have, misspelled or not.
 - Tags are unique, whatever their case, which beyond ASCII is up to the database's locale. A tag is refused if it has a character that doesn't show, an accent that could be joined to its letter, or any gap but one ordinary space. A voltage is a magnitude, so it can't be negative.
 - A procedure lists each point once. Any planner may edit, submit or close any procedure.
 - An approved procedure can't be submitted again until it's edited or flagged, and a closed one can't be changed at all.

@@ -20,7 +20,7 @@ fn set_up_shift(name: Str) -> Customer {
   }
 
   entry = json.object().put("tag", name).put("medium", name).put("area", name)
-  point_id = new_point(lead, entry.put("pressure_psi", 5).finish())
+  point_id = new_point(lead, entry.put("pressure_psi", 5).put("voltage_v", 24).finish())
   rule_id = post_rule(lead, "pressure_psi > 1", "single_valve", name).int_at("id")
   _ = put_rule(lead, rule_id, 1, "pressure_psi > 2", "double_block")
   _ = lead.get("/preview?condition=true")

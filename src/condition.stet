@@ -113,6 +113,22 @@ pub fn parse(text: Str) -> Condition {
 // and none for a hydraulic one.
 pub fn Condition.matches(self, point_values: Record) -> Bool? { @filter.matches(point_values) }
 
+// The texts that the attribute is compared with by `=`, `!=` or `in`, which leaves out patterns.
+pub fn Condition.exact_texts(self, attribute: Attribute) -> List<Text> {
+  exact_values(@filter, attribute)
+    .filter_map(value => if value is :text(text) { some(text) } else { none })
+}
+
+fn exact_values(filter: Filter, attribute: Attribute) -> List<Value> {
+  match filter {
+    :all_of(parts) | :any_of(parts) | :none_of(parts) =>
+      parts.flat_map(part => exact_values(part, attribute))
+    :compare(_, :equal, :value(value)) if mentions(filter, attribute) => [value]
+    :one_of(_, values) if mentions(filter, attribute) => values
+    :compare(_, _, _) | :one_of(_, _) | :is_null(_) | :exists(_, _) => []
+  }
+}
+
 fn mentions(filter: Filter, attribute: Attribute) -> Bool {
   match filter {
     :all_of(parts) | :any_of(parts) | :none_of(parts) =>

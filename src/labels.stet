@@ -9,7 +9,7 @@ import server/owned
 import server/row_ids { Id }
 import server/verbs { Verbs }
 import ./access { Areas, Media, SafetyLead }
-import ./point
+import ./point { Attribute }
 
 pub fn add_routes(edit router: http.Router<Text>) {
   router.read("GET /media", list_media)
@@ -89,7 +89,10 @@ fn remove_area(lead: SafetyLead, edit tx: Tx, id: Int) {
 // ## Both
 
 // The attributes that have a list.
-pub type Kind = medium | area
+pub table Kind | attribute: Attribute {
+  medium       | :medium
+  area         | :area
+}
 
 // Returns one of `names` that isn't on the list, if there's any. They have to be spelled as
 // `point.label` does.

@@ -2,8 +2,8 @@ import json
 import random
 import server/scenarios { anonymous }
 import ./helpers {
-  add_names, database_accepts, new_lead, new_member, new_point, post_name, post_rule, put_rule,
-  with_server,
+  add_names, database_accepts, new_lead, new_member, new_planner, new_point, new_procedure,
+  post_name, post_rule, put_rule, with_server,
 }
 import ./plain { Clause, Label }
 
@@ -156,5 +156,39 @@ test "a rule is saved exactly when each name that it's compared with is on that 
     }
 
     expect lead.get("/rules/1").int_at("version") == version
+  })
+}
+
+test "a saved rule outlasts its name's removal, and can then be retired but not saved in force" {
+  with_server(() => {
+    (lead, planner) = (new_lead(), new_planner())
+    (steam, method) = (`medium = "steam"`, "double_block_and_bleed")
+    add_names(lead, "/media", ["steam"])
+    _ = new_point(lead, `{"tag":"S-1","medium":"steam"}`)
+    _ = post_rule(lead, steam, method)
+    expect lead.delete("/media/1").status() == 409
+    _ = lead.put("/points/1", `{"tag":"S-1"}`)
+    expect lead.delete("/media/1").status() == 204
+
+    returned = planner.post("{new_procedure(planner, [(1, method)])}/submit", "")
+    expect returned.text_at("outcome") == "returned"
+    expect returned.json_at("undecided")
+      == `[{"point_id":1,"tag":"S-1","missing":["medium"],`
+        + `"rules":[{"id":1,"version":1,"name":"A rule"}]}]`
+
+    expect put_rule(lead, 1, 1, steam, method).status() == 400
+    expect put_rule(lead, 1, 1, steam, method, is_retired: true).status() == 200
+    expect put_rule(lead, 1, 2, steam, method).status() == 400
+  })
+}
+
+test "a rule's refusal names a long or an odd name in full, and a blank one is refused too" {
+  with_server(() => {
+    lead = new_lead()
+    for name in ["a".repeat(990), `5" h₂s`] {
+      expect post_rule(lead, "area = '{name}'", "double_block").text_at("field") == name
+    }
+
+    expect post_rule(lead, `area != " "`, "double_block").status() == 400
   })
 }

@@ -29,8 +29,12 @@ claim never uses judgements.record except [judgements.submit, judgements.flag_un
 claim never uses access.judgements_to_record except [judgements.record]
 claim never uses access.procedures_to_judge except [judgements.record]
 
-// This takes a condition that has been checked.
+// This takes a condition that has been checked, against the lists too.
 claim never uses access.rule_versions_to_write except [rules.save_version]
+
+claim before rules.save_version(_, _, _, _, saved) {
+  any rules.check_names_are_listed(_, checked) returned _ { identical(checked, saved) }
+}
 
 fn add_routes(edit router: http.Router<Text>, plant_zone: Zone) {
   accounts.add_routes(edit router)

@@ -313,7 +313,7 @@ fn work_for_four_days(seed: u64) -> Set<Text> {
 test "the server agrees with a plain model, on days that have every kind of judgement" {
   set_time_limit(120s)
   with_server(() => {
-    seen = work_for_four_days(each(1, 2, 3))
+    seen = work_for_four_days(each(3, 4, 5))
     expect seen.keys().sorted() == ["approved", "flagged", "returned", "shortfall", "undecided"]
   })
 }

@@ -11,6 +11,7 @@ import server/row_ids { Id }
 import server/verbs { Verbs }
 import ./access { Rules, RuleVersions, SafetyLead }
 import ./condition { Condition }
+import ./labels
 import ./method { Method }
 import ./preview { Cursors, Preview }
 import ./verdict { Citation, Rule }
@@ -141,6 +142,7 @@ fn add_rule(lead: SafetyLead, edit tx: Tx, new: NewRule) -> Created<Saved> {
     method: new.method,
   }
 
+  check_names_are_listed(edit tx, wording)
   id = row.required(
     tx.execute_one<Int>(
       "insert into {access.rules_to_write(lead)} (created_at) values (now()) returning id"
@@ -155,12 +157,15 @@ fn change_rule(lead: SafetyLead, edit tx: Tx, id: Int, change: Change) -> Saved 
     fail error.conflict("the latest version is {latest.version}", code: "stale_version")
   }
 
-  save_version(lead, edit tx, id, latest.version + 1, Wording {
+  wording = Wording {
     name: change.name,
     condition: condition.parse(change.condition),
     method: change.method,
     is_retired: change.is_retired,
-  })
+  }
+
+  check_names_are_listed(edit tx, wording)
+  save_version(lead, edit tx, id, latest.version + 1, wording)
 }
 
 fn save_version(lead: SafetyLead, edit tx: Tx, id: Int, version: Int, wording: Wording) -> Saved {
@@ -178,6 +183,18 @@ fn save_version(lead: SafetyLead, edit tx: Tx, id: Int, version: Int, wording: W
     returning *
     """))
   Saved { preview: saved.preview(edit tx, Cursors {}), rule: format.Flat(saved) }
+}
+
+// This isn't part of `condition.parse`, since a saved rule keeps its meaning whatever the lists
+// become.
+fn check_names_are_listed(edit tx: Tx, wording: Wording) {
+  if wording.is_retired { return }
+  for kind in labels.Kind.all {
+    names = wording.condition.exact_texts(kind.attribute)
+    if labels.find_unlisted(edit tx, kind, names) is some(name) {
+      fail error.with_field(error.bad_request("isn't a listed {kind}"), name)
+    }
+  }
 }
 
 // ## Previews
