@@ -1,7 +1,9 @@
 import json
 import random
 import server/scenarios { anonymous }
-import ./helpers { add_names, new_lead, new_member, new_point, with_server }
+import ./helpers {
+  add_names, approved_procedure, new_lead, new_member, new_planner, new_point, with_server,
+}
 import ./plain
 
 with scenarios
@@ -78,6 +80,26 @@ test "no tag can pass for another, and no attribute that looks blank counts as k
         expect lead.post("/points", entry.finish()).status() == 400
       }
     }
+  })
+}
+
+test "a point keeps its tag while an approved procedure lists it" {
+  with_server(() => {
+    (lead, planner) = (new_lead(), new_planner())
+    before = lead.post("/points", `{"tag":"HV-101","pressure_psi":100}`)
+    _ = helpers.new_procedure(planner, [(1, "single_valve")])
+    path = approved_procedure(planner, 1, "single_valve")
+
+    refused = lead.put("/points/1", `{"tag":"HV-999"}`)
+    expect refused.status() == 409 and refused.text_at("code") == "point_in_use"
+    expect refused.text_at("error").contains("procedure 2")
+    expect lead.get("/points/1").body == before.body
+
+    expect lead.put("/points/1", `{"tag":"hv-101","pressure_psi":100}`).status() == 200
+    expect lead.put("/points/1", `{"tag":"hv-101","pressure_psi":200}`).status() == 200
+    expect planner.post("{path}/close", "").status() == 200
+    expect lead.put("/points/1", `{"tag":"HV-999"}`).status() == 200
+    expect lead.get("/judgements/1").text_at("steps.0.point.tag") == "HV-101"
   })
 }
 

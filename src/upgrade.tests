@@ -1,9 +1,10 @@
-// Starts the server on what an earlier build wrote, before there were lists.
+// Starts the server on what an earlier build wrote, when there were no lists and any tag could
+// change.
 import sql
 import server/scenarios
 import server/test_db
 import ./database { Migrations }
-import ./helpers { new_lead }
+import ./helpers { new_lead, new_planner, new_procedure, skip }
 import ./main
 
 with scenarios
@@ -25,5 +26,56 @@ test "each list starts with the names that the points have" {
       == `[{"id":1,"name":"steam","point_count":2},{"id":2,"name":"stem","point_count":1}]`
     expect lead.get("/areas").json_at("items")
       == `[{"id":1,"name":"steam","point_count":1},{"id":2,"name":"yard","point_count":1}]`
+  })
+}
+
+// HV-101 was approved, and then given another tag.
+const retagged_plant: sql.Sql = """
+  insert into st_member (id, name, login_name, stamp) values ('m1', 'mel', 'mel', '');
+  insert into point (tag, medium) values ('HV-999', 'steam'), ('HV-102', 'steam'), ('HV-103', 'stem');
+  insert into rule (created_at) values (now());
+  insert into rule_version (rule_id, version, name, condition, method, is_retired, saved_by)
+  values (1, 1, 'Sour gas', 'medium = "h2s"', 'double_block_and_bleed', false, 'm1');
+  insert into procedure (title, status, written_by) values ('Replace the seal', 'draft', 'm1');
+  insert into step values (1, 0, 1, 'single_valve');
+  set constraints all immediate;
+  set constraints all deferred;
+  insert into judgement (procedure_id, outcome, submitted_by, judged_at, findings)
+  values (1, 'approved', 'm1', '2027-02-01T12:00:00Z', '
+    \{"shortfalls": [], "undecided": [], "judged_by": [\{"id": 1, "version": 1, "name": "Sour gas"}],
+      "steps": [\{"method": "single_valve", "point": \{"id": 1, "tag": "HV-101", "energy": null,
+        "pressure_psi": null, "voltage_v": null, "temperature_f": null, "medium": "steam",
+        "area": null}}]}');
+  update procedure set status = 'approved', judgement_id = 1
+  """
+
+test "an approval whose point was given another tag still shows the one that was approved" {
+  with_earlier_database(retagged_plant, () => {
+    lead = new_lead()
+    for _ in 0..2 {
+      shown = lead.get("/procedures/1")
+      expect shown.text_at("status") == "approved"
+      expect shown.json_at("steps") == `[{"point_id":1,"tag":"HV-101","method":"single_valve"}]`
+      skip(24h)
+    }
+  })
+}
+
+test "an earlier build's judgement reads back as it did, and its rule is still in force" {
+  with_earlier_database(retagged_plant, () => {
+    (lead, planner) = (new_lead(), new_planner())
+    expect lead.get("/judgements/1").body
+      == `{"id":1,"procedure_id":1,"outcome":"approved","submitted_by":"m1",`
+        + `"judged_at":"2027-02-01T12:00:00.000Z","shortfalls":[],"undecided":[],`
+        + `"steps":[{"point":{"id":1,"tag":"HV-101","energy":null,"pressure_psi":null,`
+        + `"voltage_v":null,"temperature_f":null,"medium":"steam","area":null},`
+        + `"method":"single_valve"}],"judged_by":[{"id":1,"version":1,"name":"Sour gas"}]}`
+    expect lead.get("/media").int_at("items.size") == 2
+    expect lead.get("/areas").int_at("items.size") == 0
+
+    helpers.add_names(lead, "/media", ["h2s"])
+    id = helpers.new_point(lead, `{"tag":"G-1","medium":"h2s"}`)
+    returned = planner.post("{new_procedure(planner, [(id, "single_valve")])}/submit", "")
+    expect returned.text_at("shortfalls.0.rules.0.name") == "Sour gas"
   })
 }
