@@ -18,10 +18,18 @@ data Short is Json { point_id: Int, tag: Text, chosen: Text, required: Text, rul
 data Open is Json { point_id: Int, tag: Text, missing: List<Text>, rules: List<Cited> }
 data Listed is Json { id: Int, name: Text, point_count: Int }
 
-data ModelPoint { tag: Text, facts: Facts, shown: Text }
+// Two of a point's tags differ just in case or spacing if they have the same `number`.
+data ModelPoint { tag: Text, number: Int, facts: Facts, shown: Text }
+
 data ModelRule { latest: Cited, clause: Clause, method: Int, is_retired: Bool }
 data ModelStep { point_id: Int, method: Int }
-data ModelProcedure { steps: List<ModelStep>, status: Text, judgements: Int = 0 }
+
+data ModelProcedure {
+  steps: List<ModelStep>,
+  status: Text,
+  judgements: Int = 0,
+  judged_tags: List<Text> = [],
+}
 
 data Findings { shortfalls: List<Short> = [], undecided: List<Open> = [] }
 
@@ -37,7 +45,7 @@ type Plant {
   rules: List<ModelRule> = [],
   procedures: List<ModelProcedure> = [],
   records: List<(Text, Text)> = [],  // Each judgement's path, and what it said at first.
-  seen: Set<Text> = Set(),           // The kinds of judgement that have come up.
+  seen: Set<Text> = Set(),           // The kinds of judgement and refusal that have come up.
 }
 
 // ## The spec
@@ -46,6 +54,18 @@ fn Plant.in_force(self) -> List<ModelRule> { @rules.filter(rule => not rule.is_r
 
 fn Plant.point_count(self, label: Label) -> Int {
   @points.count(point => point.facts.needs().has(label))
+}
+
+fn Plant.tags_of(self, steps: [ModelStep]) -> List<Text> {
+  steps.map(step => copy @points[step.point_id - 1].tag)
+}
+
+// Returns the ids of the approved procedures that list the point.
+fn Plant.approvals_of(self, point_id: Int) -> List<Int> {
+  List.filled_by(@procedures.size, at => at + 1).filter(id => {
+    @procedures[id - 1].status == "approved"
+      and @procedures[id - 1].steps.any(step => step.point_id == point_id)
+  })
 }
 
 fn Plant.findings(self, steps: [ModelStep]) -> Findings {
@@ -100,6 +120,7 @@ fn Plant.expect_judgement(edit self, reply: Reply, at: Int, outcome: Str) {
 
   @procedures[at].status = outcome
   @procedures[at].judgements += 1
+  @procedures[at].judged_tags = @tags_of(steps)
   @records.push(("/judgements/{reply.int_at("id")}", copy reply.body))
   @seen.add(outcome)
   if not found.shortfalls.is_empty() { @seen.add("shortfall") }
@@ -140,9 +161,10 @@ fn Plant.try_to_empty_lists(edit self) {
 
 fn Plant.save_point(edit self, at: Int) {
   facts = plain.draw_facts(edit @rng, missing_one_in: 5)
-  tag = "P{at}-{@rng.below(100)}"
-  entry = "\{{facts.careless(edit @rng).members(tag)}}"
   is_new = at == @points.size
+  number = if is_new or @rng.below(2) == 0 { @rng.below(100) } else { @points[at].number }
+  tag = ["P{at}-{number}", "p{at}-{number}", "P{at} - {number}"][@rng.below(3)]
+  entry = "\{{facts.careless(edit @rng).members(tag)}}"
   reply = @save_once_listed(
     facts.needs(),
     label => copy label.attribute,
@@ -151,8 +173,16 @@ fn Plant.save_point(edit self, at: Int) {
     },
   )
 
+  approvals = @approvals_of(at + 1)
+  if not approvals.is_empty() and number != @points[at].number {
+    expect reply.status() == 409 and reply.text_at("code") == "point_in_use"
+    expect approvals.any(id => reply.text_at("error").contains("procedure {id} "))
+    @seen.add("point_in_use")
+    return
+  }
+
   expect reply.int_at("id") == at + 1
-  point = ModelPoint { tag, facts, shown: reply.body }
+  point = ModelPoint { tag, number, facts, shown: reply.body }
   if is_new { @points.push(point) } else { @points[at] = point }
 }
 
@@ -275,6 +305,14 @@ fn Plant.expect_same_procedures(self) {
   expect listed.int_at("items.size") == @procedures.size
   for at, procedure in @procedures {
     expect listed.text_at("items.{at}.status") == procedure.status
+    shown = @lead.get("/procedures/{at + 1}")
+    tags = List.filled_by(shown.int_at("steps.size"), step => shown.text_at("steps.{step}.tag"))
+    expect tags
+      == if procedure.status == "approved" {
+        procedure.judged_tags
+      } else {
+        @tags_of(procedure.steps)
+      }
   }
 }
 
@@ -288,7 +326,7 @@ fn Plant.pass_the_night(edit self) {
   }
 }
 
-// Returns the kinds of judgement that came up.
+// Returns the kinds of judgement and refusal that came up.
 fn work_for_four_days(seed: u64) -> Set<Text> {
   var plant = Plant { lead: new_lead(), planner: new_planner(), rng: random.new(seed) }
   for at in 0..4 { plant.save_point(at) }
@@ -314,7 +352,8 @@ test "the server agrees with a plain model, on days that have every kind of judg
   set_time_limit(120s)
   with_server(() => {
     seen = work_for_four_days(each(3, 4, 5))
-    expect seen.keys().sorted() == ["approved", "flagged", "returned", "shortfall", "undecided"]
+    expect seen.keys().sorted()
+      == ["approved", "flagged", "point_in_use", "returned", "shortfall", "undecided"]
   })
 }
 

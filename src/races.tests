@@ -8,8 +8,8 @@ import time
 import server/scenarios { Reply, TestClient, becomes_true, move_clock, set_peer, wait }
 import server/test_db
 import ./helpers {
-  approved_procedure, database_accepts, high_pressure, new_member, new_procedure, plan, post_name,
-  post_rule, put_rule, set_up_plant, strictest, with_server,
+  approved_procedure, database_accepts, high_pressure, new_member, new_point, new_procedure, plan,
+  post_name, post_rule, put_rule, set_up_plant, strictest, with_server,
 }
 
 with scenarios
@@ -134,6 +134,31 @@ test "wherever a name's removal falls in the saving of a point that has it, just
       }
 
       expect post_name(lena, list, name).status() == if was_first { 409 } else { 201 }
+      was_first
+    })
+  })
+}
+
+test "wherever a change of tag falls in a submission, what's shown and registered was approved" {
+  set_time_limit(120s)
+  with_server(() => {
+    (lead, planner) = set_up_plant()
+    with_every_head_start(head_start => {
+      (tag, other) = ("A{head_start.ms()}", "B{head_start.ms()}")
+      id = new_point(lead, json.object().put("tag", tag).put("energy", "other").finish())
+      path = new_procedure(planner, [(id, enough)])
+      entry = json.object().put("tag", other).put("energy", "other").finish()
+      (judged, changed) = race(
+        head_start,
+        () => planner.post("{path}/submit", ""),
+        () => lead.put("/points/{id}", entry),
+      )
+      expect judged.text_at("outcome") == "approved"
+      approved = judged.text_at("steps.0.point.tag")
+      expect planner.get(path).text_at("steps.0.tag") == approved
+      expect lead.get("/points/{id}").text_at("tag") == approved
+      was_first = approved == tag
+      expect changed.status() == if was_first { 409 } else { 200 }
       was_first
     })
   })

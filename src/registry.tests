@@ -103,6 +103,50 @@ test "a point keeps its tag while an approved procedure lists it" {
   })
 }
 
+test "of all a procedure's statuses, only approval holds a tag" {
+  with_server(() => {
+    (lead, planner) = helpers.set_up_plant()
+    status = each("draft", "returned", "approved", "flagged", "closed")
+    method = if status == "returned" { "single_valve" } else { "double_block_and_bleed" }
+    path = helpers.new_procedure(planner, [(1, method)])
+    if status != "draft" { _ = planner.post("{path}/submit", "") }
+    if status == "closed" { _ = planner.post("{path}/close", "") }
+    if status == "flagged" {
+      _ = helpers.post_rule(lead, "true", helpers.strictest)
+      helpers.skip(17h)
+    }
+
+    is_held = status == "approved"
+    expect lead.put("/points/1", `{"tag":"HV-999"}`).status() == if is_held { 409 } else { 200 }
+    shown = lead.get(path)
+    expect shown.text_at("status") == status
+    expect shown.text_at("steps.0.tag") == if is_held { "HV-101" } else { "HV-999" }
+  })
+}
+
+test "a held tag may change in case, spacing or hidden characters, and in nothing else" (
+  seed: u64,
+) {
+  with_server(() => {
+    (lead, planner) = (new_lead(), new_planner())
+    var rng = random.new(seed)
+
+    // An earlier build saved tags like this, and they have to be retyped.
+    pasted = plain.careless(edit rng, "vanne e\u{301}1")
+    expect helpers.database_accepts("insert into point (tag) values ({pasted})")
+    path = approved_procedure(planner, 1, "single_valve")
+    for same in ["VANNE É1", "vanne é1", "VanneÉ 1"] {
+      for other in ["VANNE E1", "VANNE É", "VANNE É11", "VANNE-É1", "VANNE É¹"] {
+        refused = lead.put("/points/1", json.object().put("tag", other).finish())
+        expect refused.status() == 409 and refused.text_at("code") == "point_in_use"
+      }
+
+      expect lead.put("/points/1", json.object().put("tag", same).finish()).text_at("tag") == same
+      expect lead.get(path).text_at("steps.0.tag") == pasted
+    }
+  })
+}
+
 test "an entry that could hide a point from a rule is refused" {
   with_server(() => {
     lead = new_lead()
