@@ -44,12 +44,12 @@ The roles are `crew`, `planner`, `safety_lead` and `admin`. "Any" means anyone w
 | `POST /media`, `POST /areas` | Safety lead | `name`. It's 409 `name_taken` if that's listed already |
 | `DELETE /media/:id`, `DELETE /areas/:id` | Safety lead | It's 409 `name_in_use` while a point has it |
 | `GET /points?tag=`, `GET /points/:id` | Any | |
-| `POST /points`, `PUT /points/:id` | Safety lead | `tag`, and whichever attributes are known. A `medium` or an `area` that isn't listed is 400, with that `field` |
+| `POST /points`, `PUT /points/:id` | Safety lead | `tag`, and whichever attributes are known. A `medium` or an `area` that isn't listed is 400, with that `field`. While an approved procedure lists a point, a change of its tag beyond case, spacing or hidden characters is 409 `point_in_use` |
 | `GET /rules`, `GET /rules/:id`, `GET /rules/:id/versions` | Any | The first two show the latest version, even if it's retired |
 | `POST /rules` | Safety lead | `name`, `condition` and `method`. The reply has a `preview`. It's 400 if `=`, `!=` or `in` has an unlisted medium or area, which is then the `field` |
 | `PUT /rules/:id` | Safety lead | The same, with `replaces_version` and perhaps `is_retired`. It's 409 if that version isn't the latest. A retired version may have unlisted names |
 | `GET /rules/:id/preview`, `GET /preview?condition=` | Any | The points that are `covered`, and those that are `undecided`. Page with `covered_after` and `undecided_after` |
-| `GET /procedures?status=`, `GET /procedures/:id` | Any | A status is `draft`, `returned`, `approved`, `flagged` or `closed` |
+| `GET /procedures?status=`, `GET /procedures/:id` | Any | A status is `draft`, `returned`, `approved`, `flagged` or `closed`. An approved one shows its tags as they were approved |
 | `POST /procedures`, `PUT /procedures/:id` | Planner | `title`, and `steps`, each a `point_id` and a `method`. An edit makes it a draft again |
 | `POST /procedures/:id/submit` | Planner | Returns a judgement, with 200 whether it's approved or returned |
 | `POST /procedures/:id/close` | Planner | Ends its rechecks, once the work is done |

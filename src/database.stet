@@ -206,5 +206,9 @@ pub Migrations is db.Schema {
           add foreign key (area) references area (name)
         """,
     ),
+    db.step(
+      "index_step_by_point",
+      "create index concurrently if not exists step_by_point on step (point_id)",
+    ),
   ]
 }

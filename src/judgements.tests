@@ -78,9 +78,10 @@ test "an approval outlasts changes to its rule, its point and its procedure, and
     expect approval.json_at("judged_by") == "[{first_version}]"
 
     expect put_rule(lead, 1, 1, "true", "double_block_and_bleed_spool_removed").status() == 200
-    expect lead.put("/points/1", `{"tag":"HV-999"}`).status() == 200
+    expect lead.put("/points/1", `{"tag":"HV-101"}`).status() == 200
     edited = planner.put(path, plan([(1, "single_valve")]))
     expect edited.text_at("status") == "draft" and not edited.contains("judgement_id")
+    expect lead.put("/points/1", `{"tag":"HV-999"}`).status() == 200
     kill()
     start([])
     expect lead.get("/judgements/{approval.int_at("id")}").body == approval.body

@@ -351,7 +351,7 @@ fn work_for_four_days(seed: u64) -> Set<Text> {
 test "the server agrees with a plain model, on days that have every kind of judgement" {
   set_time_limit(120s)
   with_server(() => {
-    seen = work_for_four_days(each(3, 4, 5))
+    seen = work_for_four_days(each(1, 4, 15))
     expect seen.keys().sorted()
       == ["approved", "flagged", "point_in_use", "returned", "shortfall", "undecided"]
   })

@@ -53,13 +53,33 @@ fn show_procedure(_: SignedIn<Text>, edit tx: Tx, id: Int) -> WithSteps { with_s
 
 fn with_steps(edit tx: Tx, id: Int) -> WithSteps {
   procedure = error.found(tx.find<Procedure>(access.procedures(), id))
-  steps = tx.all<ListedStep>("""
+  steps = if procedure.status == :approved {
+    steps_as_judged(edit tx, procedure)
+  } else {
+    steps_as_registered(edit tx, id)
+  }
+
+  WithSteps { procedure: format.Flat(procedure), steps }
+}
+
+// A crew locks the tags that are shown, so an approval's come from its judgement. The registry's
+// can differ, since an earlier build let any tag change.
+fn steps_as_judged(edit tx: Tx, procedure: Procedure) -> List<ListedStep> {
+  tx.all<ListedStep>("""
+    select (step -> 'point' ->> 'id')::bigint as point_id, step -> 'point' ->> 'tag' as tag,
+      step ->> 'method' as method
+    from {access.judgements()},
+      jsonb_array_elements(judgement.findings -> 'steps') with ordinality judged (step, position)
+    where judgement.id = {procedure.judgement_id} order by position
+    """)
+}
+
+fn steps_as_registered(edit tx: Tx, id: Int) -> List<ListedStep> {
+  tx.all<ListedStep>("""
     select step.point_id, point.tag, step.method
     from {access.steps()} join {access.points()} on point.id = step.point_id
     where step.procedure_id = {id} order by step.position
     """)
-
-  WithSteps { procedure: format.Flat(procedure), steps }
 }
 
 type Title = Text where 1 <= it.char_count() <= 200

@@ -60,10 +60,12 @@ fn add_point(lead: SafetyLead, edit tx: Tx, entry: Entry) -> Created<Point> {
 
 // An attribute that's left out becomes unknown.
 fn replace_point(lead: SafetyLead, edit tx: Tx, id: Int, entry: Entry) -> Point {
+  current = error.found(tx.find<Point>(access.points(), id))
   medium = listed_label(edit tx, :medium, entry.medium)
   area = listed_label(edit tx, :area, entry.area)
+  if not is_same_tag(entry.tag, current.tag) { check_no_approval_lists(edit tx, id) }
   check_tag_is_free(edit tx, entry.tag, except_id: id)
-  error.found(tx.execute_one<Point>("""
+  row.required(tx.execute_one<Point>("""
     update {access.points_to_write(lead)}
     set tag = {entry.tag}, energy = {entry.energy}, pressure_psi = {entry.pressure_psi},
       voltage_v = {entry.voltage_v}, temperature_f = {entry.temperature_f},
@@ -86,5 +88,21 @@ fn check_tag_is_free(edit tx: Tx, tag: Str, except_id: Int?) {
   holder = tx.one<Int>("select id from {access.points()} where lower(tag) = lower({tag})")
   if holder is some(id) and holder != except_id {
     fail error.conflict("point {id} has that tag", code: "tag_taken")
+  }
+}
+
+// Returns whether the two differ at most in case, spacing and hidden characters.
+fn is_same_tag(a: Str, b: Str) -> Bool {
+  point.label(a).replace(" ", "") == point.label(b).replace(" ", "")
+}
+
+fn check_no_approval_lists(edit tx: Tx, point_id: Int) {
+  approved = tx.one<Int>("""
+    select procedure.id
+    from {access.steps()} join {access.procedures()} on procedure.id = step.procedure_id
+    where step.point_id = {point_id} and procedure.status = 'approved' limit 1
+    """)
+  if approved is some(id) {
+    fail error.conflict("procedure {id} is approved for this point's tag", code: "point_in_use")
   }
 }
