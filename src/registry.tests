@@ -45,6 +45,30 @@ test "replacing a point forgets the attributes that are left out" {
   })
 }
 
+test "an edit that doesn't say which version it replaces isn't saved" {
+  with_server(() => {
+    lead = new_lead()
+    before = lead.post("/points", `{"tag":"HV-101","pressure_psi":3500}`)
+    refused = lead.put("/points/1", `{"tag":"HV-101","pressure_psi":100}`)
+    expect lead.get("/points/1").body == before.body
+    expect refused.status() == 400 and refused.text_at("field") == "replaces_version"
+  })
+}
+
+test "one lead's edit can't undo another's unseen" {
+  with_server(() => {
+    (lena, lou) = (new_lead(), new_member("lou", "safety_lead"))
+    expect lena.post("/points", `{"tag":"HV-101","pressure_psi":100}`).int_at("version") == 1
+    saved = lena.put("/points/1", `{"tag":"HV-101","pressure_psi":3500,"replaces_version":1}`)
+    expect saved.status() == 200 and saved.int_at("version") == 2
+
+    refused = lou.put("/points/1", `{"tag":"HV-101","pressure_psi":100,"replaces_version":1}`)
+    expect refused.status() == 409 and refused.text_at("code") == "stale_version"
+    shown = lou.get("/points/1")
+    expect shown.json_at("pressure_psi") == "3500.00" and shown.int_at("version") == 2
+  })
+}
+
 test "two points can't share a tag" {
   with_server(() => {
     lead = new_lead()
