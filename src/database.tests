@@ -94,6 +94,16 @@ test "a point can't have a medium or an area that isn't listed" {
   })
 }
 
+test "a point can't be changed without adding one to its version" {
+  with_server(() => {
+    _ = set_up_plant()
+    expect not database_accepts("update point set pressure_psi = 100")
+    expect not database_accepts("update point set pressure_psi = 100, version = 3")
+    expect database_accepts("update point set pressure_psi = 100, version = 2")
+    expect not database_accepts("update point set version = 1")
+  })
+}
+
 test "labels that an earlier build saved are respelled as new ones are" {
   // Each space and unseen character, with those on either side of it.
   near = (plain.spaces + plain.unseen).flat_map(c => [Int(c) - 1, Int(c), Int(c) + 1])

@@ -48,6 +48,11 @@ pub fn add_names(lead: TestClient, list: Str, names: [Str]) {
 // Returns the point's id.
 pub fn new_point(lead: TestClient, entry: Str) -> Int { lead.post("/points", entry).int_at("id") }
 
+// `entry` is a JSON object, as for `new_point`.
+pub fn put_point(lead: TestClient, id: Int, replaces_version: Int, entry: Str) -> Reply {
+  lead.put("/points/{id}", "{entry.trim_suffix("}")},\"replaces_version\":{replaces_version}}")
+}
+
 pub fn post_rule(lead: TestClient, condition: Str, method: Str, name: Str = "A rule") -> Reply {
   body = json.object().put("name", name).put("condition", condition).put("method", method)
   lead.post("/rules", body.finish())

@@ -3,7 +3,9 @@
 import json { Json }
 import random { Rng }
 import server/scenarios { Reply, TestClient, kill, start }
-import ./helpers { new_lead, new_planner, plan, post_name, post_rule, put_rule, skip, with_server }
+import ./helpers {
+  new_lead, new_planner, plan, post_name, post_rule, put_point, put_rule, skip, with_server,
+}
 import ./plain { Clause, Facts, Label }
 
 with scenarios
@@ -18,8 +20,9 @@ data Short is Json { point_id: Int, tag: Text, chosen: Text, required: Text, rul
 data Open is Json { point_id: Int, tag: Text, missing: List<Text>, rules: List<Cited> }
 data Listed is Json { id: Int, name: Text, point_count: Int }
 
-// Two of a point's tags differ just in case or spacing if they have the same `number`.
-data ModelPoint { tag: Text, number: Int, facts: Facts, shown: Text }
+// Two of a point's tags differ just in case or spacing if they have the same `number`. `shown`
+// is the point as a judgement has it, which is without its version.
+data ModelPoint { tag: Text, number: Int, version: Int, facts: Facts, shown: Text }
 
 data ModelRule { latest: Cited, clause: Clause, method: Int, is_retired: Bool }
 data ModelStep { point_id: Int, method: Int }
@@ -165,11 +168,12 @@ fn Plant.save_point(edit self, at: Int) {
   number = if is_new or @rng.below(2) == 0 { @rng.below(100) } else { @points[at].number }
   tag = ["P{at}-{number}", "p{at}-{number}", "P{at} - {number}"][@rng.below(3)]
   entry = "\{{facts.careless(edit @rng).members(tag)}}"
+  version = if is_new { 0 } else { @points[at].version }
   reply = @save_once_listed(
     facts.needs(),
     label => copy label.attribute,
     lead => {
-      if is_new { lead.post("/points", entry) } else { lead.put("/points/{at + 1}", entry) }
+      if is_new { lead.post("/points", entry) } else { put_point(lead, at + 1, version, entry) }
     },
   )
 
@@ -181,8 +185,18 @@ fn Plant.save_point(edit self, at: Int) {
     return
   }
 
-  expect reply.int_at("id") == at + 1
-  point = ModelPoint { tag, number, facts, shown: reply.body }
+  expect reply.int_at("id") == at + 1 and reply.int_at("version") == version + 1
+
+  // Nothing that's made from any other version is saved over it.
+  for other in 0..=version + 2 {
+    if other == version + 1 { continue }
+    refused = put_point(@lead, at + 1, other, json.object().put("tag", tag).finish())
+    expect refused.status() == 409 and refused.text_at("code") == "stale_version"
+  }
+
+  expect @planner.get("/points/{at + 1}").body == reply.body
+  shown = reply.body.replace(",\"version\":{version + 1}", "")
+  point = ModelPoint { tag, number, version: version + 1, facts, shown }
   if is_new { @points.push(point) } else { @points[at] = point }
 }
 

@@ -9,7 +9,7 @@ import server/scenarios { Reply, TestClient, becomes_true, move_clock, set_peer,
 import server/test_db
 import ./helpers {
   approved_procedure, database_accepts, high_pressure, new_member, new_point, new_procedure, plan,
-  post_name, post_rule, put_rule, set_up_plant, strictest, with_server,
+  post_name, post_rule, put_point, put_rule, set_up_plant, strictest, with_server,
 }
 
 with scenarios
@@ -108,6 +108,27 @@ test "wherever one lead's change falls in another's, just one is saved" {
       latest = lena.get("/rules/1")
       expect latest.int_at("version") == version + 1
       expect latest.text_at("condition") == if was_first { "true" } else { "false" }
+      was_first
+    })
+  })
+}
+
+test "wherever one lead's edit of a point falls in another's, just one is saved" {
+  set_time_limit(120s)
+  with_server(() => {
+    (lena, _) = set_up_plant()
+    lou = new_member("lou", "safety_lead")
+    with_every_head_start(head_start => {
+      version = lena.get("/points/1").int_at("version")
+      (first, second) = race(
+        head_start,
+        () => put_point(lena, 1, version, `{"tag":"HV-101","pressure_psi":3500}`),
+        () => put_point(lou, 1, version, `{"tag":"HV-101","pressure_psi":100}`),
+      )
+      was_first = first.status() == 200
+      (saved, refused) = if was_first { (first, second) } else { (second, first) }
+      expect saved.int_at("version") == version + 1 and refused.text_at("code") == "stale_version"
+      expect lena.get("/points/1").body == saved.body
       was_first
     })
   })
