@@ -7,7 +7,6 @@
 4. **Which procedures are open?** For the nightly recheck, those that are approved and haven't been closed. A draft or a returned procedure has no approval to lose, and is judged when it's submitted.
 5. **Which units and energy types?** Pressure is in psi, voltage in volts and temperature in °F. The energy types are a fixed list, so that a misspelling can't hide a point from a rule.
 6. **What if a saved condition can't be read?** That takes a later build with a stricter parser, or a rule that's written straight to the database. The rule might cover any point, so it's undecided for all of them, with nothing `missing`, and is logged. Until a lead changes or retires it, submissions are returned, and the recheck flags every open procedure. Would you rather that the recheck left those approved?
-8. **Should points have versions?** They have none, so if two leads edit one at once, the later undoes the earlier unseen.
 9. **Who can remove an admin?** Nobody can disable or demote one, even if the role was given by mistake. An admin can also make both a lead's and a planner's account, and so change a rule and then submit under it.
 10. **What if a procedure's recheck keeps failing,** as when its point was written straight to the database with a value that can't be read? It stays approved, with an old `rechecked_at`, and is logged and tried again each minute. Should it be flagged instead?
 11. **Should the limits be lower?** At all of them, each submission or recheck holds a core for up to 15 s, during which `/healthz` can answer 503. Fewer rules or shorter patterns would shorten that.
@@ -26,6 +25,7 @@
 11. Whatever a submission can judge, the recheck can too, and every judgement can be read back.
 12. Every medium and area that a point has is on its list, even when requests race.
 13. An approved procedure never shows a tag that differs from the approved one by more than case, spacing or hidden characters, even when a submission races the change. If an earlier build let the tag change, it shows the approved one.
+14. A point is only ever saved over its latest version, and each save adds one.
 
 ## Other rules
 - A comparison on a missing attribute is undecided, but the rest of a condition may settle it. `energy = "hydraulic" and pressure_psi > 3000` doesn't match an electrical point that has no pressure, but `pressure_psi > 3000` alone is undecided for it.
@@ -36,6 +36,7 @@
 - On a database from before the lists, they start with the names that its points have, misspelled or not.
 - Tags are unique, whatever their case, which beyond ASCII is up to the database's locale. A tag is refused if it has a character that doesn't show, an accent that could be joined to its letter, or any gap but one ordinary space. A voltage is a magnitude, so it can't be negative.
 - Adding or removing a space counts as a change of spacing, so an approval doesn't stop "HV 101" from becoming "HV101". A new tag is compared with the one that the point has, so one that an earlier build changed can't be changed back while the approval stands.
+- Saving a point with nothing changed still adds to its version. A preview's or a judgement's points have no version.
 - Changing a point's attributes leaves its approvals standing until that night's recheck.
 - A procedure lists each point once. Any planner may edit, submit or close any procedure.
 - An approved procedure can't be submitted again until it's edited or flagged, and a closed one can't be changed at all.

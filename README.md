@@ -43,8 +43,9 @@ The roles are `crew`, `planner`, `safety_lead` and `admin`. "Any" means anyone w
 | `GET /media`, `GET /areas` | Any | Each has an `id`, a `name` and a `point_count` |
 | `POST /media`, `POST /areas` | Safety lead | `name`. It's 409 `name_taken` if that's listed already |
 | `DELETE /media/:id`, `DELETE /areas/:id` | Safety lead | It's 409 `name_in_use` while a point has it |
-| `GET /points?tag=`, `GET /points/:id` | Any | |
-| `POST /points`, `PUT /points/:id` | Safety lead | `tag`, and whichever attributes are known. A `medium` or an `area` that isn't listed is 400, with that `field`. While an approved procedure lists a point, a change of its tag beyond case, spacing or hidden characters is 409 `point_in_use` |
+| `GET /points?tag=`, `GET /points/:id` | Any | Each has a `version`, which starts at 1 |
+| `POST /points` | Safety lead | `tag`, and whichever attributes are known. A `medium` or an `area` that isn't listed is 400, with that `field` |
+| `PUT /points/:id` | Safety lead | The same, with `replaces_version`. It's 409 `stale_version` if that isn't the latest. While an approved procedure lists a point, a change of its tag beyond case, spacing or hidden characters is 409 `point_in_use` |
 | `GET /rules`, `GET /rules/:id`, `GET /rules/:id/versions` | Any | The first two show the latest version, even if it's retired |
 | `POST /rules` | Safety lead | `name`, `condition` and `method`. The reply has a `preview`. It's 400 if `=`, `!=` or `in` has an unlisted medium or area, which is then the `field` |
 | `PUT /rules/:id` | Safety lead | The same, with `replaces_version` and perhaps `is_retired`. It's 409 if that version isn't the latest. A retired version may have unlisted names |

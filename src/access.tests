@@ -4,7 +4,7 @@ import server/request_search
 import server/scenarios
 import server/test_db
 import ./helpers {
-  logged_in, new_member, new_point, new_procedure, plan, post_name, post_rule, put_rule,
+  logged_in, new_member, new_point, new_procedure, plan, post_name, post_rule, put_point, put_rule,
   with_server,
 }
 
@@ -20,7 +20,9 @@ fn set_up_shift(name: Str) -> Customer {
   }
 
   entry = json.object().put("tag", name).put("medium", name).put("area", name)
-  point_id = new_point(lead, entry.put("pressure_psi", 5).put("voltage_v", 24).finish())
+  measured = entry.put("pressure_psi", 5).put("voltage_v", 24).put("temperature_f", 70)
+  point_id = new_point(lead, measured.finish())
+  _ = put_point(lead, point_id, 1, measured.put("energy", "other").finish())
   rule_id = post_rule(lead, "pressure_psi > 1", "single_valve", name).int_at("id")
   _ = put_rule(lead, rule_id, 1, "pressure_psi > 2", "double_block")
   _ = lead.get("/preview?condition=true")

@@ -210,5 +210,7 @@ pub Migrations is db.Schema {
       "index_step_by_point",
       "create index concurrently if not exists step_by_point on step (point_id)",
     ),
+    db.step("add_point_version", "alter table point add version bigint not null default 1"),
+    db_rules.on_update("point_change_adds_version", "point", "new.version = old.version + 1"),
   ]
 }

@@ -1,8 +1,8 @@
 import tasks
 import server/scenarios { kill, start, wait }
 import ./helpers {
-  database_accepts, high_pressure, new_member, new_point, new_procedure, plan, post_rule, put_rule,
-  set_up_plant, with_server,
+  database_accepts, high_pressure, new_member, new_point, new_procedure, plan, post_rule, put_point,
+  put_rule, set_up_plant, with_server,
 }
 
 with scenarios
@@ -50,7 +50,7 @@ test "a missing attribute holds up a procedure until the registry has it" {
         + first_version
         + "]}]"
 
-    _ = lead.put("/points/{id}", `{"tag":"HV-102","energy":"hydraulic","pressure_psi":90}`)
+    _ = put_point(lead, id, 1, `{"tag":"HV-102","energy":"hydraulic","pressure_psi":90}`)
     expect planner.post("{path}/submit", "").text_at("outcome") == "approved"
   })
 }
@@ -78,10 +78,10 @@ test "an approval outlasts changes to its rule, its point and its procedure, and
     expect approval.json_at("judged_by") == "[{first_version}]"
 
     expect put_rule(lead, 1, 1, "true", "double_block_and_bleed_spool_removed").status() == 200
-    expect lead.put("/points/1", `{"tag":"HV-101"}`).status() == 200
+    expect put_point(lead, 1, 1, `{"tag":"HV-101"}`).status() == 200
     edited = planner.put(path, plan([(1, "single_valve")]))
     expect edited.text_at("status") == "draft" and not edited.contains("judgement_id")
-    expect lead.put("/points/1", `{"tag":"HV-999"}`).status() == 200
+    expect put_point(lead, 1, 2, `{"tag":"HV-999"}`).status() == 200
     kill()
     start([])
     expect lead.get("/judgements/{approval.int_at("id")}").body == approval.body

@@ -3,7 +3,7 @@ import random
 import server/scenarios { anonymous }
 import ./helpers {
   add_names, database_accepts, new_lead, new_member, new_planner, new_point, new_procedure,
-  post_name, post_rule, put_rule, with_server,
+  post_name, post_rule, put_point, put_rule, with_server,
 }
 import ./plain { Clause, Label }
 
@@ -37,7 +37,7 @@ test "a name can't be removed while a point has it" {
     expect lead.get(list).int_at("items.0.point_count") == 1
     expect lead.delete("{list}/1").status() == 409 and lead.delete("{other}/1").status() == 204
 
-    expect lead.put("/points/1", `{"tag":"S-1"}`).status() == 200
+    expect put_point(lead, 1, 1, `{"tag":"S-1"}`).status() == 200
     expect lead.delete("{list}/1").status() == 204
   })
 }
@@ -91,7 +91,7 @@ test "a point's medium and its area each have to be on their own list" {
       (`{"tag":"S-2","medium":"Steam","area":"steam"}`, "area"),
       (`{"tag":"S-2","medium":"yard","area":"yard"}`, "medium"),
     ] {
-      for refused in [lead.post("/points", entry), lead.put("/points/1", entry)] {
+      for refused in [lead.post("/points", entry), put_point(lead, 1, 1, entry)] {
         expect refused.status() == 400 and refused.text_at("field") == field
       }
     }
@@ -167,7 +167,7 @@ test "a saved rule outlasts its name's removal, and can then be retired but not 
     _ = new_point(lead, `{"tag":"S-1","medium":"steam"}`)
     _ = post_rule(lead, steam, method)
     expect lead.delete("/media/1").status() == 409
-    _ = lead.put("/points/1", `{"tag":"S-1"}`)
+    _ = put_point(lead, 1, 1, `{"tag":"S-1"}`)
     expect lead.delete("/media/1").status() == 204
 
     returned = planner.post("{new_procedure(planner, [(1, method)])}/submit", "")

@@ -172,7 +172,7 @@ test "wherever a change of tag falls in a submission, what's shown and registere
       (judged, changed) = race(
         head_start,
         () => planner.post("{path}/submit", ""),
-        () => lead.put("/points/{id}", entry),
+        () => put_point(lead, id, 1, entry),
       )
       expect judged.text_at("outcome") == "approved"
       approved = judged.text_at("steps.0.point.tag")

@@ -3,7 +3,7 @@ import tasks
 import server/scenarios { TestClient, becomes_true, kill, move_clock, start, wait }
 import server/test_db
 import ./helpers {
-  approved_procedure, high_pressure, new_point, new_procedure, plan, post_rule, put_rule,
+  approved_procedure, high_pressure, new_point, new_procedure, plan, post_rule, put_point, put_rule,
   set_up_plant, skip, strictest, with_server, with_server_in,
 }
 
@@ -48,7 +48,7 @@ test "on a later night, a changed point or an undecided rule flags a procedure t
     expect status_of(lead, path) == "approved"
 
     if each(true, false) {
-      _ = lead.put("/points/{id}", `{"tag":"HV-102","energy":"hydraulic","pressure_psi":9000}`)
+      _ = put_point(lead, id, 1, `{"tag":"HV-102","energy":"hydraulic","pressure_psi":9000}`)
     } else {
       _ = post_rule(lead, "temperature_f > 140", "single_valve")
     }
@@ -158,12 +158,16 @@ test "procedures whose recheck fails hold up no others, and are tried again" {
     failing = List.filled_by(3, _ => approved_procedure(planner, id, "double_block_and_bleed"))
     other = approved_procedure(planner, 1, "double_block_and_bleed")
     _ = put_rule(lead, 1, 1, high_pressure, strictest)
-    expect helpers.database_accepts("update point set energy = 'unreadable' where id = {id}")
+    expect helpers.database_accepts(
+      "update point set energy = 'unreadable', version = 2 where id = {id}"
+    )
     skip(17h)
     expect status_of(lead, other) == "flagged"
     expect test_db.rows("select id from procedure where recheck_at is not null").size == 3
 
-    expect helpers.database_accepts("update point set energy = 'hydraulic' where id = {id}")
+    expect helpers.database_accepts(
+      "update point set energy = 'hydraulic', version = 3 where id = {id}"
+    )
     expect becomes_true(2m, () => failing.all(path => status_of(lead, path) == "flagged"))
   })
 }

@@ -1,6 +1,8 @@
 // The routes for isolation points. A point is never deleted, since procedures list it.
 import error
+import format
 import json { Json }
+import sql { Row }
 import unicode
 import server/db { Page, Tx }
 import server/http { Created, SignedIn }
@@ -18,16 +20,19 @@ pub fn add_routes(edit router: http.Router<Text>) {
   router.change("PUT /points/:id", replace_point)
 }
 
+// The version isn't part of a Point, since judgements save those and have to read back unchanged.
+data Registered is Json, Row { point: format.Flat<Point>, version: Int }
+
 data Search is http.Query { tag: Text? = none }
 
-fn list_points(_: SignedIn<Text>, search: Search, paging: owned.Wanted<100>) -> Page<Point> {
+fn list_points(_: SignedIn<Text>, search: Search, paging: owned.Wanted<100>) -> Page<Registered> {
   var rows = access.points()
   if search.tag is some(tag) { rows = rows.where("lower(tag) = lower({tag})") }
-  db.page<Point>(rows, "id", paging.page())
+  db.page<Registered>(rows, "id", paging.page())
 }
 
-fn show_point(_: SignedIn<Text>, id: Int) -> Point {
-  error.found(db.find<Point>(access.points(), id))
+fn show_point(_: SignedIn<Text>, id: Int) -> Registered {
+  error.found(db.find<Registered>(access.points(), id))
 }
 
 // A tag is saved as it's typed, so it has just one spelling, or one point could pass for another.
@@ -45,11 +50,11 @@ data Entry is Json {
   area: Label? = none,
 }
 
-fn add_point(lead: SafetyLead, edit tx: Tx, entry: Entry) -> Created<Point> {
+fn add_point(lead: SafetyLead, edit tx: Tx, entry: Entry) -> Created<Registered> {
   medium = listed_label(edit tx, :medium, entry.medium)
   area = listed_label(edit tx, :area, entry.area)
   check_tag_is_free(edit tx, entry.tag, except_id: none)
-  Created(row.required(tx.execute_one<Point>("""
+  Created(row.required(tx.execute_one<Registered>("""
     insert into {access.points_to_write(lead)}
       (tag, energy, pressure_psi, voltage_v, temperature_f, medium, area)
     values ({entry.tag}, {entry.energy}, {entry.pressure_psi}, {entry.voltage_v},
@@ -58,18 +63,26 @@ fn add_point(lead: SafetyLead, edit tx: Tx, entry: Entry) -> Created<Point> {
     """)))
 }
 
+// `replaces_version` keeps two leads who edit at once from undoing each other's change unseen.
+data Change is Json { replaces_version: Int, entry: format.Flat<Entry> }
+
 // An attribute that's left out becomes unknown.
-fn replace_point(lead: SafetyLead, edit tx: Tx, id: Int, entry: Entry) -> Point {
-  current = error.found(tx.find<Point>(access.points(), id))
+fn replace_point(lead: SafetyLead, edit tx: Tx, id: Int, change: Change) -> Registered {
+  latest = error.found(tx.find<Registered>(access.points(), id))
+  if latest.version != change.replaces_version {
+    fail error.conflict("the latest version is {latest.version}", code: "stale_version")
+  }
+
+  entry = change.entry.value
   medium = listed_label(edit tx, :medium, entry.medium)
   area = listed_label(edit tx, :area, entry.area)
-  if not is_same_tag(entry.tag, current.tag) { check_no_approval_lists(edit tx, id) }
+  if not is_same_tag(entry.tag, latest.point.value.tag) { check_no_approval_lists(edit tx, id) }
   check_tag_is_free(edit tx, entry.tag, except_id: id)
-  row.required(tx.execute_one<Point>("""
+  row.required(tx.execute_one<Registered>("""
     update {access.points_to_write(lead)}
     set tag = {entry.tag}, energy = {entry.energy}, pressure_psi = {entry.pressure_psi},
       voltage_v = {entry.voltage_v}, temperature_f = {entry.temperature_f},
-      medium = {medium}, area = {area}
+      medium = {medium}, area = {area}, version = version + 1
     where id = {id} returning *
     """))
 }

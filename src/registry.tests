@@ -2,7 +2,8 @@ import json
 import random
 import server/scenarios { anonymous }
 import ./helpers {
-  add_names, approved_procedure, new_lead, new_member, new_planner, new_point, with_server,
+  add_names, approved_procedure, new_lead, new_member, new_planner, new_point, put_point,
+  with_server,
 }
 import ./plain
 
@@ -24,7 +25,7 @@ test "a point is saved with its attributes, and found by its id or its tag" {
     expect added.status() == 201
     expect added.body
       == `{"id":2,"tag":"HV-101","energy":"hydraulic","pressure_psi":3000.50,`
-        + `"voltage_v":0.00,"temperature_f":-40.00,"medium":"mineral oil","area":"unit 4"}`
+        + `"voltage_v":0.00,"temperature_f":-40.00,"medium":"mineral oil","area":"unit 4","version":1}`
 
     expect lead.get("/points/2").body == added.body
     expect lead.get("/points?tag=hv-101").json_at("items") == "[{added.body}]"
@@ -38,10 +39,10 @@ test "replacing a point forgets the attributes that are left out" {
     lead = new_lead()
     add_names(lead, "/areas", ["yard"])
     id = new_point(lead, `{"tag":"HV-101","energy":"hydraulic","pressure_psi":3500}`)
-    expect lead.put("/points/{id}", `{"tag":"HV-101","area":"Yard"}`).status() == 200
+    expect put_point(lead, id, 1, `{"tag":"HV-101","area":"Yard"}`).status() == 200
     saved = lead.get("/points/{id}")
     expect saved.json_at("pressure_psi") == "null" and saved.text_at("area") == "yard"
-    expect lead.put("/points/99", `{"tag":"HV-199"}`).status() == 404
+    expect put_point(lead, 99, 1, `{"tag":"HV-199"}`).status() == 404
   })
 }
 
@@ -74,7 +75,7 @@ test "two points can't share a tag" {
     lead = new_lead()
     (_, other) = (new_point(lead, `{"tag":"HV-101"}`), new_point(lead, `{"tag":"HV-102"}`))
     expect lead.post("/points", `{"tag":"hv-101"}`).text_at("code") == "tag_taken"
-    expect lead.put("/points/{other}", `{"tag":"HV-101"}`).text_at("code") == "tag_taken"
+    expect put_point(lead, other, 1, `{"tag":"HV-101"}`).text_at("code") == "tag_taken"
   })
 }
 
@@ -114,15 +115,15 @@ test "a point keeps its tag while an approved procedure lists it" {
     _ = helpers.new_procedure(planner, [(1, "single_valve")])
     path = approved_procedure(planner, 1, "single_valve")
 
-    refused = lead.put("/points/1", `{"tag":"HV-999"}`)
+    refused = put_point(lead, 1, 1, `{"tag":"HV-999"}`)
     expect refused.status() == 409 and refused.text_at("code") == "point_in_use"
     expect refused.text_at("error").contains("procedure 2")
     expect lead.get("/points/1").body == before.body
 
-    expect lead.put("/points/1", `{"tag":"hv-101","pressure_psi":100}`).status() == 200
-    expect lead.put("/points/1", `{"tag":"hv-101","pressure_psi":200}`).status() == 200
+    expect put_point(lead, 1, 1, `{"tag":"hv-101","pressure_psi":100}`).status() == 200
+    expect put_point(lead, 1, 2, `{"tag":"hv-101","pressure_psi":200}`).status() == 200
     expect planner.post("{path}/close", "").status() == 200
-    expect lead.put("/points/1", `{"tag":"HV-999"}`).status() == 200
+    expect put_point(lead, 1, 3, `{"tag":"HV-999"}`).status() == 200
     expect lead.get("/judgements/1").text_at("steps.0.point.tag") == "HV-101"
   })
 }
@@ -141,7 +142,7 @@ test "of all a procedure's statuses, only approval holds a tag" {
     }
 
     is_held = status == "approved"
-    expect lead.put("/points/1", `{"tag":"HV-999"}`).status() == if is_held { 409 } else { 200 }
+    expect put_point(lead, 1, 1, `{"tag":"HV-999"}`).status() == if is_held { 409 } else { 200 }
     shown = lead.get(path)
     expect shown.text_at("status") == status
     expect shown.text_at("steps.0.tag") == if is_held { "HV-101" } else { "HV-999" }
@@ -159,13 +160,14 @@ test "a held tag may change in case, spacing or hidden characters, and in nothin
     pasted = plain.careless(edit rng, "vanne e\u{301}1")
     expect helpers.database_accepts("insert into point (tag) values ({pasted})")
     path = approved_procedure(planner, 1, "single_valve")
-    for same in ["VANNE É1", "vanne é1", "VanneÉ 1"] {
+    for at, same in ["VANNE É1", "vanne é1", "VanneÉ 1"] {
       for other in ["VANNE E1", "VANNE É", "VANNE É11", "VANNE-É1", "VANNE É¹"] {
-        refused = lead.put("/points/1", json.object().put("tag", other).finish())
+        refused = put_point(lead, 1, at + 1, json.object().put("tag", other).finish())
         expect refused.status() == 409 and refused.text_at("code") == "point_in_use"
       }
 
-      expect lead.put("/points/1", json.object().put("tag", same).finish()).text_at("tag") == same
+      saved = put_point(lead, 1, at + 1, json.object().put("tag", same).finish())
+      expect saved.text_at("tag") == same
       expect lead.get(path).text_at("steps.0.tag") == pasted
     }
   })
@@ -174,6 +176,7 @@ test "a held tag may change in case, spacing or hidden characters, and in nothin
 test "an entry that could hide a point from a rule is refused" {
   with_server(() => {
     lead = new_lead()
+    id = new_point(lead, `{"tag":"B"}`)
     for entry in [
       `{"tag":"A","energy":"hydralic"}`,
       `{"tag":"A","pressure":3500}`,
@@ -186,6 +189,7 @@ test "an entry that could hide a point from a rule is refused" {
       `{"tag":"A "}`,
     ] {
       expect lead.post("/points", entry).status() == 400
+      expect put_point(lead, id, 1, entry).status() == 400
     }
   })
 }
@@ -196,7 +200,7 @@ test "everyone who's signed in reads the registry, and only a safety lead change
     member = new_member("ann", each("crew", "planner", "admin"))
     expect member.get("/points/{id}").status() == 200
     expect member.post("/points", `{"tag":"HV-102"}`).status() == 403
-    expect member.put("/points/{id}", `{"tag":"HV-102"}`).status() == 403
+    expect put_point(member, id, 1, `{"tag":"HV-102"}`).status() == 403
     expect anonymous().get("/points").status() == 401
   })
 }

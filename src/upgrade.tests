@@ -79,3 +79,12 @@ test "an earlier build's judgement reads back as it did, and its rule is still i
     expect returned.text_at("shortfalls.0.rules.0.name") == "Sour gas"
   })
 }
+
+test "an earlier build's points have version 1, and a retagged one's attributes can still change" {
+  with_earlier_database(retagged_plant, () => {
+    lead = new_lead()
+    for at in 0..3 { expect lead.get("/points").int_at("items.{at}.version") == 1 }
+    expect helpers.put_point(lead, 1, 1, `{"tag":"HV-998"}`).text_at("code") == "point_in_use"
+    expect helpers.put_point(lead, 1, 1, `{"tag":"HV-999","voltage_v":0}`).int_at("version") == 2
+  })
+}

@@ -35,6 +35,7 @@ try:
     for version, id in enumerate(ids, start=1):
         assert on_both(planner, "POST", f"/procedures/{id}/submit") == [200, 409]
         assert on_both(lead, "PUT", "/rules/1", {**rule, "replaces_version": version}) == [200, 409]
+        assert on_both(lead, "PUT", "/points/1", {"tag": "HV-101", "replaces_version": version}) == [200, 409]
     call(lead, "PUT", "/rules/1", {**rule, "method": STRICTEST, "replaces_version": ROUNDS + 1})
 
     # Both are up at 02:00, and each procedure is flagged once.
