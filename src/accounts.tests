@@ -1,7 +1,7 @@
 import server/scenarios { checkpoint, count_writes_containing }
 import ./helpers {
-  logged_in, new_member, new_procedure, post_account, post_rule, set_up_plant, try_login,
-  with_server,
+  account_path, logged_in, new_member, new_procedure, post_account, post_rule, put_access,
+  set_up_plant, try_login, with_server,
 }
 
 with scenarios
@@ -81,16 +81,26 @@ test "a session loses its rights as soon as its account changes role" {
   })
 }
 
-test "an admin can't take another role, or change another admin" {
+test "an admin can disable another admin, and enable them in a lower role" {
   with_server(() => {
-    admin = logged_in("admin")
-    own_id = try_login("admin", "password of admin").text_at("id")
-    other_id = post_account(admin, "ada", "admin").text_at("id")
+    (admin, ada) = (logged_in("admin"), new_member("ada", "admin"))
+    path = account_path("ada")
+    expect put_access(admin, path, "admin", is_disabled: true).status() == 204
+    expect post_account(ada, "lena", "safety_lead").status() == 401
+    expect try_login("ada", "password of ada").status() == 403
+
+    expect put_access(admin, path, "crew", is_disabled: false).status() == 204
+    expect post_account(logged_in("ada"), "lena", "safety_lead").status() == 403
+  })
+}
+
+test "an admin can't disable or demote themselves" {
+  with_server(() => {
+    (admin, path) = (logged_in("admin"), account_path("admin"))
+    _ = post_account(admin, "ada", "admin")
     before = admin.get("/accounts").body
-    lead_access = `{"role":"safety_lead","is_disabled":false}`
-    expect admin.put("/accounts/{own_id}", lead_access).status() == 403
-    expect admin.put("/accounts/{other_id}", lead_access).status() == 403
-    expect admin.put("/accounts/{other_id}", `{"role":"admin","is_disabled":true}`).status() == 403
+    expect put_access(admin, path, "safety_lead", is_disabled: false).status() == 403
+    expect put_access(admin, path, "admin", is_disabled: true).status() == 403
     expect admin.get("/accounts").body == before
   })
 }

@@ -33,6 +33,14 @@ pub fn new_member(name: Str, role: Str) -> TestClient {
   logged_in(name)
 }
 
+pub fn account_path(name: Str) -> Text {
+  "/accounts/{try_login(name, "password of {name}").text_at("id")}"
+}
+
+pub fn put_access(admin: TestClient, path: Str, role: Str, is_disabled: Bool) -> Reply {
+  admin.put(path, json.object().put("role", role).put("is_disabled", is_disabled).finish())
+}
+
 pub fn new_lead() -> TestClient { new_member("lena", "safety_lead") }
 pub fn new_planner() -> TestClient { new_member("paul", "planner") }
 
