@@ -1,4 +1,4 @@
-import server/scenarios { checkpoint, count_writes_containing }
+import server/scenarios { checkpoint, count_writes_containing, kill, start }
 import ./helpers {
   account_path, logged_in, new_member, new_procedure, post_account, post_rule, put_access,
   set_up_plant, try_login, with_server,
@@ -102,6 +102,32 @@ test "an admin can't disable or demote themselves" {
     expect put_access(admin, path, "safety_lead", is_disabled: false).status() == 403
     expect put_access(admin, path, "admin", is_disabled: true).status() == 403
     expect admin.get("/accounts").body == before
+  })
+}
+
+const roles: [Str] = ["crew", "planner", "safety_lead", "admin"]
+
+test "any access can be given to any other account, and holds from its next request" {
+  with_server(() => {
+    (admin, ann) = (logged_in("admin"), new_member("ann", each(roles)))
+    (path, role, is_disabled) = (account_path("ann"), each(roles), each(false, true))
+    expect put_access(admin, path, role, is_disabled).status() == 204
+    shown = admin.get(path)
+    expect shown.text_at("role") == role and shown.json_at("is_disabled") == "{is_disabled}"
+    expect post_account(ann, "bo", "safety_lead").status()
+      == if is_disabled { 401 } else if role == "admin" { 201 } else { 403 }
+  })
+}
+
+test "the first admin can be removed too, and a restart doesn't bring them back" {
+  with_server(() => {
+    (ada, path) = (new_member("ada", "admin"), account_path("admin"))
+    (role, is_disabled) = each(("admin", true), ("crew", false))
+    expect put_access(ada, path, role, is_disabled).status() == 204
+    before = ada.get("/accounts").body
+    kill()
+    start([])
+    expect ada.get("/accounts").body == before
   })
 }
 

@@ -104,6 +104,16 @@ test "a point can't be changed without adding one to its version" {
   })
 }
 
+test "the last admin who isn't disabled can't be disabled or demoted" {
+  with_server(() => {
+    _ = helpers.new_member("ada", "admin")
+    expect not database_accepts("update st_member set disabled = true")
+    expect database_accepts("update st_member set disabled = true where name = 'ada'")
+    expect not database_accepts("update st_member set disabled = true where name = 'admin'")
+    expect not database_accepts("update st_member set role = 2 where name = 'admin'")
+  })
+}
+
 test "labels that an earlier build saved are respelled as new ones are" {
   // Each space and unseen character, with those on either side of it.
   near = (plain.spaces + plain.unseen).flat_map(c => [Int(c) - 1, Int(c), Int(c) + 1])

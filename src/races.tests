@@ -8,8 +8,9 @@ import time
 import server/scenarios { Reply, TestClient, becomes_true, move_clock, set_peer, wait }
 import server/test_db
 import ./helpers {
-  approved_procedure, database_accepts, high_pressure, new_member, new_point, new_procedure, plan,
-  post_name, post_rule, put_point, put_rule, set_up_plant, strictest, with_server,
+  account_path, approved_procedure, database_accepts, high_pressure, logged_in, new_member,
+  new_point, new_procedure, plan, post_name, post_rule, put_access, put_point, put_rule,
+  set_up_plant, strictest, with_server,
 }
 
 with scenarios
@@ -180,6 +181,39 @@ test "wherever a change of tag falls in a submission, what's shown and registere
       expect lead.get("/points/{id}").text_at("tag") == approved
       was_first = approved == tag
       expect changed.status() == if was_first { 409 } else { 200 }
+      was_first
+    })
+  })
+}
+
+test "wherever two admins' removals of each other fall, just one is removed" {
+  set_time_limit(120s)
+  with_server(() => {
+    (role, is_disabled) = each(("admin", true), ("crew", false))
+    var first = logged_in("admin"), second = new_member("ada", "admin")
+    (first_path, second_path) = (account_path("admin"), account_path("ada"))
+
+    // With a third, the database's rule can't be what refuses one of them.
+    if each(false, true) { _ = new_member("abe", "admin") }
+    with_every_head_start(head_start => {
+      (one, other) = race(
+        head_start,
+        () => put_access(first, second_path, role, is_disabled),
+        () => put_access(second, first_path, role, is_disabled),
+      )
+      was_first = one.status() == 204
+      (saved, refused) = if was_first { (one, other) } else { (other, one) }
+      expect saved.status() == 204 and refused.status() == if is_disabled { 401 } else { 403 }
+
+      // The one who's left is still an admin, and brings the other back for the next round.
+      if was_first {
+        expect put_access(first, second_path, "admin", is_disabled: false).status() == 204
+        if is_disabled { second = logged_in("ada") }
+      } else {
+        expect put_access(second, first_path, "admin", is_disabled: false).status() == 204
+        if is_disabled { first = logged_in("admin") }
+      }
+
       was_first
     })
   })
