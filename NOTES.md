@@ -7,7 +7,6 @@
 4. **Which procedures are open?** For the nightly recheck, those that are approved and haven't been closed. A draft or a returned procedure has no approval to lose, and is judged when it's submitted.
 5. **Which units and energy types?** Pressure is in psi, voltage in volts and temperature in °F. The energy types are a fixed list, so that a misspelling can't hide a point from a rule.
 6. **What if a saved condition can't be read?** That takes a later build with a stricter parser, or a rule that's written straight to the database. The rule might cover any point, so it's undecided for all of them, with nothing `missing`, and is logged. Until a lead changes or retires it, submissions are returned, and the recheck flags every open procedure. Would you rather that the recheck left those approved?
-9. **Who can remove an admin?** Nobody can disable or demote one, even if the role was given by mistake. An admin can also make both a lead's and a planner's account, and so change a rule and then submit under it.
 10. **What if a procedure's recheck keeps failing,** as when its point was written straight to the database with a value that can't be read? It stays approved, with an old `rechecked_at`, and is logged and tried again each minute. Should it be flagged instead?
 11. **Should the limits be lower?** At all of them, each submission or recheck holds a core for up to 15 s, during which `/healthz` can answer 503. Fewer rules or shorter patterns would shorten that.
 
@@ -26,6 +25,7 @@
 12. Every medium and area that a point has is on its list, even when requests race.
 13. An approved procedure never shows a tag that differs from the approved one by more than case, spacing or hidden characters, even when a submission races the change. If an earlier build let the tag change, it shows the approved one.
 14. A point is only ever saved over its latest version, and each save adds one.
+15. There's always an admin who isn't disabled, even when two remove each other at once. Nobody disables or demotes themselves.
 
 ## Other rules
 - A comparison on a missing attribute is undecided, but the rest of a condition may settle it. `energy = "hydraulic" and pressure_psi > 3000` doesn't match an electrical point that has no pressure, but `pressure_psi > 3000` alone is undecided for it.
@@ -44,4 +44,6 @@
 - A flag stays until a planner acts, even if the rule is relaxed again.
 - If the server is down at 02:00, the recheck runs when it next starts.
 - Nothing is ever deleted, apart from a name on a list. A rule is retired, a procedure is closed and an account is disabled.
-- An admin can't change another admin's account, or their own role. Nobody can reset a forgotten password, so the admin disables that account and adds another.
+- An admin may make accounts of any role, and so could change a rule through one and submit under it through another.
+- An admin who has been disabled or demoted stays so when the server restarts, even if `ADMIN_NAME` names them.
+- Nobody can reset a forgotten password, so the admin disables that account and adds another.

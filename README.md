@@ -38,7 +38,7 @@ The roles are `crew`, `planner`, `safety_lead` and `admin`. "Any" means anyone w
 | `POST /login` | Public | `name` and `password`. Returns a bearer `token` |
 | `POST /logout`, `PUT /password` | Any | The second takes `old_password` and `new_password` |
 | `GET /accounts`, `POST /accounts` | Admin | `name`, `password` and `role` |
-| `PUT /accounts/:id` | Admin | `role` and `is_disabled` |
+| `PUT /accounts/:id` | Admin | `role` and `is_disabled`, for any account but the caller's own. It holds from that account's next request |
 | `GET /accounts/:id` | Any | Who saved a rule, or submitted a procedure |
 | `GET /media`, `GET /areas` | Any | Each has an `id`, a `name` and a `point_count` |
 | `POST /media`, `POST /areas` | Safety lead | `name`. It's 409 `name_taken` if that's listed already |

@@ -10,4 +10,5 @@ limits src/main.stet
   only src/access may use server/tables
   only src/judgements may use src/access.judgements_to_record, src/access.procedures_to_judge
   only src/recheck may use src/access.procedures_to_recheck
+  only src/access may use members.allowed_by_app
   nobody may use db.unchecked

@@ -3,7 +3,8 @@
 import error
 import json { Json }
 import sql
-import server/http { SignedIn }
+import server/http { SignedIn, Staff }
+import server/members
 import server/row_ids
 import server/tables
 import server/verbs
@@ -14,8 +15,7 @@ import server/verbs
 pub type Role = crew | planner | safety_lead | admin
 pub Role is Json
 
-// server/members saves a role as this number, so it can't change. It only lets an admin manage
-// those whose number is lower.
+// server/members saves a role as this number, so it can't change.
 pub table Role.rank(self) -> Int {
   :crew        => 0
   :planner     => 1
@@ -70,6 +70,18 @@ pub Planner is verbs.Caller<Text> {
     check_role(by, :planner)
     Planner { id: by.id }
   }
+}
+
+// An admin may change the access of any account but their own. `members.as_staff` would also refuse
+// other admins. That a change still leaves an admin is one of the database's rules.
+pub fn permission_over(admin: Staff<Text>, account_id: Str) -> members.Permission {
+  claim succeeds == (account_id != admin.id)
+
+  if account_id == admin.id {
+    fail error.forbidden("an admin can't change their own access", code: "outranked")
+  }
+
+  members.allowed_by_app()
 }
 
 // ## Tables

@@ -90,7 +90,7 @@ data Access is Json { role: Role, is_disabled: Bool }
 
 // An account is disabled and never removed, since rules and approvals say who made them.
 fn set_access(admin: Staff<Text>, edit tx: Tx, id: Str, wanted: Access) {
-  permission = members.as_staff(admin)
+  permission = access.permission_over(admin, id)
   if wanted.is_disabled {
     members.disable(edit tx, id, permission, database.accounts)
   } else {

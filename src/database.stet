@@ -212,5 +212,11 @@ pub Migrations is db.Schema {
     ),
     db.step("add_point_version", "alter table point add version bigint not null default 1"),
     db_rules.on_update("point_change_adds_version", "point", "new.version = old.version + 1"),
+    // 10 is an admin's rank.
+    db_rules.on_update(
+      "an_admin_is_left",
+      "st_member",
+      "old.role <> 10 or exists (select 1 from st_member where role = 10 and not disabled)",
+    ),
   ]
 }
