@@ -10,6 +10,11 @@ import ./helpers {
 
 with scenarios
 
+fn entry(tag: Str, label: Str) -> Text {
+  labeled = json.object().put("tag", tag).put("medium", label).put("area", label)
+  labeled.put("pressure_psi", 5).put("voltage_v", 24).put("temperature_f", 70).finish()
+}
+
 fn set_up_shift(name: Str) -> Customer {
   lead = new_member("{name}_lead", "safety_lead")
   planner = new_member("{name}_planner", "planner")
@@ -19,10 +24,12 @@ fn set_up_shift(name: Str) -> Customer {
     for listed in [name, "{name} unused"] { _ = post_name(lead, list, listed) }
   }
 
-  entry = json.object().put("tag", name).put("medium", name).put("area", name)
-  measured = entry.put("pressure_psi", 5).put("voltage_v", 24).put("temperature_f", 70)
-  point_id = new_point(lead, measured.finish())
-  _ = put_point(lead, point_id, 1, measured.put("energy", "other").finish())
+  // The point ends with another tag than it had, so that these requests can succeed again.
+  point_id = new_point(lead, entry("{name} 1", name))
+  for version in 1..=2 {
+    _ = put_point(lead, point_id, version, entry("{name} {version + 1}", name))
+  }
+
   rule_id = post_rule(lead, "pressure_psi > 1", "single_valve", name).int_at("id")
   _ = put_rule(lead, rule_id, 1, "pressure_psi > 2", "double_block")
   _ = lead.get("/preview?condition=true")
