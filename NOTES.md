@@ -1,21 +1,15 @@
 # Notes
 
 ## Open questions about the spec
-1. **Which methods are there?** The spec gives the two ends of the ranking and one rank between. We have four, from the weakest: `single_valve`, `double_block`, `double_block_and_bleed` and `double_block_and_bleed_spool_removed`. Electrical points use the same ranking, though they have no valves. Do they need their own?
-2. **What if no rule matches a point?** Any method is approved for it, as the spec's rule implies. So with no rules saved, every procedure is approved. A lead can set a floor with a rule whose condition is `true`.
-3. **Who may change the registry?** Only safety leads, since a planner who could lower a point's pressure could get round a rule.
-4. **Which procedures are open?** For the nightly recheck, those that are approved and haven't been closed. A draft or a returned procedure has no approval to lose, and is judged when it's submitted.
-5. **Which units and energy types?** Pressure is in psi, voltage in volts and temperature in °F. The energy types are a fixed list, so that a misspelling can't hide a point from a rule.
-6. **What if a saved condition can't be read?** That takes a later build with a stricter parser, or a rule that's written straight to the database. The rule might cover any point, so it's undecided for all of them, with nothing `missing`, and is logged. Until a lead changes or retires it, submissions are returned, and the recheck flags every open procedure. Would you rather that the recheck left those approved?
-10. **What if a procedure's recheck keeps failing,** as when its point was written straight to the database with a value that can't be read? It stays approved, with an old `rechecked_at`, and is logged and tried again each minute. Should it be flagged instead?
-11. **Should the limits be lower?** At all of them, each submission or recheck holds a core for up to 15 s, during which `/healthz` can answer 503. Fewer rules or shorter patterns would shorten that.
+1. **Is adding or removing a space a change only of spacing?** We take it to be, so an approval doesn't stop "HV 101" from becoming "HV101", or "P1 11" from becoming "P11 1". The procedure still shows the tag that was approved.
+2. **May a tag that an earlier build changed be changed back?** Not while the approval stands, since a new tag is compared with the one that the point has now. A planner has to edit or close the procedure first. Until then it shows a tag that the registry doesn't have, or has for another point, and isn't flagged for that.
 
 ## What must always hold
 1. A procedure is approved only if every point's method ranks at or above the strictest rule that matches that point. Otherwise each shortfall is named.
 2. If a rule can't be decided for a point because an attribute is missing, the procedure isn't approved, and the point and the rule are named.
 3. Changing a rule saves a new version. It never alters an earlier version, or an earlier approval, which cites the versions that it was judged by.
 4. A saved rule names only attributes that points have.
-5. Only safety leads change rules, and only planners submit.
+5. Only safety leads change rules, points and the lists, and only planners submit.
 6. A preview shows just the points that a submission would find the rule to match.
 7. An approved procedure that no longer complies is flagged by the next morning, and one that's been edited is no longer approved.
 8. An approval covers only the steps that were judged, and can't be brought back once a flag or a return has followed it.
@@ -28,6 +22,9 @@
 15. There's always an admin who isn't disabled, even when two remove each other at once. Nobody disables or demotes themselves.
 
 ## Other rules
+- Electrical points use the same ranking of methods as the others.
+- Any method is approved for a point that no rule matches, so with no rules saved, every procedure is approved. A rule whose condition is `true` sets a floor.
+- A saved condition that can't be read is undecided for every point, with nothing `missing`, and is logged. Until a lead changes or retires that rule, submissions are returned, and the recheck flags every open procedure.
 - A comparison on a missing attribute is undecided, but the rest of a condition may settle it. `energy = "hydraulic" and pressure_psi > 3000` doesn't match an electrical point that has no pressure, but `pressure_psi > 3000` alone is undecided for it.
 - An undecided rule holds up a procedure even if the chosen method would satisfy it.
 - A condition can't test for null, since that would let a point through for lacking an attribute.
@@ -35,12 +32,12 @@
 - Patterns and previews aren't checked against the lists, so a misspelled pattern just covers no points, as its preview shows. A name can be removed while a rule has it.
 - On a database from before the lists, they start with the names that its points have, misspelled or not.
 - Tags are unique, whatever their case, which beyond ASCII is up to the database's locale. A tag is refused if it has a character that doesn't show, an accent that could be joined to its letter, or any gap but one ordinary space. A voltage is a magnitude, so it can't be negative.
-- Adding or removing a space counts as a change of spacing, so an approval doesn't stop "HV 101" from becoming "HV101". A new tag is compared with the one that the point has, so one that an earlier build changed can't be changed back while the approval stands.
 - Saving a point with nothing changed still adds to its version. A preview's or a judgement's points have no version.
 - Changing a point's attributes leaves its approvals standing until that night's recheck.
 - A procedure lists each point once. Any planner may edit, submit or close any procedure.
 - An approved procedure can't be submitted again until it's edited or flagged, and a closed one can't be changed at all.
 - A submission that repeats an `idempotency-key` within a day gets the first judgement, even if the procedure has been edited since. So use a new key for each one.
+- The recheck takes the procedures that are approved. A draft or a returned one is judged when it's submitted.
 - A flag stays until a planner acts, even if the rule is relaxed again.
 - If the server is down at 02:00, the recheck runs when it next starts.
 - Nothing is ever deleted, apart from a name on a list. A rule is retired, a procedure is closed and an account is disabled.

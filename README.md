@@ -7,7 +7,7 @@ Postgres 14 or later has to be installed. This serves http://127.0.0.1:8080, on 
 
     ADMIN_NAME=admin ADMIN_PASSWORD='choose a password' stet run
 
-`stet release` builds it into out/. That needs `DATABASE_URL`, and also reads `HOST`, `PORT`, `HOSTS` (the names that it answers to) and `TZ`. The recheck starts at 02:00 in that time zone.
+`stet release` builds it into out/. That needs `DATABASE_URL`, and also reads `HOST`, `PORT`, `HOSTS` (the names that it answers to) and `TZ`. The recheck starts at 02:00 in that time zone. If a procedure's recheck keeps failing, as when its point was written straight to the database with a value that can't be read, it stays approved, with an old `rechecked_at`. That's logged, and tried again each minute.
 
 ```sh
 api=127.0.0.1:8080
@@ -20,7 +20,8 @@ post $admin /accounts '{"name": "paul", "password": "a password for paul", "role
 lead=$(login lena 'a password for lena')
 planner=$(login paul 'a password for paul')
 
-post $lead /points '{"tag": "HV-101", "energy": "hydraulic", "pressure_psi": 3500}'
+post $lead /media '{"name": "mineral oil"}'
+post $lead /points '{"tag": "HV-101", "energy": "hydraulic", "pressure_psi": 3500, "medium": "mineral oil"}'
 post $lead /rules '{"name": "High pressure", "method": "double_block_and_bleed",
   "condition": "energy = \"hydraulic\" and pressure_psi > 3000"}'
 post $planner /procedures '{"title": "Replace the seal", "steps": [{"point_id": 1, "method": "single_valve"}]}'
@@ -61,7 +62,7 @@ Lists other than accounts come 100 at a time, so pass a reply's `next` as `after
 - **Methods,** from the weakest: `single_valve`, `double_block`, `double_block_and_bleed` and `double_block_and_bleed_spool_removed`.
 - **Attributes:** `pressure_psi`, `voltage_v` and `temperature_f` are numbers of up to two decimal places. `medium` and `area` are names from their lists. `energy` is `electrical`, `mechanical`, `hydraulic`, `pneumatic`, `chemical`, `thermal` or `other`.
 - **Conditions** compare an attribute, on the left, with a value. All have `=`, `!=` and `in (…)`. Numbers also have `<`, `<=`, `>` and `>=`, and texts have `contains`, `starts_with` and `like`. A text's case is ignored, as are characters that don't show. Join them with `and`, `or`, `not` and parentheses, or write `true` for every point.
-- **Limits:** 500 rules in force, 1,000 bytes in a condition and 200 steps in a procedure. An ordinary submission takes milliseconds. At all three limits it can take 15 seconds, and holds up one of the server's cores.
+- **Limits:** 500 rules in force, 1,000 bytes in a condition and 200 steps in a procedure. An ordinary submission takes milliseconds. At all three limits a submission or a recheck can take 15 seconds, and holds up one of the server's cores, during which `/healthz` can answer 503.
 
 ## How we know that it's right
 **Proved, of a verdict,** for whatever steps and rules are judged:
@@ -79,7 +80,11 @@ Lists other than accounts come 100 at a time, so pass a reply's `next` as `after
 **Proved, of a submission and a recheck:**
 - What's handed on to be saved is the whole verdict on the steps that were read for that procedure, under every rule version that was read in the same call. It's an approval exactly when it has no shortfall and no undecided rule.
 - A recheck only ever records a flag. Once it has judged a procedure, it leaves that unflagged only if it would be approved now.
-- The routes that change rules and points admit exactly the safety leads, and those that write and submit procedures admit exactly the planners, by the role that signing in found. The compiler checks that only a submission or a recheck records a judgement.
+- The routes that change rules, points and the lists admit exactly the safety leads, and those that write and submit procedures admit exactly the planners, by the role that signing in found. The compiler checks that only a submission or a recheck records a judgement.
+
+**Proved, of rules and accounts:**
+- No version of a rule is saved unless it has passed the check against the lists. What that check refuses is only tested.
+- The permission to change an account's access is refused exactly when that account's id is the admin's own. That the change then takes effect is only tested.
 
 **Where the proofs stop.** They can't see what a SQL statement does. So it's only tested that the queries find the procedure's own steps, the rules in force and the procedures to recheck, and that the insert saves what it's given. It's also only tested how a text is parsed, whether a condition matches a point, which attributes are found in it, how numbers are converted, and that a point's texts and a condition's are respelled in the same way. Nor is it proved that a submission or a recheck ever finishes. The proofs say nothing of a call that panics.
 
@@ -87,13 +92,17 @@ Lists other than accounts come 100 at a time, so pass a reply's `next` as `after
 - A rule's version or a judgement can't be altered or deleted, and an approval can't have a shortfall or an undecided rule.
 - An approved, returned or flagged procedure has its own latest judgement, with that outcome, and exactly the points and methods that the judgement lists.
 - Steps change only in a draft, and a closed procedure stays closed.
+- A point's medium and area are on their lists, and each change to a point adds one to its version.
+- The last admin who isn't disabled can't be disabled or demoted.
 
-It doesn't evaluate rules, so it can't tell a forged judgement from a real one, though the next recheck flags a forged approval that doesn't comply. Nor does it respell a medium or an area, so add points through the API.
+It doesn't evaluate rules, so it can't tell a forged judgement from a real one, though the next recheck flags a forged approval that doesn't comply. Nor does it respell a name or hold a tag, so change the lists and the points through the API.
 
 **Only tested:**
 - Matching and previews, against a plain version that shares no code with them (src/plain.tests), for each kind of comparison on every attribute.
 - The whole server, against a model of the spec over days of random work (src/model.tests). That compares each judgement with the model's, and reads it back at the end.
-- Races between submissions, edits, closings, rule changes and the recheck, each at many offsets (src/races.tests). These are on one copy of the server. test/two_copies.py races submissions, rule changes and the recheck on two.
+- That a tag is held while it's approved, that an approval shows the approved tags, and that a stale edit of a point is refused. The model covers all three.
+- Races between submissions, edits, closings, changes to rules, points and lists, admins' removals and the recheck, each at many offsets (src/races.tests). These are on one copy of the server. test/two_copies.py races submissions, changes to rules and points, and the recheck on two.
 - Submissions and rechecks under crashes and lost messages, and the nightly schedule.
+- Starting on an earlier build's data (src/upgrade.tests).
 - Signing in, who may call each route, and that no password is saved, logged or sent back.
 - The limits: test/largest.py submits, rechecks and reads back at them on the built server, and slow/ has the same with the slowest rules.
