@@ -77,9 +77,11 @@ fn set_up_shift_and_admin(name: Str) -> Customer {
   shift
 }
 
-test "no series of requests breaks a rule of the database's, or gets a 500" (
-  seed: request_search.Seed,
-) {
-  set_time_limit(5m)
-  request_search.run(with_server, seed, set_up_shift_and_admin, requests: 200)
+// Each seed first starts about 90 servers to find out what the routes take, and that costs more
+// than its search does. So there are fewer seeds than usual, and each sends more requests.
+type Seed = request_search.Seed where it < 16
+
+test "no series of requests breaks a rule of the database's, or gets a 500" (seed: Seed) {
+  set_time_limit(10m)
+  request_search.run(with_server, seed, set_up_shift_and_admin, requests: 1600)
 }
