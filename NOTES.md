@@ -1,13 +1,13 @@
 # Notes
 
 ## Open questions about the spec
-1. **Is adding or removing a space a change only of spacing?** We take it to be, so an approval doesn't stop "HV 101" from becoming "HV101", or "P1 11" from becoming "P11 1". The procedure still shows the tag that was approved.
-2. **May a tag that an earlier build changed be changed back?** Not while the approval stands, since a new tag is compared with the one that the point has now. A planner has to edit or close the procedure first. Until then it shows a tag that the registry doesn't have, or has for another point, and isn't flagged for that.
+1. **Should a point that isn't electrical need a known voltage?** We take it not to, since the ticket approves V-1, which has none. So a motor valve is only `mixed_energy` if its voltage was entered, and leaving that out of an edit clears the reason just as 0 V does.
+2. **Is an electrical point that has a pressure or a medium mixed too?** We take it not to be, since only a voltage is named. No `valve` rule reaches it, so a motor valve that's entered as one electrical point is approved with just its breaker locked.
 
 ## What must always hold
-1. A procedure is approved only if every point's method ranks at or above the strictest rule that matches that point. Otherwise each shortfall is named.
+1. No procedure is approved, or left unflagged by a recheck, unless each method is of its point's kind and ranks at or above every rule that matches that point. Nor is one with a point whose energy is unknown or mixed. Each shortfall and each unsuited step is named.
 2. If a rule can't be decided for a point because an attribute is missing, the procedure isn't approved, and the point and the rule are named.
-3. Changing a rule saves a new version. It never alters an earlier version, or an earlier approval, which cites the versions that it was judged by.
+3. Changing a rule saves a new version. It never alters an earlier version, or an earlier approval, which cites the versions that it was judged by. A saved judgement always reads back as it first did.
 4. A saved rule names only attributes that points have.
 5. Only safety leads change rules, points and the lists, and only planners submit.
 6. A preview shows just the points that a submission would find the rule to match.
@@ -17,21 +17,27 @@
 10. A character that doesn't show, or the kind or width of a space, never changes which rules match a point.
 11. Whatever a submission can judge, the recheck can too, and every judgement can be read back.
 12. Every medium and area that a point has is on its list, even when requests race.
-13. An approved procedure never shows a tag that differs from the approved one by more than case, spacing or hidden characters, even when a submission races the change. If an earlier build let the tag change, it shows the approved one.
+13. An approved procedure never shows a tag that differs from the approved one by more than case, hidden characters, or the kind or width of a gap, even when a submission races the change. If an earlier build let the tag change, it shows the approved one.
 14. A point is only ever saved over its latest version, and each save adds one.
 15. There's always an admin who isn't disabled, even when two remove each other at once. Nobody disables or demotes themselves.
+16. Methods of different kinds are never ranked against each other, so a method of the wrong kind is never also a shortfall.
+17. A method is in a point's `allowed` exactly when a procedure of just that step would be approved at that moment.
+18. A rule that was saved before there were kinds never quietly stops protecting an electrical point. It's undecided for one unless its condition is false.
 
 ## Other rules
-- Electrical points use the same ranking of methods as the others.
-- Any method is approved for a point that no rule matches, so with no rules saved, every procedure is approved. A rule whose condition is `true` sets a floor.
-- A saved condition that can't be read is undecided for every point, with nothing `missing`, and is logged. Until a lead changes or retires that rule, submissions are returned, and the recheck flags every open procedure.
-- A comparison on a missing attribute is undecided, but the rest of a condition may settle it. `energy = "hydraulic" and pressure_psi > 3000` doesn't match an electrical point that has no pressure, but `pressure_psi > 3000` alone is undecided for it.
+- Any method of a point's kind is approved if no rule matches the point or is undecided for it, unless its energy is mixed. A rule whose condition is `true` sets a floor for the points of its own kind.
+- A rule is saved even if its condition only suits the other kind, as `energy = "electrical"` does with `double_block`. It then covers no points, as its preview shows.
+- A point with mixed energy is of the kind `valve`, so a valve's method that's too weak for it is a shortfall as well as `mixed_energy`.
+- A saved condition that can't be read is undecided for every point of either kind, and is logged. It adds nothing to `missing`, apart from `energy` if the point has none. Until a lead changes or retires that rule, submissions are returned, and the recheck flags every open procedure.
+- A comparison on a missing attribute is undecided, but the rest of a condition may settle it. `energy = "hydraulic" and pressure_psi > 3000` doesn't match a thermal point that has no pressure, but `pressure_psi > 3000` alone is undecided for it.
 - An undecided rule holds up a procedure even if the chosen method would satisfy it.
 - A condition can't test for null, since that would let a point through for lacking an attribute.
 - A medium or an area is saved in lower case, without the space around it or any character that doesn't show, and with one ordinary space for each gap. A condition's texts are read in the same way.
 - Patterns and previews aren't checked against the lists, so a misspelled pattern just covers no points, as its preview shows. A name can be removed while a rule has it.
 - On a database from before the lists, they start with the names that its points have, misspelled or not.
 - Tags are unique, whatever their case, which beyond ASCII is up to the database's locale. A tag is refused if it has a character that doesn't show, an accent that could be joined to its letter, or any gap but one ordinary space. A voltage is a magnitude, so it can't be negative.
+- Adding or removing a space makes another tag, so "HV 101" can't become "HV101" while an approved procedure lists it. An earlier build's tag with a doubled, odd or outer space may still be retyped, since the point can't be saved otherwise.
+- A tag that an earlier build changed can't be changed back while the approval stands, since a new tag is compared with the one that the point has now. Until a planner edits or closes the procedure, it shows the approved tag, and isn't flagged for that.
 - Saving a point with nothing changed still adds to its version. A preview's or a judgement's points have no version.
 - Changing a point's attributes leaves its approvals standing until that night's recheck.
 - A procedure lists each point once. Any planner may edit, submit or close any procedure.
