@@ -46,7 +46,7 @@ The roles are `crew`, `planner`, `safety_lead` and `admin`. "Any" means anyone w
 | `DELETE /media/:id`, `DELETE /areas/:id` | Safety lead | It's 409 `name_in_use` while a point has it |
 | `GET /points?tag=`, `GET /points/:id` | Any | Each has a `version`, which starts at 1 |
 | `POST /points` | Safety lead | `tag`, and whichever attributes are known. A `medium` or an `area` that isn't listed is 400, with that `field` |
-| `PUT /points/:id` | Safety lead | The same, with `replaces_version`. It's 409 `stale_version` if that isn't the latest. While an approved procedure lists a point, a change of its tag beyond case, spacing or hidden characters is 409 `point_in_use` |
+| `PUT /points/:id` | Safety lead | The same, with `replaces_version`. It's 409 `stale_version` if that isn't the latest. While an approved procedure lists a point, a change of its tag beyond case or hidden characters is 409 `point_in_use`, and that includes adding or removing a space |
 | `GET /rules`, `GET /rules/:id`, `GET /rules/:id/versions` | Any | The first two show the latest version, even if it's retired |
 | `POST /rules` | Safety lead | `name`, `condition` and `method`. The reply has a `preview`. It's 400 if `=`, `!=` or `in` has an unlisted medium or area, which is then the `field` |
 | `PUT /rules/:id` | Safety lead | The same, with `replaces_version` and perhaps `is_retired`. It's 409 if that version isn't the latest. A retired version may have unlisted names |

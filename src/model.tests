@@ -20,8 +20,8 @@ data Short is Json { point_id: Int, tag: Text, chosen: Text, required: Text, rul
 data Open is Json { point_id: Int, tag: Text, missing: List<Text>, rules: List<Cited> }
 data Listed is Json { id: Int, name: Text, point_count: Int }
 
-// Two of a point's tags differ just in case or spacing if they have the same `number`. `shown`
-// is the point as a judgement has it, which is without its version.
+// `number` is the one in the tag. `shown` is the point as a judgement has it, which is without its
+// version.
 data ModelPoint { tag: Text, number: Int, version: Int, facts: Facts, shown: Text }
 
 data ModelRule { latest: Cited, clause: Clause, method: Int, is_retired: Bool }
@@ -178,7 +178,7 @@ fn Plant.save_point(edit self, at: Int) {
   )
 
   approvals = @approvals_of(at + 1)
-  if not approvals.is_empty() and number != @points[at].number {
+  if not approvals.is_empty() and tag.lower_ascii() != @points[at].tag.lower_ascii() {
     expect reply.status() == 409 and reply.text_at("code") == "point_in_use"
     expect approvals.any(id => reply.text_at("error").contains("procedure {id} "))
     @seen.add("point_in_use")

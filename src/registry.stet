@@ -104,10 +104,9 @@ fn check_tag_is_free(edit tx: Tx, tag: Str, except_id: Int?) {
   }
 }
 
-// Returns whether the two differ at most in case, spacing and hidden characters.
-fn is_same_tag(a: Str, b: Str) -> Bool {
-  point.label(a).replace(" ", "") == point.label(b).replace(" ", "")
-}
+// Returns whether the two differ at most in case, hidden characters, and the kind or width of a
+// gap. Where the gaps are counts, since the registry can hold both "HV 101" and "HV101".
+fn is_same_tag(a: Str, b: Str) -> Bool { point.label(a) == point.label(b) }
 
 fn check_no_approval_lists(edit tx: Tx, point_id: Int) {
   approved = tx.one<Int>("""

@@ -149,7 +149,24 @@ test "of all a procedure's statuses, only approval holds a tag" {
   })
 }
 
-test "a held tag may change in case, spacing or hidden characters, and in nothing else" (
+test "a held tag can't gain or lose a space" {
+  with_server(() => {
+    lead = new_lead()
+    _ = new_point(lead, `{"tag":"HV 101","energy":"hydraulic"}`)
+    _ = approved_procedure(new_planner(), 1, "single_valve")
+    for entry in [
+      `{"tag":"HV101","energy":"hydraulic"}`,
+      `{"tag":"HV 10 1","energy":"hydraulic"}`,
+    ] {
+      refused = put_point(lead, 1, 1, entry)
+      expect refused.status() == 409 and refused.text_at("code") == "point_in_use"
+    }
+
+    expect put_point(lead, 1, 1, `{"tag":"hv 101","energy":"hydraulic"}`).status() == 200
+  })
+}
+
+test "a held tag may change in case, hidden characters or a gap's width, and in nothing else" (
   seed: u64,
 ) {
   with_server(() => {
@@ -160,8 +177,8 @@ test "a held tag may change in case, spacing or hidden characters, and in nothin
     pasted = plain.careless(edit rng, "vanne e\u{301}1")
     expect helpers.database_accepts("insert into point (tag) values ({pasted})")
     path = approved_procedure(planner, 1, "single_valve")
-    for at, same in ["VANNE É1", "vanne é1", "VanneÉ 1"] {
-      for other in ["VANNE E1", "VANNE É", "VANNE É11", "VANNE-É1", "VANNE É¹"] {
+    for at, same in ["VANNE É1", "vanne é1", "Vanne É1"] {
+      for other in ["VANNE E1", "VANNE É", "VANNE É11", "VANNE-É1", "VANNE É¹", "VanneÉ 1"] {
         refused = put_point(lead, 1, at + 1, json.object().put("tag", other).finish())
         expect refused.status() == 409 and refused.text_at("code") == "point_in_use"
       }
