@@ -12,7 +12,8 @@ with scenarios
 
 fn entry(tag: Str, label: Str) -> Text {
   labeled = json.object().put("tag", tag).put("medium", label).put("area", label)
-  labeled.put("pressure_psi", 5).put("voltage_v", 24).put("temperature_f", 70).finish()
+  measured = labeled.put("pressure_psi", 5).put("voltage_v", 0).put("temperature_f", 70)
+  measured.put("energy", "hydraulic").finish()
 }
 
 fn set_up_shift(name: Str) -> Customer {

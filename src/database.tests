@@ -19,7 +19,7 @@ fn can_restore_first_approval() -> Bool {
 test "an old approval can't pass to the steps that replaced its own" {
   with_server(() => {
     (lead, planner) = set_up_plant()
-    _ = new_point(lead, `{"tag":"MCC-4","energy":"electrical"}`)
+    _ = new_point(lead, `{"tag":"ST-4","energy":"thermal"}`)
     _ = new_point(lead, `{"tag":"HV-103","energy":"hydraulic","pressure_psi":9000}`)
     strong: Str = "double_block_and_bleed"
     judged = plan([(1, strong), (2, "single_valve")])

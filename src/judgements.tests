@@ -191,9 +191,10 @@ test "a rule holds for a point whose medium was pasted in with a character that 
     _ = post_rule(lead, `medium = "crude oil"`, "double_block_and_bleed")
     pasted: [Str] = ["crude\u{a0}oil", "crude  oil", "\u{feff}crude oil", "crude oil\u{200b}"]
     for at, medium in pasted {
-      id = new_point(lead, json.object().put("tag", "P{at}").put("medium", medium).finish())
+      entry = json.object().put("tag", "P{at}").put("energy", "chemical").put("medium", medium)
+      id = new_point(lead, entry.finish())
       judged = planner.post("{new_procedure(planner, [(id, "single_valve")])}/submit", "")
-      expect judged.text_at("outcome") == "returned"
+      expect judged.text_at("outcome") == "returned" and judged.int_at("shortfalls.size") == 1
     }
   })
 }

@@ -167,7 +167,7 @@ test "a saved rule outlasts its name's removal, and can then be retired but not 
     _ = new_point(lead, `{"tag":"S-1","medium":"steam"}`)
     _ = post_rule(lead, steam, method)
     expect lead.delete("/media/1").status() == 409
-    _ = put_point(lead, 1, 1, `{"tag":"S-1"}`)
+    _ = put_point(lead, 1, 1, `{"tag":"S-1","energy":"thermal"}`)
     expect lead.delete("/media/1").status() == 204
 
     returned = planner.post("{new_procedure(planner, [(1, method)])}/submit", "")

@@ -111,7 +111,7 @@ test "no tag can pass for another, and no attribute that looks blank counts as k
 test "a point keeps its tag while an approved procedure lists it" {
   with_server(() => {
     (lead, planner) = (new_lead(), new_planner())
-    before = lead.post("/points", `{"tag":"HV-101","pressure_psi":100}`)
+    before = lead.post("/points", `{"tag":"HV-101","energy":"hydraulic","pressure_psi":100}`)
     _ = helpers.new_procedure(planner, [(1, "single_valve")])
     path = approved_procedure(planner, 1, "single_valve")
 
@@ -175,7 +175,7 @@ test "a held tag may change in case, hidden characters or a gap's width, and in 
 
     // An earlier build saved tags like this, and they have to be retyped.
     pasted = plain.careless(edit rng, "vanne e\u{301}1")
-    expect helpers.database_accepts("insert into point (tag) values ({pasted})")
+    expect helpers.database_accepts("insert into point (tag, energy) values ({pasted}, 'other')")
     path = approved_procedure(planner, 1, "single_valve")
     for at, same in ["VANNE É1", "vanne é1", "Vanne É1"] {
       for other in ["VANNE E1", "VANNE É", "VANNE É11", "VANNE-É1", "VANNE É¹", "VanneÉ 1"] {

@@ -29,10 +29,11 @@ test "each list starts with the names that the points have" {
   })
 }
 
-// HV-101 was approved, and then given another tag.
+// HV-101 was approved, and then given another tag and an energy.
 const retagged_plant: sql.Sql = """
   insert into st_member (id, name, login_name, stamp) values ('m1', 'mel', 'mel', '');
-  insert into point (tag, medium) values ('HV-999', 'steam'), ('HV-102', 'steam'), ('HV-103', 'stem');
+  insert into point (tag, energy, medium)
+  values ('HV-999', 'thermal', 'steam'), ('HV-102', null, 'steam'), ('HV-103', null, 'stem');
   insert into rule (created_at) values (now());
   insert into rule_version (rule_id, version, name, condition, method, is_retired, saved_by)
   values (1, 1, 'Sour gas', 'medium = "h2s"', 'double_block_and_bleed', false, 'm1');
@@ -74,7 +75,7 @@ test "an earlier build's judgement reads back as it did, and its rule is still i
     expect lead.get("/areas").int_at("items.size") == 0
 
     helpers.add_names(lead, "/media", ["h2s"])
-    id = helpers.new_point(lead, `{"tag":"G-1","medium":"h2s"}`)
+    id = helpers.new_point(lead, `{"tag":"G-1","energy":"chemical","medium":"h2s"}`)
     returned = planner.post("{new_procedure(planner, [(id, "single_valve")])}/submit", "")
     expect returned.text_at("shortfalls.0.rules.0.name") == "Sour gas"
   })

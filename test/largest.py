@@ -39,7 +39,7 @@ server = start(seconds_until_recheck=12 * 3600)
 try:
     lead, planner = new_member("lena", "safety_lead"), new_member("paul", "planner")
 
-    known = {"voltage_v": 24, "medium": '"' * 100, "area": LONG_AREA}
+    known = {"energy": "hydraulic", "voltage_v": 0, "medium": '"' * 100, "area": LONG_AREA}
     list_names(lead, "/media", known["medium"])
     list_names(lead, "/areas", known["area"])
     measured = add_points(lead, "M", {**known, "pressure_psi": 3500})
@@ -47,7 +47,7 @@ try:
     approved_before_rules = [submit(planner, points, "single_valve") for points in (measured, unmeasured)]
 
     # Only the last comparison can be true, so all of them have to be tried.
-    false_part = SLOWEST_FALSE_PART if "--slowest" in sys.argv else "voltage_v<1 or " * 65
+    false_part = SLOWEST_FALSE_PART if "--slowest" in sys.argv else "voltage_v>1 or " * 65
     condition = false_part + "pressure_psi > 3000"
     rule = {"name": WIDEST * 120, "condition": condition, "method": "double_block_and_bleed"}
     for _ in range(MAX_RULES):

@@ -13,7 +13,7 @@ server = start(seconds_until_recheck=12 * 3600)
 try:
     lead, planner = new_member("lena", "safety_lead"), new_member("paul", "planner")
     list_names(lead, "/areas", LONG_AREA)
-    points = add_points(lead, "P", {"area": LONG_AREA})
+    points = add_points(lead, "P", {"energy": "hydraulic", "area": LONG_AREA})
     rule = {"name": "Slow", "condition": SLOWEST_FALSE_PART + "false", "method": "double_block"}
     for _ in range(SAMPLE):
         call(lead, "POST", "/rules", rule, 201)

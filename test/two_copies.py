@@ -28,14 +28,15 @@ try:
     lead, planner = new_member("lena", "safety_lead"), new_member("paul", "planner")
     rule = {"name": "Everywhere", "condition": "true", "method": "double_block"}
     call(lead, "POST", "/rules", rule, 201)
-    point = call(lead, "POST", "/points", {"tag": "HV-101"}, 201)
+    entry = {"tag": "HV-101", "energy": "hydraulic"}
+    point = call(lead, "POST", "/points", entry, 201)
     plan = {"title": "Replace the seal", "steps": [{"point_id": point["id"], "method": "double_block"}]}
 
     ids = [call(planner, "POST", "/procedures", plan, 201)["id"] for _ in range(ROUNDS)]
     for version, id in enumerate(ids, start=1):
         assert on_both(planner, "POST", f"/procedures/{id}/submit") == [200, 409]
         assert on_both(lead, "PUT", "/rules/1", {**rule, "replaces_version": version}) == [200, 409]
-        assert on_both(lead, "PUT", "/points/1", {"tag": "HV-101", "replaces_version": version}) == [200, 409]
+        assert on_both(lead, "PUT", "/points/1", {**entry, "replaces_version": version}) == [200, 409]
     call(lead, "PUT", "/rules/1", {**rule, "method": STRICTEST, "replaces_version": ROUNDS + 1})
 
     # Both are up at 02:00, and each procedure is flagged once.
