@@ -218,5 +218,14 @@ pub Migrations is db.Schema {
       "st_member",
       "old.role <> 10 or exists (select 1 from st_member where role = 10 and not disabled)",
     ),
+    // This is never validated, since earlier approvals have no such list. It also keeps an earlier
+    // build from approving anything more.
+    db.step(
+      "approval_has_no_unsuited_step",
+      """
+        alter table judgement add constraint approval_has_no_unsuited_step check (
+          outcome <> 'approved' or findings -> 'unsuited' is not distinct from '[]'::jsonb) not valid
+        """,
+    ),
   ]
 }

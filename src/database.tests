@@ -58,6 +58,21 @@ test "an old approval can't lift a flag" {
   })
 }
 
+const copy_as_approval: sql.Sql =
+  "insert into judgement (procedure_id, outcome, findings) select 1, 'approved', findings"
+
+test "a new approval has to list its unsuited steps, and have none" {
+  with_server(() => {
+    (_, planner) = set_up_plant()
+    path = helpers.new_procedure(planner, [(1, "racked_out")])
+    expect planner.post("{path}/submit", "").text_at("unsuited.0.reason") == "wrong_kind"
+    _ = planner.put(path, plan([(1, "racked_out")]))
+    expect not database_accepts("{copy_as_approval} from judgement")
+    expect not database_accepts("{copy_as_approval} - 'unsuited' from judgement")
+    expect database_accepts("{copy_as_approval} || '\{\"unsuited\": []}' from judgement")
+  })
+}
+
 test "a closed procedure can't be opened again, or retitled" {
   with_server(() => {
     (_, planner) = set_up_plant()

@@ -12,7 +12,7 @@ import server/verbs { Verbs }
 import ./access { Judgements, Planner }
 import ./procedures
 import ./rules
-import ./verdict { Citation, Shortfall, Step, Undecided, Verdict }
+import ./verdict { Citation, Shortfall, Step, Undecided, Unsuited, Verdict }
 
 // A transaction can't pause for other tasks. Ordinary rules take milliseconds, but the largest
 // procedure takes several seconds under the slowest rules that can be saved.
@@ -44,6 +44,7 @@ data Summary is Json, Row {
 data Findings {
   shortfalls: List<Shortfall>,
   undecided: List<Undecided>,
+  unsuited: List<Unsuited>? = none,  // none, and not shown, if it's from before there were kinds
   steps: List<Step>,
   judged_by: List<Citation>,
 }
@@ -66,12 +67,17 @@ spec fn is_as_found(procedure_id: Int, findings: Findings) -> Bool {
 spec fn is_copy_of(findings: Findings, judged: Verdict) -> Bool {
   identical(findings.shortfalls, judged.shortfalls)
     and identical(findings.undecided, judged.undecided)
+    and findings.unsuited is some(unsuited)
+    and identical(unsuited, judged.unsuited)
     and identical(findings.steps, judged.steps)
     and identical(findings.judged_by, judged.judged_by)
 }
 
 spec fn finds_nothing(findings: Findings) -> Bool {
-  findings.shortfalls.is_empty() and findings.undecided.is_empty()
+  findings.shortfalls.is_empty()
+    and findings.undecided.is_empty()
+    and findings.unsuited is some(unsuited)
+    and unsuited.is_empty()
 }
 
 fn submit(planner: Planner, edit tx: Tx, id: Int) -> Judgement {
@@ -133,6 +139,7 @@ fn findings_of(take judged: Verdict) -> Findings {
   Findings {
     shortfalls: judged.shortfalls,
     undecided: judged.undecided,
+    unsuited: judged.unsuited,
     steps: judged.steps,
     judged_by: judged.judged_by,
   }

@@ -2,34 +2,69 @@
 import json { Json }
 import sql { Row }
 
-// A method is saved by its name, so another can be added anywhere in the ranking.
+pub type Kind = valve | electrical
+
+// A method is saved by its name, so another can be added anywhere in its kind's ranking.
 pub type Method =
   | single_valve
   | double_block
   | double_block_and_bleed
   | double_block_and_bleed_spool_removed
+  | switch_locked_off
+  | fuses_removed
+  | racked_out
+  | racked_out_and_grounded
 
 pub Method is Json
 pub Method is Row
 
-// The stricter method has the higher rank.
-pub table Method.rank(self) -> Int {
+pub table Method.kind(self) -> Kind {
+  :single_valve                         => :valve
+  :double_block                         => :valve
+  :double_block_and_bleed               => :valve
+  :double_block_and_bleed_spool_removed => :valve
+  :switch_locked_off                    => :electrical
+  :fuses_removed                        => :electrical
+  :racked_out                           => :electrical
+  :racked_out_and_grounded              => :electrical
+}
+
+// It's private, since it means nothing between methods of different kinds.
+table Method.rank(self) -> Int {
   :single_valve                         => 1
   :double_block                         => 2
   :double_block_and_bleed               => 3
   :double_block_and_bleed_spool_removed => 4
+  :switch_locked_off                    => 1
+  :fuses_removed                        => 2
+  :racked_out                           => 3
+  :racked_out_and_grounded              => 4
 }
 
-// The whole ranking, as NOTES.md gives it.
-claim Method.single_valve.rank()
-  < Method.double_block.rank()
-  < Method.double_block_and_bleed.rank()
-  < Method.double_block_and_bleed_spool_removed.rank()
+pub fn Method.is_weaker_than(self, other: Method) -> Bool {
+  @kind() == other.kind() and @rank() < other.rank()
+}
+
+// Both rankings, as README.md gives them.
+claim Method.single_valve.kind() == :valve
+  and Method.single_valve.is_weaker_than(:double_block)
+  and Method.double_block.is_weaker_than(:double_block_and_bleed)
+  and Method.double_block_and_bleed.is_weaker_than(:double_block_and_bleed_spool_removed)
+
+claim Method.switch_locked_off.kind() == :electrical
+  and Method.switch_locked_off.is_weaker_than(:fuses_removed)
+  and Method.fuses_removed.is_weaker_than(:racked_out)
+  and Method.racked_out.is_weaker_than(:racked_out_and_grounded)
 
 claim every method: Method {
-  Method.single_valve.rank() <= method.rank() <= Method.double_block_and_bleed_spool_removed.rank()
+  not method.is_weaker_than(:single_valve)
+    and not Method.double_block_and_bleed_spool_removed.is_weaker_than(method)
+    and not method.is_weaker_than(:switch_locked_off)
+    and not Method.racked_out_and_grounded.is_weaker_than(method)
 }
 
+// Two methods are ranked exactly when they're of one kind, and then just one way.
 claim every a: Method, b: Method {
-  if a.rank() == b.rank() { a == b }
+  (a.is_weaker_than(b) or b.is_weaker_than(a)) == (a != b and a.kind() == b.kind())
+    and not (a.is_weaker_than(b) and b.is_weaker_than(a))
 }

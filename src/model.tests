@@ -10,14 +10,20 @@ import ./plain { Clause, Facts, Label }
 
 with scenarios
 
-// From the weakest. The model keeps a method as its place in this list.
+// Each kind's, from the weakest. The model keeps a method as its place in this list.
 const methods: [Str] = [
   "single_valve", "double_block", "double_block_and_bleed", "double_block_and_bleed_spool_removed",
+  "switch_locked_off", "fuses_removed", "racked_out", "racked_out_and_grounded",
 ]
+
+fn kind_of_method(method: Int) -> Str {
+  if method < 4 { "valve" } else { "electrical" }
+}
 
 data Cited is Json { id: Int, version: Int, name: Text }
 data Short is Json { point_id: Int, tag: Text, chosen: Text, required: Text, rules: List<Cited> }
 data Open is Json { point_id: Int, tag: Text, missing: List<Text>, rules: List<Cited> }
+data Unfit is Json { point_id: Int, tag: Text, chosen: Text, reason: Text }
 data Listed is Json { id: Int, name: Text, point_count: Int }
 
 // `number` is the one in the tag. `shown` is the point as a judgement has it, which is without its
@@ -34,9 +40,15 @@ data ModelProcedure {
   judged_tags: List<Text> = [],
 }
 
-data Findings { shortfalls: List<Short> = [], undecided: List<Open> = [] }
+data Findings {
+  shortfalls: List<Short> = [],
+  undecided: List<Open> = [],
+  unsuited: List<Unfit> = [],
+}
 
-fn Findings.is_empty(self) -> Bool { @shortfalls.is_empty() and @undecided.is_empty() }
+fn Findings.is_empty(self) -> Bool {
+  @shortfalls.is_empty() and @undecided.is_empty() and @unsuited.is_empty()
+}
 
 // A point's, a rule's or a procedure's id is one more than its place in its list.
 type Plant {
@@ -52,6 +64,18 @@ type Plant {
 }
 
 // ## The spec
+
+fn ModelPoint.kind(self) -> Str {
+  energy = @facts.texts.get("energy") else return "unknown"
+  if energy == "electrical" { "electrical" } else { "valve" }
+}
+
+// Returns why the method doesn't suit the point, if it doesn't.
+fn ModelPoint.reason_against(self, method: Int) -> Str? {
+  if @kind() == "unknown" { return "energy_unknown" }
+  if @kind() == "valve" and (@facts.numbers.get("voltage_v") else 0) > 0 { return "mixed_energy" }
+  if @kind() != kind_of_method(method) { "wrong_kind" } else { none }
+}
 
 fn Plant.in_force(self) -> List<ModelRule> { @rules.filter(rule => not rule.is_retired) }
 
@@ -75,9 +99,17 @@ fn Plant.findings(self, steps: [ModelStep]) -> Findings {
   var found = Findings {}
   for step in steps {
     point = @points[step.point_id - 1]
-    matching = @in_force().filter(rule => rule.clause.answer(point.facts) == true)
+    if point.reason_against(step.method) is some(reason) {
+      chosen = methods[step.method]
+      found.unsuited.push(Unfit { point_id: step.point_id, tag: point.tag, chosen, reason })
+    }
+
+    matching = @in_force().filter(
+      rule => kind_of_method(rule.method) == point.kind()
+        and rule.clause.answer(point.facts) == true
+    )
     required = matching.map(rule => rule.method).max() else 0
-    if step.method < required {
+    if kind_of_method(step.method) == point.kind() and step.method < required {
       found.shortfalls.push(Short {
         point_id: step.point_id,
         tag: point.tag,
@@ -109,6 +141,7 @@ fn Plant.expect_judgement(edit self, reply: Reply, at: Int, outcome: Str) {
   found = @findings(steps)
   expect reply.int_at("procedure_id") == at + 1 and reply.text_at("outcome") == outcome
   expect reply.json_at("shortfalls") == json.encode(found.shortfalls)
+  expect reply.json_at("unsuited") == json.encode(found.unsuited)
   expect reply.json_at("judged_by") == json.encode(@in_force().map(rule => copy rule.latest))
 
   var undecided = json.decode<List<Open>>(reply.json_at("undecided"))
@@ -128,6 +161,7 @@ fn Plant.expect_judgement(edit self, reply: Reply, at: Int, outcome: Str) {
   @seen.add(outcome)
   if not found.shortfalls.is_empty() { @seen.add("shortfall") }
   if not found.undecided.is_empty() { @seen.add("undecided") }
+  for unfit in found.unsuited { @seen.add(unfit.reason) }
 }
 
 // ## What people do
@@ -162,8 +196,20 @@ fn Plant.try_to_empty_lists(edit self) {
   }
 }
 
+// Left to chance, few points would be electrical, and most of the others would have a voltage.
+fn Plant.draw_facts(edit self) -> Facts {
+  var facts = plain.draw_facts(edit @rng, missing_one_in: 5)
+  match @rng.below(3) {
+    0 => facts.texts["energy"] = "electrical"
+    1 => facts.numbers["voltage_v"] = 0
+    else => {}
+  }
+
+  facts
+}
+
 fn Plant.save_point(edit self, at: Int) {
-  facts = plain.draw_facts(edit @rng, missing_one_in: 5)
+  facts = @draw_facts()
   is_new = at == @points.size
   number = if is_new or @rng.below(2) == 0 { @rng.below(100) } else { @points[at].number }
   tag = ["P{at}-{number}", "p{at}-{number}", "P{at} - {number}"][@rng.below(3)]
@@ -237,7 +283,8 @@ fn Plant.save_rule(edit self, at: Int) {
   @rules[at] = ModelRule { latest, clause, method, is_retired }
 }
 
-// Half of the time, the planner chooses just what the rules demand.
+// Half of the time, the planner chooses the point's kind of method, and what the rules demand. They
+// may then also leave out the points that nothing would get approved.
 fn Plant.draw_steps(edit self) -> List<ModelStep> {
   var ids = List.filled_by(@points.size, at => at + 1), steps = List<ModelStep>()
   @rng.shuffle(edit ids)
@@ -247,8 +294,13 @@ fn Plant.draw_steps(edit self) -> List<ModelStep> {
 
   if @rng.below(2) == 0 {
     for edit step in steps {
+      step.method = step.method % 4
+        + if @points[step.point_id - 1].kind() == "electrical" { 4 } else { 0 }
       while not @findings([step]).shortfalls.is_empty() { step.method += 1 }
     }
+
+    passing = steps.filter(step => @findings([step]).is_empty())
+    if not passing.is_empty() and @rng.below(2) == 0 { return passing }
   }
 
   steps
@@ -365,9 +417,11 @@ fn work_for_four_days(seed: u64) -> Set<Text> {
 test "the server agrees with a plain model, on days that have every kind of judgement" {
   set_time_limit(120s)
   with_server(() => {
-    seen = work_for_four_days(each(1, 4, 15))
-    expect seen.keys().sorted()
-      == ["approved", "flagged", "point_in_use", "returned", "shortfall", "undecided"]
+    seen = work_for_four_days(each(24, 29, 43))
+    expect seen.keys().sorted() == [
+      "approved", "energy_unknown", "flagged", "mixed_energy", "point_in_use", "returned",
+      "shortfall", "undecided", "wrong_kind",
+    ]
   })
 }
 

@@ -6,6 +6,7 @@ import sql { Row }
 import unicode
 import server/row_ids { Id }
 import ./access { Points }
+import ./method { Kind }
 
 pub type Energy = electrical | mechanical | hydraulic | pneumatic | chemical | thermal | other
 pub Energy is Json
@@ -35,6 +36,14 @@ pub data Point {
 
 pub Point is Json { writes_null = true }
 pub Point is Row
+
+// The kind of method that isolates it, which isn't known unless its energy is.
+pub fn Point.kind(self) -> Kind? {
+  claim (result is none) == (@energy is none)
+  claim (result == some(:electrical)) == (@energy == some(:electrical))
+
+  if (try @energy) == :electrical { :electrical } else { :valve }
+}
 
 // What a rule may ask about a point.
 pub type Attribute = energy | pressure_psi | voltage_v | temperature_f | medium | area

@@ -36,6 +36,12 @@ pub data Undecided is Json {
   rules: List<Citation>,
 }
 
+pub type Reason = energy_unknown | mixed_energy | wrong_kind
+pub Reason is Json
+
+// A step that can't isolate its point, whatever the rules say.
+pub data Unsuited is Json { point_id: Id<Points>, tag: Text, chosen: Method, reason: Reason }
+
 // Only `judge` makes one. `judged_by` has every rule, since an approval also rests on those that
 // didn't match.
 pub type Verdict {
@@ -43,14 +49,43 @@ pub type Verdict {
   pub readonly judged_by: List<Citation>,
   pub readonly shortfalls: List<Shortfall>,
   pub readonly undecided: List<Undecided>,
+  pub readonly unsuited: List<Unsuited>,
 }
 
-pub fn Verdict.is_approval(self) -> Bool { @shortfalls.is_empty() and @undecided.is_empty() }
+pub fn Verdict.is_approval(self) -> Bool {
+  @shortfalls.is_empty() and @undecided.is_empty() and @unsuited.is_empty()
+}
+
+spec fn applies(reason: Reason, step: Step) -> Bool {
+  match reason {
+    :energy_unknown => step.point.energy is none
+    :mixed_energy =>
+      step.point.energy != some(:electrical) and step.point.voltage_v is some(volts) and volts > 0
+    :wrong_kind => step.point.kind() != some(step.method.kind())
+  }
+}
+
+spec fn is_suited(step: Step) -> Bool {
+  not applies(:energy_unknown, step)
+    and not applies(:mixed_energy, step)
+    and not applies(:wrong_kind, step)
+}
+
+// All that an unsuited entry says is so, and its reason is the first that applies.
+spec fn is_truly_unsuited(found: Unsuited, step: Step) -> Bool {
+  found.point_id == step.point.id
+    and found.tag == step.point.tag
+    and found.chosen == step.method
+    and applies(found.reason, step)
+    and (found.reason == :energy_unknown or not applies(:energy_unknown, step))
+    and (found.reason != :wrong_kind or not applies(:mixed_energy, step))
+}
 
 spec fn falls_short(step: Step, rule: Rule) -> Bool {
   rule.condition is some(wording)
     and wording.matches(step.point.values()) == some(true)
-    and step.method.rank() < rule.method.rank()
+    and step.point.kind() == some(step.method.kind())
+    and step.method.is_weaker_than(rule.method)
 }
 
 spec fn cannot_decide(step: Step, rule: Rule) -> Bool {
@@ -96,7 +131,7 @@ spec fn is_truly_undecided(found: Undecided, step: Step, rules: [Rule]) -> Bool 
 
 pub fn judge(steps: [Step], rules: [Rule]) -> Verdict {
   claim result.is_approval() == every step in steps {
-    every rule in rules {
+    is_suited(step) and every rule in rules {
       not falls_short(step, rule) and not cannot_decide(step, rule)
     }
   }
@@ -122,6 +157,10 @@ pub fn judge(steps: [Step], rules: [Rule]) -> Verdict {
     }
   }
 
+  claim every step in steps {
+    is_suited(step) or any found in result.unsuited { is_truly_unsuited(found, step) }
+  }
+
   // And nothing else is.
   claim every found in result.shortfalls {
     any step in steps { is_true_shortfall(found, step, rules) }
@@ -129,6 +168,10 @@ pub fn judge(steps: [Step], rules: [Rule]) -> Verdict {
 
   claim every found in result.undecided {
     any step in steps { is_truly_undecided(found, step, rules) }
+  }
+
+  claim every found in result.unsuited {
+    any step in steps { is_truly_unsuited(found, step) }
   }
 
   claim result.steps == steps and result.judged_by.size == rules.size
@@ -142,7 +185,29 @@ pub fn judge(steps: [Step], rules: [Rule]) -> Verdict {
   }
 
   judged_by = rules.map(rule => copy rule.citation)
-  Verdict { steps: copy steps, judged_by, shortfalls, undecided }
+  unsuited = steps.filter_map(step => as_unsuited(step))
+  Verdict { steps: copy steps, judged_by, shortfalls, undecided, unsuited }
+}
+
+// Returns why no method at all suits the point. A motor valve has to be entered as two points.
+fn why_nothing_suits(point: Point) -> Reason? {
+  kind = point.kind() else return :energy_unknown
+  if kind != :electrical and point.voltage_v is some(volts) and volts > 0 {
+    :mixed_energy
+  } else {
+    none
+  }
+}
+
+fn Step.is_of_wrong_kind(self) -> Bool { @point.kind() != some(@method.kind()) }
+
+fn as_unsuited(step: Step) -> Unsuited? {
+  reason = why_nothing_suits(step.point) else {
+    if not step.is_of_wrong_kind() { return none }
+    Reason.wrong_kind
+  }
+
+  Unsuited { point_id: step.point.id, tag: step.point.tag, chosen: step.method, reason }
 }
 
 data Finding { shortfall: Shortfall?, undecided: Undecided? }
@@ -177,11 +242,11 @@ fn examine(step: Step, rules: [Rule]) -> Finding {
 
     invariant every seen in rules[..at] {
       if falls_short(step, seen) {
-        unmet.has(seen.citation) and seen.method.rank() <= required.rank()
+        unmet.has(seen.citation) and not required.is_weaker_than(seen.method)
       }
     }
 
-    invariant required.rank() >= step.method.rank()
+    invariant required == step.method or step.method.is_weaker_than(required)
     invariant every cited in unmet {
       any seen in rules[..at] { seen.citation == cited and falls_short(step, seen) }
     }
@@ -200,9 +265,9 @@ fn examine(step: Step, rules: [Rule]) -> Finding {
     }
 
     match rule.matches(values) {
-      some(true) if rule.method.rank() > step.method.rank() => {
+      some(true) if not step.is_of_wrong_kind() and step.method.is_weaker_than(rule.method) => {
         unmet.push(rule.citation)
-        if rule.method.rank() > required.rank() { required = rule.method }
+        if required.is_weaker_than(rule.method) { required = rule.method }
       }
       some(_) => {}
       none => {

@@ -1,4 +1,4 @@
-import ./point { Energy }
+import ./point { Energy, Volts }
 
 fn rule(id: Int, text: Str, method: Method) -> Rule {
   Rule { citation: cite(id), condition: condition.parse(text), method }
@@ -52,14 +52,42 @@ test "even the strictest method isn't approved while a rule is undecided" {
     == [Undecided { point_id: Id(1), tag: "HV-101", missing: [:pressure_psi], rules: [cite(2)] }]
 }
 
-test "a point that no rule matches may have any method" {
-  panel = Step {
-    point: Point { id: Id(2), tag: "MCC-4", energy: :electrical },
-    method: :single_valve,
+test "a point that no rule matches may have any method of its kind" {
+  method = each(Method.all)
+  panel = Step { point: Point { id: Id(2), tag: "MCC-4", energy: :electrical }, method }
+  suits = method is :switch_locked_off | :fuses_removed | :racked_out | :racked_out_and_grounded
+  expect judge([panel], plant_rules()[..2]).is_approval() == suits
+  expect judge([panel], []).is_approval() == suits
+  expect judge([Step { point: line(), method }], []).is_approval() == not suits
+}
+
+fn reason_for(energy: Energy?, voltage_v: Volts?, method: Method) -> Reason? {
+  verdict = judge([Step { point: Point { ..line(), energy, voltage_v }, method }], [])
+  expect verdict.is_approval() == verdict.unsuited.is_empty()
+  verdict.unsuited.first()?.reason
+}
+
+test "an unsuited step has the first reason that applies" {
+  for method in Method.all {
+    expect reason_for(none, none, method) == :energy_unknown
+    expect reason_for(none, 480, method) == :energy_unknown
+    expect reason_for(:other, 0.01, method) == :mixed_energy
   }
 
-  expect judge([panel], plant_rules()[..2]).is_approval()
-  expect judge([panel], []).is_approval()
+  expect reason_for(:other, 0, :racked_out) == :wrong_kind
+  expect reason_for(:electrical, 0, :double_block) == :wrong_kind
+  expect reason_for(:other, 0, :double_block) is none
+  expect reason_for(:electrical, 480, :racked_out) is none
+}
+
+test "a point with mixed energy can fall short too, but not by a method of the wrong kind" {
+  point = Point { ..line(), voltage_v: 24 }
+  for method in Method.all {
+    verdict = judge([Step { point, method }], plant_rules())
+    expect verdict.unsuited
+      == [Unsuited { point_id: Id(1), tag: "HV-101", chosen: method, reason: :mixed_energy }]
+    expect verdict.shortfalls.is_empty() == (method is not :single_valve | :double_block)
+  }
 }
 
 const conditions: [Str] = [
@@ -69,14 +97,19 @@ const conditions: [Str] = [
   `area not in ("yard") and not medium contains "oil"`,
 ]
 
-test "forgetting an attribute never gets a point approved" (
+// A valve needs no voltage, so it's only known to have mixed energy while it has one (NOTES.md).
+test "forgetting an attribute never gets a point approved, unless it's a mixed point's voltage" (
   full: Point,
   method: Method,
   required: Method,
 ) {
   for text in conditions {
     rules = [rule(1, text, required)]
-    if judge([Step { point: full, method }], rules).is_approval() { continue }
+    before = judge([Step { point: full, method }], rules)
+    if before.is_approval() { continue }
+    is_only_mixed = before.unsuited.any(found => found.reason == :mixed_energy)
+      and before.shortfalls.is_empty()
+      and before.undecided.is_empty()
     for point in [
       Point { ..full, energy: none },
       Point { ..full, pressure_psi: none },
@@ -85,6 +118,7 @@ test "forgetting an attribute never gets a point approved" (
       Point { ..full, medium: none },
       Point { ..full, area: none },
     ] {
+      if is_only_mixed and point.voltage_v is none { continue }
       expect not judge([Step { point, method }], rules).is_approval()
     }
   }
