@@ -227,5 +227,7 @@ pub Migrations is db.Schema {
           outcome <> 'approved' or findings -> 'unsuited' is not distinct from '[]'::jsonb) not valid
         """,
     ),
+    // The default is for the versions that an earlier build saved.
+    db.step("add_rule_kind", "alter table rule_version add kind text not null default 'any'"),
   ]
 }

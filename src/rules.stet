@@ -29,12 +29,18 @@ pub fn add_routes(edit router: http.Router<Text>) {
 // A submission tests every point against every rule, so this bounds its work.
 const max_rules_in_force = 500
 
+// A version has its method's kind, or `any` if it was saved before there were kinds.
+type RuleKind = valve | electrical | any
+RuleKind is Json
+RuleKind is Row
+
 data Version {
   id: Id<Rules>,
   version: Int,
   name: Text,
   condition: Text,
   method: Method,
+  kind: RuleKind,
   is_retired: Bool,
   saved_by: Text,
   saved_at: Moment,
@@ -175,10 +181,15 @@ fn save_version(lead: SafetyLead, edit tx: Tx, id: Int, version: Int, wording: W
     fail error.conflict("{max_rules_in_force} rules are in force already", code: "too_many_rules")
   }
 
+  kind: RuleKind = match wording.method.kind() {
+    :valve => :valve
+    :electrical => :electrical
+  }
+
   saved = row.required(tx.execute_one<Version>("""
     insert into {access.rule_versions_to_write(lead)}
-      (rule_id, version, name, condition, method, is_retired, saved_by)
-    values ({id}, {version}, {wording.name}, {wording.condition.text}, {wording.method},
+      (rule_id, version, name, condition, method, kind, is_retired, saved_by)
+    values ({id}, {version}, {wording.name}, {wording.condition.text}, {wording.method}, {kind},
       {wording.is_retired}, {lead.id})
     returning *
     """))

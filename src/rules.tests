@@ -27,6 +27,17 @@ test "a change saves a new version, and leaves the earlier one as it was" {
   })
 }
 
+test "each version has its method's kind" {
+  with_server(() => {
+    lead = new_lead()
+    expect post_rule(lead, "true", "racked_out").text_at("kind") == "electrical"
+    expect put_rule(lead, 1, 1, "true", "double_block").text_at("kind") == "valve"
+    versions = lead.get("/rules/1/versions")
+    expect versions.text_at("items.0.kind") == "electrical"
+    expect versions.text_at("items.1.kind") == "valve"
+  })
+}
+
 test "a rule that names an unknown attribute isn't saved" {
   with_server(() => {
     lead = new_lead()

@@ -89,3 +89,13 @@ test "an earlier build's points have version 1, and a retagged one's attributes 
     expect helpers.put_point(lead, 1, 1, `{"tag":"HV-999","voltage_v":0}`).int_at("version") == 2
   })
 }
+
+test "an earlier build's rule has the kind any, and its next version has its method's" {
+  with_earlier_database(retagged_plant, () => {
+    lead = new_lead()
+    expect lead.get("/rules/1").text_at("kind") == "any"
+    (method, kind) = each(("double_block", "valve"), ("racked_out", "electrical"))
+    expect helpers.put_rule(lead, 1, 1, "true", method).text_at("kind") == kind
+    expect lead.get("/rules/1/versions").text_at("items.0.kind") == "any"
+  })
+}
