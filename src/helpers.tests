@@ -92,6 +92,15 @@ pub fn database_accepts(statement: sql.Statement) -> Bool {
   true
 }
 
+// Adds a version to a rule as a build from before there were kinds did.
+pub fn put_rule_of_no_kind(id: Int, replaces_version: Int, condition: Str, method: Str) {
+  expect database_accepts("""
+    insert into rule_version (rule_id, version, name, condition, method, is_retired, saved_by)
+    select rule_id, version + 1, 'An old rule', {condition}, {method}, false, saved_by
+    from rule_version where rule_id = {id} and version = {replaces_version}
+    """)
+}
+
 data PlannedStep is json.Json { point_id: Int, method: Text }
 
 // Returns a procedure's body. Each step is a point's id and a method.

@@ -1,8 +1,10 @@
 // The ways to isolate a point.
 import json { Json }
 import sql { Row }
+import server/http
 
 pub type Kind = valve | electrical
+pub Kind is http.Query
 
 // A method is saved by its name, so another can be added anywhere in its kind's ranking.
 pub type Method =

@@ -30,7 +30,7 @@ data Listed is Json { id: Int, name: Text, point_count: Int }
 // version.
 data ModelPoint { tag: Text, number: Int, version: Int, facts: Facts, shown: Text }
 
-data ModelRule { latest: Cited, clause: Clause, method: Int, is_retired: Bool }
+data ModelRule { latest: Cited, clause: Clause, method: Int, kind: Text, is_retired: Bool }
 data ModelStep { point_id: Int, method: Int }
 
 data ModelProcedure {
@@ -65,17 +65,17 @@ type Plant {
 
 // ## The spec
 
-fn ModelPoint.kind(self) -> Str {
-  energy = @facts.texts.get("energy") else return "unknown"
-  if energy == "electrical" { "electrical" } else { "valve" }
-}
-
 // Returns why the method doesn't suit the point, if it doesn't.
 fn ModelPoint.reason_against(self, method: Int) -> Str? {
-  if @kind() == "unknown" { return "energy_unknown" }
-  if @kind() == "valve" and (@facts.numbers.get("voltage_v") else 0) > 0 { return "mixed_energy" }
-  if @kind() != kind_of_method(method) { "wrong_kind" } else { none }
+  if @facts.kind() == "unknown" { return "energy_unknown" }
+  if @facts.kind() == "valve" and (@facts.numbers.get("voltage_v") else 0) > 0 {
+    return "mixed_energy"
+  }
+
+  if @facts.kind() != kind_of_method(method) { "wrong_kind" } else { none }
 }
+
+fn ModelRule.answer(self, point: ModelPoint) -> Bool? { @clause.answer_as(@kind, point.facts) }
 
 fn Plant.in_force(self) -> List<ModelRule> { @rules.filter(rule => not rule.is_retired) }
 
@@ -104,12 +104,9 @@ fn Plant.findings(self, steps: [ModelStep]) -> Findings {
       found.unsuited.push(Unfit { point_id: step.point_id, tag: point.tag, chosen, reason })
     }
 
-    matching = @in_force().filter(
-      rule => kind_of_method(rule.method) == point.kind()
-        and rule.clause.answer(point.facts) == true
-    )
+    matching = @in_force().filter(rule => rule.answer(point) == true)
     required = matching.map(rule => rule.method).max() else 0
-    if kind_of_method(step.method) == point.kind() and step.method < required {
+    if kind_of_method(step.method) == point.facts.kind() and step.method < required {
       found.shortfalls.push(Short {
         point_id: step.point_id,
         tag: point.tag,
@@ -119,10 +116,11 @@ fn Plant.findings(self, steps: [ModelStep]) -> Findings {
       })
     }
 
-    open = @in_force().filter(rule => rule.clause.answer(point.facts) is none)
+    open = @in_force().filter(rule => rule.answer(point) is none)
     if not open.is_empty() {
       missing = plain.attributes.filter(
-        name => not point.facts.knows(name) and open.any(rule => rule.clause.names(name))
+        name => not point.facts.knows(name)
+          and (name == "energy" or open.any(rule => rule.clause.names(name)))
       )
       found.undecided.push(Open {
         point_id: step.point_id,
@@ -262,6 +260,7 @@ fn Plant.save_rule(edit self, at: Int) {
       latest: Cited { id: at + 1, version: 1, name },
       clause,
       method,
+      kind: kind_of_method(method),
       is_retired: false,
     })
 
@@ -280,7 +279,15 @@ fn Plant.save_rule(edit self, at: Int) {
 
   expect changed.status() == 200
   latest = Cited { id: at + 1, version: version + 1, name: "A changed rule" }
-  @rules[at] = ModelRule { latest, clause, method, is_retired }
+  @rules[at] = ModelRule { latest, clause, method, kind: kind_of_method(method), is_retired }
+}
+
+fn Plant.save_rule_of_no_kind(edit self, at: Int) {
+  (clause, method) = (plain.draw_clause(edit @rng, 1), @rng.below(4))
+  version = @rules[at].latest.version
+  helpers.put_rule_of_no_kind(at + 1, version, clause.written(), methods[method])
+  latest = Cited { id: at + 1, version: version + 1, name: "An old rule" }
+  @rules[at] = ModelRule { latest, clause, method, kind: "any", is_retired: false }
 }
 
 // Half of the time, the planner chooses the point's kind of method, and what the rules demand. They
@@ -295,7 +302,7 @@ fn Plant.draw_steps(edit self) -> List<ModelStep> {
   if @rng.below(2) == 0 {
     for edit step in steps {
       step.method = step.method % 4
-        + if @points[step.point_id - 1].kind() == "electrical" { 4 } else { 0 }
+        + if @points[step.point_id - 1].facts.kind() == "electrical" { 4 } else { 0 }
       while not @findings([step]).shortfalls.is_empty() { step.method += 1 }
     }
 
@@ -338,7 +345,7 @@ fn Plant.close(edit self, at: Int) {
 
 fn Plant.act(edit self) {
   procedure = @rng.below(@procedures.size)
-  match @rng.below(22) {
+  match @rng.below(23) {
     0..=2 => @save_point(@rng.below(@points.size + 1))
     3..=7 => @save_rule(@rng.below(@rules.size + 1))
     8..=11 => @submit(procedure)
@@ -349,6 +356,7 @@ fn Plant.act(edit self) {
     15..=17 => @save_procedure(procedure)
     18 => @close(procedure)
     19..=20 => @try_to_empty_lists()
+    21 => if not @rules.is_empty() { @save_rule_of_no_kind(@rng.below(@rules.size)) }
     else => {
       kill()
       start([])
@@ -417,7 +425,7 @@ fn work_for_four_days(seed: u64) -> Set<Text> {
 test "the server agrees with a plain model, on days that have every kind of judgement" {
   set_time_limit(120s)
   with_server(() => {
-    seen = work_for_four_days(each(24, 29, 43))
+    seen = work_for_four_days(each(10, 26, 27))
     expect seen.keys().sorted() == [
       "approved", "energy_unknown", "flagged", "mixed_energy", "point_in_use", "returned",
       "shortfall", "undecided", "wrong_kind",

@@ -80,6 +80,11 @@ pub fn Facts.knows(self, attribute: Str) -> Bool {
   @numbers.has(attribute) or @texts.has(attribute)
 }
 
+pub fn Facts.kind(self) -> Str {
+  energy = @texts.get("energy") else return "unknown"
+  if energy == "electrical" { "electrical" } else { "valve" }
+}
+
 // What has to be listed before a point with these facts is saved.
 pub fn Facts.needs(self) -> List<Label> {
   labels.filter_map(attribute => Label { attribute, name: try @texts.get(attribute) })
@@ -240,6 +245,16 @@ pub fn Clause.answer(self, facts: Facts) -> Bool? {
     :negation(inner) => not try inner.answer(facts)
     :both(left, right) => joined(left.answer(facts), right.answer(facts), settled_by: false)
     :either(left, right) => joined(left.answer(facts), right.answer(facts), settled_by: true)
+  }
+}
+
+// Returns whether a rule of this kind, with this condition, matches. It's none if that's undecided.
+pub fn Clause.answer_as(self, rule_kind: Str, facts: Facts) -> Bool? {
+  match (rule_kind, facts.kind()) {
+    ("valve" | "any", "valve") | ("electrical", "electrical") => @answer(facts)
+    ("valve", "electrical") | ("electrical", "valve") => false
+    (_, "unknown") | ("any", "electrical") => if @answer(facts) == false { false } else { none }
+    else => panic("there are no other kinds")
   }
 }
 

@@ -8,10 +8,12 @@ import server/row
 import server/row_ids
 import ./access
 import ./condition { Condition }
+import ./method { Kind }
 import ./point { Point }
+import ./scope { Reach, Scope }
 
-// `undecided` has the points that lack an attribute which the condition needs. No procedure that
-// lists one of those would be approved.
+// `undecided` has the points that the rule can't be decided for. No procedure that lists one of
+// those would be approved.
 pub data Preview is Json { covered: PointList, undecided: PointList }
 
 // `count` is for all of the pages.
@@ -21,10 +23,36 @@ pub PointList is row_ids.Searchable { skip next }
 // Each is the `next` of that list's previous page.
 pub data Cursors is http.Query { covered_after: Text? = none, undecided_after: Text? = none }
 
+// This takes no account of a point's kind.
 pub fn of_condition(edit tx: Tx, wanted: Condition, cursors: Cursors = Cursors {}) -> Preview {
   Preview {
     covered: points_where(edit tx, surely(wanted.filter, true), cursors.covered_after),
     undecided: points_where(edit tx, undecided(wanted.filter), cursors.undecided_after),
+  }
+}
+
+pub fn of_rule(edit tx: Tx, wanted: Condition, scope: Scope, cursors: Cursors) -> Preview {
+  covered: Filter = :all_of([with_reach(scope, :inside), surely(wanted.filter, true)])
+  open: Filter = :none_of([with_reach(scope, :outside), covered, surely(wanted.filter, false)])
+  Preview {
+    covered: points_where(edit tx, covered, cursors.covered_after),
+    undecided: points_where(edit tx, open, cursors.undecided_after),
+  }
+}
+
+fn with_reach(scope: Scope, reach: Reach) -> Filter {
+  kinds: List<Kind?> = [none, :valve, :electrical]
+  :any_of(kinds.filter(kind => scope.reach(kind) == reach).map(kind => of_kind(kind)))
+}
+
+// The points for which `Point.kind` returns this.
+fn of_kind(kind: Kind?) -> Filter {
+  unknown: Filter = :is_null(:field(filters.Name { text: "energy" }))
+  electrical = filters.compare("energy", :equal, :text("electrical"))
+  match kind {
+    none => unknown
+    some(:electrical) => electrical
+    some(:valve) => :none_of([unknown, electrical])
   }
 }
 

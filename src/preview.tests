@@ -20,6 +20,7 @@ test "saving a rule shows the points that it now covers, and those that it can't
     _ = new_point(lead, `{"tag":"edge","energy":"hydraulic","pressure_psi":3000}`)
     _ = new_point(lead, `{"tag":"unmeasured","energy":"hydraulic"}`)
     _ = new_point(lead, `{"tag":"panel","energy":"electrical"}`)
+    _ = new_point(lead, `{"tag":"boiler","energy":"thermal"}`)
 
     added = post_rule(lead, `energy = "hydraulic" and pressure_psi > 3000`, "double_block")
     expect tags(added, "preview.covered") == ["high"]
@@ -28,7 +29,7 @@ test "saving a rule shows the points that it now covers, and those that it can't
     id = added.int_at("id")
     changed = put_rule(lead, id, 1, "not pressure_psi > 3000", "double_block")
     expect tags(changed, "preview.covered") == ["edge"]
-    expect tags(changed, "preview.undecided") == ["unmeasured", "panel"]
+    expect tags(changed, "preview.undecided") == ["unmeasured", "boiler"]
     expect lead.get("/rules/{id}/preview").body == changed.json_at("preview")
 
     retired = put_rule(lead, id, 2, "not pressure_psi > 3000", "double_block", is_retired: true)
@@ -132,16 +133,20 @@ fn add_drawn_points(lead: TestClient, edit rng: random.Rng) -> List<Facts> {
 }
 
 fn expect_plain_preview(lead: TestClient, points: [Facts], clause: Clause) {
+  expect_answers(try_condition(lead, clause.written()), points.map(facts => clause.answer(facts)))
+}
+
+// There's an answer for each point, from P0 on.
+fn expect_answers(shown: Reply, answers: [Bool?]) {
   var covered = List<Text>(), open = List<Text>()
-  for at, facts in points {
-    match clause.answer(facts) {
+  for at, answer in answers {
+    match answer {
       some(true) => covered.push("P{at}")
       some(false) => {}
       none => open.push("P{at}")
     }
   }
 
-  shown = try_condition(lead, clause.written())
   expect tags(shown, "covered") == covered and shown.int_at("covered.count") == covered.size
   expect tags(shown, "undecided") == open and shown.int_at("undecided.count") == open.size
 }
@@ -163,6 +168,32 @@ test "a preview gives the plain version's answer, for every operator on every at
   })
 }
 
+test "a preview of each kind of rule gives the plain version's answer" {
+  set_time_limit(120s)
+  with_server(() => {
+    lead = new_lead()
+    var rng = random.new(1)
+    points = add_drawn_points(lead, edit rng)
+    expect Set.of(points.map(facts => "{facts.kind()}")).size == 3
+    _ = post_rule(lead, "true", "double_block")
+    (kind, method) =
+      each(("valve", "double_block"), ("electrical", "racked_out"), ("any", "double_block"))
+    for version in 1..=40 {
+      clause = plain.draw_clause(edit rng, version % 4)
+      answers = points.map(facts => clause.answer_as(kind, facts))
+      if kind == "any" {
+        helpers.put_rule_of_no_kind(1, version, clause.written(), method)
+      } else {
+        expect put_rule(lead, 1, version, clause.written(), method).status() == 200
+        tried = lead.get("/preview?kind={kind}&condition={clause.written().percent_encode()}")
+        expect_answers(tried, answers)
+      }
+
+      expect_answers(lead.get("/rules/1/preview"), answers)
+    }
+  })
+}
+
 test "the longest, deepest and oddest conditions can be previewed" {
   set_time_limit(120s)
   with_server(() => {
@@ -178,6 +209,15 @@ test "the longest, deepest and oddest conditions can be previewed" {
       `medium like "\\" or medium = "'; drop table point"`,
     ] {
       expect_same_as_judging(lead, points, text)
+
+      // A kind adds terms to the query. None of these points is electrical.
+      parsed = condition.parse(text)
+      answers = points.map(one => {
+        answer = parsed.matches(one.values())
+        if one.energy is none and answer == true { none } else { answer }
+      })
+
+      expect_answers(lead.get("/preview?kind=valve&condition={text.percent_encode()}"), answers)
     }
   })
 }

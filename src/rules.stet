@@ -12,8 +12,9 @@ import server/verbs { Verbs }
 import ./access { Rules, RuleVersions, SafetyLead }
 import ./condition { Condition }
 import ./labels
-import ./method { Method }
+import ./method { Kind, Method }
 import ./preview { Cursors, Preview }
+import ./scope { Scope }
 import ./verdict { Citation, Rule }
 
 pub fn add_routes(edit router: http.Router<Text>) {
@@ -71,6 +72,7 @@ spec fn is_rule_of(rule: Rule, saved: Version) -> Bool {
     and rule.citation.version == saved.version
     and rule.citation.name == saved.name
     and rule.method == saved.method
+    and rule.predates_kinds == (saved.kind == :any)
     and identical(rule.condition, saved.parsed_condition())
 }
 
@@ -99,6 +101,7 @@ fn as_rule(saved: Version) -> Rule {
     citation: Citation { id: saved.id, version: saved.version, name: saved.name },
     condition: saved.parsed_condition(),
     method: saved.method,
+    predates_kinds: saved.kind == :any,
   }
 }
 
@@ -214,18 +217,24 @@ fn preview_rule(_: SignedIn<Text>, edit tx: Tx, id: Int, cursors: Cursors) -> Pr
   error.found(tx.find<Version>(latest_versions(), id)).preview(edit tx, cursors)
 }
 
-data Trial is http.Query { condition: ConditionText }
+data Trial is http.Query { condition: ConditionText, kind: Kind? = none }
 
 // Lets a lead try a condition before saving it.
 fn preview_condition(_: SignedIn<Text>, edit tx: Tx, trial: Trial, cursors: Cursors) -> Preview {
-  preview.of_condition(edit tx, condition.parse(trial.condition), cursors)
+  wanted = condition.parse(trial.condition)
+  kind = trial.kind else return preview.of_condition(edit tx, wanted, cursors)
+  preview.of_rule(edit tx, wanted, Scope { kind }, cursors)
 }
 
 // A retired rule covers nothing.
 fn Version.preview(self, edit tx: Tx, cursors: Cursors) -> Preview {
-  covers = if @is_retired { some(condition.parse("false")) } else { @parsed_condition() }
-  readable = covers else return preview.all_undecided(edit tx, cursors)
-  preview.of_condition(edit tx, readable, cursors)
+  if @is_retired {
+    return preview.of_condition(edit tx, condition.parse("false"), cursors)
+  }
+
+  rule = as_rule(self)
+  readable = rule.condition else return preview.all_undecided(edit tx, cursors)
+  preview.of_rule(edit tx, readable, rule.scope(), cursors)
 }
 
 // It was parsed before it was saved, but that may have been by an earlier build.

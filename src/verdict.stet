@@ -5,16 +5,29 @@ import sql { Row }
 import server/row_ids { Id }
 import ./access { Points, Rules }
 import ./condition { Condition }
-import ./method { Method }
+import ./method { Kind, Method }
 import ./point { Attribute, Point }
+import ./scope { Scope }
 
 // One version of one rule.
 pub data Citation is Json { id: Id<Rules>, version: Int, name: Text }
 
 // `condition` is none if what was saved can't be read any more. Such a rule might cover any point.
-pub data Rule { citation: Citation, condition: Condition?, method: Method }
+pub data Rule { citation: Citation, condition: Condition?, method: Method, predates_kinds: Bool }
 
-fn Rule.matches(self, point_values: Record) -> Bool? { (try @condition).matches(point_values) }
+pub fn Rule.scope(self) -> Scope {
+  Scope { kind: @method.kind(), predates_kinds: @predates_kinds }
+}
+
+// Returns none if it's undecided.
+fn Rule.matches(self, point_kind: Kind?, point_values: Record) -> Bool? {
+  wording = try @condition
+  match @scope().reach(point_kind) {
+    :inside => wording.matches(point_values)
+    :doubtful => if wording.matches(point_values) == some(false) { false } else { none }
+    :outside => false
+  }
+}
 
 pub data Step is Json, Row { point: Point, method: Method }
 
@@ -28,7 +41,7 @@ pub data Shortfall is Json {
   rules: List<Citation>,
 }
 
-// `missing` are the attributes that these rules name and the point lacks.
+// `missing` are the attributes that the point lacks, of its energy and those that these rules name.
 pub data Undecided is Json {
   point_id: Id<Points>,
   tag: Text,
@@ -81,19 +94,30 @@ spec fn is_truly_unsuited(found: Unsuited, step: Step) -> Bool {
     and (found.reason != :wrong_kind or not applies(:mixed_energy, step))
 }
 
+spec fn covers(rule: Rule, point: Point) -> Bool {
+  point.kind() == some(rule.method.kind())
+    and rule.condition is some(wording)
+    and wording.matches(point.values()) == some(true)
+}
+
 spec fn falls_short(step: Step, rule: Rule) -> Bool {
-  rule.condition is some(wording)
-    and wording.matches(step.point.values()) == some(true)
-    and step.point.kind() == some(step.method.kind())
-    and step.method.is_weaker_than(rule.method)
+  covers(rule, step.point) and step.method.is_weaker_than(rule.method)
 }
 
-spec fn cannot_decide(step: Step, rule: Rule) -> Bool {
-  rule.condition is not some(wording) or wording.matches(step.point.values()) is none
+spec fn cannot_decide(point: Point, rule: Rule) -> Bool {
+  wording = rule.condition else return true
+  answer = wording.matches(point.values())
+  kind = point.kind() else return answer != some(false)
+  if kind == rule.method.kind() {
+    answer is none
+  } else {
+    rule.predates_kinds and answer != some(false)
+  }
 }
 
+// Every rule needs a point's energy, since that gives its kind.
 spec fn asks_about(rule: Rule, attribute: Attribute) -> Bool {
-  rule.condition is some(wording) and wording.attributes.has(attribute)
+  attribute == :energy or (rule.condition is some(wording) and wording.attributes.has(attribute))
 }
 
 // A planner who does what's demanded meets every matching rule, and isn't asked for more than one
@@ -120,19 +144,20 @@ spec fn is_truly_undecided(found: Undecided, step: Step, rules: [Rule]) -> Bool 
     and found.tag == step.point.tag
     and not found.rules.is_empty()
     and (every cited in found.rules {
-      any rule in rules { rule.citation == cited and cannot_decide(step, rule) }
+      any rule in rules { rule.citation == cited and cannot_decide(step.point, rule) }
     })
     and every attribute: Attribute {
       found.missing.has(attribute)
-        == (step.point.lacks(attribute)
-          and any rule in rules { cannot_decide(step, rule) and asks_about(rule, attribute) })
+        == (step.point.lacks(attribute) and any rule in rules {
+          cannot_decide(step.point, rule) and asks_about(rule, attribute)
+        })
     }
 }
 
 pub fn judge(steps: [Step], rules: [Rule]) -> Verdict {
   claim result.is_approval() == every step in steps {
     is_suited(step) and every rule in rules {
-      not falls_short(step, rule) and not cannot_decide(step, rule)
+      not falls_short(step, rule) and not cannot_decide(step.point, rule)
     }
   }
 
@@ -149,7 +174,7 @@ pub fn judge(steps: [Step], rules: [Rule]) -> Verdict {
 
   claim every step in steps {
     every rule in rules {
-      if cannot_decide(step, rule) {
+      if cannot_decide(step.point, rule) {
         any found in result.undecided {
           found.point_id == step.point.id and found.rules.has(rule.citation)
         }
@@ -199,11 +224,9 @@ fn why_nothing_suits(point: Point) -> Reason? {
   }
 }
 
-fn Step.is_of_wrong_kind(self) -> Bool { @point.kind() != some(@method.kind()) }
-
 fn as_unsuited(step: Step) -> Unsuited? {
   reason = why_nothing_suits(step.point) else {
-    if not step.is_of_wrong_kind() { return none }
+    if step.point.kind() == some(step.method.kind()) { return none }
     Reason.wrong_kind
   }
 
@@ -221,16 +244,16 @@ fn examine(step: Step, rules: [Rule]) -> Finding {
   }
 
   claim if result.shortfall is some(found) { is_true_shortfall(found, step, rules) }
-  claim (result.undecided is none) == every rule in rules { not cannot_decide(step, rule) }
+  claim (result.undecided is none) == every rule in rules { not cannot_decide(step.point, rule) }
   claim if result.undecided is some(found) {
     found.point_id == step.point.id and every rule in rules {
-      if cannot_decide(step, rule) { found.rules.has(rule.citation) }
+      if cannot_decide(step.point, rule) { found.rules.has(rule.citation) }
     }
   }
 
   claim if result.undecided is some(found) { is_truly_undecided(found, step, rules) }
 
-  values = step.point.values()
+  (kind, values) = (step.point.kind(), step.point.values())
   var required = step.method, unmet = List<Citation>()
   var needed = List<Attribute>(), open = List<Citation>()
   for at, rule in rules {
@@ -252,20 +275,21 @@ fn examine(step: Step, rules: [Rule]) -> Finding {
     }
 
     invariant every seen in rules[..at] {
-      if cannot_decide(step, seen) { open.has(seen.citation) }
+      if cannot_decide(step.point, seen) { open.has(seen.citation) }
     }
 
     invariant every cited in open {
-      any seen in rules[..at] { seen.citation == cited and cannot_decide(step, seen) }
+      any seen in rules[..at] { seen.citation == cited and cannot_decide(step.point, seen) }
     }
 
     invariant every attribute: Attribute {
-      needed.has(attribute)
-        == any seen in rules[..at] { cannot_decide(step, seen) and asks_about(seen, attribute) }
+      needed.has(attribute) == any seen in rules[..at] {
+        cannot_decide(step.point, seen) and asks_about(seen, attribute)
+      }
     }
 
-    match rule.matches(values) {
-      some(true) if not step.is_of_wrong_kind() and step.method.is_weaker_than(rule.method) => {
+    match rule.matches(kind, values) {
+      some(true) if step.method.is_weaker_than(rule.method) => {
         unmet.push(rule.citation)
         if required.is_weaker_than(rule.method) { required = rule.method }
       }
@@ -298,6 +322,7 @@ fn add_attributes(edit needed: List<Attribute>, rule: Rule) {
     needed.has(attribute) == ((old needed).has(attribute) or asks_about(rule, attribute))
   }
 
+  needed.push_unique(:energy)
   wording = rule.condition else return
   for attribute in wording.attributes { needed.push_unique(attribute) }
 }

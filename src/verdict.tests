@@ -1,7 +1,7 @@
 import ./point { Energy, Volts }
 
 fn rule(id: Int, text: Str, method: Method) -> Rule {
-  Rule { citation: cite(id), condition: condition.parse(text), method }
+  Rule { citation: cite(id), condition: condition.parse(text), method, predates_kinds: false }
 }
 
 fn cite(id: Int) -> Citation { Citation { id: Id(id), version: 1, name: "Rule {id}" } }
@@ -128,5 +128,16 @@ test "a rule is undecided only for an attribute that's named as missing" (point:
   rules = conditions.map(text => rule(1, text, :single_valve))
   for found in judge([Step { point, method: :single_valve }], rules).undecided {
     expect not found.missing.is_empty()
+  }
+}
+
+test "a rule that can't be read is undecided for every kind of point" {
+  unreadable = Rule { ..rule(1, "true", each(:double_block, :racked_out)), condition: none }
+  energies: List<Energy?> = [none, :electrical, :thermal]
+  for energy in energies {
+    step = Step { point: Point { ..line(), energy }, method: :racked_out }
+    missing: List<Attribute> = if energy is none { [:energy] } else { [] }
+    expect judge([step], [unreadable]).undecided
+      == [Undecided { point_id: Id(1), tag: "HV-101", missing, rules: [cite(1)] }]
   }
 }
