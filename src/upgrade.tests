@@ -1,5 +1,4 @@
-// Starts the server on what an earlier build wrote, when there were no lists and any tag could
-// change.
+// Starts the server on what earlier builds wrote.
 import sql
 import server/scenarios
 import server/test_db
@@ -9,9 +8,12 @@ import ./main
 
 with scenarios
 
-fn with_earlier_database(rows: sql.Sql, scene: fn()) {
+// This build had no lists, and let any tag change.
+fn with_earlier_database(rows: sql.Sql, scene: fn()) { with_database_after(22, rows, scene) }
+
+fn with_database_after(migrations: Int, rows: sql.Sql, scene: fn()) {
   settings: List<Str> = ["TZ=UTC", "ADMIN_NAME=admin", "ADMIN_PASSWORD=password of admin"]
-  test_db.run(main.main, Migrations.steps[..22], settings: settings, inserts: [rows], scene)
+  test_db.run(main.main, Migrations.steps[..migrations], settings: settings, inserts: [rows], scene)
 }
 
 test "each list starts with the names that the points have" {
@@ -97,5 +99,84 @@ test "an earlier build's rule has the kind any, and its next version has its met
     (method, kind) = each(("double_block", "valve"), ("racked_out", "electrical"))
     expect helpers.put_rule(lead, 1, 1, "true", method).text_at("kind") == kind
     expect lead.get("/rules/1/versions").text_at("items.0.kind") == "any"
+  })
+}
+
+// The last build that had no kinds approved a breaker with a valve's method.
+const plant_without_kinds: sql.Sql = """
+  insert into st_member (id, name, login_name, stamp) values ('m1', 'mel', 'mel', '');
+  insert into point (tag, energy, voltage_v, temperature_f) values
+    ('B-1', 'electrical', 4160, null), ('B-2', 'electrical', 480, null), ('V-1', 'thermal', null, 450);
+  insert into rule (created_at) values (now());
+  insert into rule_version (rule_id, version, name, condition, method, is_retired, saved_by)
+  values (1, 1, 'Old', 'energy = "electrical" and voltage_v > 600', 'double_block', false, 'm1');
+  insert into procedure (title, status, written_by)
+  values ('Breaker', 'draft', 'm1'), ('Valve', 'draft', 'm1');
+  insert into step values (1, 0, 1, 'double_block'), (2, 0, 3, 'single_valve');
+  set constraints all immediate;
+  set constraints all deferred;
+  insert into judgement (procedure_id, outcome, submitted_by, judged_at, findings)
+  select procedure_id, 'approved', 'm1', '2027-02-01T12:00:00Z', jsonb_build_object('steps',
+    jsonb_build_array(jsonb_build_object('point', to_jsonb(point) - 'version', 'method', method)))
+    || '\{"shortfalls": [], "undecided": [], "judged_by": [\{"id": 1, "version": 1, "name": "Old"}]}'
+  from step join point on point.id = step.point_id order by procedure_id;
+  update procedure set status = 'approved', judgement_id = id
+  """
+
+test "judgements from before there were kinds read back as they did, even after the night" {
+  with_database_after(30, plant_without_kinds, () => {
+    lead = new_lead()
+    (approved, judged_by) = (
+      `"outcome":"approved","submitted_by":"m1","judged_at":"2027-02-01T12:00:00.000Z",`
+        + `"shortfalls":[],"undecided":[],`,
+      `"judged_by":[{"id":1,"version":1,"name":"Old"}]}`,
+    )
+    for _ in 0..2 {
+      expect lead.get("/judgements/1").body
+        == `{"id":1,"procedure_id":1,`
+          + approved
+          + `"steps":[{"point":{"id":1,"tag":"B-1","energy":"electrical","pressure_psi":null,`
+          + `"voltage_v":4160.00,"temperature_f":null,"medium":null,"area":null},`
+          + `"method":"double_block"}],`
+          + judged_by
+      expect lead.get("/judgements/2").body
+        == `{"id":2,"procedure_id":2,`
+          + approved
+          + `"steps":[{"point":{"id":3,"tag":"V-1","energy":"thermal","pressure_psi":null,`
+          + `"voltage_v":null,"temperature_f":450.00,"medium":null,"area":null},`
+          + `"method":"single_valve"}],`
+          + judged_by
+      skip(24h)
+    }
+  })
+}
+
+test "an old rule about breakers holds them up until a lead gives it an electrical method" {
+  with_database_after(30, plant_without_kinds, () => {
+    (lead, planner) = (new_lead(), new_planner())
+    expect lead.get("/rules/1").text_at("kind") == "any"
+    shown = lead.get("/rules/1/preview")
+    expect shown.int_at("covered.count") == 0 and shown.int_at("undecided.count") == 1
+    expect shown.text_at("undecided.items.0.tag") == "B-1"
+
+    undecided: Str =
+      `[{"point_id":1,"tag":"B-1","missing":[],"rules":[{"id":1,"version":1,"name":"Old"}]}]`
+    waiting = new_procedure(planner, [(1, "racked_out_and_grounded")])
+    returned = planner.post("{waiting}/submit", "")
+    expect returned.text_at("outcome") == "returned" and returned.json_at("undecided") == undecided
+    _ = helpers.approved_procedure(planner, 2, "switch_locked_off")
+
+    skip(17h)
+    expect lead.get("/procedures/2").text_at("status") == "approved"
+    flag = lead.get("/judgements/{lead.get("/procedures/1").int_at("judgement_id")}")
+    expect flag.text_at("outcome") == "flagged" and flag.json_at("undecided") == undecided
+    expect flag.json_at("unsuited")
+      == `[{"point_id":1,"tag":"B-1","chosen":"double_block","reason":"wrong_kind"}]`
+
+    _ = helpers.put_rule(lead, 1, 1, lead.get("/rules/1").text_at("condition"), "racked_out")
+    versions = lead.get("/rules/1/versions")
+    expect versions.text_at("items.0.kind") == "any"
+    expect versions.text_at("items.1.kind") == "electrical"
+    expect planner.post("{waiting}/submit", "").text_at("outcome") == "approved"
   })
 }

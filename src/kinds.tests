@@ -1,0 +1,144 @@
+// A plant that has both breakers and valves.
+import server/scenarios { Reply, TestClient }
+import ./helpers {
+  approved_procedure, new_lead, new_planner, new_point, new_procedure, post_rule, put_point,
+  put_rule, skip, with_server,
+}
+
+with scenarios
+
+const high: Str = "voltage_v > 600"
+const hot: Str = "temperature_f > 400"
+const by_high: Str = `"rules":[{"id":1,"version":1,"name":"High"}]`
+
+// Adds B-1, B-2 and V-1 as points 1 to 3, and the rules High and Hot. Returns a lead and a planner.
+fn set_up_mixed_plant() -> (TestClient, TestClient) {
+  lead = new_lead()
+  _ = new_point(lead, `{"tag":"B-1","energy":"electrical","voltage_v":4160}`)
+  _ = new_point(lead, `{"tag":"B-2","energy":"electrical","voltage_v":480}`)
+  _ = new_point(lead, `{"tag":"V-1","energy":"thermal","temperature_f":450}`)
+  expect post_rule(lead, high, "racked_out", "High").text_at("kind") == "electrical"
+  expect post_rule(lead, hot, "double_block_and_bleed", "Hot").text_at("kind") == "valve"
+  (lead, new_planner())
+}
+
+// Adds X-1, B-3 and M-1 as points 4 to 6.
+fn add_doubtful_points(lead: TestClient) {
+  _ = new_point(lead, `{"tag":"X-1","temperature_f":70}`)
+  _ = new_point(lead, `{"tag":"B-3","energy":"electrical"}`)
+  _ = new_point(lead, `{"tag":"M-1","energy":"pneumatic","temperature_f":70,"voltage_v":24}`)
+}
+
+fn submit(planner: TestClient, steps: [(Int, Str)]) -> Reply {
+  planner.post("{new_procedure(planner, steps)}/submit", "")
+}
+
+// Returns one field of each item in a list, with a space between them.
+fn listed(reply: Reply, list: Str, field: Str) -> Text {
+  List.filled_by(reply.int_at("{list}.size"), at => reply.text_at("{list}.{at}.{field}")).join(" ")
+}
+
+fn expect_preview(shown: Reply, covered: Str, undecided: Str) {
+  expect listed(shown, "covered.items", "tag") == covered
+  expect listed(shown, "undecided.items", "tag") == undecided
+}
+
+test "breakers and valves are each judged by the rules of their own kind" {
+  with_server(() => {
+    (lead, planner) = set_up_mixed_plant()
+    expect_preview(lead.get("/rules/1/preview"), covered: "B-1", undecided: "")
+    expect_preview(lead.get("/rules/2/preview"), covered: "V-1", undecided: "")
+
+    approval =
+      submit(planner, [(1, "racked_out"), (2, "switch_locked_off"), (3, "double_block_and_bleed")])
+    expect approval.text_at("outcome") == "approved" and approval.json_at("unsuited") == "[]"
+    expect listed(approval, "judged_by", "name") == "High Hot"
+  })
+}
+
+test "a condition can be tried as a rule of either kind, or of none" {
+  with_server(() => {
+    (lead, _) = set_up_mixed_plant()
+    path = "/preview?condition={high.percent_encode()}"
+    expect_preview(lead.get(path), covered: "B-1", undecided: "V-1")
+    expect_preview(lead.get("{path}&kind=electrical"), covered: "B-1", undecided: "")
+    expect_preview(lead.get("{path}&kind=valve"), covered: "", undecided: "V-1")
+    for kind in ["gas", "any"] { expect lead.get("{path}&kind={kind}").status() == 400 }
+  })
+}
+
+test "a draft may hold a method of the wrong kind, which is unsuited and not a shortfall" {
+  with_server(() => {
+    (_, planner) = set_up_mixed_plant()
+    path = new_procedure(planner, [
+      (1, "fuses_removed"),
+      (2, helpers.strictest),
+      (3, "racked_out_and_grounded"),
+    ])
+    expect planner.get(path).text_at("status") == "draft"
+    returned = planner.post("{path}/submit", "")
+    expect returned.text_at("outcome") == "returned" and returned.json_at("undecided") == "[]"
+    expect returned.json_at("shortfalls")
+      == `[{"point_id":1,"tag":"B-1","chosen":"fuses_removed","required":"racked_out",`
+        + by_high
+        + "}]"
+    expect returned.json_at("unsuited")
+      == `[{"point_id":2,"tag":"B-2","chosen":"double_block_and_bleed_spool_removed",`
+        + `"reason":"wrong_kind"},`
+        + `{"point_id":3,"tag":"V-1","chosen":"racked_out_and_grounded","reason":"wrong_kind"}]`
+  })
+}
+
+test "a point whose energy is unknown or mixed isn't approved, even with no rules" {
+  with_server(() => {
+    (lead, planner) = set_up_mixed_plant()
+    add_doubtful_points(lead)
+    returned = submit(planner, [
+      (4, "single_valve"),
+      (5, "racked_out_and_grounded"),
+      (6, "switch_locked_off"),
+    ])
+    expect returned.text_at("outcome") == "returned" and returned.json_at("shortfalls") == "[]"
+    expect listed(returned, "unsuited", "tag") == "X-1 M-1"
+    expect listed(returned, "unsuited", "reason") == "energy_unknown mixed_energy"
+    expect returned.json_at("undecided")
+      == `[{"point_id":4,"tag":"X-1","missing":["energy","voltage_v"],`
+        + by_high
+        + "},"
+        + `{"point_id":5,"tag":"B-3","missing":["voltage_v"],`
+        + by_high
+        + "}]"
+
+    _ = put_point(lead, 6, 1, `{"tag":"M-1","energy":"pneumatic","temperature_f":70,"voltage_v":0}`)
+    expect submit(planner, [(6, "single_valve")]).text_at("outcome") == "approved"
+
+    _ = put_rule(lead, 1, 1, high, "racked_out", is_retired: true)
+    _ = put_rule(lead, 2, 1, hot, "double_block_and_bleed", is_retired: true)
+    alone = submit(planner, [(4, "single_valve")])
+    expect alone.text_at("outcome") == "returned" and alone.json_at("judged_by") == "[]"
+  })
+}
+
+test "the night flags a breaker that now falls short, and a valve that's become a breaker" {
+  with_server(() => {
+    (lead, planner) = set_up_mixed_plant()
+    paths = [
+      approved_procedure(planner, 1, "racked_out"),
+      approved_procedure(planner, 2, "switch_locked_off"),
+      approved_procedure(planner, 3, "double_block_and_bleed"),
+    ]
+    approvals = List.filled_by(3, at => copy lead.get("/judgements/{at + 1}").body)
+    _ = put_rule(lead, 1, 1, high, "racked_out_and_grounded")
+    _ = put_point(lead, 3, 1, `{"tag":"V-1","energy":"electrical","voltage_v":120}`)
+    skip(17h)
+    expect paths.map(path => lead.get(path).text_at("status")) == ["flagged", "approved", "flagged"]
+
+    first = lead.get("/judgements/{lead.get(paths[0]).int_at("judgement_id")}")
+    expect listed(first, "shortfalls", "required") == "racked_out_and_grounded"
+    third = lead.get("/judgements/{lead.get(paths[2]).int_at("judgement_id")}")
+    expect third.json_at("unsuited")
+      == `[{"point_id":3,"tag":"V-1","chosen":"double_block_and_bleed","reason":"wrong_kind"}]`
+    expect third.json_at("shortfalls") == "[]" and third.json_at("undecided") == "[]"
+    for at, approval in approvals { expect lead.get("/judgements/{at + 1}").body == approval }
+  })
+}
