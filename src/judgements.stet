@@ -124,7 +124,16 @@ pub fn flag_unless_compliant(edit tx: Tx, id: Int) {
 // Judges a procedure by the registry and the rules as this transaction sees them.
 fn judge_now(edit tx: Tx, procedure_id: Int) -> Verdict {
   steps = steps_of(edit tx, procedure_id)
-  verdict.judge(steps, rules.in_force(edit tx))
+  in_force = rules.in_force(edit tx)
+  for rule in in_force {
+    if rule.condition is none {
+      tx.log_after_commit(
+        "the condition of rule {rule.citation.id} can't be read, so nothing is approved"
+      )
+    }
+  }
+
+  verdict.judge(steps, in_force)
 }
 
 fn steps_of(edit tx: Tx, procedure_id: Int) -> List<Step> {

@@ -1,9 +1,10 @@
 // A plant that has both breakers and valves.
-import server/scenarios { Reply, TestClient }
+import server/scenarios { Reply, TestClient, anonymous }
 import ./helpers {
   approved_procedure, new_lead, new_planner, new_point, new_procedure, post_rule, put_point,
   put_rule, skip, with_server,
 }
+import ./method { Method }
 
 with scenarios
 
@@ -140,5 +141,54 @@ test "the night flags a breaker that now falls short, and a valve that's become 
       == `[{"point_id":3,"tag":"V-1","chosen":"double_block_and_bleed","reason":"wrong_kind"}]`
     expect third.json_at("shortfalls") == "[]" and third.json_at("undecided") == "[]"
     for at, approval in approvals { expect lead.get("/judgements/{at + 1}").body == approval }
+  })
+}
+
+test "anyone who's signed in can see which methods a point may have, and a submission agrees" {
+  with_server(() => {
+    (lead, planner) = set_up_mixed_plant()
+    add_doubtful_points(lead)
+    _ = post_rule(lead, "true", "fuses_removed", "Floor")
+    crew = helpers.new_member("cal", "crew")
+
+    // Each point's kind, allowed, reason, rules, undecided and missing.
+    rows: [(Str, Str, Str, Str, Str, Str)] = [
+      (`"electrical"`, `["racked_out","racked_out_and_grounded"]`, "null", "High Floor", "", "[]"),
+      (
+        `"electrical"`,
+        `["fuses_removed","racked_out","racked_out_and_grounded"]`,
+        "null",
+        "Floor",
+        "",
+        "[]",
+      ),
+      (
+        `"valve"`,
+        `["double_block_and_bleed","double_block_and_bleed_spool_removed"]`,
+        "null",
+        "Hot",
+        "",
+        "[]",
+      ),
+      ("null", "[]", `"energy_unknown"`, "", "High Floor", `["energy","voltage_v"]`),
+      (`"electrical"`, "[]", "null", "Floor", "High", `["voltage_v"]`),
+      (`"valve"`, "[]", `"mixed_energy"`, "", "", "[]"),
+    ]
+    for at, (kind, allowed, reason, matching, undecided, missing) in rows {
+      shown = crew.get("/points/{at + 1}/methods")
+      expect shown.json_at("kind") == kind and shown.json_at("allowed") == allowed
+      expect shown.json_at("reason") == reason and shown.json_at("missing") == missing
+      expect listed(shown, "rules", "name") == matching
+      expect listed(shown, "undecided", "name") == undecided
+      for method in Method.all {
+        expect (submit(planner, [(at + 1, method.name)]).text_at("outcome") == "approved")
+          == allowed.contains("\"{method.name}\"")
+      }
+    }
+
+    expect crew.get("/points/5/methods").json_at("undecided")
+      == `[{"id":1,"version":1,"name":"High","method":"racked_out"}]`
+    expect crew.get("/points/99/methods").status() == 404
+    expect anonymous().get("/points/1/methods").status() == 401
   })
 }

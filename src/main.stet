@@ -16,6 +16,7 @@ import server/session
 import server/session_sql
 import ./access { Role }
 import ./accounts
+import ./choices
 import ./database
 import ./judgements
 import ./labels
@@ -43,6 +44,7 @@ fn add_routes(edit router: http.Router<Text>, plant_zone: Zone) {
   rules.add_routes(edit router)
   procedures.add_routes(edit router)
   judgements.add_routes(edit router)
+  choices.add_routes(edit router)
   recheck.add_jobs(edit router, plant_zone)
   router.health("/healthz", () => true)
 }

@@ -4,9 +4,11 @@ import sql { Row }
 import server/http
 
 pub type Kind = valve | electrical
+pub Kind is Json
 pub Kind is http.Query
 
-// A method is saved by its name, so another can be added anywhere in its kind's ranking.
+// Each kind's are listed from the weakest, as planners see them. A method is saved by its name, so
+// another can be added anywhere in the ranking.
 pub type Method =
   | single_valve
   | double_block
@@ -63,6 +65,10 @@ claim every method: Method {
     and not Method.double_block_and_bleed_spool_removed.is_weaker_than(method)
     and not method.is_weaker_than(:switch_locked_off)
     and not Method.racked_out_and_grounded.is_weaker_than(method)
+}
+
+claim every at, method in Method.all {
+  every later in Method.all[at..] { not later.is_weaker_than(method) }
 }
 
 // Two methods are ranked exactly when they're of one kind, and then just one way.

@@ -24,6 +24,7 @@ data Cited is Json { id: Int, version: Int, name: Text }
 data Short is Json { point_id: Int, tag: Text, chosen: Text, required: Text, rules: List<Cited> }
 data Open is Json { point_id: Int, tag: Text, missing: List<Text>, rules: List<Cited> }
 data Unfit is Json { point_id: Int, tag: Text, chosen: Text, reason: Text }
+data Asked is Json { id: Int, version: Int, name: Text, method: Text }
 data Listed is Json { id: Int, name: Text, point_count: Int }
 
 // `number` is the one in the tag. `shown` is the point as a judgement has it, which is without its
@@ -374,6 +375,38 @@ fn Plant.expect_same_lists(self) {
   }
 }
 
+fn Plant.rules_answering(self, answer: Bool?, point: ModelPoint) -> List<Asked> {
+  @in_force().filter(rule => rule.answer(point) == answer).map(rule => Asked {
+    id: rule.latest.id,
+    version: rule.latest.version,
+    name: rule.latest.name,
+    method: methods[rule.method],
+  })
+}
+
+fn Plant.expect_same_choices(self) {
+  for at, point in @points {
+    shown = @planner.get("/points/{at + 1}/methods")
+    found =
+      List.filled_by(methods.size, method => @findings([ModelStep { point_id: at + 1, method }]))
+    var allowed = List<Text>()
+    for method, name in methods {
+      if found[method].is_empty() { allowed.push(name) }
+    }
+
+    expect shown.json_at("allowed") == json.encode(allowed)
+    expect shown.json_at("rules") == json.encode(@rules_answering(true, point))
+    expect shown.json_at("undecided") == json.encode(@rules_answering(none, point))
+    expect json.decode<List<Text>>(shown.json_at("missing")).sorted()
+      == found[0].undecided.flat_map(open => copy open.missing)
+
+    (kind, reason) = (point.facts.kind(), point.reason_against(0) else "wrong_kind")
+    expect shown.json_at("kind") == if kind == "unknown" { "null" } else { json.quote(kind) }
+    expect shown.json_at("reason")
+      == if reason == "wrong_kind" { "null" } else { json.quote(reason) }
+  }
+}
+
 fn Plant.expect_same_procedures(self) {
   listed = @lead.get("/procedures")
   expect listed.int_at("items.size") == @procedures.size
@@ -408,6 +441,7 @@ fn work_for_four_days(seed: u64) -> Set<Text> {
   for _ in 0..4 {
     for _ in 0..15 { plant.act() }
     plant.expect_same_lists()
+    plant.expect_same_choices()
     plant.expect_same_procedures()
     plant.pass_the_night()
     plant.expect_same_procedures()

@@ -84,16 +84,7 @@ pub fn in_force(edit tx: Tx) -> List<Rule> {
     }
   }
 
-  found = tx.all<Version>("select * from {versions_in_force()} order by rule_id").map(as_rule)
-  for rule in found {
-    if rule.condition is none {
-      tx.log_after_commit(
-        "the condition of rule {rule.citation.id} can't be read, so nothing is approved"
-      )
-    }
-  }
-
-  found
+  tx.all<Version>("select * from {versions_in_force()} order by rule_id").map(as_rule)
 }
 
 fn as_rule(saved: Version) -> Rule {

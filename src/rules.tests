@@ -112,6 +112,9 @@ test "a saved condition that can't be read holds up approvals, by name, until a 
         + `"rules":[{"id":1,"version":2,"name":"From an earlier build"}]}]`
     expect since.was_logged("the condition of rule 1 can't be read")
 
+    choices = planner.get("/points/1/methods")
+    expect choices.json_at("allowed") == "[]" and choices.int_at("undecided.0.version") == 2
+
     shown = lead.get("/rules/1/preview")
     expect shown.int_at("covered.count") == 0 and shown.int_at("undecided.count") == 1
     skip(17h)

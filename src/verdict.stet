@@ -20,7 +20,7 @@ pub fn Rule.scope(self) -> Scope {
 }
 
 // Returns none if it's undecided.
-fn Rule.matches(self, point_kind: Kind?, point_values: Record) -> Bool? {
+pub fn Rule.matches(self, point_kind: Kind?, point_values: Record) -> Bool? {
   wording = try @condition
   match @scope().reach(point_kind) {
     :inside => wording.matches(point_values)
@@ -215,7 +215,7 @@ pub fn judge(steps: [Step], rules: [Rule]) -> Verdict {
 }
 
 // Returns why no method at all suits the point. A motor valve has to be entered as two points.
-fn why_nothing_suits(point: Point) -> Reason? {
+pub fn why_nothing_suits(point: Point) -> Reason? {
   kind = point.kind() else return :energy_unknown
   if kind != :electrical and point.voltage_v is some(volts) and volts > 0 {
     :mixed_energy
@@ -317,7 +317,7 @@ fn examine(step: Step, rules: [Rule]) -> Finding {
   }
 }
 
-fn add_attributes(edit needed: List<Attribute>, rule: Rule) {
+pub fn add_attributes(edit needed: List<Attribute>, rule: Rule) {
   claim every attribute: Attribute {
     needed.has(attribute) == ((old needed).has(attribute) or asks_about(rule, attribute))
   }

@@ -27,6 +27,9 @@ def read_everything(token):
     for path in ("/media", "/areas"):
         assert [listed["point_count"] for listed in read_all(token, path)] == [len(points)]
     assert read_all(token, "/rules/1/versions")[-1] == rules[0]
+    for point, part, allowed in [(points[0], "rules", [STRICTEST]), (points[-1], "undecided", [])]:
+        choices = call(token, "GET", f"/points/{point['id']}/methods")
+        assert len(choices[part]) == MAX_RULES and choices["allowed"] == allowed
     assert call(token, "GET", "/rules/1/preview")["covered"]["count"] == MAX_STEPS
     for procedure in read_all(token, "/procedures"):
         path = f"/procedures/{procedure['id']}"
@@ -52,10 +55,12 @@ try:
     rule = {"name": WIDEST * 120, "condition": condition, "method": "double_block_and_bleed"}
     for _ in range(MAX_RULES):
         call(lead, "POST", "/rules", rule, 201)
-    assert call(lead, "POST", "/rules", rule, 409)["code"] == "too_many_rules"
+    for method in ("double_block", "racked_out"):
+        assert call(lead, "POST", "/rules", {**rule, "method": method}, 409)["code"] == "too_many_rules"
 
-    preview = call(lead, "GET", "/preview?condition=" + urllib.parse.quote(condition))
-    assert preview["covered"]["count"] == preview["undecided"]["count"] == MAX_STEPS
+    for kind in ("", "&kind=valve"):
+        preview = call(lead, "GET", "/preview?condition=" + urllib.parse.quote(condition) + kind)
+        assert preview["covered"]["count"] == preview["undecided"]["count"] == MAX_STEPS
 
     for points, kind in [(measured, "shortfalls"), (unmeasured, "undecided")]:
         returned = submit(planner, points, "single_valve")
@@ -69,6 +74,11 @@ try:
     # A rule can still be changed at the limit. This one leaves the procedure short at every point.
     call(lead, "PUT", "/rules/1", {**rule, "method": STRICTEST, "replaces_version": 1})
 
+    # These points gain a voltage, so every step that's undecided is unsuited as well.
+    for id in unmeasured:
+        entry = call(lead, "GET", f"/points/{id}")
+        call(lead, "PUT", f"/points/{id}", {**known, "tag": entry["tag"], "voltage_v": 1, "replaces_version": 1})
+
     server = restart_for_recheck(server)
     wait_until_flagged(lead, approval["procedure_id"])
     assert call(lead, "GET", f"/judgements/{approval['id']}") == approval
@@ -78,7 +88,8 @@ try:
     for procedure in flagged:
         flag = call(lead, "GET", f"/judgements/{procedure['judgement_id']}")
         returned = call(planner, "POST", f"/procedures/{procedure['id']}/submit")
-        assert all(flag[part] == returned[part] for part in ("shortfalls", "undecided", "steps", "judged_by"))
+        assert all(flag[part] == returned[part] for part in ("shortfalls", "undecided", "unsuited", "steps", "judged_by"))
+    assert len(flag["unsuited"]) == len(flag["undecided"]) == MAX_STEPS
 
     read_everything(new_member("cal", "crew"))
 finally:
