@@ -46,7 +46,16 @@ fn choices_for(point: Point, in_force: [Rule]) -> Choices {
 
   (kind, values) = (point.kind(), point.values())
   var matching = List<Demand>(), undecided = List<Demand>(), needed = List<Attribute>()
-  for rule in in_force {
+  for at, rule in in_force {
+    invariant undecided.is_empty()
+      == every seen in in_force[..at] { not verdict.cannot_decide(point, seen) }
+    invariant every method: Method {
+      (any demand in matching { method.is_weaker_than(demand.method) })
+        == any seen in in_force[..at] {
+          verdict.covers(seen, point) and method.is_weaker_than(seen.method)
+        }
+    }
+
     demand = Demand { citation: format.Flat(copy rule.citation), method: rule.method }
     match rule.matches(kind, values) {
       some(true) => matching.push(demand)

@@ -94,7 +94,7 @@ spec fn is_truly_unsuited(found: Unsuited, step: Step) -> Bool {
     and (found.reason != :wrong_kind or not applies(:mixed_energy, step))
 }
 
-spec fn covers(rule: Rule, point: Point) -> Bool {
+pub spec fn covers(rule: Rule, point: Point) -> Bool {
   point.kind() == some(rule.method.kind())
     and rule.condition is some(wording)
     and wording.matches(point.values()) == some(true)
@@ -104,7 +104,7 @@ spec fn falls_short(step: Step, rule: Rule) -> Bool {
   covers(rule, step.point) and step.method.is_weaker_than(rule.method)
 }
 
-spec fn cannot_decide(point: Point, rule: Rule) -> Bool {
+pub spec fn cannot_decide(point: Point, rule: Rule) -> Bool {
   wording = rule.condition else return true
   answer = wording.matches(point.values())
   kind = point.kind() else return answer != some(false)
@@ -203,7 +203,13 @@ pub fn judge(steps: [Step], rules: [Rule]) -> Verdict {
   claim every at, rule in rules { result.judged_by[at] == rule.citation }
 
   var shortfalls = List<Shortfall>(), undecided = List<Undecided>()
-  for step in steps {
+  for at, step in steps {
+    invariant (shortfalls.is_empty() and undecided.is_empty()) == every seen in steps[..at] {
+      every rule in rules {
+        not falls_short(seen, rule) and not cannot_decide(seen.point, rule)
+      }
+    }
+
     found = examine(step, rules)
     if found.shortfall is some(shortfall) { shortfalls.push(shortfall) }
     if found.undecided is some(open) { undecided.push(open) }
@@ -344,4 +350,29 @@ pub proof fn more_never_excuses(
   }
 
   claim if not judge(steps, rules).is_approval() { not judge(more_steps, more_rules).is_approval() }
+}
+
+// A crew is never sent to a breaker with a valve's method or the other way round, nor to a valve
+// that has a voltage. Nor does a rule of the point's kind, or one from before there were kinds, go
+// unmet where its condition is true.
+pub proof fn approval_isolates(steps: [Step], rules: [Rule]) {
+  require judge(steps, rules).is_approval()
+
+  claim every step in steps {
+    step.point.energy is some(energy)
+      and (energy == :electrical)
+        == (step.method is :switch_locked_off | :fuses_removed | :racked_out
+          | :racked_out_and_grounded)
+      and (energy == :electrical or (step.point.voltage_v else 0) == 0)
+  }
+
+  claim every step in steps {
+    every rule in rules {
+      if (rule.predates_kinds or rule.method.kind() == step.method.kind())
+          and rule.condition is some(wording)
+          and wording.matches(step.point.values()) != some(false) {
+        rule.method == step.method or rule.method.is_weaker_than(step.method)
+      }
+    }
+  }
 }
