@@ -1,6 +1,6 @@
 # Isolation method rule registry
 
-An HTTP service on Postgres. Safety leads keep a registry of isolation points, and save rules such as "hydraulic above 3000 psi needs double block and bleed". Planners submit procedures, and each is approved only if every point meets the strictest rule that matches it. Every night, approved procedures that no longer comply are flagged. NOTES.md has the open questions and the finer rules.
+An HTTP service on Postgres. Safety leads keep a registry of isolation points, and save rules such as "hydraulic above 3000 psi needs double block and bleed". Planners submit procedures, and each is approved only if every point has a method of its own kind, valve or electrical, that meets the strictest rule that matches it. Every night, approved procedures that no longer comply are flagged. NOTES.md has the open questions and the finer rules.
 
 ## Running it
 Postgres 14 or later has to be installed. This serves http://127.0.0.1:8080, on a development database:
@@ -31,6 +31,23 @@ The last reply has `"outcome":"returned"`, and this among its `shortfalls`:
 
     {"point_id":1,"tag":"HV-101","chosen":"single_valve","required":"double_block_and_bleed","rules":[{"id":1,"version":1,"name":"High pressure"}]}
 
+## Upgrading from a build that had no electrical methods
+Stop the old build first, since the database refuses its approvals once the new one has started. Saved judgements don't change. The first recheck, at the next 02:00, flags every approved procedure that lists one of these:
+
+| A point that | Is flagged as | To clear it |
+|-|-|-|
+| Is electrical | `wrong_kind`, since it could only have a valve's method | A planner gives the step an electrical method |
+| Is electrical, where an old rule's condition isn't false | That rule is `undecided` too | A lead saves the rule again, as below |
+| Has no energy | `energy_unknown` | A lead enters its energy |
+| Isn't electrical, but has a voltage above zero | `mixed_energy` | A lead saves it at 0 V. If it's a motor valve, they also add its supply as an electrical point, and a planner adds that step |
+
+A flag stays until a planner submits the procedure again. `GET /procedures?status=flagged` finds them, and `GET /points/:id/methods` shows what each point still needs.
+
+The old rules have the `kind` `any` in `GET /rules`, and each one's preview has the electrical points that it holds up among its `undecided`. A lead clears one with `PUT /rules/:id`, which gives it its method's kind:
+- If it was written for breakers, save it with an electrical method.
+- If it was written for valves, save it as it is. **It then no longer applies to any electrical point.**
+- If it's meant for both, as a floor of `true` may be, first add an electrical rule with the same condition, and then save it as it is.
+
 ## The API
 The roles are `crew`, `planner`, `safety_lead` and `admin`. "Any" means anyone who's signed in.
 
@@ -45,32 +62,40 @@ The roles are `crew`, `planner`, `safety_lead` and `admin`. "Any" means anyone w
 | `POST /media`, `POST /areas` | Safety lead | `name`. It's 409 `name_taken` if that's listed already |
 | `DELETE /media/:id`, `DELETE /areas/:id` | Safety lead | It's 409 `name_in_use` while a point has it |
 | `GET /points?tag=`, `GET /points/:id` | Any | Each has a `version`, which starts at 1 |
+| `GET /points/:id/methods` | Any | What a submission would accept now. It has the point's `kind`, the `allowed` methods from the weakest, the `reason` if its energy is unknown or mixed, the `rules` that match, those that are `undecided`, and what's `missing` |
 | `POST /points` | Safety lead | `tag`, and whichever attributes are known. A `medium` or an `area` that isn't listed is 400, with that `field` |
 | `PUT /points/:id` | Safety lead | The same, with `replaces_version`. It's 409 `stale_version` if that isn't the latest. While an approved procedure lists a point, a change of its tag beyond case or hidden characters is 409 `point_in_use`, and that includes adding or removing a space |
-| `GET /rules`, `GET /rules/:id`, `GET /rules/:id/versions` | Any | The first two show the latest version, even if it's retired |
+| `GET /rules`, `GET /rules/:id`, `GET /rules/:id/versions` | Any | The first two show the latest version, even if it's retired. Each version has a `kind` |
 | `POST /rules` | Safety lead | `name`, `condition` and `method`. The reply has a `preview`. It's 400 if `=`, `!=` or `in` has an unlisted medium or area, which is then the `field` |
 | `PUT /rules/:id` | Safety lead | The same, with `replaces_version` and perhaps `is_retired`. It's 409 if that version isn't the latest. A retired version may have unlisted names |
-| `GET /rules/:id/preview`, `GET /preview?condition=` | Any | The points that are `covered`, and those that are `undecided`. Page with `covered_after` and `undecided_after` |
+| `GET /rules/:id/preview`, `GET /preview?condition=&kind=` | Any | The points that are `covered`, and those that are `undecided`. With a `kind` of `valve` or `electrical`, the second previews as such a rule would, and without one it goes by the condition alone. Page with `covered_after` and `undecided_after` |
 | `GET /procedures?status=`, `GET /procedures/:id` | Any | A status is `draft`, `returned`, `approved`, `flagged` or `closed`. An approved one shows its tags as they were approved |
 | `POST /procedures`, `PUT /procedures/:id` | Planner | `title`, and `steps`, each a `point_id` and a `method`. An edit makes it a draft again |
 | `POST /procedures/:id/submit` | Planner | Returns a judgement, with 200 whether it's approved or returned |
 | `POST /procedures/:id/close` | Planner | Ends its rechecks, once the work is done |
-| `GET /procedures/:id/judgements`, `GET /judgements/:id` | Any | A judgement has its `outcome`, `shortfalls` and `undecided`, the `steps` with each point as it was, and the rule versions that it was `judged_by` |
+| `GET /procedures/:id/judgements`, `GET /judgements/:id` | Any | A judgement has its `outcome`, `shortfalls`, `undecided` and `unsuited`, the `steps` with each point as it was, and the rule versions that it was `judged_by`. One from before there were kinds has no `unsuited` |
 
 Lists other than accounts come 100 at a time, so pass a reply's `next` as `after`. To retry a change to a list, a point, a rule or a procedure safely, send an `idempotency-key` header.
 
-- **Methods,** from the weakest: `single_valve`, `double_block`, `double_block_and_bleed` and `double_block_and_bleed_spool_removed`.
+- **Methods** are ranked only within their kind. From the weakest, the `valve` ones are `single_valve`, `double_block`, `double_block_and_bleed` and `double_block_and_bleed_spool_removed`. The `electrical` ones are `switch_locked_off`, `fuses_removed`, `racked_out` and `racked_out_and_grounded`.
+- **A point's kind** is `electrical` if that's its energy, `valve` for any other energy, and unknown if it has none.
+- **A rule's kind** is its method's, and it passes over points of the other kind. For a point of unknown kind it's undecided unless its condition is false, and `energy` is `missing`. A rule from before there were kinds has the kind `any`. That's judged as a `valve` rule, except that it's undecided for an electrical point unless its condition is false.
+- **Unsuited steps** may be in a draft, but stop an approval. They're listed in step order, each with its `point_id`, `tag`, `chosen` and the first `reason` that applies: `energy_unknown`, `mixed_energy` if the point isn't electrical but has a voltage above zero, or `wrong_kind`. Enter a motor valve as two points.
 - **Attributes:** `pressure_psi`, `voltage_v` and `temperature_f` are numbers of up to two decimal places. `medium` and `area` are names from their lists. `energy` is `electrical`, `mechanical`, `hydraulic`, `pneumatic`, `chemical`, `thermal` or `other`.
 - **Conditions** compare an attribute, on the left, with a value. All have `=`, `!=` and `in (…)`. Numbers also have `<`, `<=`, `>` and `>=`, and texts have `contains`, `starts_with` and `like`. A text's case is ignored, as are characters that don't show. Join them with `and`, `or`, `not` and parentheses, or write `true` for every point.
-- **Limits:** 500 rules in force, 1,000 bytes in a condition and 200 steps in a procedure. An ordinary submission takes milliseconds. At all three limits a submission or a recheck can take 15 seconds, and holds up one of the server's cores, during which `/healthz` can answer 503.
+- **Limits:** 500 rules in force across all kinds, 1,000 bytes in a condition and 200 steps in a procedure. An ordinary submission takes milliseconds. At all three limits a submission or a recheck can take 15 seconds, and holds up one of the server's cores, during which `/healthz` can answer 503.
 
 ## How we know that it's right
 **Proved, of a verdict,** for whatever steps and rules are judged:
-- They're approved exactly when every rule is decided for every point, and no matching rule ranks above that point's method. The methods rank in the order that's listed above.
+- They're approved exactly when no step is unsuited, every rule is decided for every point, and no matching rule ranks above that point's method. The methods have the kinds and the order that are listed above, and two of different kinds are never ranked.
+- An approval never has a valve's method for an electrical point or the other way round, a point with no energy, or a valve with a voltage above zero. Nor does it leave a rule of the kind `any` unmet for any point, unless its condition is false there.
+- Each unsuited step is named with the first reason that applies, and no other step is. Their order is only tested.
 - Each shortfall and each undecided rule is named with its point, and the method that's demanded is that of the strictest matching rule.
-- All that's named is so. A shortfall has its point's own tag and chosen method, and cites only rules that match and ask for more. An undecided entry cites only undecided rules, and lists as `missing` the attributes that the point lacks, of those found in their conditions.
+- All that's named is so. A shortfall has its point's own tag and chosen method, and cites only rules that match and ask for more. An undecided entry cites only undecided rules, and lists as `missing` the attributes that the point lacks, of its energy and those found in their conditions.
 - Adding rules or points, or reordering them, never turns a refusal into an approval.
 - The verdict cites every rule version that it was given.
+
+**Proved, of a point's methods:** one is `allowed` exactly when the verdict on just that step, under the same rules, is an approval. The rest of that reply, its order, and that the route reads the right point and rules, are only tested.
 
 **Proved, of a condition,** once the `filters` library has parsed its text:
 - It's accepted exactly when it compares attributes that points have with values that suit them. The check itself runs whenever a condition is parsed.
@@ -78,7 +103,7 @@ Lists other than accounts come 100 at a time, so pass a reply's `next` as `after
 - It's given each of the point's known attributes under that attribute's name, and no value for a missing one.
 
 **Proved, of a submission and a recheck:**
-- What's handed on to be saved is the whole verdict on the steps that were read for that procedure, under every rule version that was read in the same call. It's an approval exactly when it has no shortfall and no undecided rule.
+- What's handed on to be saved is the whole verdict on the steps that were read for that procedure, under every rule version that was read in the same call. It's an approval exactly when it has no shortfall, no undecided rule and no unsuited step.
 - A recheck only ever records a flag. Once it has judged a procedure, it leaves that unflagged only if it would be approved now.
 - The routes that change rules, points and the lists admit exactly the safety leads, and those that write and submit procedures admit exactly the planners, by the role that signing in found. The compiler checks that only a submission or a recheck records a judgement.
 
@@ -89,7 +114,7 @@ Lists other than accounts come 100 at a time, so pass a reply's `next` as `after
 **Where the proofs stop.** They can't see what a SQL statement does. So it's only tested that the queries find the procedure's own steps, the rules in force and the procedures to recheck, and that the insert saves what it's given. It's also only tested how a text is parsed, whether a condition matches a point, which attributes are found in it, how numbers are converted, and that a point's texts and a condition's are respelled in the same way. Nor is it proved that a submission or a recheck ever finishes. The proofs say nothing of a call that panics.
 
 **Checked by the database,** at every commit, whichever program sends it:
-- A rule's version or a judgement can't be altered or deleted, and an approval can't have a shortfall or an undecided rule.
+- A rule's version or a judgement can't be altered or deleted, and an approval can't have a shortfall, an undecided rule or an unsuited step.
 - An approved, returned or flagged procedure has its own latest judgement, with that outcome, and exactly the points and methods that the judgement lists.
 - Steps change only in a draft, and a closed procedure stays closed.
 - A point's medium and area are on their lists, and each change to a point adds one to its version.
@@ -98,8 +123,8 @@ Lists other than accounts come 100 at a time, so pass a reply's `next` as `after
 It doesn't evaluate rules, so it can't tell a forged judgement from a real one, though the next recheck flags a forged approval that doesn't comply. Nor does it respell a name or hold a tag, so change the lists and the points through the API.
 
 **Only tested:**
-- Matching and previews, against a plain version that shares no code with them (src/plain.tests), for each kind of comparison on every attribute.
-- The whole server, against a model of the spec over days of random work (src/model.tests). That compares each judgement with the model's, and reads it back at the end.
+- Matching and previews, against a plain version that shares no code with them (src/plain.tests), for each kind of comparison on every attribute, and for each kind of rule.
+- The whole server, against a model of the spec over days of random work (src/model.tests). That compares each judgement and each point's methods with the model's, and reads the judgements back at the end.
 - That a tag is held while it's approved, that an approval shows the approved tags, and that a stale edit of a point is refused. The model covers all three.
 - Races between submissions, edits, closings, changes to rules, points and lists, admins' removals and the recheck, each at many offsets (src/races.tests). These are on one copy of the server. test/two_copies.py races submissions, changes to rules and points, and the recheck on two.
 - Submissions and rechecks under crashes and lost messages, and the nightly schedule.
