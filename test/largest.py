@@ -1,6 +1,7 @@
 #!/usr/bin/env python3
 # Runs the built server with the largest input that its limits allow: 500 rules of the longest
 # condition, and procedures of 200 points that every rule has something to say about.
+import functools
 import sys
 import urllib.parse
 
@@ -19,6 +20,12 @@ def read_all(token, path):
     return items
 
 
+@functools.cache
+def read_judgement(token, id):
+    """The largest take seconds to read, so each is only fetched once."""
+    return call(token, "GET", f"/judgements/{id}")
+
+
 def read_everything(token):
     """Whatever has been saved can be read again, by each route that shows it."""
     points, rules = read_all(token, "/points"), read_all(token, "/rules")
@@ -35,12 +42,13 @@ def read_everything(token):
         path = f"/procedures/{procedure['id']}"
         assert len(call(token, "GET", path)["steps"]) == MAX_STEPS
         for summary in read_all(token, f"{path}/judgements"):
-            assert summary.items() <= call(token, "GET", f"/judgements/{summary['id']}").items()
+            assert summary.items() <= read_judgement(token, summary["id"]).items()
 
 
 server = start(seconds_until_recheck=12 * 3600)
 try:
     lead, planner = new_member("lena", "safety_lead"), new_member("paul", "planner")
+    crew = new_member("cal", "crew")
 
     known = {"energy": "hydraulic", "voltage_v": 0, "medium": '"' * 100, "area": LONG_AREA}
     list_names(lead, "/media", known["medium"])
@@ -66,7 +74,7 @@ try:
         returned = submit(planner, points, "single_valve")
         assert returned["outcome"] == "returned"
         assert [len(found["rules"]) for found in returned[kind]] == [MAX_RULES] * MAX_STEPS
-        assert call(lead, "GET", f"/judgements/{returned['id']}") == returned
+        assert read_judgement(crew, returned["id"]) == returned
 
     approval = submit(planner, measured, "double_block_and_bleed")
     assert approval["outcome"] == "approved" and len(approval["judged_by"]) == MAX_RULES
@@ -86,12 +94,12 @@ try:
     # Whatever a submission can judge, so can the recheck, and it finds the same.
     flagged = [wait_until_flagged(lead, earlier["procedure_id"]) for earlier in approved_before_rules]
     for procedure in flagged:
-        flag = call(lead, "GET", f"/judgements/{procedure['judgement_id']}")
+        flag = read_judgement(crew, procedure["judgement_id"])
         returned = call(planner, "POST", f"/procedures/{procedure['id']}/submit")
         assert all(flag[part] == returned[part] for part in ("shortfalls", "undecided", "unsuited", "steps", "judged_by"))
     assert len(flag["unsuited"]) == len(flag["undecided"]) == MAX_STEPS
 
-    read_everything(new_member("cal", "crew"))
+    read_everything(crew)
 finally:
     server.kill()
     server.wait()
