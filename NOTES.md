@@ -1,8 +1,7 @@
 # Notes
 
 ## Open questions about the spec
-1. **Should a point that isn't electrical need a known voltage?** We take it not to, since the ticket approves V-1, which has none. So a motor valve is only `mixed_energy` if its voltage was entered, and leaving that out of an edit clears the reason just as 0 V does.
-2. **Is an electrical point that has a pressure or a medium mixed too?** We take it not to be, since only a voltage is named. No `valve` rule reaches it, so a motor valve that's entered as one electrical point is approved with just its breaker locked.
+None.
 
 ## What must always hold
 1. No procedure is approved, or left unflagged by a recheck, unless each method is of its point's kind and ranks at or above every rule that matches that point. Nor is one with a point whose energy is unknown or mixed. Each shortfall and each unsuited step is named.
@@ -23,10 +22,14 @@
 16. Methods of different kinds are never ranked against each other, so a method of the wrong kind is never also a shortfall.
 17. A method is in a point's `allowed` exactly when a procedure of just that step would be approved at that moment.
 18. A rule that was saved before there were kinds never quietly stops protecting an electrical point. It's undecided for one unless its condition is false.
+19. A rename of a medium or an area happens whole or not at all, and one that's refused changes nothing. Even when requests race, no point is left with the old name, and no rule in force still compares with it.
+20. A rename never changes a rule's answer for any point, so approved procedures stay approved.
 
 ## Other rules
 - Any method of a point's kind is approved if no rule matches the point or is undecided for it, unless its energy is mixed. A rule whose condition is `true` sets a floor for the points of its own kind.
 - A rule is saved even if its condition only suits the other kind, as `energy = "electrical"` does with `double_block`. It then covers no points, as its preview shows.
+- A point that isn't electrical needs no voltage. So a motor valve is only `mixed_energy` if its voltage was entered, and leaving that out of an edit clears the reason just as 0 V does.
+- An electrical point isn't mixed for having a pressure or a medium, as switchgear that's filled with oil or gas does. No `valve` rule reaches it.
 - A point with mixed energy is of the kind `valve`, so a valve's method that's too weak for it is a shortfall as well as `mixed_energy`.
 - A saved condition that can't be read is undecided for every point of either kind, and is logged. It adds nothing to `missing`, apart from `energy` if the point has none. Until a lead changes or retires that rule, submissions are returned, and the recheck flags every open procedure.
 - A comparison on a missing attribute is undecided, but the rest of a condition may settle it. `energy = "hydraulic" and pressure_psi > 3000` doesn't match a thermal point that has no pressure, but `pressure_psi > 3000` alone is undecided for it.
@@ -34,6 +37,9 @@
 - A condition can't test for null, since that would let a point through for lacking an attribute.
 - A medium or an area is saved in lower case, without the space around it or any character that doesn't show, and with one ordinary space for each gap. A condition's texts are read in the same way.
 - Patterns and previews aren't checked against the lists, so a misspelled pattern just covers no points, as its preview shows. A name can be removed while a rule has it.
+- A rename's version of a rule keeps its name, its method and its kind, even if that's `any`. It's saved even if the rule has other names that are no longer listed.
+- Whether a rename changes an answer goes by the condition alone, so a point of the other kind counts too. Only the points that are registered count, so a pattern can stop fitting a name that no point has.
+- A saved condition that can't be read isn't rewritten by a rename, and doesn't stop one.
 - On a database from before the lists, they start with the names that its points have, misspelled or not.
 - Tags are unique, whatever their case, which beyond ASCII is up to the database's locale. A tag is refused if it has a character that doesn't show, an accent that could be joined to its letter, or any gap but one ordinary space. A voltage is a magnitude, so it can't be negative.
 - Adding or removing a space makes another tag, so "HV 101" can't become "HV101" while an approved procedure lists it. An earlier build's tag with a doubled, odd or outer space may still be retyped, since the point can't be saved otherwise.
