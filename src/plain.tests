@@ -234,6 +234,21 @@ pub fn Clause.needs(self) -> List<Label> {
   }
 }
 
+// The same condition, where it has `new_name` in place of a name that it needs.
+pub fn Clause.renamed(self, label: Label, new_name: Str) -> Clause {
+  match self {
+    :of_text(attribute, operator, names) if @needs().has(label) => :of_text(
+      attribute,
+      operator,
+      names.map(name => if name == label.name { "{new_name}" } else { copy name }),
+    )
+    :constant(_) | :of_number(_, _, _) | :of_text(_, _, _) => self
+    :negation(inner) => :negation(inner.renamed(label, new_name))
+    :both(left, right) => :both(left.renamed(label, new_name), right.renamed(label, new_name))
+    :either(left, right) => :either(left.renamed(label, new_name), right.renamed(label, new_name))
+  }
+}
+
 // Returns none if it can't be decided.
 pub fn Clause.answer(self, facts: Facts) -> Bool? {
   match self {
