@@ -113,6 +113,27 @@ pub fn parse(text: Str) -> Condition {
 // and none for a hydraulic one.
 pub fn Condition.matches(self, point_values: Record) -> Bool? { @filter.matches(point_values) }
 
+// What's left to ask of a point whose medium or area is `name`.
+pub fn Condition.given(self, attribute: Attribute, name: Str) -> Filter {
+  var known = Record()
+  known[attribute.name] = :text(name)
+  settled(@filter, known)
+}
+
+// Replaces each comparison that `known` decides with `true` or `false`.
+fn settled(filter: Filter, known: Record) -> Filter {
+  match filter {
+    :all_of(parts) => :all_of(parts.map(part => settled(part, known)))
+    :any_of(parts) => :any_of(parts.map(part => settled(part, known)))
+    :none_of(parts) => :none_of(parts.map(part => settled(part, known)))
+    :compare(_, _, _) | :one_of(_, _) | :is_null(_) | :exists(_, _) => match filter.matches(known) {
+      some(true) => filters.everything()
+      some(false) => filters.no_rows()
+      none => filter
+    }
+  }
+}
+
 // The texts that the attribute is compared with by `=`, `!=` or `in`, which leaves out patterns.
 pub fn Condition.exact_texts(self, attribute: Attribute) -> List<Text> {
   exact_values(@filter, attribute)

@@ -90,6 +90,13 @@ pub fn Facts.needs(self) -> List<Label> {
   labels.filter_map(attribute => Label { attribute, name: try @texts.get(attribute) })
 }
 
+// The same facts, with `new_name` in place of the label if they have it.
+pub fn Facts.renamed(self, label: Label, new_name: Str) -> Facts {
+  var facts = copy self
+  if @needs().has(label) { facts.texts[label.attribute] = new_name }
+  facts
+}
+
 // Each attribute is missing one time in `missing_one_in`.
 pub fn draw_facts(edit rng: Rng, missing_one_in: Int = 4) -> Facts {
   var facts = Facts {}

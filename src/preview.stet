@@ -7,7 +7,7 @@ import server/http
 import server/row
 import server/row_ids
 import ./access
-import ./condition { Condition }
+import ./condition { Condition, Rename }
 import ./method { Kind }
 import ./point { Point }
 import ./scope { Reach, Scope }
@@ -64,6 +64,29 @@ pub fn all_undecided(edit tx: Tx, cursors: Cursors) -> Preview {
   }
 }
 
+// Returns whether `after` would give any point another answer, once it's renamed, than `before`
+// gives it now. This takes no account of a point's kind. Only those with the old name are asked
+// about, since no point has the new one, and the two conditions treat every other name alike.
+pub fn changes_an_answer(edit tx: Tx, rename: Rename, before: Condition, after: Condition) -> Bool {
+  was = before.given(rename.attribute, rename.old_name)
+  will_be = after.given(rename.attribute, rename.new_name)
+  if was == will_be { return false }
+  changed: Filter = :all_of([
+    filters.compare(rename.attribute.name, :equal, :text(rename.old_name)),
+    :any_of([
+      just_one_of(surely(was, true), surely(will_be, true)),
+      just_one_of(surely(was, false), surely(will_be, false)),
+    ]),
+  ])
+
+  query = db_query.build("points", changed, [], _ => point_table(), limits)
+  row.required(tx.one(query.select_count())) > 0
+}
+
+fn just_one_of(a: Filter, b: Filter) -> Filter {
+  :any_of([:all_of([a, :none_of([b])]), :all_of([b, :none_of([a])])])
+}
+
 // In SQL a missing attribute is a null, and db_query takes a comparison with one to be false. So it
 // would say that `not pressure_psi > 3000` covers a point with no pressure. This returns a filter
 // for the points where `filter` is known to be `answer`, whatever their missing attributes are.
@@ -93,9 +116,9 @@ fn undecided(filter: Filter) -> Filter { :none_of([surely(filter, true), surely(
 
 const page_size = 100
 
-// A condition's own size is limited already. These leave room for what `undecided` makes of the
-// largest, which has three terms for each of its own.
-const limits = db_query.Limits { max_terms: 2000, max_depth: 200 }
+// A condition's own size is limited already. These leave room for what `changes_an_answer` makes of
+// the largest, which has twelve terms for each of its own.
+const limits = db_query.Limits { max_terms: 8000, max_depth: 200 }
 
 fn points_where(edit tx: Tx, filter: Filter, after: Text?) -> PointList {
   query = db_query.build("points", filter, [], _ => point_table(), limits)
