@@ -4,8 +4,8 @@ import server/request_search
 import server/scenarios
 import server/test_db
 import ./helpers {
-  logged_in, new_member, new_point, new_procedure, plan, post_name, post_rule, put_point, put_rule,
-  with_server,
+  logged_in, new_member, new_point, new_procedure, plan, post_name, post_rule, put_name, put_point,
+  put_rule, with_server,
 }
 
 with scenarios
@@ -22,7 +22,9 @@ fn set_up_shift(name: Str) -> Customer {
   crew = new_member("{name}_crew", "crew")
 
   for list in ["/media", "/areas"] {
-    for listed in [name, "{name} unused"] { _ = post_name(lead, list, listed) }
+    _ = post_name(lead, list, name)
+    id = post_name(lead, list, "{name} misspelled").int_at("id")
+    _ = put_name(lead, "{list}/{id}", "{name} unused")
   }
 
   // The point ends with another tag than it had, so that these requests can succeed again.

@@ -229,5 +229,13 @@ pub Migrations is db.Schema {
     ),
     // The default is for the versions that an earlier build saved.
     db.step("add_rule_kind", "alter table rule_version add kind text not null default 'any'"),
+    // This lets a rename put off these checks until its commit.
+    db.step(
+      "make_list_keys_deferrable",
+      """
+        alter table point alter constraint point_medium_fkey deferrable;
+        alter table point alter constraint point_area_fkey deferrable
+        """,
+    ),
   ]
 }

@@ -49,6 +49,11 @@ pub fn post_name(client: TestClient, list: Str, name: Str) -> Reply {
   client.post(list, json.object().put("name", name).finish())
 }
 
+// `entry` is a path such as "/media/1".
+pub fn put_name(client: TestClient, entry: Str, name: Str) -> Reply {
+  client.put(entry, json.object().put("name", name).finish())
+}
+
 pub fn add_names(lead: TestClient, list: Str, names: [Str]) {
   for name in names { expect post_name(lead, list, name).status() == 201 }
 }

@@ -26,13 +26,13 @@ pub fn add_routes(edit router: http.Router<Text>) {
 pub type Label = Text
   where it.size <= 100 and not point.label(it).is_empty(), "must be up to 100 bytes, and not blank"
 
-data NewName is Json { name: Label }
+pub data NewName is Json { name: Label }
 
 // ## Media
 
-data Medium is Json, Row { id: Id<Media>, name: Text, point_count: Int }
+pub data Medium is Json, Row { id: Id<Media>, name: Text, point_count: Int }
 
-fn counted_media() -> sql.Rows<Medium> {
+pub fn counted_media() -> sql.Rows<Medium> {
   """
     select id, name,
       (select count(*) from {access.points()} where point.medium = medium.name) as point_count
@@ -59,9 +59,9 @@ fn remove_medium(lead: SafetyLead, edit tx: Tx, id: Int) {
 
 // ## Areas
 
-data Area is Json, Row { id: Id<Areas>, name: Text, point_count: Int }
+pub data Area is Json, Row { id: Id<Areas>, name: Text, point_count: Int }
 
-fn counted_areas() -> sql.Rows<Area> {
+pub fn counted_areas() -> sql.Rows<Area> {
   """
     select id, name,
       (select count(*) from {access.points()} where point.area = area.name) as point_count
@@ -106,7 +106,7 @@ pub fn find_unlisted(edit tx: Tx, kind: Kind, names: [Text]) -> Text? {
   names.first_where(name => not listed.has(name))
 }
 
-fn listed_already() -> error.Error {
+pub fn listed_already() -> error.Error {
   error.conflict("that name is listed already", code: "name_taken")
 }
 

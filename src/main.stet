@@ -20,9 +20,11 @@ import ./choices
 import ./database
 import ./judgements
 import ./labels
+import ./preview
 import ./procedures
 import ./recheck
 import ./registry
+import ./renames
 import ./rules
 
 // The claims on these two say what's recorded, and there's no other way to record a judgement.
@@ -30,16 +32,22 @@ claim never uses judgements.record except [judgements.submit, judgements.flag_un
 claim never uses access.judgements_to_record except [judgements.record]
 claim never uses access.procedures_to_judge except [judgements.record]
 
-// This takes a condition that has been checked, against the lists too.
-claim never uses access.rule_versions_to_write except [rules.save_version]
+// These take a condition that has been checked. One that a lead wrote is checked against the lists
+// too, and one that a rename wrote is checked against the points.
+claim never uses access.rule_versions_to_write except [rules.save_version, rules.save_renamed]
 
 claim before rules.save_version(_, _, _, _, saved) {
   any rules.check_names_are_listed(_, checked) returned _ { identical(checked, saved) }
 }
 
+claim before rules.save_renamed(_, _, _, saved) {
+  last preview.changes_an_answer(_, _, _, checked) returned false and identical(checked, saved)
+}
+
 fn add_routes(edit router: http.Router<Text>, plant_zone: Zone) {
   accounts.add_routes(edit router)
   labels.add_routes(edit router)
+  renames.add_routes(edit router)
   registry.add_routes(edit router)
   rules.add_routes(edit router)
   procedures.add_routes(edit router)

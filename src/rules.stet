@@ -10,7 +10,7 @@ import server/row
 import server/row_ids { Id }
 import server/verbs { Verbs }
 import ./access { Rules, RuleVersions, SafetyLead }
-import ./condition { Condition }
+import ./condition { Condition, Rename }
 import ./labels
 import ./method { Kind, Method }
 import ./preview { Cursors, Preview }
@@ -30,7 +30,8 @@ pub fn add_routes(edit router: http.Router<Text>) {
 // A submission tests every point against every rule, so this bounds its work.
 const max_rules_in_force = 500
 
-// A version has its method's kind, or `any` if it was saved before there were kinds.
+// A version has its method's kind, or `any` if it was saved before there were kinds, or by the
+// rename of one that was.
 type RuleKind = valve | electrical | any
 RuleKind is Json
 RuleKind is Row
@@ -200,6 +201,40 @@ fn check_names_are_listed(edit tx: Tx, wording: Wording) {
       fail error.with_field(error.bad_request("isn't a listed {kind}"), name)
     }
   }
+}
+
+// ## Renames
+
+// Gives a new version to each rule in force that compares with the old name. Fails with a 409 at
+// the first rule that the rename would affect, whether or not that one has the name.
+pub fn follow_rename(lead: SafetyLead, edit tx: Tx, rename: Rename) {
+  for latest in tx.all<Version>("select * from {versions_in_force()} order by rule_id") {
+    // One that can't be read is undecided for every point, whatever its names are.
+    before = latest.parsed_condition() else continue
+    text = ConditionText.of(before.text_after(rename) else before.text)
+      else fail affected(latest, "would have a condition of over 1,000 bytes")
+    after = condition.parse(text)
+    if preview.changes_an_answer(edit tx, rename, before, after) {
+      fail affected(latest, "would have a different answer for a point")
+    }
+
+    if after.text != before.text { save_renamed(lead, edit tx, latest, after) }
+  }
+}
+
+// This keeps the kind, since a rule of the kind `any` would otherwise stop protecting electrical
+// points. Nor are its other names checked, since they may have left their lists.
+fn save_renamed(lead: SafetyLead, edit tx: Tx, latest: Version, renamed: Condition) {
+  tx.execute("""
+    insert into {access.rule_versions_to_write(lead)}
+      (rule_id, version, name, condition, method, kind, is_retired, saved_by)
+    values ({latest.id}, {latest.version + 1}, {latest.name}, {renamed.text}, {latest.method},
+      {latest.kind}, false, {lead.id})
+    """)
+}
+
+fn affected(rule: Version, reason: error.Sentence) -> error.Error {
+  error.with_field(error.conflict("rule {rule.id} {reason}", code: "rule_affected"), rule.name)
 }
 
 // ## Previews

@@ -1,0 +1,63 @@
+// Renaming a medium or an area, in its list and in the points and rules that have it.
+import error
+import server/db { Tx }
+import server/http
+import server/verbs { Verbs }
+import ./access { SafetyLead }
+import ./condition { Rename }
+import ./judgements
+import ./labels { Area, Kind, Medium, NewName }
+import ./point
+import ./rules
+
+pub fn add_routes(edit router: http.Router<Text>) {
+  // These read and test every rule, as a submission does.
+  router.with(http.Options { cpu: judgements.max_judging_time, time_limit: 60s }, group => {
+    group.change("PUT /media/:id", rename_medium)
+    group.change("PUT /areas/:id", rename_area)
+  })
+}
+
+fn rename_medium(lead: SafetyLead, edit tx: Tx, id: Int, new: NewName) -> Medium {
+  medium = error.found(tx.find<Medium>(labels.counted_media(), id))
+  name = point.label(new.name)
+  rename(lead, edit tx, :medium, medium.name, name)
+  Medium { ..medium, name }
+}
+
+fn rename_area(lead: SafetyLead, edit tx: Tx, id: Int, new: NewName) -> Area {
+  area = error.found(tx.find<Area>(labels.counted_areas(), id))
+  name = point.label(new.name)
+  rename(lead, edit tx, :area, area.name, name)
+  Area { ..area, name }
+}
+
+fn rename(lead: SafetyLead, edit tx: Tx, kind: Kind, old_name: Str, new_name: Str) {
+  if new_name == old_name { return }
+  if labels.find_unlisted(edit tx, kind, [new_name]) is none { fail labels.listed_already() }
+
+  // The rules come first, since they're tried against the points that still have the old name.
+  rules.follow_rename(lead, edit tx, Rename { attribute: kind.attribute, old_name, new_name })
+
+  // A point's name has to be listed, and neither table can change before the other.
+  tx.execute("set constraints point_medium_fkey, point_area_fkey deferred")
+  points = access.points_to_write(lead)
+  match kind {
+    :medium => {
+      tx.must_change(
+        "update {access.media_to_write(lead)} set name = {new_name} where name = {old_name}"
+      )
+      tx.execute(
+        "update {points} set medium = {new_name}, version = version + 1 where medium = {old_name}"
+      )
+    }
+    :area => {
+      tx.must_change(
+        "update {access.areas_to_write(lead)} set name = {new_name} where name = {old_name}"
+      )
+      tx.execute(
+        "update {points} set area = {new_name}, version = version + 1 where area = {old_name}"
+      )
+    }
+  }
+}
