@@ -1,9 +1,10 @@
-import server/scenarios { Reply, TestClient, anonymous }
+import server/scenarios { Reply, TestClient, anonymous, wait }
 import server/test_db
 import ./helpers {
   add_names, approved_procedure, new_lead, new_member, new_planner, new_point, new_procedure,
   post_rule, put_name, put_rule, skip, strictest, with_server,
 }
+import ./judgements
 
 with scenarios
 
@@ -173,5 +174,114 @@ test "an approved procedure stays approved through a rename, and its judgement r
     expect rechecked.text_at("status") == "approved"
     expect rechecked.text_at("rechecked_at").starts_with("2027-03-02T")
     expect lead.get("/judgements/1").body == approval
+  })
+}
+
+test "a refusal names the first rule in id order, whichever its reason, and by its whole name" {
+  with_server(() => {
+    lead = set_up_refinery()
+    (long, pattern) = ("medium =" + `"h2s"`.pad_start(992), "medium like 'h2s'")
+    (first, second) = each((long, "{pattern}"), ("{pattern}", long))
+    name = `6" line, é`.pad_end(119, 'x')
+    add_rule(lead, name, first)
+    add_rule(lead, "Second", second)
+    expect_affected(lead, h2s, "sour gas", 3, name)
+
+    // Its row is now the last that was saved.
+    expect put_rule(lead, 3, 1, first, "double_block").status() == 200
+    expect_affected(lead, h2s, "sour gas", 3, "A changed rule")
+  })
+}
+
+test "a rule's answer is its condition's, even for a point of the other kind" {
+  with_server(() => {
+    lead = set_up_refinery()
+    expect post_rule(lead, `medium contains "oil"`, "racked_out", "Filled").status() == 201
+    expect_affected(lead, oil, "water", 3, "Filled")
+  })
+}
+
+test "a rename's version differs from the last in just its condition, and who saved it when" {
+  with_server(() => {
+    lead = set_up_refinery()
+    expect post_rule(lead, `medium = "oil"`, "racked_out", "Filled").status() == 201
+    first = lead.get("/rules/3")
+    expect put_name(lead, oil, "ester").status() == 200
+    second = lead.get("/rules/3")
+    expect lead.get("/rules/3/versions").json_at("items") == "[{first.body},{second.body}]"
+    for field in ["name", "method", "kind", "is_retired"] {
+      expect second.json_at(field) == first.json_at(field)
+    }
+  })
+}
+
+test "a rule from before there were kinds still holds up a breaker after a rename" {
+  with_server(() => {
+    (lead, planner) = (set_up_refinery(), new_planner())
+    id = new_point(lead, `{"tag":"B-1","energy":"electrical","medium":"h2s"}`)
+    helpers.put_rule_of_no_kind(1, 1, `medium = "h2s"`, "double_block")
+    expect put_name(lead, h2s, "sour gas").status() == 200
+    expect lead.get("/rules/1").text_at("kind") == "any"
+    returned = planner.post("{new_procedure(planner, [(id, "racked_out")])}/submit", "")
+    expect returned.json_at("undecided.0.rules") == `[{"id":1,"version":3,"name":"An old rule"}]`
+  })
+}
+
+test "a rule follows a rename even if its other names have left their lists" {
+  with_server(() => {
+    lead = set_up_refinery()
+    add_rule(lead, "Both", `area in ("unit 4", "unit 3")`)
+    expect lead.delete(unit_4).status() == 204
+    expect put_name(lead, unit_3, "crude unit").status() == 200
+    expect lead.get("/rules/3").text_at("condition") == `area in ("unit 4", "crude unit")`
+  })
+}
+
+test "a rule follows the rename of a name that no point has" {
+  with_server(() => {
+    lead = set_up_refinery()
+    add_rule(lead, "Spare", `area = "unit 4"`)
+    expect put_name(lead, unit_4, "tank farm").int_at("point_count") == 0
+    expect lead.get("/rules/3").text_at("condition") == `area = "tank farm"`
+  })
+}
+
+test "a condition that can't be read is left as it is, and doesn't stop a rename" {
+  with_server(() => {
+    lead = set_up_refinery()
+    helpers.put_rule_of_no_kind(1, 1, `flow_gpm > 10 or medium = "h2s"`, "double_block")
+    unreadable = lead.get("/rules/1").body
+    expect put_name(lead, h2s, "sour gas").status() == 200
+    expect lead.get("/rules/1").body == unreadable and lead.get("/rules/2").int_at("version") == 2
+  })
+}
+
+test "an edit that was begun before a rename can't undo it" {
+  with_server(() => {
+    lead = set_up_refinery()
+    expect put_name(lead, h2s, "sour gas").status() == 200
+    add_names(lead, "/media", ["h2s"])
+    expect helpers.put_point(lead, 1, 1, `{"tag":"V-1","medium":"h2s"}`).text_at("code")
+      == "stale_version"
+    expect put_rule(lead, 1, 1, "medium = 'H2S'", strictest).text_at("code") == "stale_version"
+  })
+}
+
+test "a rename that's cut off happens whole or not at all, and once if it's sent again" {
+  set_time_limit(120s)
+  with_server(() => {
+    lead = set_up_refinery()
+    (before, retrying) = (saved_rows(), lead.with_header("idempotency-key", "k"))
+    first = simulate(
+      only: [:crash, :lost_request, :lost_reply],
+      () => put_name(retrying, h2s, "sour gas"),
+    )
+
+    // Until Postgres ends a transaction whose connection went silent, a repeat is told to wait.
+    wait(judgements.max_judging_time * 2)
+    between = saved_rows()
+    expect put_name(retrying, h2s, "sour gas").text_at("name") == "sour gas"
+    expect versions(lead, "/points") == "2 1 1" and versions(lead, "/rules") == "2 2"
+    expect between == saved_rows() or (between == before and first.end is not :status(200))
   })
 }

@@ -180,3 +180,14 @@ test "an old rule about breakers holds them up until a lead gives it an electric
     expect planner.post("{waiting}/submit", "").text_at("outcome") == "approved"
   })
 }
+
+test "a name that an earlier build's points have can be renamed, though not onto a rule's" {
+  with_earlier_database(retagged_plant, () => {
+    lead = new_lead()
+    approval = lead.get("/judgements/1").body
+    expect helpers.put_name(lead, "/media/2", "h2s").text_at("code") == "rule_affected"
+    expect helpers.put_name(lead, "/media/1", "wet steam").int_at("point_count") == 2
+    expect lead.get("/points/1").text_at("medium") == "wet steam"
+    expect lead.get("/judgements/1").body == approval
+  })
+}
