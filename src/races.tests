@@ -9,7 +9,7 @@ import server/scenarios { Reply, TestClient, becomes_true, move_clock, set_peer,
 import server/test_db
 import ./helpers {
   account_path, approved_procedure, database_accepts, high_pressure, logged_in, new_member,
-  new_point, new_procedure, plan, post_name, post_rule, put_access, put_point, put_rule,
+  new_point, new_procedure, plan, post_name, post_rule, put_access, put_name, put_point, put_rule,
   set_up_plant, strictest, with_server,
 }
 
@@ -156,6 +156,172 @@ test "wherever a name's removal falls in the saving of a point that has it, just
       }
 
       expect post_name(lena, list, name).status() == if was_first { 409 } else { 201 }
+      was_first
+    })
+  })
+}
+
+test "wherever a rename falls in the saving of a point, the point isn't left with the old name" {
+  set_time_limit(120s)
+  with_server(() => {
+    (lena, _) = set_up_plant()
+    lou = new_member("lou", "safety_lead")
+    (attribute, list, is_new) = each(("medium", "/media", true), ("area", "/areas", false))
+    with_every_head_start(head_start => {
+      (old_name, new_name) = ("old {head_start.ms()}", "new {head_start.ms()}")
+      id = post_name(lena, list, old_name).int_at("id")
+      entry = json.object().put("tag", old_name).put(attribute, old_name).finish()
+      version = lena.get("/points/1").int_at("version")
+      (saved, renamed) = race(
+        head_start,
+        () => if is_new { lena.post("/points", entry) } else { put_point(lena, 1, version, entry) },
+        () => put_name(lou, "{list}/{id}", new_name),
+      )
+      was_first = saved.status() == if is_new { 201 } else { 200 }
+      expect renamed.int_at("point_count") == if was_first { 1 } else { 0 }
+      if was_first {
+        shown = lena.get("/points/{saved.int_at("id")}")
+        expect shown.text_at(attribute) == new_name
+        expect shown.int_at("version") == saved.int_at("version") + 1
+      } else {
+        expect saved.status() == 400 and saved.text_at("field") == attribute
+      }
+
+      was_first
+    })
+  })
+}
+
+test "wherever a rename falls in the saving of a rule, the rule isn't left with the old name" {
+  set_time_limit(120s)
+  with_server(() => {
+    (lena, _) = set_up_plant()
+    lou = new_member("lou", "safety_lead")
+    (attribute, list, is_new) = each(("medium", "/media", false), ("area", "/areas", true))
+    with_every_head_start(head_start => {
+      (old_name, new_name) = ("old {head_start.ms()}", "new {head_start.ms()}")
+      id = post_name(lena, list, old_name).int_at("id")
+      (text, version) = ("{attribute} = '{old_name}'", lena.get("/rules/1").int_at("version"))
+      (saved, renamed) = race(
+        head_start,
+        () => if is_new {
+          post_rule(lena, text, enough)
+        } else {
+          put_rule(lena, 1, version, text, enough)
+        },
+        () => put_name(lou, "{list}/{id}", new_name),
+      )
+      expect renamed.status() == 200
+      was_first = saved.status() == if is_new { 201 } else { 200 }
+      if was_first {
+        shown = lena.get("/rules/{saved.int_at("id")}")
+        expect shown.text_at("condition") == "{attribute} = \"{new_name}\""
+        expect shown.int_at("version") == saved.int_at("version") + 1
+      } else {
+        expect saved.status() == 400 and saved.text_at("field") == old_name
+      }
+
+      was_first
+    })
+  })
+}
+
+test "wherever a rename falls in the saving of a point, a pattern doesn't lose that point" {
+  set_time_limit(120s)
+  with_server(() => {
+    (lena, lou) = (helpers.new_lead(), new_member("lou", "safety_lead"))
+    _ = post_rule(lena, `area starts_with "old"`, enough)
+    with_every_head_start(head_start => {
+      name = "old {head_start.ms()}"
+      id = post_name(lena, "/areas", name).int_at("id")
+      (saved, renamed) = race(
+        head_start,
+        () => lena.post("/points", json.object().put("tag", name).put("area", name).finish()),
+        () => put_name(lou, "/areas/{id}", "new {head_start.ms()}"),
+      )
+      was_first = saved.status() == 201
+      if was_first {
+        expect renamed.text_at("code") == "rule_affected"
+      } else {
+        expect renamed.status() == 200 and saved.text_at("field") == "area"
+      }
+
+      was_first
+    })
+  })
+}
+
+test "wherever a rename falls in another's taking of the new name, just one gets it" {
+  set_time_limit(120s)
+  with_server(() => {
+    (lena, lou) = (helpers.new_lead(), new_member("lou", "safety_lead"))
+    is_added = each(false, true)
+    with_every_head_start(head_start => {
+      ids = ["a", "b"].map(
+        name => post_name(lena, "/media", "{name} {head_start.ms()}").int_at("id")
+      )
+      name = "new {head_start.ms()}"
+      (first, second) = race(
+        head_start,
+        () => put_name(lena, "/media/{ids[0]}", name),
+        () => if is_added {
+          post_name(lou, "/media", name)
+        } else {
+          put_name(lou, "/media/{ids[1]}", name)
+        },
+      )
+      was_first = first.status() == 200
+      (saved, refused) = if was_first { (first, second) } else { (second, first) }
+      expect saved.text_at("name") == name and refused.text_at("code") == "name_taken"
+      was_first
+    })
+  })
+}
+
+test "wherever one rename falls in another, the point and the rule that they share follow both" {
+  set_time_limit(120s)
+  with_server(() => {
+    (lena, lou) = (helpers.new_lead(), new_member("lou", "safety_lead"))
+    for list in ["/media", "/areas"] { _ = post_name(lena, list, "a") }
+    _ = new_point(lena, `{"tag":"V-1","medium":"a","area":"a"}`)
+    _ = post_rule(lena, `medium = "a" and area = "a"`, enough)
+    other = each("/media/1", "/areas/1")
+    with_every_head_start(head_start => {
+      version = lena.get("/points/1").int_at("version")
+      (first, second) = race(
+        head_start,
+        () => put_name(lena, "/media/1", "lena {version}"),
+        () => put_name(lou, other, "lou {version}"),
+      )
+      expect first.status() == 200 and second.status() == 200
+      (shown, rule) = (lena.get("/points/1"), lena.get("/rules/1"))
+      expect shown.int_at("version") == version + 2 and rule.int_at("version") == version + 2
+      expect rule.text_at("condition")
+        == "medium = \"{shown.text_at("medium")}\" and area = \"{shown.text_at("area")}\""
+      lena.get("/accounts/{rule.text_at("saved_by")}").text_at("name") == "lou"
+    })
+  })
+}
+
+test "wherever a rename falls in a submission, the point is judged by a rule that has its name" {
+  set_time_limit(120s)
+  with_server(() => {
+    (lead, planner) = (helpers.new_lead(), helpers.new_planner())
+    _ = post_name(lead, "/media", "h2s")
+    _ = new_point(lead, `{"tag":"V-1","energy":"chemical","medium":"h2s"}`)
+    _ = post_rule(lead, `medium = "h2s"`, strictest)
+    path = new_procedure(planner, [(1, enough)])
+    with_every_head_start(head_start => {
+      version = lead.get("/rules/1").int_at("version")
+      (judged, renamed) = race(
+        head_start,
+        () => planner.post("{path}/submit", ""),
+        () => put_name(lead, "/media/1", "gas {version}"),
+      )
+      expect renamed.status() == 200 and judged.text_at("outcome") == "returned"
+      was_first = judged.text_at("steps.0.point.medium") != "gas {version}"
+      expect judged.int_at("shortfalls.0.rules.0.version")
+        == if was_first { version } else { version + 1 }
       was_first
     })
   })

@@ -34,30 +34,41 @@ fn rename_area(lead: SafetyLead, edit tx: Tx, id: Int, new: NewName) -> Area {
 
 fn rename(lead: SafetyLead, edit tx: Tx, kind: Kind, old_name: Str, new_name: Str) {
   if new_name == old_name { return }
-  if labels.find_unlisted(edit tx, kind, [new_name]) is none { fail labels.listed_already() }
+  change = Rename { attribute: kind.attribute, old_name, new_name }
 
-  // The rules come first, since they're tried against the points that still have the old name.
-  rules.follow_rename(lead, edit tx, Rename { attribute: kind.attribute, old_name, new_name })
-
-  // A point's name has to be listed, and neither table can change before the other.
+  // A point's name has to be listed, so neither table could otherwise change before the other.
   tx.execute("set constraints point_medium_fkey, point_area_fkey deferred")
-  points = access.points_to_write(lead)
+  rename_entry(lead, edit tx, kind, change)
+
+  // The rules are tried against the points while those still have the old name.
+  rules.follow_rename(lead, edit tx, change)
+  rename_points(lead, edit tx, kind, change)
+}
+
+// This goes by the list's unique index, since a look at the list would miss a name that's being
+// added.
+fn rename_entry(lead: SafetyLead, edit tx: Tx, kind: Kind, change: Rename) {
+  (old_name, new_name) = (change.old_name, change.new_name)
+  _ = match kind {
+    :medium => tx.execute_and_count(
+      "update {access.media_to_write(lead)} set name = {new_name} where name = {old_name}"
+    )
+    :area => tx.execute_and_count(
+      "update {access.areas_to_write(lead)} set name = {new_name} where name = {old_name}"
+    )
+  } catch error.Error { cause: :duplicate(_), .. } {
+    fail labels.listed_already()
+  }
+}
+
+fn rename_points(lead: SafetyLead, edit tx: Tx, kind: Kind, change: Rename) {
+  (points, old_name, new_name) = (access.points_to_write(lead), change.old_name, change.new_name)
   match kind {
-    :medium => {
-      tx.must_change(
-        "update {access.media_to_write(lead)} set name = {new_name} where name = {old_name}"
-      )
-      tx.execute(
-        "update {points} set medium = {new_name}, version = version + 1 where medium = {old_name}"
-      )
-    }
-    :area => {
-      tx.must_change(
-        "update {access.areas_to_write(lead)} set name = {new_name} where name = {old_name}"
-      )
-      tx.execute(
-        "update {points} set area = {new_name}, version = version + 1 where area = {old_name}"
-      )
-    }
+    :medium => tx.execute(
+      "update {points} set medium = {new_name}, version = version + 1 where medium = {old_name}"
+    )
+    :area => tx.execute(
+      "update {points} set area = {new_name}, version = version + 1 where area = {old_name}"
+    )
   }
 }
