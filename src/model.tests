@@ -4,7 +4,8 @@ import json { Json }
 import random { Rng }
 import server/scenarios { Reply, TestClient, kill, start }
 import ./helpers {
-  new_lead, new_planner, plan, post_name, post_rule, put_point, put_rule, skip, with_server,
+  new_lead, new_planner, plan, post_name, post_rule, put_name, put_point, put_rule, skip,
+  with_server,
 }
 import ./plain { Clause, Facts, Label }
 
@@ -135,6 +136,17 @@ fn Plant.findings(self, steps: [ModelStep]) -> Findings {
   found
 }
 
+// Returns the first rule in force whose condition would have another answer for some point.
+fn Plant.affected_by(self, label: Label, new_name: Str) -> ModelRule? {
+  @in_force().first_where(rule => {
+    renamed = rule.clause.renamed(label, new_name)
+    @points.any(
+      point => renamed.answer(point.facts.renamed(label, new_name))
+        != rule.clause.answer(point.facts)
+    )
+  })
+}
+
 fn Plant.expect_judgement(edit self, reply: Reply, at: Int, outcome: Str) {
   steps = copy @procedures[at].steps
   found = @findings(steps)
@@ -192,6 +204,59 @@ fn Plant.try_to_empty_lists(edit self) {
     expect @lead.delete("{plain.list_path(label.attribute)}/{id}").status()
       == if is_used { 409 } else { 204 }
     if not is_used { _ = @listed.swap_remove(label) }
+  }
+}
+
+// The new name may be its own, another entry's, or one that only a rule still has.
+fn Plant.rename(edit self, label: Label, id: Int) {
+  names: List<Str> = copy plain.words + ["gas", "oil 2", `6" méthane`]
+  renamed = Label { attribute: label.attribute, name: names[@rng.below(names.size)] }
+  typed = plain.careless(edit @rng, renamed.name)
+  reply = put_name(@lead, "{plain.list_path(label.attribute)}/{id}", typed)
+  if renamed != label and @listed.has(renamed) {
+    expect reply.status() == 409 and reply.text_at("code") == "name_taken"
+    return
+  }
+
+  if @affected_by(label, renamed.name) is some(rule) {
+    expect reply.status() == 409 and reply.text_at("code") == "rule_affected"
+    expect reply.text_at("error").starts_with("{rule.latest.name}: rule {rule.latest.id} ")
+    @seen.add("rule_affected")
+    return
+  }
+
+  expect reply.body
+    == json.encode(Listed { id, name: renamed.name, point_count: @point_count(label) })
+  if renamed == label { return }
+  _ = @listed.swap_remove(label)
+  @listed[renamed] = id
+  for edit point in @points {
+    if not point.facts.needs().has(label) { continue }
+    member = "\"{label.attribute}\":"
+    point.shown =
+      point.shown.replace(member + json.quote(label.name), member + json.quote(renamed.name))
+    point.facts = point.facts.renamed(label, renamed.name)
+    point.version += 1
+  }
+
+  for edit rule in @rules {
+    if rule.is_retired or not rule.clause.needs().has(label) { continue }
+    rule.clause = rule.clause.renamed(label, renamed.name)
+    rule.latest.version += 1
+    @seen.add("rule_renamed")
+  }
+}
+
+fn Plant.try_to_rename_all(edit self) {
+  for label, id in copy @listed { @rename(label, id) }
+  for at, point in @points {
+    expect @planner.get("/points/{at + 1}").body
+      == "{point.shown.trim_suffix("}")},\"version\":{point.version}}"
+  }
+
+  for at, rule in @rules {
+    shown = @planner.get("/rules/{at + 1}")
+    expect shown.int_at("version") == rule.latest.version and shown.text_at("kind") == rule.kind
   }
 }
 
@@ -434,12 +499,16 @@ fn Plant.pass_the_night(edit self) {
 }
 
 // Returns the kinds of judgement and refusal that came up.
-fn work_for_four_days(seed: u64) -> Set<Text> {
+fn work_for_four_days(seed: u64, has_renames: Bool = false) -> Set<Text> {
   var plant = Plant { lead: new_lead(), planner: new_planner(), rng: random.new(seed) }
   for at in 0..4 { plant.save_point(at) }
   plant.save_procedure(0)
   for _ in 0..4 {
-    for _ in 0..15 { plant.act() }
+    for turn in 1..=15 {
+      plant.act()
+      if has_renames and turn % 5 == 0 { plant.try_to_rename_all() }
+    }
+
     plant.expect_same_lists()
     plant.expect_same_choices()
     plant.expect_same_procedures()
@@ -470,4 +539,17 @@ test "the server agrees with a plain model, on days that have every kind of judg
 test "the server agrees with a plain model, on any days" (seed: u64) {
   set_time_limit(120s)
   with_server(() => { _ = work_for_four_days(seed) })
+}
+
+test "the server agrees with a plain model, on days when renames rewrite rules and are refused" {
+  set_time_limit(120s)
+  with_server(() => {
+    seen = work_for_four_days(3, has_renames: true)
+    for kind in ["approved", "flagged", "rule_affected", "rule_renamed"] { expect seen.has(kind) }
+  })
+}
+
+test "the server agrees with a plain model, on any days that have renames" (seed: u64) {
+  set_time_limit(120s)
+  with_server(() => { _ = work_for_four_days(seed, has_renames: true) })
 }
