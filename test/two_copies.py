@@ -2,7 +2,7 @@
 # Runs two copies of the built server on one database, and has them do the same thing at once.
 from concurrent.futures import ThreadPoolExecutor
 
-from plant import PORT, STRICTEST, call, new_member, send, start, wait_until_flagged
+from plant import PORT, STRICTEST, call, list_names, new_member, send, start, wait_until_flagged
 
 PORTS = [PORT, PORT + 1]
 ROUNDS = 40
@@ -37,6 +37,18 @@ try:
         assert on_both(planner, "POST", f"/procedures/{id}/submit") == [200, 409]
         assert on_both(lead, "PUT", "/rules/1", {**rule, "replaces_version": version}) == [200, 409]
         assert on_both(lead, "PUT", "/points/1", {**entry, "replaces_version": version}) == [200, 409]
+
+    # One copy renames an area while the other saves a rule about it.
+    list_names(lead, "/areas", "unit 0")
+    for n in range(ROUNDS):
+        about_area = {**rule, "condition": f'area = "unit {n}" and false'}
+        with ThreadPoolExecutor(2) as pool:
+            renamed = pool.submit(send, lead, "PUT", "/areas/1", {"name": f"unit {n + 1}"}, PORTS[0])
+            added = pool.submit(send, lead, "POST", "/rules", about_area, PORTS[1])
+        assert renamed.result()[0] == 200 and added.result()[0] in (201, 400)
+        for later in call(lead, "GET", "/rules")["items"][1:]:
+            assert later["condition"] == f'area = "unit {n + 1}" and false'
+
     call(lead, "PUT", "/rules/1", {**rule, "method": STRICTEST, "replaces_version": ROUNDS + 1})
 
     # Both are up at 02:00, and each procedure is flagged once.
