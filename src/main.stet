@@ -20,7 +20,6 @@ import ./choices
 import ./database
 import ./judgements
 import ./labels
-import ./preview
 import ./procedures
 import ./recheck
 import ./registry
@@ -35,13 +34,10 @@ claim never uses access.procedures_to_judge except [judgements.record]
 // These take a condition that has been checked. One that a lead wrote is checked against the lists
 // too, and one that a rename wrote is checked against the points.
 claim never uses access.rule_versions_to_write except [rules.save_version, rules.save_renamed]
+claim never uses rules.save_renamed except [rules.follow_rename]
 
 claim before rules.save_version(_, _, _, _, saved) {
   any rules.check_names_are_listed(_, checked) returned _ { identical(checked, saved) }
-}
-
-claim before rules.save_renamed(_, _, _, saved) {
-  last preview.changes_an_answer(_, _, _, checked) returned false and identical(checked, saved)
 }
 
 fn add_routes(edit router: http.Router<Text>, plant_zone: Zone) {

@@ -208,6 +208,15 @@ fn check_names_are_listed(edit tx: Tx, wording: Wording) {
 // Gives a new version to each rule in force that compares with the old name. Fails with a 409 at
 // the first rule that the rename would affect, whether or not that one has the name.
 pub fn follow_rename(lead: SafetyLead, edit tx: Tx, rename: Rename) {
+  // What's saved is within the limit, and was tried against the version that it follows.
+  claim before save_renamed(_, _, replaced, saved) {
+    saved.text.size <= 1000
+      and last preview.changes_an_answer(_, tried, earlier, later) returned false
+      and tried == rename
+      and earlier.text == replaced.condition
+      and identical(later, saved)
+  }
+
   for latest in tx.all<Version>("select * from {versions_in_force()} order by rule_id") {
     // One that can't be read is undecided for every point, whatever its names are.
     before = latest.parsed_condition() else continue
