@@ -1,6 +1,6 @@
 # Isolation method rule registry
 
-An HTTP service on Postgres. Safety leads keep a registry of isolation points, and save rules such as "hydraulic above 3000 psi needs double block and bleed". Planners submit procedures, and each is approved only if every point has a method of its own kind, valve or electrical, that meets the strictest rule that matches it. Every night, approved procedures that no longer comply are flagged. NOTES.md has the open questions and the finer rules.
+An HTTP service on Postgres. Safety leads keep a registry of isolation points, and save rules such as "hydraulic above 3000 psi needs double block and bleed". Planners submit procedures, and each is approved only if every point has a method of its own kind, valve or electrical, that meets the strictest rule that matches it. Every night, approved procedures that no longer comply are flagged. NOTES.md has the finer rules.
 
 ## Running it
 Postgres 14 or later has to be installed. This serves http://127.0.0.1:8080, on a development database:
@@ -60,6 +60,7 @@ The roles are `crew`, `planner`, `safety_lead` and `admin`. "Any" means anyone w
 | `GET /accounts/:id` | Any | Who saved a rule, or submitted a procedure |
 | `GET /media`, `GET /areas` | Any | Each has an `id`, a `name` and a `point_count` |
 | `POST /media`, `POST /areas` | Safety lead | `name`. It's 409 `name_taken` if that's listed already |
+| `PUT /media/:id`, `PUT /areas/:id` | Safety lead | `name`. It renames the entry, and its points and rules follow, as below. It's 409 `name_taken` if another entry has the name, or 409 `rule_affected`. An entry's own name changes nothing |
 | `DELETE /media/:id`, `DELETE /areas/:id` | Safety lead | It's 409 `name_in_use` while a point has it |
 | `GET /points?tag=`, `GET /points/:id` | Any | Each has a `version`, which starts at 1 |
 | `GET /points/:id/methods` | Any | What a submission would accept now. It has the point's `kind`, the `allowed` methods from the weakest, the `reason` if its energy is unknown or mixed, the `rules` that match, those that are `undecided`, and what's `missing` |
@@ -83,7 +84,8 @@ Lists other than accounts come 100 at a time, so pass a reply's `next` as `after
 - **Unsuited steps** may be in a draft, but stop an approval. They're listed in step order, each with its `point_id`, `tag`, `chosen` and the first `reason` that applies: `energy_unknown`, `mixed_energy` if the point isn't electrical but has a voltage above zero, or `wrong_kind`. Enter a motor valve as two points.
 - **Attributes:** `pressure_psi`, `voltage_v` and `temperature_f` are numbers of up to two decimal places. `medium` and `area` are names from their lists. `energy` is `electrical`, `mechanical`, `hydraulic`, `pneumatic`, `chemical`, `thermal` or `other`.
 - **Conditions** compare an attribute, on the left, with a value. All have `=`, `!=` and `in (…)`. Numbers also have `<`, `<=`, `>` and `>=`, and texts have `contains`, `starts_with` and `like`. A text's case is ignored, as are characters that don't show. Join them with `and`, `or`, `not` and parentheses, or write `true` for every point.
-- **Limits:** 500 rules in force across all kinds, 1,000 bytes in a condition and 200 steps in a procedure. An ordinary submission takes milliseconds. At all three limits a submission or a recheck can take 15 seconds, and holds up one of the server's cores, during which `/healthz` can answer 503.
+- **A rename** gives a new version to each point that has the old name, and to each rule in force that compares that attribute with it by `=`, `!=` or `in`. The condition gets the new name, in double quotes, and is otherwise as it was written. Patterns aren't rewritten, so it's 409 `rule_affected` if a rule in force would have another answer for any point, or a condition of over 1,000 bytes. The message has the first such rule's name, which is also the `field`, and its id. Approvals stand, and saved judgements keep the old name.
+- **Limits:** 500 rules in force across all kinds, 1,000 bytes in a condition and 200 steps in a procedure. An ordinary submission takes milliseconds. At all three limits a submission or a recheck can take 15 seconds, and holds up one of the server's cores, during which `/healthz` can answer 503. A rename takes about 0.1 s for 5,000 points, and 9 s for 500,000. Each rule that has a pattern which fits just one of the two names adds a scan of those points, and a rename that runs past 60 s is undone.
 
 ## How we know that it's right
 **Proved, of a verdict,** for whatever steps and rules are judged:
@@ -108,7 +110,8 @@ Lists other than accounts come 100 at a time, so pass a reply's `next` as `after
 - The routes that change rules, points and the lists admit exactly the safety leads, and those that write and submit procedures admit exactly the planners, by the role that signing in found. The compiler checks that only a submission or a recheck records a judgement.
 
 **Proved, of rules and accounts:**
-- No version of a rule is saved unless it has passed the check against the lists. What that check refuses is only tested.
+- No version of a rule is saved, other than by a rename, unless it has passed the check against the lists. What that check refuses is only tested.
+- A rename only saves a condition that's within 1,000 bytes, and that has passed the check for a changed answer, against the version that it follows. What that check refuses, that it's made of the other rules too, and how the text is rewritten, are only tested.
 - The permission to change an account's access is refused exactly when that account's id is the admin's own. That the change then takes effect is only tested.
 
 **Where the proofs stop.** They can't see what a SQL statement does. So it's only tested that the queries find the procedure's own steps, the rules in force and the procedures to recheck, and that the insert saves what it's given. It's also only tested how a text is parsed, whether a condition matches a point, which attributes are found in it, how numbers are converted, and that a point's texts and a condition's are respelled in the same way. Nor is it proved that a submission or a recheck ever finishes. The proofs say nothing of a call that panics.
@@ -126,8 +129,9 @@ It doesn't evaluate rules, so it can't tell a forged judgement from a real one, 
 - Matching and previews, against a plain version that shares no code with them (src/plain.tests), for each kind of comparison on every attribute, and for each kind of rule.
 - The whole server, against a model of the spec over days of random work (src/model.tests). That compares each judgement and each point's methods with the model's, and reads the judgements back at the end.
 - That a tag is held while it's approved, that an approval shows the approved tags, and that a stale edit of a point is refused. The model covers all three.
-- Races between submissions, edits, closings, changes to rules, points and lists, admins' removals and the recheck, each at many offsets (src/races.tests). These are on one copy of the server. test/two_copies.py races submissions, changes to rules and points, and the recheck on two.
+- That a rename rewrites just the right texts, and is refused exactly when an answer would change, against the plain version and the model. That it's whole or not at all, under crashes and races.
+- Races between submissions, edits, closings, renames, changes to rules, points and lists, admins' removals and the recheck, each at many offsets (src/races.tests). These are on one copy of the server. test/two_copies.py races submissions, renames, changes to rules and points, and the recheck on two.
 - Submissions and rechecks under crashes and lost messages, and the nightly schedule.
 - Starting on an earlier build's data (src/upgrade.tests).
 - Signing in, who may call each route, and that no password is saved, logged or sent back.
-- The limits: test/largest.py submits, rechecks and reads back at them on the built server, and slow/ has the same with the slowest rules.
+- The limits: test/largest.py submits, rechecks and reads back at them on the built server, and slow/ has the same with the slowest rules. test/largest_rename.py renames at them.

@@ -30,8 +30,8 @@ pub fn add_routes(edit router: http.Router<Text>) {
 // A submission tests every point against every rule, so this bounds its work.
 const max_rules_in_force = 500
 
-// A version has its method's kind, or `any` if it was saved before there were kinds, or by the
-// rename of one that was.
+// A version has its method's kind, or `any` if it was saved before there were kinds. A rename keeps
+// the kind.
 type RuleKind = valve | electrical | any
 RuleKind is Json
 RuleKind is Row
