@@ -88,33 +88,44 @@ Lists other than accounts come 100 at a time, so pass a reply's `next` as `after
 - **Limits:** 500 rules in force across all kinds, 1,000 bytes in a condition and 200 steps in a procedure. An ordinary submission takes milliseconds. At all three limits a submission or a recheck can take 15 seconds, and holds up one of the server's cores, during which `/healthz` can answer 503. A rename takes about 0.1 s for 5,000 points, and 9 s for 500,000. Each rule that has a pattern which fits just one of the two names adds a scan of those points, and a rename that runs past 60 s is undone.
 
 ## How we know that it's right
+The proofs cover the step from "these rules match this point" to the verdict. **Whether a condition matches a point, or is undecided for it, is only tested.** So is every SQL statement.
+
 **Proved, of a verdict,** for whatever steps and rules are judged:
-- They're approved exactly when no step is unsuited, every rule is decided for every point, and no matching rule ranks above that point's method. The methods have the kinds and the order that are listed above, and two of different kinds are never ranked.
+- The steps are approved exactly when none is unsuited, every rule is decided for every point, and no matching rule ranks above that point's method. The methods have the kinds and the order that are listed above, and two of different kinds are never ranked.
 - An approval never has a valve's method for an electrical point or the other way round, a point with no energy, or a valve with a voltage above zero. Nor does it leave a rule of the kind `any` unmet for any point, unless its condition is false there.
 - Each unsuited step is named with the first reason that applies, and no other step is. Their order is only tested.
 - Each shortfall and each undecided rule is named with its point, and the method that's demanded is that of the strictest matching rule.
-- All that's named is so. A shortfall has its point's own tag and chosen method, and cites only rules that match and ask for more. An undecided entry cites only undecided rules, and lists as `missing` the attributes that the point lacks, of its energy and those found in their conditions.
+- A shortfall has its point's own tag and chosen method, and cites only rules that match and ask for more.
+- An undecided entry cites only undecided rules. Its `missing` lists just what the point lacks, of its energy and the attributes that were found in those rules' conditions. Finding them is only tested.
 - Adding rules or points, or reordering them, never turns a refusal into an approval.
 - The verdict cites every rule version that it was given.
 
-**Proved, of a point's methods:** one is `allowed` exactly when the verdict on just that step, under the same rules, is an approval. The rest of that reply, its order, and that the route reads the right point and rules, are only tested.
+**Proved, of a point's methods:** a method is `allowed` exactly when just that step would be approved under the same rules. The rest of that reply, and the order of its methods, are only tested.
 
-**Proved, of a condition,** once the `filters` library has parsed its text:
-- It's accepted exactly when it compares attributes that points have with values that suit them. The check itself runs whenever a condition is parsed.
-- What's tested against a point has the comparisons that were parsed, joined in the same way. Only the spelling of its values changes.
+**Proved, of a condition,** once its text has been parsed:
+- It's valid exactly when it only compares attributes that points have, in the ways that are listed above. A rule with a valid condition can still be refused, as for an unlisted name.
+- It keeps the comparisons that were parsed, joined in the same way. Only its values are respelled, as when "Steam" becomes "steam".
 - It's given each of the point's known attributes under that attribute's name, and no value for a missing one.
 
 **Proved, of a submission and a recheck:**
-- What's handed on to be saved is the whole verdict on the steps that were read for that procedure, under every rule version that was read in the same call. It's an approval exactly when it has no shortfall, no undecided rule and no unsuited step.
-- A recheck only ever records a flag. Once it has judged a procedure, it leaves that unflagged only if it would be approved now.
-- The routes that change rules, points and the lists admit exactly the safety leads, and those that write and submit procedures admit exactly the planners, by the role that signing in found. The compiler checks that only a submission or a recheck records a judgement.
+- The judgement that's sent to the database is the whole verdict on the steps that were read for that procedure, under every rule version that was read with them. It's an approval exactly when it has no shortfall, no undecided rule and no unsuited step.
+- A recheck only ever records a flag. Once it has judged a procedure, it leaves that unflagged only if it would be approved now. That it gets to every approved procedure each night is only tested.
+- Nothing else records a judgement.
 
-**Proved, of rules and accounts:**
-- No version of a rule is saved, other than by a rename, unless it has passed the check against the lists. What that check refuses is only tested.
-- A rename only saves a condition that's within 1,000 bytes, and that has passed the check for a changed answer, against the version that it follows. What that check refuses, that it's made of the other rules too, and how the text is rewritten, are only tested.
-- The permission to change an account's access is refused exactly when that account's id is the admin's own. That the change then takes effect is only tested.
+**Proved, of changes to rules:**
+- Every version that a lead writes is first checked against the lists. That the check refuses an unlisted name, unless the version is retired, is only tested.
+- Before a rename saves a rewritten condition, it checks that this is within 1,000 bytes, and asks the database whether any point's answer would change. It saves the condition only if both checks pass.
+- Nothing more is proved of a rename. It's only tested that the right texts are rewritten, that the database's answer is right, and that a rule which isn't rewritten can stop a rename too.
 
-**Where the proofs stop.** They can't see what a SQL statement does. So it's only tested that the queries find the procedure's own steps, the rules in force and the procedures to recheck, and that the insert saves what it's given. It's also only tested how a text is parsed, whether a condition matches a point, which attributes are found in it, how numbers are converted, and that a point's texts and a condition's are respelled in the same way. Nor is it proved that a submission or a recheck ever finishes. The proofs say nothing of a call that panics.
+**Proved, of who may do what:**
+- The routes that change rules, points and the lists admit exactly the safety leads, and those that write and submit procedures admit exactly the planners. That signing in finds the right role is only tested.
+- An admin is given permission to change any account's access but their own. That only admins reach that route, and that the change takes effect, are only tested.
+
+**Where the proofs stop.** These are only tested too:
+- That the queries find the right point, the procedure's own steps and the rules in force, and that what's sent to the database is saved as it is.
+- How a condition's text is parsed, and how numbers are converted.
+- That respelling a name changes only its case, spacing and hidden characters, and does the same for a point as for a condition.
+- That a submission or a recheck succeeds at all. The proofs say what it records if it does, and nothing of a call that panics.
 
 **Checked by the database,** at every commit, whichever program sends it:
 - A rule's version or a judgement can't be altered or deleted, and an approval can't have a shortfall, an undecided rule or an unsuited step.
