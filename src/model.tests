@@ -42,6 +42,9 @@ data ModelProcedure {
   judged_tags: List<Text> = [],
 }
 
+// `at` is the procedure's place, and `judgements` is how many it had once this one was answered.
+data Submission { key: Text, at: Int, judgements: Int, outcome: Text, body: Text }
+
 data Findings {
   shortfalls: List<Short> = [],
   undecided: List<Open> = [],
@@ -62,7 +65,8 @@ type Plant {
   rules: List<ModelRule> = [],
   procedures: List<ModelProcedure> = [],
   records: List<(Text, Text)> = [],  // Each judgement's path, and what it said at first.
-  seen: Set<Text> = Set(),           // The kinds of judgement and refusal that have come up.
+  submitted_today: List<Submission> = [],
+  seen: Set<Text> = Set(),  // The kinds of judgement and refusal that have come up.
 }
 
 // ## The spec
@@ -394,12 +398,30 @@ fn Plant.save_procedure(edit self, at: Int) {
 }
 
 fn Plant.submit(edit self, at: Int) {
-  reply = @planner.post("/procedures/{at + 1}/submit", "")
+  key = "key-{@records.size}"
+  reply = @planner.with_header("idempotency-key", key).post("/procedures/{at + 1}/submit", "")
   if @procedures[at].status is "approved" | "closed" {
     expect reply.status() == 409
   } else {
-    is_approved = @findings(@procedures[at].steps).is_empty()
-    @expect_judgement(reply, at, if is_approved { "approved" } else { "returned" })
+    outcome = if @findings(@procedures[at].steps).is_empty() { "approved" } else { "returned" }
+    @expect_judgement(reply, at, outcome)
+    judgements = @procedures[at].judgements
+    @submitted_today.push(Submission { key, at, judgements, outcome, body: reply.body })
+  }
+}
+
+// Whatever has happened since, a repeat never gives an outcome that isn't the procedure's now.
+fn Plant.repeat_submissions(edit self) {
+  for first in copy @submitted_today {
+    retrying = @planner.with_header("idempotency-key", first.key)
+    again = retrying.post("/procedures/{first.at + 1}/submit", "")
+    (status, judgements) = (@procedures[first.at].status, @procedures[first.at].judgements)
+    if status == first.outcome and judgements == first.judgements {
+      expect again.status() == 200 and again.body == first.body
+    } else {
+      expect again.status() == 409 and again.text_at("code") == "superseded"
+      @seen.add("superseded")
+    }
   }
 }
 
@@ -489,13 +511,18 @@ fn Plant.expect_same_procedures(self) {
 }
 
 fn Plant.pass_the_night(edit self) {
-  skip(24h)
+  skip(18h)
   for at in 0..@procedures.size {
     if @procedures[at].status == "approved" and not @findings(@procedures[at].steps).is_empty() {
       id = @lead.get("/procedures/{at + 1}").int_at("judgement_id")
       @expect_judgement(@lead.get("/judgements/{id}"), at, "flagged")
     }
   }
+
+  // A key lasts for a day.
+  @repeat_submissions()
+  @submitted_today.clear()
+  skip(6h)
 }
 
 // Returns the kinds of judgement and refusal that came up.
@@ -506,6 +533,7 @@ fn work_for_four_days(seed: u64, has_renames: Bool = false) -> Set<Text> {
   for _ in 0..4 {
     for turn in 1..=15 {
       plant.act()
+      plant.repeat_submissions()
       if has_renames and turn % 5 == 0 { plant.try_to_rename_all() }
     }
 
@@ -531,7 +559,7 @@ test "the server agrees with a plain model, on days that have every kind of judg
     seen = work_for_four_days(each(10, 26, 27))
     expect seen.keys().sorted() == [
       "approved", "energy_unknown", "flagged", "mixed_energy", "point_in_use", "returned",
-      "shortfall", "undecided", "wrong_kind",
+      "shortfall", "superseded", "undecided", "wrong_kind",
     ]
   })
 }
