@@ -24,6 +24,7 @@ None.
 18. A rule that was saved before there were kinds never quietly stops protecting an electrical point. It's undecided for one unless its condition is false.
 19. A rename of a medium or an area happens whole or not at all, and one that's refused changes nothing. Even when requests race, no point is left with the old name, and no rule in force still compares with it.
 20. A rename never changes a rule's answer for any point, so approved procedures stay approved.
+21. A submission never answers "approved" unless the procedure is approved at that moment, even if it repeats an `idempotency-key`.
 
 ## Other rules
 - Any method of a point's kind is approved if no rule matches the point or is undecided for it, unless its energy is mixed. A rule whose condition is `true` sets a floor for the points of its own kind.
@@ -48,7 +49,7 @@ None.
 - Changing a point's attributes leaves its approvals standing until that night's recheck.
 - A procedure lists each point once. Any planner may edit, submit or close any procedure.
 - An approved procedure can't be submitted again until it's edited or flagged, and a closed one can't be changed at all.
-- A submission that repeats an `idempotency-key` within a day gets the first judgement, even if the procedure has been edited since. So use a new key for each one.
+- A superseded key stays so for the rest of its day, even if the steps are edited back. So use a new key for each submission.
 - The recheck takes the procedures that are approved. A draft or a returned one is judged when it's submitted.
 - A flag stays until a planner acts, even if the rule is relaxed again.
 - If the server is down at 02:00, the recheck runs when it next starts.

@@ -72,11 +72,11 @@ The roles are `crew`, `planner`, `safety_lead` and `admin`. "Any" means anyone w
 | `GET /rules/:id/preview`, `GET /preview?condition=&kind=` | Any | The points that are `covered`, and those that are `undecided`. With a `kind` of `valve` or `electrical`, the second previews as such a rule would, and without one it goes by the condition alone. Page with `covered_after` and `undecided_after` |
 | `GET /procedures?status=`, `GET /procedures/:id` | Any | A status is `draft`, `returned`, `approved`, `flagged` or `closed`. An approved one shows its tags as they were approved |
 | `POST /procedures`, `PUT /procedures/:id` | Planner | `title`, and `steps`, each a `point_id` and a `method`. An edit makes it a draft again |
-| `POST /procedures/:id/submit` | Planner | Returns a judgement, with 200 whether it's approved or returned |
+| `POST /procedures/:id/submit` | Planner | Returns a judgement, with 200 whether it's approved or returned. A repeat of its `idempotency-key` gets that judgement until the procedure is edited, flagged, closed or judged again. It's then 409 `superseded`, and changes nothing |
 | `POST /procedures/:id/close` | Planner | Ends its rechecks, once the work is done |
 | `GET /procedures/:id/judgements`, `GET /judgements/:id` | Any | A judgement has its `outcome`, `shortfalls`, `undecided` and `unsuited`, the `steps` with each point as it was, and the rule versions that it was `judged_by`. One from before there were kinds has no `unsuited` |
 
-Lists other than accounts come 100 at a time, so pass a reply's `next` as `after`. To retry a change to a list, a point, a rule or a procedure safely, send an `idempotency-key` header.
+Lists other than accounts come 100 at a time, so pass a reply's `next` as `after`. To retry a change to a list, a point, a rule or a procedure safely, send an `idempotency-key` header. A key lasts for a day.
 
 - **Methods** are ranked only within their kind. From the weakest, the `valve` ones are `single_valve`, `double_block`, `double_block_and_bleed` and `double_block_and_bleed_spool_removed`. The `electrical` ones are `switch_locked_off`, `fuses_removed`, `racked_out` and `racked_out_and_grounded`.
 - **A point's kind** is `electrical` if that's its energy, `valve` for any other energy, and unknown if it has none.
@@ -139,6 +139,7 @@ It doesn't evaluate rules, so it can't tell a forged judgement from a real one, 
 **Only tested:**
 - Matching and previews, against a plain version that shares no code with them (src/plain.tests), for each kind of comparison on every attribute, and for each kind of rule.
 - The whole server, against a model of the spec over days of random work (src/model.tests). That compares each judgement and each point's methods with the model's, and reads the judgements back at the end.
+- That a repeated submission only gets a judgement that its procedure still stands on. The model repeats the day's submissions after every action.
 - That a tag is held while it's approved, that an approval shows the approved tags, and that a stale edit of a point is refused. The model covers all three.
 - That a rename rewrites just the right texts, and is refused exactly when an answer would change, against the plain version and the model. That it's whole or not at all, under crashes and races.
 - Races between submissions, edits, closings, renames, changes to rules, points and lists, admins' removals and the recheck, each at many offsets (src/races.tests). These are on one copy of the server. test/two_copies.py races submissions, renames, changes to rules and points, and the recheck on two.

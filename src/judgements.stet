@@ -6,6 +6,7 @@ import sql { Row }
 import server/db { Page, Tx }
 import server/http { SignedIn }
 import server/owned
+import server/repeats
 import server/row
 import server/row_ids { Id }
 import server/verbs { Verbs }
@@ -20,7 +21,7 @@ pub const max_judging_time = 30s
 
 pub fn add_routes(edit router: http.Router<Text>) {
   router.with(http.Options { cpu: max_judging_time, time_limit: 60s }, group => {
-    group.change("POST /procedures/:id/submit", submit)
+    group.writes(submission_route, answer_submission)
     group.read("GET /judgements/:id", show_judgement)  // The largest is over 70 MB of JSON.
   })
 
@@ -78,6 +79,43 @@ spec fn finds_nothing(findings: Findings) -> Bool {
     and findings.undecided.is_empty()
     and findings.unsuited is some(unsuited)
     and unsuited.is_empty()
+}
+
+data InPath { id: Int }
+
+const submission_route = http.plan<http.Writes, Text, SignedIn<Text>>(
+  "POST /procedures/:id/submit",
+  Planner.checks,
+  http.taken_by<InPath>,
+)
+
+// All that has to be read of the reply that was kept for a repeat.
+data Kept is Json { id: Int, outcome: Outcome }
+
+// This is `router.change`, with a check of repeats, which a change's handler never sees.
+fn answer_submission(call: http.Call<SignedIn<Text>>) -> http.Response {
+  response = verbs.change_once<http.Router<Text>, Planner, InPath, Judgement>(
+    call,
+    repeats.key_sent(call),
+    :optional,
+    (planner, tx) => submit(planner, edit tx, call.inputs<InPath>().id),
+  )
+
+  if response.is_repeat {
+    check_still_stands(json.decode<Kept>(response.bytes() else panic("a judgement is JSON")))
+  }
+
+  response
+}
+
+fn check_still_stands(judged: Kept) {
+  standing = db.one<Int>("""
+    select id from {access.procedures()}
+    where judgement_id = {judged.id} and status = {judged.outcome}
+    """)
+  if standing is none {
+    fail error.conflict("the procedure no longer stands on that judgement", code: "superseded")
+  }
 }
 
 fn submit(planner: Planner, edit tx: Tx, id: Int) -> Judgement {

@@ -70,6 +70,35 @@ test "wherever an edit falls in a submission, the weaker steps aren't approved" 
   })
 }
 
+test "wherever an edit falls in a repeat, that isn't approved if the edit was answered first" {
+  set_time_limit(120s)
+  with_server(() => {
+    (_, planner) = set_up_plant()
+    with_every_head_start(head_start => {
+      path = new_procedure(planner, [(1, enough)])
+      retrying = planner.with_header("idempotency-key", path)
+      approval = retrying.post("{path}/submit", "")
+      ((again, repeated_at), (edited, edited_at)) = tasks.all(
+        () => (send_ahead_by(head_start, () => retrying.post("{path}/submit", "")), Clock.now()),
+        () => (
+          send_ahead_by(0s - head_start, () => planner.put(path, plan([(1, "single_valve")]))),
+          Clock.now(),
+        ),
+      )
+      expect edited.status() == 200 and planner.get(path).text_at("status") == "draft"
+      was_first = again.status() == 200
+      if was_first {
+        // The database's last answer to the repeat may still have been on its way.
+        expect again.body == approval.body and repeated_at < edited_at + round_trip
+      } else {
+        expect again.text_at("code") == "superseded"
+      }
+
+      was_first
+    })
+  })
+}
+
 test "wherever a rule's change falls in a submission, the version that's cited decided it" {
   set_time_limit(120s)
   with_server(() => {
