@@ -78,9 +78,11 @@ pub fn put_rule(
   condition: Str,
   method: Str,
   is_retired: Bool = false,
+  kind: Str? = none,
 ) -> Reply {
-  body =
+  var body =
     json.object().put("name", "A changed rule").put("condition", condition).put("method", method)
+  if kind is some(named) { body = body.put("kind", named) }
   lead.put(
     "/rules/{id}",
     body.put("replaces_version", replaces_version).put("is_retired", is_retired).finish(),

@@ -3,7 +3,7 @@ import sql
 import server/scenarios
 import server/test_db
 import ./database { Migrations }
-import ./helpers { new_lead, new_planner, new_procedure, skip }
+import ./helpers { new_lead, new_planner, new_procedure, put_rule, skip }
 import ./main
 
 with scenarios
@@ -97,7 +97,7 @@ test "an earlier build's rule has the kind any, and its next version has its met
     lead = new_lead()
     expect lead.get("/rules/1").text_at("kind") == "any"
     (method, kind) = each(("double_block", "valve"), ("racked_out", "electrical"))
-    expect helpers.put_rule(lead, 1, 1, "true", method).text_at("kind") == kind
+    expect put_rule(lead, 1, 1, "true", method).text_at("kind") == kind
     expect lead.get("/rules/1/versions").text_at("items.0.kind") == "any"
   })
 }
@@ -173,7 +173,7 @@ test "an old rule about breakers holds them up until a lead gives it an electric
     expect flag.json_at("unsuited")
       == `[{"point_id":1,"tag":"B-1","chosen":"double_block","reason":"wrong_kind"}]`
 
-    _ = helpers.put_rule(lead, 1, 1, lead.get("/rules/1").text_at("condition"), "racked_out")
+    _ = put_rule(lead, 1, 1, lead.get("/rules/1").text_at("condition"), "racked_out")
     versions = lead.get("/rules/1/versions")
     expect versions.text_at("items.0.kind") == "any"
     expect versions.text_at("items.1.kind") == "electrical"
@@ -189,5 +189,45 @@ test "a name that an earlier build's points have can be renamed, though not onto
     expect helpers.put_name(lead, "/media/1", "wet steam").int_at("point_count") == 2
     expect lead.get("/points/1").text_at("medium") == "wet steam"
     expect lead.get("/judgements/1").body == approval
+  })
+}
+
+const high_voltage_plant: sql.Sql = """
+  insert into st_member (id, name, login_name, stamp) values ('m1', 'mel', 'mel', '');
+  insert into point (tag, energy, voltage_v) values ('CB-1', 'electrical', 4160);
+  insert into rule (created_at) values (now());
+  insert into rule_version (rule_id, version, name, condition, method, is_retired, saved_by)
+  values (1, 1, 'High voltage', 'voltage_v > 600', 'double_block_and_bleed', false, 'm1')
+  """
+
+test "an old rule keeps holding up a breaker until a lead says which kind it is" {
+  with_database_after(30, high_voltage_plant, () => {
+    (lead, planner) = (new_lead(), new_planner())
+    (condition, method) = ("voltage_v > 600", "double_block_and_bleed")
+    for is_retired in [false, true] {
+      refused = put_rule(lead, 1, 1, condition, method, is_retired)
+      expect refused.status() == 409 and refused.text_at("code") == "kind_needed"
+    }
+
+    for kind in ["electrical", "any"] {
+      refused = put_rule(lead, 1, 1, condition, method, kind: kind)
+      expect refused.status() == 400 and refused.text_at("field") == "kind"
+    }
+
+    expect lead.get("/rules/1").int_at("version") == 1
+    path = new_procedure(planner, [(1, "switch_locked_off")])
+    held_up = planner.post("{path}/submit", "")
+    expect held_up.text_at("outcome") == "returned"
+    expect held_up.json_at("undecided.0.rules") == `[{"id":1,"version":1,"name":"High voltage"}]`
+
+    expect put_rule(lead, 1, 1, condition, "racked_out", kind: "electrical").status() == 200
+    too_weak = planner.post("{path}/submit", "")
+    expect too_weak.text_at("outcome") == "returned"
+    expect too_weak.text_at("shortfalls.0.required") == "racked_out"
+
+    retitled = """
+      \{"name":"Breakers","condition":"voltage_v > 600","method":"racked_out","replaces_version":2}
+      """
+    expect lead.put("/rules/1", retitled).status() == 200
   })
 }
