@@ -338,13 +338,28 @@ fn Plant.save_rule(edit self, at: Int) {
   }
 
   (version, is_retired) = (@rules[at].latest.version, @rng.below(3) == 0)
+  written = clause.written()
+
+  // Whatever else a save changes, a rule of the kind `any` stays so until a lead names another.
+  has_no_kind = @rules[at].kind == "any"
+  if has_no_kind {
+    refused = put_rule(@lead, at + 1, version, written, methods[method], is_retired)
+    expect refused.status() == 409 and refused.text_at("code") == "kind_needed"
+    @seen.add("kind_needed")
+  }
+
+  for other in ["valve", "electrical", "any"] {
+    if other == kind_of_method(method) { continue }
+    refused = put_rule(@lead, at + 1, version, written, methods[method], is_retired, other)
+    expect refused.status() == 400 and refused.text_at("field") == "kind"
+  }
+
+  named: Str? = if has_no_kind or version % 2 == 0 { kind_of_method(method) } else { none }
   needs: List<Label> = if is_retired { [] } else { clause.needs() }
   changed = @save_once_listed(
     needs,
     label => copy label.name,
-    lead => {
-      put_rule(lead, at + 1, version, clause.written(), methods[method], is_retired)
-    },
+    lead => put_rule(lead, at + 1, version, written, methods[method], is_retired, named),
   )
 
   expect changed.status() == 200
@@ -558,8 +573,8 @@ test "the server agrees with a plain model, on days that have every kind of judg
   with_server(() => {
     seen = work_for_four_days(each(10, 26, 27))
     expect seen.keys().sorted() == [
-      "approved", "energy_unknown", "flagged", "mixed_energy", "point_in_use", "returned",
-      "shortfall", "superseded", "undecided", "wrong_kind",
+      "approved", "energy_unknown", "flagged", "kind_needed", "mixed_energy", "point_in_use",
+      "returned", "shortfall", "superseded", "undecided", "wrong_kind",
     ]
   })
 }
