@@ -21,7 +21,7 @@ None.
 15. There's always an admin who isn't disabled, even when two remove each other at once. Nobody disables or demotes themselves.
 16. Methods of different kinds are never ranked against each other, so a method of the wrong kind is never also a shortfall.
 17. A method is in a point's `allowed` exactly when a procedure of just that step would be approved at that moment.
-18. A rule that was saved before there were kinds never quietly stops protecting an electrical point. It's undecided for one unless its condition is false.
+18. A rule that was saved before there were kinds never quietly stops protecting an electrical point. It's undecided for one unless its condition is false, and stays so until a lead saves it with a `kind`.
 19. A rename of a medium or an area happens whole or not at all, and one that's refused changes nothing. Even when requests race, no point is left with the old name, and no rule in force still compares with it.
 20. A rename never changes a rule's answer for any point, so approved procedures stay approved.
 21. A submission never answers "approved" unless the procedure is approved at that moment, even if it repeats an `idempotency-key`.

@@ -43,10 +43,10 @@ Stop the old build first, since the database refuses its approvals once the new 
 
 A flag stays until a planner submits the procedure again. `GET /procedures?status=flagged` finds them, and `GET /points/:id/methods` shows what each point still needs.
 
-The old rules have the `kind` `any` in `GET /rules`, and each one's preview has the electrical points that it holds up among its `undecided`. A lead clears one with `PUT /rules/:id`, which gives it its method's kind:
-- If it was written for breakers, save it with an electrical method.
-- If it was written for valves, save it as it is. **It then no longer applies to any electrical point.**
-- If it's meant for both, as a floor of `true` may be, first add an electrical rule with the same condition, and then save it as it is.
+The old rules have the `kind` `any` in `GET /rules`, and each one's preview has the electrical points that it holds up among its `undecided`. A lead clears one with `PUT /rules/:id`, which has to name its new `kind`, even to retitle or retire it:
+- If it was written for breakers, save it with an electrical method and the kind `electrical`.
+- If it was written for valves, save it with the kind `valve`. **It then no longer applies to any electrical point.**
+- If it's meant for both, as a floor of `true` may be, first add an electrical rule with the same condition, and then save it with the kind `valve`.
 
 ## The API
 The roles are `crew`, `planner`, `safety_lead` and `admin`. "Any" means anyone who's signed in.
@@ -68,7 +68,7 @@ The roles are `crew`, `planner`, `safety_lead` and `admin`. "Any" means anyone w
 | `PUT /points/:id` | Safety lead | The same, with `replaces_version`. It's 409 `stale_version` if that isn't the latest. While an approved procedure lists a point, a change of its tag beyond case or hidden characters is 409 `point_in_use`, and that includes adding or removing a space |
 | `GET /rules`, `GET /rules/:id`, `GET /rules/:id/versions` | Any | The first two show the latest version, even if it's retired. Each version has a `kind` |
 | `POST /rules` | Safety lead | `name`, `condition` and `method`. The reply has a `preview`. It's 400 if `=`, `!=` or `in` has an unlisted medium or area, which is then the `field` |
-| `PUT /rules/:id` | Safety lead | The same, with `replaces_version` and perhaps `is_retired`. It's 409 if that version isn't the latest. A retired version may have unlisted names |
+| `PUT /rules/:id` | Safety lead | The same, with `replaces_version` and perhaps `is_retired` and `kind`. It's 409 if that version isn't the latest. A `kind` that isn't the method's is 400. If the latest version's kind is `any`, a save without `kind` is 409 `kind_needed`. A retired version may have unlisted names |
 | `GET /rules/:id/preview`, `GET /preview?condition=&kind=` | Any | The points that are `covered`, and those that are `undecided`. With a `kind` of `valve` or `electrical`, the second previews as such a rule would, and without one it goes by the condition alone. Page with `covered_after` and `undecided_after` |
 | `GET /procedures?status=`, `GET /procedures/:id` | Any | A status is `draft`, `returned`, `approved`, `flagged` or `closed`. An approved one shows its tags as they were approved |
 | `POST /procedures`, `PUT /procedures/:id` | Planner | `title`, and `steps`, each a `point_id` and a `method`. An edit makes it a draft again |
@@ -140,6 +140,7 @@ It doesn't evaluate rules, so it can't tell a forged judgement from a real one, 
 - Matching and previews, against a plain version that shares no code with them (src/plain.tests), for each kind of comparison on every attribute, and for each kind of rule.
 - The whole server, against a model of the spec over days of random work (src/model.tests). That compares each judgement and each point's methods with the model's, and reads the judgements back at the end.
 - That a repeated submission only gets a judgement that its procedure still stands on. The model repeats the day's submissions after every action.
+- That a rule keeps the kind `any` until a lead names another. The model covers that.
 - That a tag is held while it's approved, that an approval shows the approved tags, and that a stale edit of a point is refused. The model covers all three.
 - That a rename rewrites just the right texts, and is refused exactly when an answer would change, against the plain version and the model. That it's whole or not at all, under crashes and races.
 - Races between submissions, edits, closings, renames, changes to rules, points and lists, admins' removals and the recheck, each at many offsets (src/races.tests). These are on one copy of the server. test/two_copies.py races submissions, renames, changes to rules and points, and the recheck on two.

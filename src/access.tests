@@ -34,7 +34,9 @@ fn set_up_shift(name: Str) -> Customer {
   }
 
   rule_id = post_rule(lead, "pressure_psi > 1", "single_valve", name).int_at("id")
-  _ = put_rule(lead, rule_id, 1, "pressure_psi > 2", "double_block")
+  _ = put_rule(lead, rule_id, 1, "pressure_psi > 2", "racked_out", kind: "electrical")
+  _ = put_rule(lead, rule_id, 2, "pressure_psi > 2", "double_block_and_bleed", kind: "valve")
+  _ = put_rule(lead, rule_id, 3, "pressure_psi > 2", "double_block")
   _ = lead.get("/preview?condition=true")
   path = new_procedure(planner, [(point_id, "single_valve")])
   _ = planner.post("{path}/submit", "")

@@ -128,6 +128,7 @@ data Change is Json {
   name: Name,
   condition: ConditionText,
   method: Method,
+  kind: Kind? = none,
   is_retired: Bool = false,
 }
 
@@ -158,6 +159,7 @@ fn change_rule(lead: SafetyLead, edit tx: Tx, id: Int, change: Change) -> Saved 
     fail error.conflict("the latest version is {latest.version}", code: "stale_version")
   }
 
+  check_kind(latest, change)
   wording = Wording {
     name: change.name,
     condition: condition.parse(change.condition),
@@ -167,6 +169,18 @@ fn change_rule(lead: SafetyLead, edit tx: Tx, id: Int, change: Change) -> Saved 
 
   check_names_are_listed(edit tx, wording)
   save_version(lead, edit tx, id, latest.version + 1, wording)
+}
+
+// A new version has its method's kind, and so stops protecting the other kind's points. For a rule
+// of the kind `any`, the lead has to say that they mean it to.
+fn check_kind(latest: Version, change: Change) {
+  if change.kind is some(named) and named != change.method.kind() {
+    fail error.with_field(error.bad_request("isn't the method's kind"), "kind")
+  }
+
+  if change.kind is none and latest.kind == :any {
+    fail error.conflict("say whether this is a valve or an electrical rule", code: "kind_needed")
+  }
 }
 
 fn save_version(lead: SafetyLead, edit tx: Tx, id: Int, version: Int, wording: Wording) -> Saved {

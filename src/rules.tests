@@ -120,8 +120,8 @@ test "a saved condition that can't be read holds up approvals, by name, until a 
     skip(17h)
     expect lead.get(earlier).text_at("status") == "flagged"
 
-    expect put_rule(lead, 1, 2, high_pressure, strictest, is_retired: each(false, true)).status()
-      == 200
+    is_retired = each(false, true)
+    expect put_rule(lead, 1, 2, high_pressure, strictest, is_retired, kind: "valve").status() == 200
     for waiting in [path, earlier] {
       expect planner.post("{waiting}/submit", "").text_at("outcome") == "approved"
     }

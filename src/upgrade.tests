@@ -97,7 +97,7 @@ test "an earlier build's rule has the kind any, and its next version has its met
     lead = new_lead()
     expect lead.get("/rules/1").text_at("kind") == "any"
     (method, kind) = each(("double_block", "valve"), ("racked_out", "electrical"))
-    expect put_rule(lead, 1, 1, "true", method).text_at("kind") == kind
+    expect put_rule(lead, 1, 1, "true", method, kind: kind).text_at("kind") == kind
     expect lead.get("/rules/1/versions").text_at("items.0.kind") == "any"
   })
 }
@@ -173,7 +173,8 @@ test "an old rule about breakers holds them up until a lead gives it an electric
     expect flag.json_at("unsuited")
       == `[{"point_id":1,"tag":"B-1","chosen":"double_block","reason":"wrong_kind"}]`
 
-    _ = put_rule(lead, 1, 1, lead.get("/rules/1").text_at("condition"), "racked_out")
+    condition = lead.get("/rules/1").text_at("condition")
+    _ = put_rule(lead, 1, 1, condition, "racked_out", kind: "electrical")
     versions = lead.get("/rules/1/versions")
     expect versions.text_at("items.0.kind") == "any"
     expect versions.text_at("items.1.kind") == "electrical"
