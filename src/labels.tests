@@ -1,6 +1,6 @@
 import json
 import random
-import server/scenarios { anonymous }
+import server/scenarios { Reply, anonymous }
 import ./helpers {
   add_names, database_accepts, new_lead, new_member, new_planner, new_point, new_procedure,
   post_name, post_rule, put_point, put_rule, with_server,
@@ -39,6 +39,31 @@ test "a name can't be removed while a point has it" {
 
     expect put_point(lead, 1, 1, `{"tag":"S-1"}`).status() == 200
     expect lead.delete("{list}/1").status() == 204
+  })
+}
+
+fn expect_held(refused: Reply, rule_id: Int, rule_name: Str) {
+  expect refused.status() == 409 and refused.text_at("code") == "name_in_use"
+  expect refused.text_at("error").starts_with("{rule_name}: rule {rule_id} ")
+}
+
+test "a name can't be removed while a rule in force compares with it" {
+  with_server(() => {
+    lead = new_lead()
+    add_names(lead, "/media", ["h2s", "steam", "acid", "oil"])
+    add_names(lead, "/areas", ["h2s"])
+    (sour, others) = ("medium = 'H2S'", `not (medium in ("h2s", "steam"))`)
+    _ = post_rule(lead, sour, "double_block", "Sour")
+    _ = post_rule(lead, others, "double_block", "Others")
+    _ = post_rule(lead, `medium contains "acid"`, "double_block")
+    expect_held(lead.delete("/media/1"), 1, "Sour")
+    expect_held(lead.delete("/media/2"), 2, "Others")
+    for entry in ["/media/3", "/media/4", "/areas/1"] { expect lead.delete(entry).status() == 204 }
+
+    _ = put_rule(lead, 1, 1, sour, "double_block", is_retired: true)
+    expect_held(lead.delete("/media/1"), 2, "Others")
+    _ = put_rule(lead, 2, 1, others, "double_block", is_retired: true)
+    expect lead.delete("/media/1").status() == 204
   })
 }
 

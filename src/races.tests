@@ -190,6 +190,40 @@ test "wherever a name's removal falls in the saving of a point that has it, just
   })
 }
 
+test "wherever a name's removal falls in the saving of a rule that has it, just one succeeds" {
+  set_time_limit(120s)
+  with_server(() => {
+    (lena, _) = set_up_plant()
+    lou = new_member("lou", "safety_lead")
+    (attribute, list, is_new) = each(("medium", "/media", false), ("area", "/areas", true))
+    with_every_head_start(head_start => {
+      name = "unit {head_start.ms()}"
+      id = post_name(lena, list, name).int_at("id")
+      (text, version) = ("{attribute} != \"{name}\"", lena.get("/rules/1").int_at("version"))
+      (saved, removed) = race(
+        head_start,
+        () => if is_new {
+          post_rule(lena, text, enough)
+        } else {
+          put_rule(lena, 1, version, text, enough)
+        },
+        () => lou.delete("{list}/{id}"),
+      )
+      was_first = saved.status() == if is_new { 201 } else { 200 }
+      if was_first {
+        expect removed.status() == 409 and removed.text_at("code") == "name_in_use"
+      } else {
+        expect removed.status() == 204
+        expect saved.status() == 400 and saved.text_at("field") == name
+      }
+
+      expect lena.get("/rules").contains(json.quote(text)) == was_first
+      expect lena.get(list).contains(json.quote(name)) == was_first
+      was_first
+    })
+  })
+}
+
 test "wherever a rename falls in the saving of a point, the point isn't left with the old name" {
   set_time_limit(120s)
   with_server(() => {
