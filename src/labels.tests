@@ -184,6 +184,37 @@ test "a rule is saved exactly when each name that it's compared with is on that 
   })
 }
 
+test "a name is held exactly when the rule compares that attribute with it" {
+  set_time_limit(120s)
+  with_server(() => {
+    lead = new_lead()
+    _ = post_rule(lead, "true", "double_block")
+    var rng = random.new(1), version = 1, ids = Map<Label, Int>()
+    for comparison in plain.comparisons_of(each(plain.labels)) {
+      for attribute in plain.labels {
+        for name in plain.words {
+          label = Label { attribute, name }
+          if ids.has(label) { continue }
+          ids[label] = post_name(lead, plain.list_path(attribute), name).int_at("id")
+        }
+      }
+
+      clause: Clause = :negation(:either(plain.draw_clause(edit rng, 1), comparison))
+      expect put_rule(lead, 1, version, clause.written(), "double_block").status() == 200
+      version += 1
+      for label, id in copy ids {
+        reply = lead.delete("{plain.list_path(label.attribute)}/{id}")
+        if clause.needs().has(label) {
+          expect_held(reply, 1, "A changed rule")
+        } else {
+          expect reply.status() == 204
+          _ = ids.swap_remove(label)
+        }
+      }
+    }
+  })
+}
+
 test "a saved rule outlasts its name's removal, and can then be retired but not saved in force" {
   with_server(() => {
     (lead, planner) = (new_lead(), new_planner())

@@ -201,13 +201,21 @@ fn Plant.save_once_listed(
   }
 }
 
-// Only the names that no point has are removed, whatever the rules say of them.
+// A name is removed exactly when no point has it, and no rule in force needs it to be listed.
 fn Plant.try_to_empty_lists(edit self) {
   for label, id in copy @listed {
-    is_used = @point_count(label) > 0
-    expect @lead.delete("{plain.list_path(label.attribute)}/{id}").status()
-      == if is_used { 409 } else { 204 }
-    if not is_used { _ = @listed.swap_remove(label) }
+    reply = @lead.delete("{plain.list_path(label.attribute)}/{id}")
+    if @point_count(label) > 0 {
+      expect reply.status() == 409 and reply.text_at("code") == "name_in_use"
+      expect reply.text_at("error") == "a point has that name"
+    } else if @in_force().first_where(rule => rule.clause.needs().has(label)) is some(rule) {
+      expect reply.status() == 409 and reply.text_at("code") == "name_in_use"
+      expect reply.text_at("error").starts_with("{rule.latest.name}: rule {rule.latest.id} ")
+      @seen.add("held_by_rule")
+    } else {
+      expect reply.status() == 204
+      _ = @listed.swap_remove(label)
+    }
   }
 }
 
