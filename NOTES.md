@@ -25,6 +25,7 @@ None.
 19. A rename of a medium or an area happens whole or not at all, and one that's refused changes nothing. Even when requests race, no point is left with the old name, and no rule in force still compares with it.
 20. A rename never changes a rule's answer for any point, so approved procedures stay approved.
 21. A submission never answers "approved" unless the procedure is approved at that moment, even if it repeats an `idempotency-key`.
+22. A removal of a medium or an area never leaves a rule in force comparing with that name, even when requests race.
 
 ## Other rules
 - Any method of a point's kind is approved if no rule matches the point or is undecided for it, unless its energy is mixed. A rule whose condition is `true` sets a floor for the points of its own kind.
@@ -37,10 +38,11 @@ None.
 - An undecided rule holds up a procedure even if the chosen method would satisfy it.
 - A condition can't test for null, since that would let a point through for lacking an attribute.
 - A medium or an area is saved in lower case, without the space around it or any character that doesn't show, and with one ordinary space for each gap. A condition's texts are read in the same way.
-- Patterns and previews aren't checked against the lists, so a misspelled pattern just covers no points, as its preview shows. A name can be removed while a rule has it.
+- Patterns and previews aren't checked against the lists, so a misspelled pattern just covers no points, as its preview shows. Nor does a pattern keep a name from being removed.
+- A rule that has an unlisted medium or area, as an earlier build's may, keeps its meaning.
 - A rename's version of a rule keeps its name, its method and its kind, even if that's `any`. It's saved even if the rule has other names that are no longer listed.
 - Whether a rename changes an answer goes by the condition alone, so a point of the other kind counts too. Only the points that are registered count, so a pattern can stop fitting a name that no point has.
-- A saved condition that can't be read isn't rewritten by a rename, and doesn't stop one.
+- A saved condition that can't be read isn't rewritten by a rename, and doesn't stop a rename or a removal.
 - On a database from before the lists, they start with the names that its points have, misspelled or not.
 - Tags are unique, whatever their case, which beyond ASCII is up to the database's locale. A tag is refused if it has a character that doesn't show, an accent that could be joined to its letter, or any gap but one ordinary space. A voltage is a magnitude, so it can't be negative.
 - Adding or removing a space makes another tag, so "HV 101" can't become "HV101" while an approved procedure lists it. An earlier build's tag with a doubled, odd or outer space may still be retyped, since the point can't be saved otherwise.

@@ -108,6 +108,15 @@ pub fn put_rule_of_no_kind(id: Int, replaces_version: Int, condition: Str, metho
     """)
 }
 
+// Takes a name off its list as an earlier build could, whatever the rules say of it.
+pub fn remove_from_under_rules(list: Str, name: Str) {
+  expect if list == "/media" {
+    database_accepts("delete from medium where name = {name}")
+  } else {
+    database_accepts("delete from area where name = {name}")
+  }
+}
+
 data PlannedStep is json.Json { point_id: Int, method: Text }
 
 // Returns a procedure's body. Each step is a point's id and a method.

@@ -14,11 +14,9 @@ import ./point { Attribute }
 pub fn add_routes(edit router: http.Router<Text>) {
   router.read("GET /media", list_media)
   router.change("POST /media", add_medium)
-  router.change("DELETE /media/:id", remove_medium)
 
   router.read("GET /areas", list_areas)
   router.change("POST /areas", add_area)
-  router.change("DELETE /areas/:id", remove_area)
 }
 
 // A medium or an area as it's typed. A blank one would count as known, and so let a point past the
@@ -52,11 +50,6 @@ fn add_medium(lead: SafetyLead, edit tx: Tx, new: NewName) -> Created<Medium> {
   Created(added else fail listed_already())
 }
 
-fn remove_medium(lead: SafetyLead, edit tx: Tx, id: Int) {
-  if error.found(tx.find<Medium>(counted_media(), id)).point_count > 0 { fail still_in_use() }
-  tx.must_change("delete from {access.media_to_write(lead)} where id = {id}")
-}
-
 // ## Areas
 
 pub data Area is Json, Row { id: Id<Areas>, name: Text, point_count: Int }
@@ -79,11 +72,6 @@ fn add_area(lead: SafetyLead, edit tx: Tx, new: NewName) -> Created<Area> {
     on conflict (name) do nothing returning id, name, 0 as point_count
     """)
   Created(added else fail listed_already())
-}
-
-fn remove_area(lead: SafetyLead, edit tx: Tx, id: Int) {
-  if error.found(tx.find<Area>(counted_areas(), id)).point_count > 0 { fail still_in_use() }
-  tx.must_change("delete from {access.areas_to_write(lead)} where id = {id}")
 }
 
 // ## Both
@@ -109,5 +97,3 @@ pub fn find_unlisted(edit tx: Tx, kind: Kind, names: [Text]) -> Text? {
 pub fn listed_already() -> error.Error {
   error.conflict("that name is listed already", code: "name_taken")
 }
-
-fn still_in_use() -> error.Error { error.conflict("a point has that name", code: "name_in_use") }

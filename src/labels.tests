@@ -67,6 +67,18 @@ test "a name can't be removed while a rule in force compares with it" {
   })
 }
 
+test "a rule of the kind any holds its names, and a condition that can't be read holds none" {
+  with_server(() => {
+    lead = new_lead()
+    add_names(lead, "/media", ["h2s"])
+    _ = post_rule(lead, "true", "double_block")
+    helpers.put_rule_of_no_kind(1, 1, `medium = "h2s"`, "double_block")
+    expect_held(lead.delete("/media/1"), 1, "An old rule")
+    helpers.put_rule_of_no_kind(1, 2, `flow_gpm > 10 or medium = "h2s"`, "double_block")
+    expect lead.delete("/media/1").status() == 204
+  })
+}
+
 test "everyone who's signed in reads the lists, and only a safety lead changes them" {
   with_server(() => {
     (lead, member) = (new_lead(), new_member("ann", each("crew", "planner", "admin")))
@@ -215,16 +227,16 @@ test "a name is held exactly when the rule compares that attribute with it" {
   })
 }
 
-test "a saved rule outlasts its name's removal, and can then be retired but not saved in force" {
+test "a rule outlasts an earlier build's removal of its name, and can be retired but not saved" {
   with_server(() => {
     (lead, planner) = (new_lead(), new_planner())
     (steam, method) = (`medium = "steam"`, "double_block_and_bleed")
     add_names(lead, "/media", ["steam"])
     _ = new_point(lead, `{"tag":"S-1","medium":"steam"}`)
     _ = post_rule(lead, steam, method)
-    expect lead.delete("/media/1").status() == 409
+    expect lead.delete("/media/1").text_at("error") == "a point has that name"
     _ = put_point(lead, 1, 1, `{"tag":"S-1","energy":"thermal"}`)
-    expect lead.delete("/media/1").status() == 204
+    helpers.remove_from_under_rules("/media", "steam")
 
     returned = planner.post("{new_procedure(planner, [(1, method)])}/submit", "")
     expect returned.text_at("outcome") == "returned"

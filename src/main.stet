@@ -23,6 +23,7 @@ import ./labels
 import ./procedures
 import ./recheck
 import ./registry
+import ./removals
 import ./renames
 import ./rules
 
@@ -43,6 +44,7 @@ claim before rules.save_version(_, _, _, _, saved) {
 fn add_routes(edit router: http.Router<Text>, plant_zone: Zone) {
   accounts.add_routes(edit router)
   labels.add_routes(edit router)
+  removals.add_routes(edit router)
   renames.add_routes(edit router)
   registry.add_routes(edit router)
   rules.add_routes(edit router)

@@ -595,8 +595,10 @@ test "the server agrees with a plain model, on any days" (seed: u64) {
 test "the server agrees with a plain model, on days when renames rewrite rules and are refused" {
   set_time_limit(120s)
   with_server(() => {
-    seen = work_for_four_days(3, has_renames: true)
-    for kind in ["approved", "flagged", "rule_affected", "rule_renamed"] { expect seen.has(kind) }
+    seen = work_for_four_days(19, has_renames: true)
+    for kind in ["approved", "flagged", "held_by_rule", "rule_affected", "rule_renamed"] {
+      expect seen.has(kind)
+    }
   })
 }
 

@@ -139,7 +139,7 @@ test "a rename is refused if a rule in force has the new name, and passes over a
   with_server(() => {
     lead = set_up_refinery()
     add_rule(lead, "Spare", `area = "unit 4"`)
-    expect lead.delete(unit_4).status() == 204
+    helpers.remove_from_under_rules("/areas", "unit 4")
     expect_affected(lead, unit_3, "unit 4", 3, "Spare")
 
     expect put_rule(lead, 3, 1, `area = "unit 4"`, "double_block", is_retired: true).status() == 200
@@ -231,7 +231,7 @@ test "a rule follows a rename even if its other names have left their lists" {
   with_server(() => {
     lead = set_up_refinery()
     add_rule(lead, "Both", `area in ("unit 4", "unit 3")`)
-    expect lead.delete(unit_4).status() == 204
+    helpers.remove_from_under_rules("/areas", "unit 4")
     expect put_name(lead, unit_3, "crude unit").status() == 200
     expect lead.get("/rules/3").text_at("condition") == `area in ("unit 4", "crude unit")`
   })

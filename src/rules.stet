@@ -13,6 +13,7 @@ import ./access { Rules, RuleVersions, SafetyLead }
 import ./condition { Condition, Rename }
 import ./labels
 import ./method { Kind, Method }
+import ./point { Attribute }
 import ./preview { Cursors, Preview }
 import ./scope { Scope }
 import ./verdict { Citation, Rule }
@@ -213,6 +214,19 @@ fn check_names_are_listed(edit tx: Tx, wording: Wording) {
     names = wording.condition.exact_texts(kind.attribute)
     if labels.find_unlisted(edit tx, kind, names) is some(name) {
       fail error.with_field(error.bad_request("isn't a listed {kind}"), name)
+    }
+  }
+}
+
+// ## Removals
+
+// Fails with a 409 at the first rule in force that compares the attribute with the name by `=`,
+// `!=` or `in`. A condition that can't be read has no names.
+pub fn check_none_compares_with(edit tx: Tx, attribute: Attribute, name: Str) {
+  for rule in in_force(edit tx) {
+    if rule.condition is some(readable) and readable.exact_texts(attribute).has(name) {
+      refusal = error.conflict("rule {rule.citation.id} has that name", code: "name_in_use")
+      fail error.with_field(refusal, rule.citation.name)
     }
   }
 }

@@ -1,7 +1,8 @@
 #!/usr/bin/env python3
 # Renames an area on the built server, under 500 rules of the longest condition. Each has to be
-# rewritten, and has a pattern that the database has to try against the points.
-from plant import MAX_RULES, MAX_STEPS, WIDEST, add_points, call, list_names, new_member, start
+# rewritten, and has a pattern that the database has to try against the points. Then removes
+# areas under the same rules.
+from plant import MAX_RULES, MAX_STEPS, WIDEST, add_points, call, list_names, new_member, send, start
 
 MAX_CONDITION = 1000
 
@@ -35,6 +36,13 @@ try:
     for id in points:
         point = call(lead, "GET", f"/points/{id}")
         assert (point["area"], point["version"]) == (longest, 2)
+
+    # Either answer takes a look at every rule.
+    held, spare = (call(lead, "POST", "/areas", {"name": name}, 201)["id"] for name in ["held", "spare"])
+    call(lead, "PUT", last, {**rule, "condition": 'area="held"', "replaces_version": 4})
+    refused = call(lead, "DELETE", f"/areas/{held}", status=409)
+    assert refused["error"].startswith(f"{rule['name']}: rule {MAX_RULES} ")
+    assert send(lead, "DELETE", f"/areas/{spare}")[0] == 204
 finally:
     server.kill()
     server.wait()
