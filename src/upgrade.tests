@@ -1,9 +1,10 @@
 // Starts the server on what earlier builds wrote.
+import json
 import sql
 import server/scenarios
 import server/test_db
 import ./database { Migrations }
-import ./helpers { new_lead, new_planner, new_procedure, put_rule, skip }
+import ./helpers { new_lead, new_planner, new_procedure, put_point, put_rule, skip }
 import ./main
 
 with scenarios
@@ -87,8 +88,8 @@ test "an earlier build's points have version 1, and a retagged one's attributes 
   with_earlier_database(retagged_plant, () => {
     lead = new_lead()
     for at in 0..3 { expect lead.get("/points").int_at("items.{at}.version") == 1 }
-    expect helpers.put_point(lead, 1, 1, `{"tag":"HV-998"}`).text_at("code") == "point_in_use"
-    expect helpers.put_point(lead, 1, 1, `{"tag":"HV-999","voltage_v":0}`).int_at("version") == 2
+    expect put_point(lead, 1, 1, `{"tag":"HV-998"}`).text_at("code") == "point_in_use"
+    expect put_point(lead, 1, 1, `{"tag":"HV-999","voltage_v":0}`).int_at("version") == 2
   })
 }
 
@@ -230,5 +231,54 @@ test "an old rule keeps holding up a breaker until a lead says which kind it is"
       \{"name":"Breakers","condition":"voltage_v > 600","method":"racked_out","replaces_version":2}
       """
     expect lead.put("/rules/1", retitled).status() == 200
+  })
+}
+
+// The first build only trimmed a tag. It approved a procedure of each of the first two points.
+const plant_of_odd_tags: sql.Sql = """
+  insert into st_member (id, name, login_name, stamp) values ('m1', 'mel', 'mel', '');
+  insert into point (tag, energy, pressure_psi) values
+    ('HV 101', 'hydraulic', 100), ('HV  101', 'hydraulic', 100),
+    ('HV\u{200b}-7', 'hydraulic', 100), ('VANNE E\u{301}1', 'hydraulic', 100);
+  insert into rule (created_at) values (now());
+  insert into rule_version (rule_id, version, name, condition, method, is_retired, saved_by)
+  values (1, 1, 'High pressure', 'pressure_psi > 3000', 'double_block', false, 'm1');
+  insert into procedure (title, status, written_by)
+  values ('One space', 'draft', 'm1'), ('Two spaces', 'draft', 'm1');
+  insert into step values (1, 0, 1, 'single_valve'), (2, 0, 2, 'single_valve');
+  set constraints all immediate;
+  set constraints all deferred;
+  insert into judgement (procedure_id, outcome, submitted_by, findings)
+  select procedure_id, 'approved', 'm1', jsonb_build_object('steps',
+    jsonb_build_array(jsonb_build_object('point', to_jsonb(point), 'method', method)))
+    || '\{"shortfalls": [], "undecided": [],
+      "judged_by": [\{"id": 1, "version": 1, "name": "High pressure"}]}'
+  from step join point on point.id = step.point_id order by procedure_id;
+  update procedure set status = 'approved', judgement_id = id
+  """
+
+fn at_high_pressure(tag: Str) -> Text {
+  json.object().put("tag", tag).put("energy", "hydraulic").put("pressure_psi", 3500).finish()
+}
+
+test "a point whose tag couldn't be added today can still be given its higher pressure" {
+  with_earlier_database(plant_of_odd_tags, () => {
+    lead = new_lead()
+    for (id, tag) in [(2, "HV  101"), (3, "HV\u{200b}-7"), (4, "VANNE E\u{301}1")] {
+      saved = put_point(lead, id, 1, at_high_pressure(tag))
+      expect saved.status() == 200 and saved.int_at("version") == 2 and saved.text_at("tag") == tag
+    }
+
+    skip(17h)
+    expect lead.get("/procedures/1").text_at("status") == "approved"
+    expect lead.get("/procedures/2").text_at("status") == "flagged"
+
+    expect put_point(lead, 2, 2, at_high_pressure("HV 101")).text_at("code") == "tag_taken"
+    for refused in [
+      put_point(lead, 2, 2, at_high_pressure("HV  102")),
+      lead.post("/points", at_high_pressure("HV  103")),
+    ] {
+      expect refused.status() == 400 and refused.text_at("field") == "tag"
+    }
   })
 }
