@@ -1,9 +1,9 @@
 import json
-import random
-import server/scenarios { anonymous }
+import random { Rng }
+import server/scenarios { Reply, TestClient, anonymous }
 import ./helpers {
-  add_names, approved_procedure, new_lead, new_member, new_planner, new_point, put_point,
-  with_server,
+  add_names, approved_procedure, database_accepts, new_lead, new_member, new_planner, new_point,
+  put_point, with_server,
 }
 import ./plain
 
@@ -175,7 +175,7 @@ test "a held tag may change in case, hidden characters or a gap's width, and in 
 
     // An earlier build saved tags like this, and they have to be retyped.
     pasted = plain.careless(edit rng, "vanne e\u{301}1")
-    expect helpers.database_accepts("insert into point (tag, energy) values ({pasted}, 'other')")
+    expect database_accepts("insert into point (tag, energy) values ({pasted}, 'other')")
     path = approved_procedure(planner, 1, "single_valve")
     for at, same in ["VANNE É1", "vanne é1", "Vanne É1"] {
       for other in ["VANNE E1", "VANNE É", "VANNE É11", "VANNE-É1", "VANNE É¹", "VanneÉ 1"] {
@@ -186,6 +186,58 @@ test "a held tag may change in case, hidden characters or a gap's width, and in 
       saved = put_point(lead, 1, at + 1, json.object().put("tag", same).finish())
       expect saved.text_at("tag") == same
       expect lead.get(path).text_at("steps.0.tag") == pasted
+    }
+  })
+}
+
+// The first build took any tag of up to 40 bytes that had no space at either end.
+fn draw_old_tag(edit rng: Rng, number: Int) -> Text {
+  var tag = "{number}"
+  for _ in 0..rng.below(9) {
+    pool = match rng.below(3) {
+      0 => plain.unseen
+      1 => plain.spaces
+      else => ['E', 'é', '\u{301}', '\u{212b}', ' ', '"']
+    }
+
+    tag.push_char(pool[rng.below(pool.size)])
+  }
+
+  tag + "x"
+}
+
+// Sends back just what `GET /points/:id` shows.
+fn save_as_it_reads(lead: TestClient, id: Int) -> Reply {
+  shown = lead.get("/points/{id}").body
+  lead.put(
+    "/points/{id}",
+    shown.replace("\"id\":{id},", "").replace(`"version":`, `"replaces_version":`),
+  )
+}
+
+test "any build's point can be saved as it reads, and any other tag is checked as a new one is" (
+  seed: u64,
+) {
+  with_server(() => {
+    (lead, planner) = (new_lead(), new_planner())
+    var rng = random.new(seed)
+    for number in 0..8 {
+      id = new_point(lead, `{"tag":"P","energy":"other","pressure_psi":0.5}`)
+      tag = draw_old_tag(edit rng, number)
+      expect database_accepts("update point set tag = {tag}, version = 2 where id = {id}")
+      before = lead.get("/points/{id}").body
+      if number % 2 == 0 { _ = approved_procedure(planner, id, "single_valve") }
+      expect save_as_it_reads(lead, id).body == before.replace(`"version":2`, `"version":3`)
+
+      // It differs only in case, so no approval holds it.
+      retyped = json.object().put("tag", tag.replace("x", "X")).finish()
+      added = lead.post("/points", retyped)
+      saved = put_point(lead, id, 3, retyped)
+      if added.status() == 400 {
+        expect saved.status() == 400 and saved.body == added.body
+      } else {
+        expect added.text_at("code") == "tag_taken" and saved.status() == 200
+      }
     }
   })
 }
