@@ -26,6 +26,7 @@ None.
 20. A rename never changes a rule's answer for any point, so approved procedures stay approved.
 21. A submission never answers "approved" unless the procedure is approved at that moment, even if it repeats an `idempotency-key`.
 22. A removal of a medium or an area never leaves a rule in force comparing with that name, even when requests race.
+23. Every point can be saved just as it reads, whichever build wrote it.
 
 ## Other rules
 - Any method of a point's kind is approved if no rule matches the point or is undecided for it, unless its energy is mixed. A rule whose condition is `true` sets a floor for the points of its own kind.
@@ -44,8 +45,8 @@ None.
 - Whether a rename changes an answer goes by the condition alone, so a point of the other kind counts too. Only the points that are registered count, so a pattern can stop fitting a name that no point has.
 - A saved condition that can't be read isn't rewritten by a rename, and doesn't stop a rename or a removal.
 - On a database from before the lists, they start with the names that its points have, misspelled or not.
-- Tags are unique, whatever their case, which beyond ASCII is up to the database's locale. A tag is refused if it has a character that doesn't show, an accent that could be joined to its letter, or any gap but one ordinary space. A voltage is a magnitude, so it can't be negative.
-- Adding or removing a space makes another tag, so "HV 101" can't become "HV101" while an approved procedure lists it. An earlier build's tag with a doubled, odd or outer space may still be retyped, since the point can't be saved otherwise.
+- Tags are unique, whatever their case, which beyond ASCII is up to the database's locale. A new or changed tag is refused if it has a character that doesn't show, an accent that could be joined to its letter, or any gap but one ordinary space. A voltage is a magnitude, so it can't be negative.
+- Adding or removing a space makes another tag, so "HV 101" can't become "HV101" while an approved procedure lists it. An earlier build's tag with a doubled, odd or outer space may still be retyped.
 - A tag that an earlier build changed can't be changed back while the approval stands, since a new tag is compared with the one that the point has now. Until a planner edits or closes the procedure, it shows the approved tag, and isn't flagged for that.
 - Saving a point with nothing changed still adds to its version. A preview's or a judgement's points have no version.
 - Changing a point's attributes leaves its approvals standing until that night's recheck.

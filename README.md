@@ -65,7 +65,7 @@ The roles are `crew`, `planner`, `safety_lead` and `admin`. "Any" means anyone w
 | `GET /points?tag=`, `GET /points/:id` | Any | Each has a `version`, which starts at 1 |
 | `GET /points/:id/methods` | Any | What a submission would accept now. It has the point's `kind`, the `allowed` methods from the weakest, the `reason` if its energy is unknown or mixed, the `rules` that match, those that are `undecided`, and what's `missing` |
 | `POST /points` | Safety lead | `tag`, and whichever attributes are known. A `medium` or an `area` that isn't listed is 400, with that `field` |
-| `PUT /points/:id` | Safety lead | The same, with `replaces_version`. It's 409 `stale_version` if that isn't the latest. While an approved procedure lists a point, a change of its tag beyond case or hidden characters is 409 `point_in_use`, and that includes adding or removing a space |
+| `PUT /points/:id` | Safety lead | The same, with `replaces_version`. It's 409 `stale_version` if that isn't the latest. A tag that's left exactly as it reads is never refused, even if a new point couldn't have it. While an approved procedure lists a point, a change of its tag beyond case or hidden characters is 409 `point_in_use`, and that includes adding or removing a space |
 | `GET /rules`, `GET /rules/:id`, `GET /rules/:id/versions` | Any | The first two show the latest version, even if it's retired. Each version has a `kind` |
 | `POST /rules` | Safety lead | `name`, `condition` and `method`. The reply has a `preview`. It's 400 if `=`, `!=` or `in` has an unlisted medium or area, which is then the `field` |
 | `PUT /rules/:id` | Safety lead | The same, with `replaces_version` and perhaps `is_retired` and `kind`. It's 409 if that version isn't the latest. A `kind` that isn't the method's is 400. If the latest version's kind is `any`, a save without `kind` is 409 `kind_needed`. A retired version may have unlisted names |
@@ -146,6 +146,6 @@ It doesn't evaluate rules, so it can't tell a forged judgement from a real one, 
 - That a rename rewrites just the right texts, and is refused exactly when an answer would change, against the plain version and the model. That it's whole or not at all, under crashes and races.
 - Races between submissions, edits, closings, renames, changes to rules, points and lists, admins' removals and the recheck, each at many offsets (src/races.tests). These are on one copy of the server. test/two_copies.py races submissions, renames, changes to rules and points, and the recheck on two.
 - Submissions and rechecks under crashes and lost messages, and the nightly schedule.
-- Starting on an earlier build's data (src/upgrade.tests).
+- Starting on an earlier build's data (src/upgrade.tests), and that any build's point can be saved as it reads.
 - Signing in, who may call each route, and that no password is saved, logged or sent back.
 - The limits: test/largest.py submits, rechecks and reads back at them on the built server, and slow/ has the same with the slowest rules. test/largest_rename.py renames and removes names at them.

@@ -36,12 +36,19 @@ fn show_point(_: SignedIn<Text>, id: Int) -> Registered {
 }
 
 // A tag is saved as it's typed, so it has just one spelling, or one point could pass for another.
-type Tag = Text
-  where 1 <= it.size <= 40 and unicode.nfc(unicode.trim(point.as_seen(it))) == it,
-    "must be 1 to 40 bytes, with no hidden character, loose accent, or odd or extra space"
+type NewTag = Text where 1 <= it.size <= 40 and unicode.nfc(unicode.trim(point.as_seen(it))) == it
 
+fn check_new_tag(tag: Str) {
+  _ = error.check_field(
+    "tag",
+    NewTag.of(tag),
+    "must be 1 to 40 bytes, with no hidden character, loose accent, or odd or extra space",
+  )
+}
+
+// The tag needn't be a NewTag, since a point may keep one that an earlier build saved.
 data Entry is Json {
-  tag: Tag,
+  tag: Text,
   energy: Energy? = none,
   pressure_psi: Psi? = none,
   voltage_v: Volts? = none,
@@ -51,6 +58,7 @@ data Entry is Json {
 }
 
 fn add_point(lead: SafetyLead, edit tx: Tx, entry: Entry) -> Created<Registered> {
+  check_new_tag(entry.tag)
   medium = listed_label(edit tx, :medium, entry.medium)
   area = listed_label(edit tx, :area, entry.area)
   check_tag_is_free(edit tx, entry.tag, except_id: none)
@@ -68,12 +76,14 @@ data Change is Json { replaces_version: Int, entry: format.Flat<Entry> }
 
 // An attribute that's left out becomes unknown.
 fn replace_point(lead: SafetyLead, edit tx: Tx, id: Int, change: Change) -> Registered {
-  latest = error.found(tx.find<Registered>(access.points(), id))
+  (entry, found) = (change.entry.value, tx.find<Registered>(access.points(), id))
+  keeps_tag = found is some(saved) and saved.point.value.tag == entry.tag
+  if not keeps_tag { check_new_tag(entry.tag) }
+  latest = error.found(found)
   if latest.version != change.replaces_version {
     fail error.conflict("the latest version is {latest.version}", code: "stale_version")
   }
 
-  entry = change.entry.value
   medium = listed_label(edit tx, :medium, entry.medium)
   area = listed_label(edit tx, :area, entry.area)
   if not is_same_tag(entry.tag, latest.point.value.tag) { check_no_approval_lists(edit tx, id) }

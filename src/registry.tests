@@ -83,7 +83,11 @@ test "a tag can't be added again with a character that doesn't show" {
   with_server(() => {
     lead = new_lead()
     _ = new_point(lead, `{"tag":"HV-101"}`)
-    expect lead.post("/points", `{"tag":"\ufeffHV-101"}`).status() == 400
+    refused = lead.post("/points", `{"tag":"\ufeffHV-101"}`)
+    expect refused.status() == 400
+    expect refused.body
+      == `{"error":"tag: must be 1 to 40 bytes, with no hidden character, loose accent, or odd or `
+        + `extra space","field":"tag"}`
   })
 }
 
@@ -173,7 +177,7 @@ test "a held tag may change in case, hidden characters or a gap's width, and in 
     (lead, planner) = (new_lead(), new_planner())
     var rng = random.new(seed)
 
-    // An earlier build saved tags like this, and they have to be retyped.
+    // An earlier build saved tags like this.
     pasted = plain.careless(edit rng, "vanne e\u{301}1")
     expect database_accepts("insert into point (tag, energy) values ({pasted}, 'other')")
     path = approved_procedure(planner, 1, "single_valve")
@@ -256,6 +260,8 @@ test "an entry that could hide a point from a rule is refused" {
       `{"tag":"A","medium":" "}`,
       `{"tag":"A","area":"a\u0000"}`,
       `{"tag":"A "}`,
+      `{"tag":""}`,
+      `{"tag":"12345678901234567890123456789012345678901"}`,
     ] {
       expect lead.post("/points", entry).status() == 400
       expect put_point(lead, id, 1, entry).status() == 400
