@@ -3,7 +3,7 @@ import random
 import server/scenarios { Reply, anonymous }
 import ./helpers {
   add_names, database_accepts, new_lead, new_member, new_planner, new_point, new_procedure,
-  post_name, post_rule, put_point, put_rule, with_server,
+  post_name, post_rule, put_name, put_point, put_rule, with_server,
 }
 import ./plain { Clause, Label }
 
@@ -258,5 +258,23 @@ test "a rule's refusal names a long or an odd name in full, and a blank one is r
     }
 
     expect post_rule(lead, `area != " "`, "double_block").status() == 400
+  })
+}
+
+test "a new name has to fit in 100 bytes as it would be listed" {
+  with_server(() => {
+    lead = new_lead()
+    listed = post_name(lead, "/media", "İ".repeat(33)).text_at("name")
+    expect listed.size == 99
+    entry = json.object().put("tag", "V-1").put("medium", listed)
+    expect lead.post("/points", entry.finish()).status() == 201
+    too_long = post_name(lead, "/media", "İ".repeat(34))
+    expect too_long.status() == 400 and too_long.text_at("field") == "name"
+
+    add_names(lead, "/areas", ["unit 3"])
+    before = lead.post("/points", `{"tag":"V-2","area":"unit 3"}`)
+    turkish = "İZMİT RAFİNERİSİ İKİNCİ HİDROKRAKER ÜNİTESİ KİMYASAL DOZAJ VE FİLTRE İSTASYONU"
+    expect put_name(lead, "/areas/1", turkish).status() == 400
+    expect lead.get("/points/2").body == before.body
   })
 }

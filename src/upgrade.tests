@@ -282,3 +282,28 @@ test "a point whose tag couldn't be added today can still be given its higher pr
     }
   })
 }
+
+// The last build that measured a name only as it was typed listed 50 of "İ" like this.
+const long_medium: sql.Sql = """
+  insert into medium (name) values (repeat('i\u{307}', 50));
+  insert into point (tag, energy, medium) select 'V-1', 'chemical', name from medium
+  """
+
+test "a name that was listed at over 100 bytes works as it reads, and can be renamed" {
+  with_database_after(33, long_medium, () => {
+    lead = new_lead()
+    name = lead.get("/points/1").text_at("medium")
+    expect name.size == 150
+    members = "\"energy\":\"chemical\",\"pressure_psi\":50,\"medium\":\"{name}\""
+    expect put_point(lead, 1, 1, "\{\"tag\":\"V-1\",{members}}").status() == 200
+    expect lead.post("/points", "\{\"tag\":\"V-2\",{members}}").status() == 201
+    rule = helpers.post_rule(lead, "medium = \"{name}\"", "double_block")
+    expect rule.status() == 201 and rule.int_at("preview.covered.count") == 2
+    expect helpers.put_name(lead, "/media/1", name).status() == 200
+    expect helpers.post_name(lead, "/areas", name).status() == 400
+
+    expect helpers.put_name(lead, "/media/1", "brine").status() == 200
+    for id in 1..=2 { expect lead.get("/points/{id}").text_at("medium") == "brine" }
+    expect lead.get("/rules/1").text_at("condition") == `medium = "brine"`
+  })
+}
