@@ -66,6 +66,15 @@ pub fn put_point(lead: TestClient, id: Int, replaces_version: Int, entry: Str) -
   lead.put("/points/{id}", "{entry.trim_suffix("}")},\"replaces_version\":{replaces_version}}")
 }
 
+// Sends back just what `GET /points/:id` shows.
+pub fn save_as_it_reads(lead: TestClient, id: Int) -> Reply {
+  shown = lead.get("/points/{id}").body
+  lead.put(
+    "/points/{id}",
+    shown.replace("\"id\":{id},", "").replace(`"version":`, `"replaces_version":`),
+  )
+}
+
 pub fn post_rule(lead: TestClient, condition: Str, method: Str, name: Str = "A rule") -> Reply {
   body = json.object().put("name", name).put("condition", condition).put("method", method)
   lead.post("/rules", body.finish())

@@ -1,5 +1,6 @@
 import json
-import random
+import random { Rng }
+import unicode
 import server/scenarios { Reply, anonymous }
 import ./helpers {
   add_names, database_accepts, new_lead, new_member, new_planner, new_point, new_procedure,
@@ -276,5 +277,63 @@ test "a new name has to fit in 100 bytes as it would be listed" {
     turkish = "İZMİT RAFİNERİSİ İKİNCİ HİDROKRAKER ÜNİTESİ KİMYASAL DOZAJ VE FİLTRE İSTASYONU"
     expect put_name(lead, "/areas/1", turkish).status() == 400
     expect lead.get("/points/2").body == before.body
+  })
+}
+
+// These grow, shrink or keep their size when they're listed.
+const letters: [Str] = ["İ", "ŉ", "Ⱥ", "\u{958}", "\u{1d160}", "\u{212a}", "ẞ", "E\u{301}", "a"]
+
+// Returns a name of about 100 bytes as it's typed, and as it would be listed.
+fn draw_long_name(edit rng: Rng, number: Int) -> (Text, Text) {
+  (size, usual) = (80 + rng.below(25), letters[rng.below(letters.size)])
+  var typed = "{number}"
+  while typed.size < size {
+    typed.add(if rng.below(4) == 0 { letters[rng.below(letters.size)] } else { usual })
+  }
+
+  (copy typed, unicode.nfc(unicode.fold_full(typed)))
+}
+
+test "a new name is taken exactly when it fits both ways, and any listed one works as it reads" (
+  seed: u64,
+) {
+  with_server(() => {
+    lead = new_lead()
+    var rng = random.new(seed)
+    for number in 1..=8 {
+      attribute = plain.labels[rng.below(2)]
+      list = plain.list_path(attribute)
+      id = post_name(lead, list, "spare").int_at("id")
+      (typed, listed) = draw_long_name(edit rng, number)
+      fits = typed.size <= 100 and listed.size <= 100
+
+      added = post_name(lead, list, typed)
+      expect added.status() == if fits { 201 } else { 400 }
+      if fits {
+        expect lead.delete("{list}/{added.int_at("id")}").status() == 204
+      }
+
+      renamed = put_name(lead, "{list}/{id}", typed)
+      for reply in [added, renamed] {
+        expect if fits { reply.text_at("name") == listed } else { reply.text_at("field") == "name" }
+      }
+
+      // An earlier build listed it whatever it grew to.
+      expect if attribute == "medium" {
+        database_accepts("update medium set name = {listed} where id = {id}")
+      } else {
+        database_accepts("update area set name = {listed} where id = {id}")
+      }
+
+      entry = json.object().put("tag", "P-{number}").put("energy", "other").put(attribute, listed)
+      expect new_point(lead, entry.finish()) == number
+      expect helpers.save_as_it_reads(lead, number).text_at(attribute) == listed
+      rule = post_rule(lead, "{attribute} = '{listed}'", "double_block")
+      expect rule.int_at("preview.covered.count") == 1
+      expect put_name(lead, "{list}/{id}", listed).text_at("name") == listed
+      expect put_name(lead, "{list}/{id}", typed).status()
+        == if typed.size <= 100 or typed == listed { 200 } else { 400 }
+      expect lead.get("/points/{number}").int_at("version") == 2
+    }
   })
 }

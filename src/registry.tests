@@ -1,6 +1,6 @@
 import json
 import random { Rng }
-import server/scenarios { Reply, TestClient, anonymous }
+import server/scenarios { anonymous }
 import ./helpers {
   add_names, approved_procedure, database_accepts, new_lead, new_member, new_planner, new_point,
   put_point, with_server,
@@ -210,15 +210,6 @@ fn draw_old_tag(edit rng: Rng, number: Int) -> Text {
   tag + "x"
 }
 
-// Sends back just what `GET /points/:id` shows.
-fn save_as_it_reads(lead: TestClient, id: Int) -> Reply {
-  shown = lead.get("/points/{id}").body
-  lead.put(
-    "/points/{id}",
-    shown.replace("\"id\":{id},", "").replace(`"version":`, `"replaces_version":`),
-  )
-}
-
 test "any build's point can be saved as it reads, and any other tag is checked as a new one is" (
   seed: u64,
 ) {
@@ -231,7 +222,7 @@ test "any build's point can be saved as it reads, and any other tag is checked a
       expect database_accepts("update point set tag = {tag}, version = 2 where id = {id}")
       before = lead.get("/points/{id}").body
       if number % 2 == 0 { _ = approved_procedure(planner, id, "single_valve") }
-      expect save_as_it_reads(lead, id).body == before.replace(`"version":2`, `"version":3`)
+      expect helpers.save_as_it_reads(lead, id).body == before.replace(`"version":2`, `"version":3`)
 
       // It differs only in case, so no approval holds it.
       retyped = json.object().put("tag", tag.replace("x", "X")).finish()
