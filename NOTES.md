@@ -44,6 +44,7 @@ None.
 - A rename's version of a rule keeps its name, its method and its kind, even if that's `any`. It's saved even if the rule has other names that are no longer listed.
 - Whether a rename changes an answer goes by the condition alone, so a point of the other kind counts too. Only the points that are registered count, so a pattern can stop fitting a name that no point has.
 - A saved condition that can't be read isn't rewritten by a rename, and doesn't stop a rename or a removal.
+- A name of over 100 bytes that an earlier build listed works as it reads, in a point, in a rule and as its entry's own name. For any other entry it's a new name, and so is 400 rather than `name_taken`.
 - On a database from before the lists, they start with the names that its points have, misspelled or not.
 - Tags are unique, whatever their case, which beyond ASCII is up to the database's locale. A new or changed tag is refused if it has a character that doesn't show, an accent that could be joined to its letter, or any gap but one ordinary space. A voltage is a magnitude, so it can't be negative.
 - Adding or removing a space makes another tag, so "HV 101" can't become "HV101" while an approved procedure lists it. An earlier build's tag with a doubled, odd or outer space may still be retyped.

@@ -59,8 +59,8 @@ The roles are `crew`, `planner`, `safety_lead` and `admin`. "Any" means anyone w
 | `PUT /accounts/:id` | Admin | `role` and `is_disabled`, for any account but the caller's own. It holds from that account's next request |
 | `GET /accounts/:id` | Any | Who saved a rule, or submitted a procedure |
 | `GET /media`, `GET /areas` | Any | Each has an `id`, a `name` and a `point_count` |
-| `POST /media`, `POST /areas` | Safety lead | `name`. It's 409 `name_taken` if that's listed already |
-| `PUT /media/:id`, `PUT /areas/:id` | Safety lead | `name`. It renames the entry, and its points and rules follow, as below. It's 409 `name_taken` if another entry has the name, or 409 `rule_affected`. An entry's own name changes nothing |
+| `POST /media`, `POST /areas` | Safety lead | `name`. It's 400 if that's over 100 bytes, as typed or as it would be listed, and 409 `name_taken` if it's listed already |
+| `PUT /media/:id`, `PUT /areas/:id` | Safety lead | `name`, with the same limit. It renames the entry, and its points and rules follow, as below. It's 409 `name_taken` if another entry has the name, or 409 `rule_affected`. An entry's own name changes nothing |
 | `DELETE /media/:id`, `DELETE /areas/:id` | Safety lead | It's 409 `name_in_use` while a point has it, or a rule in force compares that attribute with it by `=`, `!=` or `in`. If no point has it, the message has the first such rule's name, which is also the `field`, and its id |
 | `GET /points?tag=`, `GET /points/:id` | Any | Each has a `version`, which starts at 1 |
 | `GET /points/:id/methods` | Any | What a submission would accept now. It has the point's `kind`, the `allowed` methods from the weakest, the `reason` if its energy is unknown or mixed, the `rules` that match, those that are `undecided`, and what's `missing` |
@@ -143,6 +143,7 @@ It doesn't evaluate rules, so it can't tell a forged judgement from a real one, 
 - That a rule keeps the kind `any` until a lead names another. The model covers that.
 - That a tag is held while it's approved, that an approval shows the approved tags, and that a stale edit of a point is refused. The model covers all three.
 - That a name is removed exactly when no point and no rule in force has it, for each kind of comparison, and in the model.
+- That a new name is taken exactly when it fits both as typed and as listed, and that any listed name works as it reads.
 - That a rename rewrites just the right texts, and is refused exactly when an answer would change, against the plain version and the model. That it's whole or not at all, under crashes and races.
 - Races between submissions, edits, closings, renames, changes to rules, points and lists, admins' removals and the recheck, each at many offsets (src/races.tests). These are on one copy of the server. test/two_copies.py races submissions, renames, changes to rules and points, and the recheck on two.
 - Submissions and rechecks under crashes and lost messages, and the nightly schedule.

@@ -20,11 +20,23 @@ pub fn add_routes(edit router: http.Router<Text>) {
 }
 
 // A medium or an area as it's typed. A blank one would count as known, and so let a point past the
-// rules that ask about it.
+// rules that ask about it. An earlier build listed some longer names, which work as they read.
 pub type Label = Text
-  where it.size <= 100 and not point.label(it).is_empty(), "must be up to 100 bytes, and not blank"
+  where (it.size <= 100 or point.label(it) == it) and not point.label(it).is_empty(),
+    "must be up to 100 bytes, and not blank"
 
 pub data NewName is Json { name: Label }
+
+// Returns the name as it would be listed, which may be longer than it was typed. Fails with a 400
+// if that's too long, unless it's the entry's own.
+pub fn NewName.as_listed(self, own_name: Text? = none) -> Text {
+  name = point.label(@name)
+  if name.size > 100 and own_name != name {
+    fail error.with_field(error.bad_request("must be up to 100 bytes as it's listed"), "name")
+  }
+
+  name
+}
 
 // ## Media
 
@@ -44,7 +56,7 @@ fn list_media(_: SignedIn<Text>, paging: owned.Wanted<100>) -> Page<Medium> {
 
 fn add_medium(lead: SafetyLead, edit tx: Tx, new: NewName) -> Created<Medium> {
   added = tx.execute_one<Medium>("""
-    insert into {access.media_to_write(lead)} (name) values ({point.label(new.name)})
+    insert into {access.media_to_write(lead)} (name) values ({new.as_listed()})
     on conflict (name) do nothing returning id, name, 0 as point_count
     """)
   Created(added else fail listed_already())
@@ -68,7 +80,7 @@ fn list_areas(_: SignedIn<Text>, paging: owned.Wanted<100>) -> Page<Area> {
 
 fn add_area(lead: SafetyLead, edit tx: Tx, new: NewName) -> Created<Area> {
   added = tx.execute_one<Area>("""
-    insert into {access.areas_to_write(lead)} (name) values ({point.label(new.name)})
+    insert into {access.areas_to_write(lead)} (name) values ({new.as_listed()})
     on conflict (name) do nothing returning id, name, 0 as point_count
     """)
   Created(added else fail listed_already())

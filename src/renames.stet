@@ -7,7 +7,6 @@ import ./access { SafetyLead }
 import ./condition { Rename }
 import ./judgements
 import ./labels { Area, Kind, Medium, NewName }
-import ./point
 import ./rules
 
 pub fn add_routes(edit router: http.Router<Text>) {
@@ -20,14 +19,14 @@ pub fn add_routes(edit router: http.Router<Text>) {
 
 fn rename_medium(lead: SafetyLead, edit tx: Tx, id: Int, new: NewName) -> Medium {
   medium = error.found(tx.find<Medium>(labels.counted_media(), id))
-  name = point.label(new.name)
+  name = new.as_listed(own_name: medium.name)
   rename(lead, edit tx, :medium, medium.name, name)
   Medium { ..medium, name }
 }
 
 fn rename_area(lead: SafetyLead, edit tx: Tx, id: Int, new: NewName) -> Area {
   area = error.found(tx.find<Area>(labels.counted_areas(), id))
-  name = point.label(new.name)
+  name = new.as_listed(own_name: area.name)
   rename(lead, edit tx, :area, area.name, name)
   Area { ..area, name }
 }
