@@ -38,7 +38,7 @@ None.
 - A comparison on a missing attribute is undecided, but the rest of a condition may settle it. `energy = "hydraulic" and pressure_psi > 3000` doesn't match a thermal point that has no pressure, but `pressure_psi > 3000` alone is undecided for it.
 - An undecided rule holds up a procedure even if the chosen method would satisfy it.
 - A condition can't test for null, since that would let a point through for lacking an attribute.
-- A medium or an area is saved in lower case, without the space around it or any character that doesn't show, and with one ordinary space for each gap. A condition's texts are read in the same way.
+- A medium or an area is saved in lower case, without the space around it or any character that doesn't show, and with one ordinary space for each gap. A condition's texts are read in the same way, except that a pattern keeps its outer spaces.
 - Patterns and previews aren't checked against the lists, so a misspelled pattern just covers no points, as its preview shows. Nor does a pattern keep a name from being removed.
 - A rule that has an unlisted medium or area, as an earlier build's may, keeps its meaning.
 - A rename's version of a rule keeps its name, its method and its kind, even if that's `any`. It's saved even if the rule has other names that are no longer listed.

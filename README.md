@@ -48,6 +48,8 @@ The old rules have the `kind` `any` in `GET /rules`, and each one's preview has 
 - If it was written for valves, save it with the kind `valve`. **It then no longer applies to any electrical point.**
 - If it's meant for both, as a floor of `true` may be, first add an electrical rule with the same condition, and then save it with the kind `valve`.
 
+An old rule's media and areas have to be listed before it's saved again, unless it's being retired.
+
 ## The API
 The roles are `crew`, `planner`, `safety_lead` and `admin`. "Any" means anyone who's signed in.
 
@@ -76,16 +78,16 @@ The roles are `crew`, `planner`, `safety_lead` and `admin`. "Any" means anyone w
 | `POST /procedures/:id/close` | Planner | Ends its rechecks, once the work is done |
 | `GET /procedures/:id/judgements`, `GET /judgements/:id` | Any | A judgement has its `outcome`, `shortfalls`, `undecided` and `unsuited`, the `steps` with each point as it was, and the rule versions that it was `judged_by`. One from before there were kinds has no `unsuited` |
 
-Lists other than accounts come 100 at a time, so pass a reply's `next` as `after`. To retry a change to a list, a point, a rule or a procedure safely, send an `idempotency-key` header. A key lasts for a day.
+Lists other than accounts come 100 at a time, so pass a reply's `next` as `after`. To retry a change to a list, a point, a rule or a procedure safely, send an `idempotency-key` header. A key lasts for a day. A repeat of a submission whose judgement is over 1 MiB may be 409 `already_done`, so read that from `GET /procedures/:id/judgements`.
 
 - **Methods** are ranked only within their kind. From the weakest, the `valve` ones are `single_valve`, `double_block`, `double_block_and_bleed` and `double_block_and_bleed_spool_removed`. The `electrical` ones are `switch_locked_off`, `fuses_removed`, `racked_out` and `racked_out_and_grounded`.
 - **A point's kind** is `electrical` if that's its energy, `valve` for any other energy, and unknown if it has none.
 - **A rule's kind** is its method's, and it passes over points of the other kind. For a point of unknown kind it's undecided unless its condition is false, and `energy` is `missing`. A rule from before there were kinds has the kind `any`. That's judged as a `valve` rule, except that it's undecided for an electrical point unless its condition is false.
 - **Unsuited steps** may be in a draft, but stop an approval. They're listed in step order, each with its `point_id`, `tag`, `chosen` and the first `reason` that applies: `energy_unknown`, `mixed_energy` if the point isn't electrical but has a voltage above zero, or `wrong_kind`. Enter a motor valve as two points.
 - **Attributes:** `pressure_psi`, `voltage_v` and `temperature_f` are numbers of up to two decimal places. `medium` and `area` are names from their lists. `energy` is `electrical`, `mechanical`, `hydraulic`, `pneumatic`, `chemical`, `thermal` or `other`.
-- **Conditions** compare an attribute, on the left, with a value. All have `=`, `!=` and `in (…)`. Numbers also have `<`, `<=`, `>` and `>=`, and texts have `contains`, `starts_with` and `like`. A text's case is ignored, as are characters that don't show. Join them with `and`, `or`, `not` and parentheses, or write `true` for every point.
+- **Conditions** compare an attribute, on the left, with a value. All have `=`, `!=` and `in (…)`. Numbers also have `<`, `<=`, `>` and `>=`, and texts have `contains`, `starts_with` and `like`. A text's case is ignored, as are characters that don't show. A pattern keeps its outer spaces, so `contains " oil"` fits "crude oil" but not "oil". Join them with `and`, `or`, `not` and parentheses, or write `true` for every point.
 - **A rename** gives a new version to each point that has the old name, and to each rule in force that compares that attribute with it by `=`, `!=` or `in`. The condition gets the new name, in double quotes, and is otherwise as it was written. Patterns aren't rewritten, so it's 409 `rule_affected` if a rule in force would have another answer for any point, or a condition of over 1,000 bytes. The message has the first such rule's name, which is also the `field`, and its id. Approvals stand, and saved judgements keep the old name.
-- **Limits:** 500 rules in force across all kinds, 1,000 bytes in a condition and 200 steps in a procedure. An ordinary submission takes milliseconds. At all three limits a submission or a recheck can take 15 seconds, and holds up one of the server's cores, during which `/healthz` can answer 503. A rename takes about 0.1 s for 5,000 points, and 9 s for 500,000. Each rule that has a pattern which fits just one of the two names adds a scan of those points, and a rename that runs past 60 s is undone.
+- **Limits:** 500 rules in force across all kinds, 1,000 bytes in a condition and 200 steps in a procedure. An ordinary submission takes milliseconds. At all three limits a submission or a recheck can take 15 seconds, and holds up one of the server's cores, during which `/healthz` can answer 503. That time is for one caller, and several at once can get 503. A rename takes about 0.1 s for 5,000 points, and 9 s for 500,000. Each rule that has a pattern which fits just one of the two names adds a scan of those points, and a rename that runs past 60 s is undone.
 
 ## How we know that it's right
 The proofs cover the step from "these rules match this point" to the verdict. **Whether a condition matches a point, or is undecided for it, is only tested.** So is every SQL statement.
