@@ -147,7 +147,7 @@ It doesn't evaluate rules, so it can't tell a forged judgement from a real one, 
 - That a name is removed exactly when no point and no rule in force has it, for each kind of comparison, and in the model.
 - That a new name is taken exactly when it fits both as typed and as listed, and that any listed name works as it reads.
 - That a rename rewrites just the right texts, and is refused exactly when an answer would change, against the plain version and the model. That it's whole or not at all, under crashes and races.
-- Races between submissions, edits, closings, renames, changes to rules, points and lists, admins' removals and the recheck, each at many offsets (src/races.tests). These are on one copy of the server. test/two_copies.py races submissions, renames, changes to rules and points, and the recheck on two.
+- Races between submissions, edits, closings, renames, changes to rules, points and lists, admins' removals and the recheck, each at many offsets (src/races.tests). These are on one copy of the server. test/two_copies.py races submissions, renames, removals of names, changes to rules and points, and the recheck on two.
 - Submissions and rechecks under crashes and lost messages, and the nightly schedule.
 - Starting on an earlier build's data (src/upgrade.tests), and that any build's point can be saved as it reads.
 - Signing in, who may call each route, and that no password is saved, logged or sent back.

@@ -49,6 +49,15 @@ try:
         for later in call(lead, "GET", "/rules")["items"][1:]:
             assert later["condition"] == f'area = "unit {n + 1}" and false'
 
+    # One copy removes a medium while the other saves a rule about it.
+    for n in range(ROUNDS):
+        id = call(lead, "POST", "/media", {"name": f"gas {n}"}, 201)["id"]
+        about_medium = {**rule, "condition": f'medium != "gas {n}" and false'}
+        with ThreadPoolExecutor(2) as pool:
+            removed = pool.submit(send, lead, "DELETE", f"/media/{id}", None, PORTS[0])
+            added = pool.submit(send, lead, "POST", "/rules", about_medium, PORTS[1])
+        assert (removed.result()[0], added.result()[0]) in [(204, 400), (409, 201)]
+
     call(lead, "PUT", "/rules/1", {**rule, "method": STRICTEST, "replaces_version": ROUNDS + 1})
 
     # Both are up at 02:00, and each procedure is flagged once.
