@@ -4,29 +4,21 @@
 None.
 
 ## What must always hold
-1. No procedure is approved, or left unflagged by a recheck, unless each method is of its point's kind and ranks at or above every rule that matches that point. Nor is one with a point whose energy is unknown or mixed. Each shortfall and each unsuited step is named.
+1. No procedure is approved, or left unflagged by a recheck, unless each method is of its point's kind and ranks at or above every rule that matches that point. Nor is one with a point whose energy is unknown or mixed. Each shortfall and each unsuited step is named. Methods of different kinds are never ranked against each other, so a method of the wrong kind is never also a shortfall.
 2. If a rule can't be decided for a point because an attribute is missing, the procedure isn't approved, and the point and the rule are named.
-3. Changing a rule saves a new version. It never alters an earlier version, or an earlier approval, which cites the versions that it was judged by. A saved judgement always reads back as it first did.
-4. A saved rule names only attributes that points have.
+3. Changing a rule saves a new version, and never alters an earlier version or a judgement, which always reads back as it first did. An approval cites the versions that it was judged by, covers only the steps that were judged, and can't be brought back once an edit, a flag or a return has followed it.
+4. A saved rule names only attributes that points have. A condition that could once be saved stays readable, with the same meaning, whatever the lists become.
 5. Only safety leads change rules, points and the lists, and only planners submit.
-6. A preview shows just the points that a submission would find the rule to match.
-7. An approved procedure that no longer complies is flagged by the next morning, and one that's been edited is no longer approved.
-8. An approval covers only the steps that were judged, and can't be brought back once a flag or a return has followed it.
-9. A condition that could once be saved stays readable, with the same meaning, whatever the lists become.
-10. A character that doesn't show, or the kind or width of a space, never changes which rules match a point.
-11. Whatever a submission can judge, the recheck can too, and every judgement can be read back.
-12. Every medium and area that a point has is on its list, even when requests race.
-13. An approved procedure never shows a tag that differs from the approved one by more than case, hidden characters, or the kind or width of a gap, even when a submission races the change. If an earlier build let the tag change, it shows the approved one.
-14. A point is only ever saved over its latest version, and each save adds one.
+6. Previews and a point's methods agree with a submission at that moment. A preview shows just the points that it would find the rule to match, and a method is `allowed` exactly when a procedure of just that step would be approved.
+7. An approved procedure that no longer complies is flagged by the next morning. So whatever a submission can judge, the recheck can too.
+8. A submission never answers "approved" unless the procedure is approved at that moment, even if it repeats an `idempotency-key`.
+9. A character that doesn't show, or the kind or width of a space, never changes which rules match a point.
+10. Every medium and area that a point has is on its list, and neither a rename nor a removal leaves a rule in force comparing with the old name, even when requests race. A rename happens whole or not at all, and one that's refused changes nothing.
+11. A rename never changes a rule's answer for any point, so approved procedures stay approved.
+12. An approved procedure never shows a tag that differs from the approved one by more than case, hidden characters, or the kind or width of a gap, even when a submission races the change. If an earlier build let the tag change, it shows the approved one.
+13. A point is only ever saved over its latest version, and each save adds one. Every point can be saved just as it reads, whichever build wrote it.
+14. A rule of the kind `any` never quietly stops protecting an electrical point. It's undecided for one unless its condition is false, and stays so until a lead saves it with a `kind`.
 15. There's always an admin who isn't disabled, even when two remove each other at once. Nobody disables or demotes themselves.
-16. Methods of different kinds are never ranked against each other, so a method of the wrong kind is never also a shortfall.
-17. A method is in a point's `allowed` exactly when a procedure of just that step would be approved at that moment.
-18. A rule that was saved before there were kinds never quietly stops protecting an electrical point. It's undecided for one unless its condition is false, and stays so until a lead saves it with a `kind`.
-19. A rename of a medium or an area happens whole or not at all, and one that's refused changes nothing. Even when requests race, no point is left with the old name, and no rule in force still compares with it.
-20. A rename never changes a rule's answer for any point, so approved procedures stay approved.
-21. A submission never answers "approved" unless the procedure is approved at that moment, even if it repeats an `idempotency-key`.
-22. A removal of a medium or an area never leaves a rule in force comparing with that name, even when requests race.
-23. Every point can be saved just as it reads, whichever build wrote it.
 
 ## Other rules
 - Any method of a point's kind is approved if no rule matches the point or is undecided for it, unless its energy is mixed. A rule whose condition is `true` sets a floor for the points of its own kind.
