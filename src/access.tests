@@ -5,7 +5,7 @@ import server/scenarios
 import server/test_db
 import ./helpers {
   logged_in, new_member, new_point, new_procedure, plan, post_name, post_rule, put_name, put_point,
-  put_rule, with_server,
+  put_rule, submit_saved, with_server,
 }
 
 with scenarios
@@ -39,9 +39,9 @@ fn set_up_shift(name: Str) -> Customer {
   _ = put_rule(lead, rule_id, 3, "pressure_psi > 2", "double_block")
   _ = lead.get("/preview?condition=true")
   path = new_procedure(planner, [(point_id, "single_valve")])
-  _ = planner.post("{path}/submit", "")
+  _ = submit_saved(planner, path)
   _ = planner.put(path, plan([(point_id, "double_block")]))
-  _ = planner.post("{path}/submit", "")
+  _ = submit_saved(planner, path)
   _ = new_procedure(planner, [(point_id, "double_block")])
 
   Customer {

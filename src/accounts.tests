@@ -1,7 +1,7 @@
 import server/scenarios { checkpoint, count_writes_containing, kill, start }
 import ./helpers {
   account_path, logged_in, new_member, new_procedure, post_account, post_rule, put_access,
-  set_up_plant, try_login, with_server,
+  set_up_plant, submit_saved, try_login, with_server,
 }
 
 with scenarios
@@ -75,9 +75,9 @@ test "a session loses its rights as soon as its account changes role" {
     }
 
     expect post_rule(lead, "true", "single_valve").status() == 403
-    expect planner.post("{path}/submit", "").status() == 403
+    expect submit_saved(planner, path).status() == 403
     expect post_rule(logged_in("paul"), "true", "single_valve").status() == 201
-    expect logged_in("lena").post("{path}/submit", "").status() == 200
+    expect submit_saved(logged_in("lena"), path).status() == 200
   })
 }
 

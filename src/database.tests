@@ -4,7 +4,7 @@ import server/scenarios { kill, start }
 import server/test_db
 import ./helpers {
   add_names, approved_procedure, database_accepts, high_pressure, new_lead, new_point, plan,
-  put_rule, set_up_plant, skip, strictest, with_server,
+  put_rule, set_up_plant, skip, strictest, submit_saved, with_server,
 }
 import ./main
 import ./plain
@@ -24,7 +24,7 @@ test "an old approval can't pass to the steps that replaced its own" {
     strong: Str = "double_block_and_bleed"
     judged = plan([(1, strong), (2, "single_valve")])
     path = "/procedures/{planner.post("/procedures", judged).int_at("id")}"
-    expect planner.post("{path}/submit", "").text_at("outcome") == "approved"
+    expect submit_saved(planner, path).text_at("outcome") == "approved"
 
     for other in [
       plan([(1, "single_valve"), (2, "single_valve")]),
@@ -65,7 +65,7 @@ test "a new approval has to list its unsuited steps, and have none" {
   with_server(() => {
     (_, planner) = set_up_plant()
     path = helpers.new_procedure(planner, [(1, "racked_out")])
-    expect planner.post("{path}/submit", "").text_at("unsuited.0.reason") == "wrong_kind"
+    expect submit_saved(planner, path).text_at("unsuited.0.reason") == "wrong_kind"
     _ = planner.put(path, plan([(1, "racked_out")]))
     expect not database_accepts("{copy_as_approval} from judgement")
     expect not database_accepts("{copy_as_approval} - 'unsuited' from judgement")

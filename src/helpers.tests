@@ -139,10 +139,21 @@ pub fn new_procedure(planner: TestClient, steps: [(Int, Str)]) -> Text {
   "/procedures/{planner.post("/procedures", plan(steps)).int_at("id")}"
 }
 
+pub fn submit_saved(planner: TestClient, path: Str) -> Reply { planner.post("{path}/submit", "") }
+
+pub fn submit_with_key(planner: TestClient, path: Str, key: Str) -> Reply {
+  submit_saved(planner.with_header("idempotency-key", key), path)
+}
+
+// Writes a procedure of these steps, and submits it.
+pub fn submit_new(planner: TestClient, steps: [(Int, Str)]) -> Reply {
+  submit_saved(planner, new_procedure(planner, steps))
+}
+
 // Returns the procedure's path.
 pub fn approved_procedure(planner: TestClient, point_id: Int, method: Str) -> Text {
   path = new_procedure(planner, [(point_id, method)])
-  expect planner.post("{path}/submit", "").text_at("outcome") == "approved"
+  expect submit_saved(planner, path).text_at("outcome") == "approved"
   path
 }
 

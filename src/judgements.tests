@@ -2,7 +2,7 @@ import tasks
 import server/scenarios { Reply, TestClient, kill, start, wait }
 import ./helpers {
   database_accepts, high_pressure, new_member, new_point, new_procedure, plan, post_rule, put_point,
-  put_rule, set_up_plant, with_server,
+  put_rule, set_up_plant, submit_new, submit_saved, submit_with_key, with_server,
 }
 
 with scenarios
@@ -15,7 +15,7 @@ test "a procedure is returned with each shortfall named, and approved once it's 
     _ = new_point(lead, `{"tag":"HV-102","energy":"hydraulic","pressure_psi":3000}`)
     _ = new_point(lead, `{"tag":"HV-103","energy":"hydraulic","pressure_psi":3000.01}`)
     path = new_procedure(planner, [(1, "double_block"), (2, "single_valve"), (3, "single_valve")])
-    returned = planner.post("{path}/submit", "")
+    returned = submit_saved(planner, path)
     expect returned.text_at("outcome") == "returned" and returned.int_at("shortfalls.size") == 2
     expect returned.json_at("shortfalls.0")
       == `{"point_id":1,"tag":"HV-101","chosen":"double_block",`
@@ -30,7 +30,7 @@ test "a procedure is returned with each shortfall named, and approved once it's 
       (2, "single_valve"),
       (3, "double_block_and_bleed_spool_removed"),
     ]))
-    approved = planner.post("{path}/submit", "")
+    approved = submit_saved(planner, path)
     expect approved.text_at("outcome") == "approved"
     expect planner.get(path).text_at("status") == "approved"
     expect planner.get(path).int_at("judgement_id") == approved.int_at("id")
@@ -43,7 +43,7 @@ test "a missing attribute holds up a procedure until the registry has it" {
     (lead, planner) = set_up_plant()
     id = new_point(lead, `{"tag":"HV-102","energy":"hydraulic"}`)
     path = new_procedure(planner, [(id, "double_block_and_bleed_spool_removed")])
-    returned = planner.post("{path}/submit", "")
+    returned = submit_saved(planner, path)
     expect returned.text_at("outcome") == "returned"
     expect returned.json_at("undecided")
       == `[{"point_id":2,"tag":"HV-102","missing":["pressure_psi"],"rules":[`
@@ -51,7 +51,7 @@ test "a missing attribute holds up a procedure until the registry has it" {
         + "]}]"
 
     _ = put_point(lead, id, 1, `{"tag":"HV-102","energy":"hydraulic","pressure_psi":90}`)
-    expect planner.post("{path}/submit", "").text_at("outcome") == "approved"
+    expect submit_saved(planner, path).text_at("outcome") == "approved"
   })
 }
 
@@ -61,10 +61,10 @@ test "a submission is judged by the latest version of each rule that isn't retir
     _ = post_rule(lead, "true", "double_block")
     path = new_procedure(planner, [(1, "single_valve")])
     _ = put_rule(lead, 1, 1, high_pressure, "double_block_and_bleed", is_retired: true)
-    expect planner.post("{path}/submit", "").text_at("shortfalls.0.required") == "double_block"
+    expect submit_saved(planner, path).text_at("shortfalls.0.required") == "double_block"
 
     _ = put_rule(lead, 1, 2, high_pressure, "double_block_and_bleed_spool_removed")
-    returned = planner.post("{path}/submit", "")
+    returned = submit_saved(planner, path)
     expect returned.text_at("shortfalls.0.required") == "double_block_and_bleed_spool_removed"
     expect returned.int_at("judged_by.size") == 2 and returned.int_at("judged_by.0.version") == 3
   })
@@ -74,7 +74,7 @@ test "an approval outlasts changes to its rule, its point and its procedure, and
   with_server(() => {
     (lead, planner) = set_up_plant()
     path = new_procedure(planner, [(1, "double_block_and_bleed")])
-    approval = planner.post("{path}/submit", "")
+    approval = submit_saved(planner, path)
     expect approval.json_at("judged_by") == "[{first_version}]"
 
     expect put_rule(lead, 1, 1, "true", "double_block_and_bleed_spool_removed").status() == 200
@@ -93,14 +93,14 @@ test "only a planner submits, and not what's approved or closed" {
     (lead, planner) = set_up_plant()
     path = new_procedure(planner, [(1, "double_block_and_bleed")])
     for other in [lead, new_member("cal", "crew"), helpers.logged_in("admin")] {
-      expect other.post("{path}/submit", "").status() == 403
+      expect submit_saved(other, path).status() == 403
     }
 
-    expect planner.post("{path}/submit", "").status() == 200
-    expect planner.post("{path}/submit", "").text_at("code") == "approved"
+    expect submit_saved(planner, path).status() == 200
+    expect submit_saved(planner, path).text_at("code") == "approved"
     _ = planner.post("{path}/close", "")
-    expect planner.post("{path}/submit", "").text_at("code") == "closed"
-    expect planner.post("/procedures/99/submit", "").status() == 404
+    expect submit_saved(planner, path).text_at("code") == "closed"
+    expect submit_saved(planner, "/procedures/99").status() == 404
   })
 }
 
@@ -110,7 +110,7 @@ test "an edit that races with a submission never leaves the weaker steps approve
     path = new_procedure(planner, [(1, "double_block_and_bleed")])
     (judged, edited) = simulate(only: [], () => {
       tasks.all(
-        () => planner.post("{path}/submit", ""),
+        () => submit_saved(planner, path),
         () => planner.put(path, plan([(1, "single_valve")])),
       )
     })
@@ -129,7 +129,7 @@ test "a submission that races with a rule's change cites the version that decide
     (judged, changed) = simulate(
       only: [],
       () => tasks.all(
-        () => planner.post("{path}/submit", ""),
+        () => submit_saved(planner, path),
         () => put_rule(lead, 1, 1, "true", "double_block_and_bleed_spool_removed"),
       ),
     )
@@ -143,9 +143,9 @@ test "the database refuses to alter an approval, or to let it cover other steps"
   with_server(() => {
     (lead, planner) = set_up_plant()
     _ = new_point(lead, `{"tag":"HV-102"}`)
-    _ = planner.post("{new_procedure(planner, [(1, "double_block_and_bleed")])}/submit", "")
+    _ = submit_new(planner, [(1, "double_block_and_bleed")])
     path = new_procedure(planner, [(1, "single_valve")])
-    _ = planner.post("{path}/submit", "")
+    _ = submit_saved(planner, path)
 
     expect database_accepts("update procedure set title = 'Another title'")
     expect not database_accepts("update judgement set judged_at = now()")
@@ -170,12 +170,11 @@ test "whatever fails during a submission, sending it again leaves one whole judg
     (lead, planner) = set_up_plant()
     path = new_procedure(planner, [(1, "double_block_and_bleed")])
     retrying = planner.with_header("idempotency-key", "k")
-    first =
-      simulate(only: [:crash, :lost_request, :lost_reply], () => retrying.post("{path}/submit", ""))
+    first = simulate(only: [:crash, :lost_request, :lost_reply], () => submit_saved(retrying, path))
 
     // Until Postgres ends a transaction whose connection went silent, a repeat is told to wait.
     wait(max_judging_time * 2)
-    again = retrying.post("{path}/submit", "")
+    again = submit_saved(retrying, path)
     expect again.text_at("outcome") == "approved"
     if first.end is :status(200) { expect again.body == first.body }
     expect lead.get("{path}/judgements").int_at("items.size") == 1
@@ -193,14 +192,10 @@ test "a rule holds for a point whose medium was pasted in with a character that 
     for at, medium in pasted {
       entry = json.object().put("tag", "P{at}").put("energy", "chemical").put("medium", medium)
       id = new_point(lead, entry.finish())
-      judged = planner.post("{new_procedure(planner, [(id, "single_valve")])}/submit", "")
+      judged = submit_new(planner, [(id, "single_valve")])
       expect judged.text_at("outcome") == "returned" and judged.int_at("shortfalls.size") == 1
     }
   })
-}
-
-fn submit_with_key(planner: TestClient, path: Str, key: Str) -> Reply {
-  planner.with_header("idempotency-key", key).post("{path}/submit", "")
 }
 
 fn is_superseded(reply: Reply) -> Bool {

@@ -2,7 +2,7 @@
 import server/scenarios { Reply, TestClient, anonymous }
 import ./helpers {
   approved_procedure, new_lead, new_planner, new_point, new_procedure, post_rule, put_point,
-  put_rule, skip, with_server,
+  put_rule, skip, submit_new, submit_saved, with_server,
 }
 import ./method { Method }
 
@@ -30,10 +30,6 @@ fn add_doubtful_points(lead: TestClient) {
   _ = new_point(lead, `{"tag":"M-1","energy":"pneumatic","temperature_f":70,"voltage_v":24}`)
 }
 
-fn submit(planner: TestClient, steps: [(Int, Str)]) -> Reply {
-  planner.post("{new_procedure(planner, steps)}/submit", "")
-}
-
 // Returns one field of each item in a list, with a space between them.
 fn listed(reply: Reply, list: Str, field: Str) -> Text {
   List.filled_by(reply.int_at("{list}.size"), at => reply.text_at("{list}.{at}.{field}")).join(" ")
@@ -50,8 +46,11 @@ test "breakers and valves are each judged by the rules of their own kind" {
     expect_preview(lead.get("/rules/1/preview"), covered: "B-1", undecided: "")
     expect_preview(lead.get("/rules/2/preview"), covered: "V-1", undecided: "")
 
-    approval =
-      submit(planner, [(1, "racked_out"), (2, "switch_locked_off"), (3, "double_block_and_bleed")])
+    approval = submit_new(planner, [
+      (1, "racked_out"),
+      (2, "switch_locked_off"),
+      (3, "double_block_and_bleed"),
+    ])
     expect approval.text_at("outcome") == "approved" and approval.json_at("unsuited") == "[]"
     expect listed(approval, "judged_by", "name") == "High Hot"
   })
@@ -77,7 +76,7 @@ test "a draft may hold a method of the wrong kind, which is unsuited and not a s
       (3, "racked_out_and_grounded"),
     ])
     expect planner.get(path).text_at("status") == "draft"
-    returned = planner.post("{path}/submit", "")
+    returned = submit_saved(planner, path)
     expect returned.text_at("outcome") == "returned" and returned.json_at("undecided") == "[]"
     expect returned.json_at("shortfalls")
       == `[{"point_id":1,"tag":"B-1","chosen":"fuses_removed","required":"racked_out",`
@@ -94,7 +93,7 @@ test "a point whose energy is unknown or mixed isn't approved, even with no rule
   with_server(() => {
     (lead, planner) = set_up_mixed_plant()
     add_doubtful_points(lead)
-    returned = submit(planner, [
+    returned = submit_new(planner, [
       (4, "single_valve"),
       (5, "racked_out_and_grounded"),
       (6, "switch_locked_off"),
@@ -111,11 +110,11 @@ test "a point whose energy is unknown or mixed isn't approved, even with no rule
         + "}]"
 
     _ = put_point(lead, 6, 1, `{"tag":"M-1","energy":"pneumatic","temperature_f":70,"voltage_v":0}`)
-    expect submit(planner, [(6, "single_valve")]).text_at("outcome") == "approved"
+    expect submit_new(planner, [(6, "single_valve")]).text_at("outcome") == "approved"
 
     _ = put_rule(lead, 1, 1, high, "racked_out", is_retired: true)
     _ = put_rule(lead, 2, 1, hot, "double_block_and_bleed", is_retired: true)
-    alone = submit(planner, [(4, "single_valve")])
+    alone = submit_new(planner, [(4, "single_valve")])
     expect alone.text_at("outcome") == "returned" and alone.json_at("judged_by") == "[]"
   })
 }
@@ -181,7 +180,7 @@ test "anyone who's signed in can see which methods a point may have, and a submi
       expect listed(shown, "rules", "name") == matching
       expect listed(shown, "undecided", "name") == undecided
       for method in Method.all {
-        expect (submit(planner, [(at + 1, method.name)]).text_at("outcome") == "approved")
+        expect (submit_new(planner, [(at + 1, method.name)]).text_at("outcome") == "approved")
           == allowed.contains("\"{method.name}\"")
       }
     }

@@ -3,8 +3,8 @@ import random { Rng }
 import unicode
 import server/scenarios { Reply, anonymous }
 import ./helpers {
-  add_names, database_accepts, new_lead, new_member, new_planner, new_point, new_procedure,
-  post_name, post_rule, put_name, put_point, put_rule, with_server,
+  add_names, database_accepts, new_lead, new_member, new_planner, new_point, post_name, post_rule,
+  put_name, put_point, put_rule, submit_new, with_server,
 }
 import ./plain { Clause, Label }
 
@@ -239,7 +239,7 @@ test "a rule outlasts an earlier build's removal of its name, and can be retired
     _ = put_point(lead, 1, 1, `{"tag":"S-1","energy":"thermal"}`)
     helpers.remove_from_under_rules("/media", "steam")
 
-    returned = planner.post("{new_procedure(planner, [(1, method)])}/submit", "")
+    returned = submit_new(planner, [(1, method)])
     expect returned.text_at("outcome") == "returned"
     expect returned.json_at("undecided")
       == `[{"point_id":1,"tag":"S-1","missing":["medium"],`

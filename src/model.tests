@@ -5,7 +5,7 @@ import random { Rng }
 import server/scenarios { Reply, TestClient, kill, start }
 import ./helpers {
   new_lead, new_planner, plan, post_name, post_rule, put_name, put_point, put_rule, skip,
-  with_server,
+  submit_with_key, with_server,
 }
 import ./plain { Clause, Facts, Label }
 
@@ -422,7 +422,7 @@ fn Plant.save_procedure(edit self, at: Int) {
 
 fn Plant.submit(edit self, at: Int) {
   key = "key-{@records.size}"
-  reply = @planner.with_header("idempotency-key", key).post("/procedures/{at + 1}/submit", "")
+  reply = submit_with_key(@planner, "/procedures/{at + 1}", key)
   if @procedures[at].status is "approved" | "closed" {
     expect reply.status() == 409
   } else {
@@ -436,8 +436,7 @@ fn Plant.submit(edit self, at: Int) {
 // Whatever has happened since, a repeat never gives an outcome that isn't the procedure's now.
 fn Plant.repeat_submissions(edit self) {
   for first in copy @submitted_today {
-    retrying = @planner.with_header("idempotency-key", first.key)
-    again = retrying.post("/procedures/{first.at + 1}/submit", "")
+    again = submit_with_key(@planner, "/procedures/{first.at + 1}", first.key)
     (status, judgements) = (@procedures[first.at].status, @procedures[first.at].judgements)
     if status == first.outcome and judgements == first.judgements {
       expect again.status() == 200 and again.body == first.body

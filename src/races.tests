@@ -10,7 +10,7 @@ import server/test_db
 import ./helpers {
   account_path, approved_procedure, database_accepts, high_pressure, logged_in, new_member,
   new_point, new_procedure, plan, post_name, post_rule, put_access, put_name, put_point, put_rule,
-  set_up_plant, strictest, with_server,
+  set_up_plant, strictest, submit_saved, with_server,
 }
 
 with scenarios
@@ -56,7 +56,7 @@ test "wherever an edit falls in a submission, the weaker steps aren't approved" 
       path = new_procedure(planner, [(1, enough)])
       (judged, edited) = race(
         head_start,
-        () => planner.post("{path}/submit", ""),
+        () => submit_saved(planner, path),
         () => planner.put(path, plan([(1, "single_valve")])),
       )
       expect edited.status() == 200
@@ -77,9 +77,9 @@ test "wherever an edit falls in a repeat, that isn't approved if the edit was an
     with_every_head_start(head_start => {
       path = new_procedure(planner, [(1, enough)])
       retrying = planner.with_header("idempotency-key", path)
-      approval = retrying.post("{path}/submit", "")
+      approval = submit_saved(retrying, path)
       ((again, repeated_at), (edited, edited_at)) = tasks.all(
-        () => (send_ahead_by(head_start, () => retrying.post("{path}/submit", "")), Clock.now()),
+        () => (send_ahead_by(head_start, () => submit_saved(retrying, path)), Clock.now()),
         () => (
           send_ahead_by(0s - head_start, () => planner.put(path, plan([(1, "single_valve")]))),
           Clock.now(),
@@ -108,7 +108,7 @@ test "wherever a rule's change falls in a submission, the version that's cited d
       path = new_procedure(planner, [(1, enough)])
       (judged, changed) = race(
         head_start,
-        () => planner.post("{path}/submit", ""),
+        () => submit_saved(planner, path),
         () => put_rule(lead, 1, lenient, high_pressure, strictest),
       )
       expect changed.status() == 200 and judged.int_at("judged_by.size") == 1
@@ -378,7 +378,7 @@ test "wherever a rename falls in a submission, the point is judged by a rule tha
       version = lead.get("/rules/1").int_at("version")
       (judged, renamed) = race(
         head_start,
-        () => planner.post("{path}/submit", ""),
+        () => submit_saved(planner, path),
         () => put_name(lead, "/media/1", "gas {version}"),
       )
       expect renamed.status() == 200 and judged.text_at("outcome") == "returned"
@@ -399,11 +399,8 @@ test "wherever a change of tag falls in a submission, what's shown and registere
       id = new_point(lead, json.object().put("tag", tag).put("energy", "other").finish())
       path = new_procedure(planner, [(id, enough)])
       entry = json.object().put("tag", other).put("energy", "other").finish()
-      (judged, changed) = race(
-        head_start,
-        () => planner.post("{path}/submit", ""),
-        () => put_point(lead, id, 1, entry),
-      )
+      (judged, changed) =
+        race(head_start, () => submit_saved(planner, path), () => put_point(lead, id, 1, entry))
       expect judged.text_at("outcome") == "approved"
       approved = judged.text_at("steps.0.point.tag")
       expect planner.get(path).text_at("steps.0.tag") == approved
@@ -457,7 +454,7 @@ test "wherever a second submission or a closing falls in a submission, it's appr
       path = new_procedure(planner, [(1, enough)])
       (first, second) = race(
         head_start,
-        () => planner.post("{path}/submit", ""),
+        () => submit_saved(planner, path),
         () => planner.post("{path}/{action}", ""),
       )
       was_first = first.status() == 200
@@ -523,7 +520,7 @@ test "a submission that's held up past a rule's change and the night's recheck d
     set_peer("sql", :slow(round_trip))
     held_after = round_trip * each(1..=20)
     (judged, changed) = tasks.all(
-      () => planner.post("{path}/submit", ""),
+      () => submit_saved(planner, path),
       () => {
         wait(held_after)
 

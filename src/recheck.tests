@@ -4,7 +4,7 @@ import server/scenarios { TestClient, becomes_true, kill, move_clock, start, wai
 import server/test_db
 import ./helpers {
   approved_procedure, high_pressure, new_point, new_procedure, plan, post_rule, put_point, put_rule,
-  set_up_plant, skip, strictest, with_server, with_server_in,
+  set_up_plant, skip, strictest, submit_saved, with_server, with_server_in,
 }
 
 with scenarios
@@ -68,7 +68,7 @@ test "a flag stays until a planner submits the procedure again" {
     skip(24h)
     expect status_of(lead, path) == "flagged"
     expect lead.get("{path}/judgements").int_at("items.size") == 2
-    expect planner.post("{path}/submit", "").text_at("outcome") == "approved"
+    expect submit_saved(planner, path).text_at("outcome") == "approved"
   })
 }
 

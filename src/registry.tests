@@ -3,7 +3,7 @@ import random { Rng }
 import server/scenarios { anonymous }
 import ./helpers {
   add_names, approved_procedure, database_accepts, new_lead, new_member, new_planner, new_point,
-  put_point, with_server,
+  put_point, submit_saved, with_server,
 }
 import ./plain
 
@@ -138,7 +138,7 @@ test "of all a procedure's statuses, only approval holds a tag" {
     status = each("draft", "returned", "approved", "flagged", "closed")
     method = if status == "returned" { "single_valve" } else { "double_block_and_bleed" }
     path = helpers.new_procedure(planner, [(1, method)])
-    if status != "draft" { _ = planner.post("{path}/submit", "") }
+    if status != "draft" { _ = submit_saved(planner, path) }
     if status == "closed" { _ = planner.post("{path}/close", "") }
     if status == "flagged" {
       _ = helpers.post_rule(lead, "true", helpers.strictest)

@@ -1,8 +1,8 @@
 import server/scenarios { Reply, TestClient, anonymous, wait }
 import server/test_db
 import ./helpers {
-  add_names, approved_procedure, new_lead, new_member, new_planner, new_point, new_procedure,
-  post_rule, put_name, put_rule, skip, strictest, with_server,
+  add_names, approved_procedure, new_lead, new_member, new_planner, new_point, post_rule, put_name,
+  put_rule, skip, strictest, submit_new, with_server,
 }
 import ./judgements
 
@@ -77,7 +77,7 @@ test "a rename reaches the list, the points that have the name and the rules tha
     }
 
     expect covered_by(lou, 1) == "V-1" and covered_by(lou, 2) == "V-1 V-2 V-3"
-    returned = planner.post("{new_procedure(planner, [(1, "double_block_and_bleed")])}/submit", "")
+    returned = submit_new(planner, [(1, "double_block_and_bleed")])
     expect returned.text_at("outcome") == "returned" and returned.int_at("shortfalls.size") == 1
     expect returned.json_at("shortfalls.0.rules") == `[{"id":1,"version":2,"name":"Sour"}]`
     expect lou.post("/points", `{"tag":"V-4","medium":"h2s"}`).status() == 400
@@ -222,7 +222,7 @@ test "a rule from before there were kinds still holds up a breaker after a renam
     helpers.put_rule_of_no_kind(1, 1, `medium = "h2s"`, "double_block")
     expect put_name(lead, h2s, "sour gas").status() == 200
     expect lead.get("/rules/1").text_at("kind") == "any"
-    returned = planner.post("{new_procedure(planner, [(id, "racked_out")])}/submit", "")
+    returned = submit_new(planner, [(id, "racked_out")])
     expect returned.json_at("undecided.0.rules") == `[{"id":1,"version":3,"name":"An old rule"}]`
   })
 }

@@ -2,7 +2,7 @@ import tasks
 import server/scenarios { checkpoint }
 import ./helpers {
   approved_procedure, database_accepts, high_pressure, new_lead, new_member, new_procedure,
-  post_rule, put_rule, set_up_plant, skip, strictest, with_server,
+  post_rule, put_rule, set_up_plant, skip, strictest, submit_saved, with_server,
 }
 
 with scenarios
@@ -105,7 +105,7 @@ test "a saved condition that can't be read holds up approvals, by name, until a 
 
     since = checkpoint()
     path = new_procedure(planner, [(1, strictest)])
-    returned = planner.post("{path}/submit", "")
+    returned = submit_saved(planner, path)
     expect returned.text_at("outcome") == "returned"
     expect returned.json_at("undecided")
       == `[{"point_id":1,"tag":"HV-101","missing":[],`
@@ -123,7 +123,7 @@ test "a saved condition that can't be read holds up approvals, by name, until a 
     is_retired = each(false, true)
     expect put_rule(lead, 1, 2, high_pressure, strictest, is_retired, kind: "valve").status() == 200
     for waiting in [path, earlier] {
-      expect planner.post("{waiting}/submit", "").text_at("outcome") == "approved"
+      expect submit_saved(planner, waiting).text_at("outcome") == "approved"
     }
   })
 }

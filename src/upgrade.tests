@@ -4,7 +4,9 @@ import sql
 import server/scenarios
 import server/test_db
 import ./database { Migrations }
-import ./helpers { new_lead, new_planner, new_procedure, put_point, put_rule, skip }
+import ./helpers {
+  new_lead, new_planner, new_procedure, put_point, put_rule, skip, submit_new, submit_saved,
+}
 import ./main
 
 with scenarios
@@ -79,7 +81,7 @@ test "an earlier build's judgement reads back as it did, and its rule is still i
 
     helpers.add_names(lead, "/media", ["h2s"])
     id = helpers.new_point(lead, `{"tag":"G-1","energy":"chemical","medium":"h2s"}`)
-    returned = planner.post("{new_procedure(planner, [(id, "single_valve")])}/submit", "")
+    returned = submit_new(planner, [(id, "single_valve")])
     expect returned.text_at("shortfalls.0.rules.0.name") == "Sour gas"
   })
 }
@@ -163,7 +165,7 @@ test "an old rule about breakers holds them up until a lead gives it an electric
     undecided: Str =
       `[{"point_id":1,"tag":"B-1","missing":[],"rules":[{"id":1,"version":1,"name":"Old"}]}]`
     waiting = new_procedure(planner, [(1, "racked_out_and_grounded")])
-    returned = planner.post("{waiting}/submit", "")
+    returned = submit_saved(planner, waiting)
     expect returned.text_at("outcome") == "returned" and returned.json_at("undecided") == undecided
     _ = helpers.approved_procedure(planner, 2, "switch_locked_off")
 
@@ -179,7 +181,7 @@ test "an old rule about breakers holds them up until a lead gives it an electric
     versions = lead.get("/rules/1/versions")
     expect versions.text_at("items.0.kind") == "any"
     expect versions.text_at("items.1.kind") == "electrical"
-    expect planner.post("{waiting}/submit", "").text_at("outcome") == "approved"
+    expect submit_saved(planner, waiting).text_at("outcome") == "approved"
   })
 }
 
@@ -218,12 +220,12 @@ test "an old rule keeps holding up a breaker until a lead says which kind it is"
 
     expect lead.get("/rules/1").int_at("version") == 1
     path = new_procedure(planner, [(1, "switch_locked_off")])
-    held_up = planner.post("{path}/submit", "")
+    held_up = submit_saved(planner, path)
     expect held_up.text_at("outcome") == "returned"
     expect held_up.json_at("undecided.0.rules") == `[{"id":1,"version":1,"name":"High voltage"}]`
 
     expect put_rule(lead, 1, 1, condition, "racked_out", kind: "electrical").status() == 200
-    too_weak = planner.post("{path}/submit", "")
+    too_weak = submit_saved(planner, path)
     expect too_weak.text_at("outcome") == "returned"
     expect too_weak.text_at("shortfalls.0.required") == "racked_out"
 
