@@ -15,6 +15,14 @@ pub fn with_server_in(time_zone: Str, scene: fn()) {
   test_db.run(main.main, database.Migrations.steps, settings: settings, scene)
 }
 
+// Returns one field of each item in one of the reply's lists, with a space between them.
+pub fn field_of_each(reply: Reply, list: Str, field: Str) -> Text {
+  List.filled_by(reply.int_at("{list}.size"), at => reply.text_at("{list}.{at}.{field}")).join(" ")
+}
+
+// `points` is one of a preview's lists, such as "covered".
+pub fn tags(reply: Reply, points: Str) -> Text { field_of_each(reply, "{points}.items", "tag") }
+
 pub fn try_login(name: Str, password: Str) -> Reply {
   anonymous().post("/login", json.object().put("name", name).put("password", password).finish())
 }

@@ -1,8 +1,8 @@
 // A plant that has both breakers and valves.
 import server/scenarios { Reply, TestClient, anonymous }
 import ./helpers {
-  approved_procedure, new_lead, new_planner, new_point, new_procedure, post_rule, put_point,
-  put_rule, skip, submit_new, submit_saved, with_server,
+  approved_procedure, field_of_each, new_lead, new_planner, new_point, new_procedure, post_rule,
+  put_point, put_rule, skip, submit_new, submit_saved, tags, with_server,
 }
 import ./method { Method }
 
@@ -30,14 +30,9 @@ fn add_doubtful_points(lead: TestClient) {
   _ = new_point(lead, `{"tag":"M-1","energy":"pneumatic","temperature_f":70,"voltage_v":24}`)
 }
 
-// Returns one field of each item in a list, with a space between them.
-fn listed(reply: Reply, list: Str, field: Str) -> Text {
-  List.filled_by(reply.int_at("{list}.size"), at => reply.text_at("{list}.{at}.{field}")).join(" ")
-}
-
 fn expect_preview(shown: Reply, covered: Str, undecided: Str) {
-  expect listed(shown, "covered.items", "tag") == covered
-  expect listed(shown, "undecided.items", "tag") == undecided
+  expect tags(shown, "covered") == covered
+  expect tags(shown, "undecided") == undecided
 }
 
 test "breakers and valves are each judged by the rules of their own kind" {
@@ -52,7 +47,7 @@ test "breakers and valves are each judged by the rules of their own kind" {
       (3, "double_block_and_bleed"),
     ])
     expect approval.text_at("outcome") == "approved" and approval.json_at("unsuited") == "[]"
-    expect listed(approval, "judged_by", "name") == "High Hot"
+    expect field_of_each(approval, "judged_by", "name") == "High Hot"
   })
 }
 
@@ -99,8 +94,8 @@ test "a point whose energy is unknown or mixed isn't approved, even with no rule
       (6, "switch_locked_off"),
     ])
     expect returned.text_at("outcome") == "returned" and returned.json_at("shortfalls") == "[]"
-    expect listed(returned, "unsuited", "tag") == "X-1 M-1"
-    expect listed(returned, "unsuited", "reason") == "energy_unknown mixed_energy"
+    expect field_of_each(returned, "unsuited", "tag") == "X-1 M-1"
+    expect field_of_each(returned, "unsuited", "reason") == "energy_unknown mixed_energy"
     expect returned.json_at("undecided")
       == `[{"point_id":4,"tag":"X-1","missing":["energy","voltage_v"],`
         + by_high
@@ -134,7 +129,7 @@ test "the night flags a breaker that now falls short, and a valve that's become 
     expect paths.map(path => lead.get(path).text_at("status")) == ["flagged", "approved", "flagged"]
 
     first = lead.get("/judgements/{lead.get(paths[0]).int_at("judgement_id")}")
-    expect listed(first, "shortfalls", "required") == "racked_out_and_grounded"
+    expect field_of_each(first, "shortfalls", "required") == "racked_out_and_grounded"
     third = lead.get("/judgements/{lead.get(paths[2]).int_at("judgement_id")}")
     expect third.json_at("unsuited")
       == `[{"point_id":3,"tag":"V-1","chosen":"double_block_and_bleed","reason":"wrong_kind"}]`
@@ -177,8 +172,8 @@ test "anyone who's signed in can see which methods a point may have, and a submi
       shown = crew.get("/points/{at + 1}/methods")
       expect shown.json_at("kind") == kind and shown.json_at("allowed") == allowed
       expect shown.json_at("reason") == reason and shown.json_at("missing") == missing
-      expect listed(shown, "rules", "name") == matching
-      expect listed(shown, "undecided", "name") == undecided
+      expect field_of_each(shown, "rules", "name") == matching
+      expect field_of_each(shown, "undecided", "name") == undecided
       for method in Method.all {
         expect (submit_new(planner, [(at + 1, method.name)]).text_at("outcome") == "approved")
           == allowed.contains("\"{method.name}\"")

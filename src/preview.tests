@@ -2,14 +2,10 @@ import random
 import server/db { Db }
 import server/scenarios { Reply, TestClient }
 import server/test_db
-import ./helpers { add_names, new_lead, new_point, post_rule, put_rule, with_server }
+import ./helpers { add_names, new_lead, new_point, post_rule, put_rule, tags, with_server }
 import ./plain { Clause, Facts, Label }
 
 with scenarios
-
-fn tags(reply: Reply, list: Str) -> List<Text> {
-  List.filled_by(reply.int_at("{list}.items.size"), i => reply.text_at("{list}.items.{i}.tag"))
-}
 
 fn try_condition(client: TestClient, text: Str) -> Reply {
   client.get("/preview?condition={text.percent_encode()}")
@@ -25,13 +21,13 @@ test "saving a rule shows the points that it now covers, and those that it can't
     _ = new_point(lead, `{"tag":"boiler","energy":"thermal"}`)
 
     added = post_rule(lead, `energy = "hydraulic" and pressure_psi > 3000`, "double_block")
-    expect tags(added, "preview.covered") == ["high"]
-    expect tags(added, "preview.undecided") == ["unmeasured"]
+    expect tags(added, "preview.covered") == "high"
+    expect tags(added, "preview.undecided") == "unmeasured"
 
     id = added.int_at("id")
     changed = put_rule(lead, id, 1, "not pressure_psi > 3000", "double_block")
-    expect tags(changed, "preview.covered") == ["edge"]
-    expect tags(changed, "preview.undecided") == ["unmeasured", "boiler"]
+    expect tags(changed, "preview.covered") == "edge"
+    expect tags(changed, "preview.undecided") == "unmeasured boiler"
     expect lead.get("/rules/{id}/preview").body == changed.json_at("preview")
 
     retired = put_rule(lead, id, 2, "not pressure_psi > 3000", "double_block", is_retired: true)
@@ -55,7 +51,7 @@ test "a condition can be tried without saving it, a page at a time" {
     rest = lead.get(
       "{path}&covered_after={first.text_at("covered.next")}&undecided_after={first.text_at("undecided.next")}"
     )
-    expect tags(rest, "covered") == ["P101"] and tags(rest, "undecided") == ["P202", "P203"]
+    expect tags(rest, "covered") == "P101" and tags(rest, "undecided") == "P202 P203"
 
     expect try_condition(lead, "volts > 50").status() == 400
     expect lead.get("/rules").int_at("items.size") == 0
@@ -97,9 +93,9 @@ fn expect_same_as_judging(lead: TestClient, points: [Point], text: Str) {
   (shown, parsed) = (try_condition(lead, text), condition.parse(text))
   expect shown.status() == 200
   expect tags(shown, "covered")
-    == points.filter(one => parsed.matches(one.values()) == true).map(one => copy one.tag)
+    == points.filter(one => parsed.matches(one.values()) == true).map(one => copy one.tag).join(" ")
   expect tags(shown, "undecided")
-    == points.filter(one => parsed.matches(one.values()) is none).map(one => copy one.tag)
+    == points.filter(one => parsed.matches(one.values()) is none).map(one => copy one.tag).join(" ")
 }
 
 fn random_condition(edit rng: random.Rng, depth: Int) -> Text {
@@ -149,8 +145,9 @@ fn expect_answers(shown: Reply, answers: [Bool?]) {
     }
   }
 
-  expect tags(shown, "covered") == covered and shown.int_at("covered.count") == covered.size
-  expect tags(shown, "undecided") == open and shown.int_at("undecided.count") == open.size
+  expect tags(shown, "covered") == covered.join(" ")
+    and shown.int_at("covered.count") == covered.size
+  expect tags(shown, "undecided") == open.join(" ") and shown.int_at("undecided.count") == open.size
 }
 
 test "a preview gives the plain version's answer, for every operator on every attribute" {

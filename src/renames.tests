@@ -1,8 +1,8 @@
 import server/scenarios { Reply, TestClient, anonymous, wait }
 import server/test_db
 import ./helpers {
-  add_names, approved_procedure, new_lead, new_member, new_planner, new_point, post_rule, put_name,
-  put_rule, skip, strictest, submit_new, with_server,
+  add_names, approved_procedure, field_of_each, new_lead, new_member, new_planner, new_point,
+  post_rule, put_name, put_rule, skip, strictest, submit_new, tags, with_server,
 }
 import ./judgements
 
@@ -32,15 +32,12 @@ fn add_rule(lead: TestClient, name: Str, condition: Str) {
   expect post_rule(lead, condition, "double_block", name).status() == 201
 }
 
-// Returns one field of each item in a list, with a space between them.
-fn listed(reply: Reply, list: Str, field: Str) -> Text {
-  List.filled_by(reply.int_at("{list}.size"), at => reply.text_at("{list}.{at}.{field}")).join(" ")
+fn versions(lead: TestClient, path: Str) -> Text {
+  field_of_each(lead.get(path), "items", "version")
 }
 
-fn versions(lead: TestClient, path: Str) -> Text { listed(lead.get(path), "items", "version") }
-
 fn covered_by(lead: TestClient, rule_id: Int) -> Text {
-  listed(lead.get("/rules/{rule_id}/preview"), "covered.items", "tag")
+  tags(lead.get("/rules/{rule_id}/preview"), "covered")
 }
 
 // Every row that a rename could change.

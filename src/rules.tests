@@ -2,7 +2,8 @@ import tasks
 import server/scenarios { checkpoint }
 import ./helpers {
   approved_procedure, database_accepts, high_pressure, new_lead, new_member, new_procedure,
-  post_rule, put_rule, set_up_plant, skip, strictest, submit_saved, with_server,
+  post_rule, put_rule, put_rule_of_no_kind, set_up_plant, skip, strictest, submit_saved,
+  with_server,
 }
 
 with scenarios
@@ -97,11 +98,7 @@ test "a saved condition that can't be read holds up approvals, by name, until a 
   with_server(() => {
     (lead, planner) = set_up_plant()
     earlier = approved_procedure(planner, 1, strictest)
-    expect database_accepts("""
-      insert into rule_version (rule_id, version, name, condition, method, is_retired, saved_by)
-      select 1, 2, 'From an earlier build', 'flow_gpm > 10', method, false, saved_by
-      from rule_version
-      """)
+    put_rule_of_no_kind(1, 1, "flow_gpm > 10", "double_block_and_bleed")
 
     since = checkpoint()
     path = new_procedure(planner, [(1, strictest)])
@@ -109,7 +106,7 @@ test "a saved condition that can't be read holds up approvals, by name, until a 
     expect returned.text_at("outcome") == "returned"
     expect returned.json_at("undecided")
       == `[{"point_id":1,"tag":"HV-101","missing":[],`
-        + `"rules":[{"id":1,"version":2,"name":"From an earlier build"}]}]`
+        + `"rules":[{"id":1,"version":2,"name":"An old rule"}]}]`
     expect since.was_logged("the condition of rule 1 can't be read")
 
     choices = planner.get("/points/1/methods")
