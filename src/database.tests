@@ -4,9 +4,8 @@ import server/scenarios { kill, start }
 import server/test_db
 import ./helpers {
   add_names, approved_procedure, database_accepts, high_pressure, new_lead, new_point, plan,
-  put_rule, set_up_plant, skip, strictest, submit_saved, with_server,
+  put_rule, set_up_plant, skip, strictest, submit_saved, with_server, with_server_after,
 }
-import ./main
 import ./plain
 import ./point
 
@@ -139,7 +138,7 @@ test "labels that an earlier build saved are respelled as new ones are" {
     from unnest({codes}::int8[]::int[]) code
     """
 
-  test_db.run(main.main, Migrations.steps[..21], inserts: [old_points], () => {
+  with_server_after(:before_respelling, old_points, () => {
     saved = test_db.rows("select tag, medium, area from point order by id")
     expect saved.size == codes.size
     for at, code in codes {

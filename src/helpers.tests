@@ -1,4 +1,4 @@
-// Steps for the tests that run the real server beside an empty database.
+// Steps for the tests that run the real server beside a database of its own.
 import json
 import sql
 import server/db { Db, Schema }
@@ -10,9 +10,27 @@ import ./main
 pub fn with_server(scene: fn()) { with_server_in("UTC", scene) }
 
 pub fn with_server_in(time_zone: Str, scene: fn()) {
+  run_server(time_zone, database.Migrations.steps, [], scene)
+}
+
+// The earlier builds whose data still has to open, and how many migrations each had. The comments
+// name its last one.
+pub table Build     | migrations: Int {
+  before_respelling | 21  // closed_is_final
+  before_lists      | 22  // respell_labels
+  before_kinds      | 30  // an_admin_is_left
+  with_long_names   | 33  // make_list_keys_deferrable
+}
+
+// Starts the server on the database of an earlier build, which wrote `rows`.
+pub fn with_server_after(build: Build, rows: sql.Sql, scene: fn()) {
+  run_server("UTC", database.Migrations.steps[..build.migrations], [rows], scene)
+}
+
+fn run_server(time_zone: Str, migrations: [db.Step], inserts: [sql.Sql], scene: fn()) {
   zone_setting = "TZ={time_zone}"
   settings: List<Str> = [zone_setting, "ADMIN_NAME=admin", "ADMIN_PASSWORD=password of admin"]
-  test_db.run(main.main, database.Migrations.steps, settings: settings, scene)
+  test_db.run(main.main, migrations, settings: settings, inserts: inserts, scene)
 }
 
 // Returns one field of each item in one of the reply's lists, with a space between them.

@@ -2,22 +2,12 @@
 import json
 import sql
 import server/scenarios
-import server/test_db
-import ./database { Migrations }
 import ./helpers {
   new_lead, new_planner, new_procedure, put_point, put_rule, skip, submit_new, submit_saved,
+  with_server_after,
 }
-import ./main
 
 with scenarios
-
-// This build had no lists, and let any tag change.
-fn with_earlier_database(rows: sql.Sql, scene: fn()) { with_database_after(22, rows, scene) }
-
-fn with_database_after(migrations: Int, rows: sql.Sql, scene: fn()) {
-  settings: List<Str> = ["TZ=UTC", "ADMIN_NAME=admin", "ADMIN_PASSWORD=password of admin"]
-  test_db.run(main.main, Migrations.steps[..migrations], settings: settings, inserts: [rows], scene)
-}
 
 test "each list starts with the names that the points have" {
   points: sql.Sql = """
@@ -25,7 +15,7 @@ test "each list starts with the names that the points have" {
     values ('A', 'steam', null), ('B', 'steam', 'yard'), ('C', 'stem', 'steam'), ('D', null, null)
     """
 
-  with_earlier_database(points, () => {
+  with_server_after(:before_lists, points, () => {
     lead = new_lead()
     expect lead.get("/media").json_at("items")
       == `[{"id":1,"name":"steam","point_count":2},{"id":2,"name":"stem","point_count":1}]`
@@ -34,7 +24,8 @@ test "each list starts with the names that the points have" {
   })
 }
 
-// HV-101 was approved, and then given another tag and an energy.
+// The builds that had no lists let any tag change. HV-101 was approved, and then given another tag
+// and an energy.
 const retagged_plant: sql.Sql = """
   insert into st_member (id, name, login_name, stamp) values ('m1', 'mel', 'mel', '');
   insert into point (tag, energy, medium)
@@ -56,7 +47,7 @@ const retagged_plant: sql.Sql = """
   """
 
 test "an approval whose point was given another tag still shows the one that was approved" {
-  with_earlier_database(retagged_plant, () => {
+  with_server_after(:before_lists, retagged_plant, () => {
     lead = new_lead()
     for _ in 0..2 {
       shown = lead.get("/procedures/1")
@@ -68,7 +59,7 @@ test "an approval whose point was given another tag still shows the one that was
 }
 
 test "an earlier build's judgement reads back as it did, and its rule is still in force" {
-  with_earlier_database(retagged_plant, () => {
+  with_server_after(:before_lists, retagged_plant, () => {
     (lead, planner) = (new_lead(), new_planner())
     expect lead.get("/judgements/1").body
       == `{"id":1,"procedure_id":1,"outcome":"approved","submitted_by":"m1",`
@@ -87,7 +78,7 @@ test "an earlier build's judgement reads back as it did, and its rule is still i
 }
 
 test "an earlier build's points have version 1, and a retagged one's attributes can still change" {
-  with_earlier_database(retagged_plant, () => {
+  with_server_after(:before_lists, retagged_plant, () => {
     lead = new_lead()
     for at in 0..3 { expect lead.get("/points").int_at("items.{at}.version") == 1 }
     expect put_point(lead, 1, 1, `{"tag":"HV-998"}`).text_at("code") == "point_in_use"
@@ -96,7 +87,7 @@ test "an earlier build's points have version 1, and a retagged one's attributes 
 }
 
 test "an earlier build's rule has the kind any, and its next version has its method's" {
-  with_earlier_database(retagged_plant, () => {
+  with_server_after(:before_lists, retagged_plant, () => {
     lead = new_lead()
     expect lead.get("/rules/1").text_at("kind") == "any"
     (method, kind) = each(("double_block", "valve"), ("racked_out", "electrical"))
@@ -127,7 +118,7 @@ const plant_without_kinds: sql.Sql = """
   """
 
 test "judgements from before there were kinds read back as they did, even after the night" {
-  with_database_after(30, plant_without_kinds, () => {
+  with_server_after(:before_kinds, plant_without_kinds, () => {
     lead = new_lead()
     (approved, judged_by) = (
       `"outcome":"approved","submitted_by":"m1","judged_at":"2027-02-01T12:00:00.000Z",`
@@ -155,7 +146,7 @@ test "judgements from before there were kinds read back as they did, even after 
 }
 
 test "an old rule about breakers holds them up until a lead gives it an electrical method" {
-  with_database_after(30, plant_without_kinds, () => {
+  with_server_after(:before_kinds, plant_without_kinds, () => {
     (lead, planner) = (new_lead(), new_planner())
     expect lead.get("/rules/1").text_at("kind") == "any"
     shown = lead.get("/rules/1/preview")
@@ -186,7 +177,7 @@ test "an old rule about breakers holds them up until a lead gives it an electric
 }
 
 test "a name that an earlier build's points have can be renamed, though not onto a rule's" {
-  with_earlier_database(retagged_plant, () => {
+  with_server_after(:before_lists, retagged_plant, () => {
     lead = new_lead()
     approval = lead.get("/judgements/1").body
     expect helpers.put_name(lead, "/media/2", "h2s").text_at("code") == "rule_affected"
@@ -205,7 +196,7 @@ const high_voltage_plant: sql.Sql = """
   """
 
 test "an old rule keeps holding up a breaker until a lead says which kind it is" {
-  with_database_after(30, high_voltage_plant, () => {
+  with_server_after(:before_kinds, high_voltage_plant, () => {
     (lead, planner) = (new_lead(), new_planner())
     (condition, method) = ("voltage_v > 600", "double_block_and_bleed")
     for is_retired in [false, true] {
@@ -264,7 +255,7 @@ fn at_high_pressure(tag: Str) -> Text {
 }
 
 test "a point whose tag couldn't be added today can still be given its higher pressure" {
-  with_earlier_database(plant_of_odd_tags, () => {
+  with_server_after(:before_lists, plant_of_odd_tags, () => {
     lead = new_lead()
     for (id, tag) in [(2, "HV  101"), (3, "HV\u{200b}-7"), (4, "VANNE E\u{301}1")] {
       saved = put_point(lead, id, 1, at_high_pressure(tag))
@@ -292,7 +283,7 @@ const long_medium: sql.Sql = """
   """
 
 test "a name that was listed at over 100 bytes works as it reads, and can be renamed" {
-  with_database_after(33, long_medium, () => {
+  with_server_after(:with_long_names, long_medium, () => {
     lead = new_lead()
     name = lead.get("/points/1").text_at("medium")
     expect name.size == 150
