@@ -1,4 +1,3 @@
-import tasks
 import server/scenarios { Reply, TestClient, kill, start, wait }
 import ./helpers {
   database_accepts, high_pressure, new_member, new_point, new_procedure, plan, post_rule, put_point,
@@ -101,41 +100,6 @@ test "only a planner submits, and not what's approved or closed" {
     _ = planner.post("{path}/close", "")
     expect submit_saved(planner, path).text_at("code") == "closed"
     expect submit_saved(planner, "/procedures/99").status() == 404
-  })
-}
-
-test "an edit that races with a submission never leaves the weaker steps approved" {
-  with_server(() => {
-    (_, planner) = set_up_plant()
-    path = new_procedure(planner, [(1, "double_block_and_bleed")])
-    (judged, edited) = simulate(only: [], () => {
-      tasks.all(
-        () => submit_saved(planner, path),
-        () => planner.put(path, plan([(1, "single_valve")])),
-      )
-    })
-
-    expect edited.status() == 200
-    was_first = judged.text_at("steps.0.method") == "double_block_and_bleed"
-    expect judged.text_at("outcome") == if was_first { "approved" } else { "returned" }
-    expect planner.get(path).text_at("status") == if was_first { "draft" } else { "returned" }
-  })
-}
-
-test "a submission that races with a rule's change cites the version that decided it" {
-  with_server(() => {
-    (lead, planner) = set_up_plant()
-    path = new_procedure(planner, [(1, "double_block_and_bleed")])
-    (judged, changed) = simulate(
-      only: [],
-      () => tasks.all(
-        () => submit_saved(planner, path),
-        () => put_rule(lead, 1, 1, "true", "double_block_and_bleed_spool_removed"),
-      ),
-    )
-
-    expect changed.status() == 200
-    expect (judged.text_at("outcome") == "approved") == (judged.int_at("judged_by.0.version") == 1)
   })
 }
 

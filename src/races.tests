@@ -134,7 +134,9 @@ test "wherever one lead's change falls in another's, just one is saved" {
       )
       was_first = first.status() == 200
       (saved, refused) = if was_first { (first, second) } else { (second, first) }
-      expect saved.status() == 200 and refused.text_at("code") == "stale_version"
+      expect saved.status() == 200
+      expect refused.status() == 409 and refused.text_at("code") == "stale_version"
+      expect lena.get("/rules/1/versions").int_at("items.size") == version + 1
       latest = lena.get("/rules/1")
       expect latest.int_at("version") == version + 1
       expect latest.text_at("condition") == if was_first { "true" } else { "false" }

@@ -1,4 +1,3 @@
-import tasks
 import server/scenarios { checkpoint }
 import ./helpers {
   approved_procedure, database_accepts, high_pressure, new_lead, new_member, new_procedure,
@@ -59,20 +58,6 @@ test "only a safety lead changes rules" {
     expect post_rule(member, "true", "single_valve").status() == 403
     expect put_rule(member, id, 1, "true", "single_valve").status() == 403
     expect member.get("/rules/{id}").int_at("version") == 1
-  })
-}
-
-test "when two leads change a rule at once, one is told of the other's version" {
-  with_server(() => {
-    leads = [new_lead(), new_member("lou", "safety_lead")]
-    id = post_rule(leads[0], "true", "double_block").int_at("id")
-    replies = simulate(only: [], () => {
-      tasks.map_index(2, i => put_rule(leads[i], id, 1, "voltage_v > {i}", "double_block"))
-    })
-
-    expect replies.count(reply => reply.status() == 200) == 1
-    expect replies.any(reply => reply.status() == 409 and reply.contains("stale_version"))
-    expect leads[0].get("/rules/{id}/versions").int_at("items.size") == 2
   })
 }
 
