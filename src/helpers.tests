@@ -33,6 +33,14 @@ fn run_server(time_zone: Str, migrations: [db.Step], inserts: [sql.Sql], scene: 
   test_db.run(main.main, migrations, settings: settings, inserts: inserts, scene)
 }
 
+pub fn is_bad_field(reply: Reply, field: Str) -> Bool {
+  reply.status() == 400 and reply.text_at("field") == field
+}
+
+pub fn is_conflict(reply: Reply, code: Str) -> Bool {
+  reply.status() == 409 and reply.text_at("code") == code
+}
+
 // Returns one field of each item in one of the reply's lists, with a space between them.
 pub fn field_of_each(reply: Reply, list: Str, field: Str) -> Text {
   List.filled_by(reply.int_at("{list}.size"), at => reply.text_at("{list}.{at}.{field}")).join(" ")
@@ -114,9 +122,9 @@ pub fn put_rule(
   method: Str,
   is_retired: Bool = false,
   kind: Str? = none,
+  name: Str = "A changed rule",
 ) -> Reply {
-  var body =
-    json.object().put("name", "A changed rule").put("condition", condition).put("method", method)
+  var body = json.object().put("name", name).put("condition", condition).put("method", method)
   if kind is some(named) { body = body.put("kind", named) }
   lead.put(
     "/rules/{id}",
@@ -155,9 +163,9 @@ pub fn remove_from_under_rules(list: Str, name: Str) {
 data PlannedStep is json.Json { point_id: Int, method: Text }
 
 // Returns a procedure's body. Each step is a point's id and a method.
-pub fn plan(steps: [(Int, Str)]) -> Text {
+pub fn plan(steps: [(Int, Str)], title: Str = "Replace the seal") -> Text {
   listed = steps.map(((point_id, method)) => PlannedStep { point_id, method })
-  json.object().put("title", "Replace the seal").put("steps", listed).finish()
+  json.object().put("title", title).put("steps", listed).finish()
 }
 
 // Returns the procedure's path.

@@ -1,7 +1,8 @@
 import server/scenarios { Reply, TestClient, kill, start, wait }
 import ./helpers {
-  database_accepts, high_pressure, new_member, new_point, new_procedure, plan, post_rule, put_point,
-  put_rule, set_up_plant, submit_new, submit_saved, submit_with_key, with_server,
+  add_names, database_accepts, high_pressure, is_conflict, new_lead, new_member, new_planner,
+  new_point, new_procedure, plan, post_rule, put_name, put_point, put_rule, set_up_plant,
+  submit_new, submit_saved, submit_with_key, with_server,
 }
 
 with scenarios
@@ -149,8 +150,8 @@ test "whatever fails during a submission, sending it again leaves one whole judg
 
 test "a rule holds for a point whose medium was pasted in with a character that doesn't show" {
   with_server(() => {
-    (lead, planner) = (helpers.new_lead(), helpers.new_planner())
-    helpers.add_names(lead, "/media", ["crude oil"])
+    (lead, planner) = (new_lead(), new_planner())
+    add_names(lead, "/media", ["crude oil"])
     _ = post_rule(lead, `medium = "crude oil"`, "double_block_and_bleed")
     pasted: [Str] = ["crude\u{a0}oil", "crude  oil", "\u{feff}crude oil", "crude oil\u{200b}"]
     for at, medium in pasted {
@@ -162,9 +163,7 @@ test "a rule holds for a point whose medium was pasted in with a character that 
   })
 }
 
-fn is_superseded(reply: Reply) -> Bool {
-  reply.status() == 409 and reply.text_at("code") == "superseded"
-}
+fn is_superseded(reply: Reply) -> Bool { is_conflict(reply, "superseded") }
 
 test "a repeat gets its judgement only until the procedure is edited or judged again" {
   with_server(() => {
@@ -218,5 +217,32 @@ test "a repeat gets its approval only until the procedure is closed or flagged" 
     expect is_superseded(submit_with_key(planner, paths[0], "a"))
     expect planner.get(paths[0]).text_at("status") == "flagged"
     expect planner.get("{paths[0]}/judgements").int_at("items.size") == 2
+  })
+}
+
+test "a repeat gets its judgement as it was before a rename, and only from the same planner" {
+  with_server(() => {
+    (lead, planner) = (new_lead(), new_planner())
+    add_names(lead, "/media", ["h2s"])
+    _ = new_point(lead, `{"tag":"V-1","energy":"chemical","medium":"h2s"}`)
+    _ = post_rule(lead, `medium = "h2s"`, "double_block")
+    strong = new_procedure(planner, [(1, "double_block")])
+    weak = new_procedure(planner, [(1, "single_valve")])
+    approved = submit_with_key(planner, strong, "a")
+    returned = submit_with_key(planner, weak, "b")
+    expect approved.text_at("outcome") == "approved" and returned.text_at("outcome") == "returned"
+
+    expect put_name(lead, "/media/1", "sour gas").status() == 200
+    for (path, key, first) in [(strong, "a", approved), (weak, "b", returned)] {
+      again = submit_with_key(planner, path, key)
+      expect again.status() == 200 and again.body == first.body
+      expect again.text_at("steps.0.point.medium") == "h2s"
+      expect again.int_at("judged_by.0.version") == 1
+    }
+
+    expect is_conflict(submit_with_key(new_member("pia", "planner"), strong, "a"), "approved")
+    latest = submit_saved(planner, weak)
+    expect latest.text_at("outcome") == "returned" and latest.int_at("judged_by.0.version") == 2
+    expect is_superseded(submit_with_key(planner, weak, "b"))
   })
 }

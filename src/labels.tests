@@ -3,8 +3,8 @@ import random { Rng }
 import unicode
 import server/scenarios { Reply, anonymous }
 import ./helpers {
-  add_names, database_accepts, new_lead, new_member, new_planner, new_point, post_name, post_rule,
-  put_name, put_point, put_rule, submit_new, with_server,
+  add_names, database_accepts, is_bad_field, is_conflict, new_lead, new_member, new_planner,
+  new_point, post_name, post_rule, put_name, put_point, put_rule, submit_new, with_server,
 }
 import ./plain { Clause, Label }
 
@@ -65,6 +65,48 @@ test "a name can't be removed while a rule in force compares with it" {
     expect_held(lead.delete("/media/1"), 2, "Others")
     _ = put_rule(lead, 2, 1, others, "double_block", is_retired: true)
     expect lead.delete("/media/1").status() == 204
+  })
+}
+
+test "a retired rule holds no name and follows no rename, so it comes back with the new name" {
+  with_server(() => {
+    (lead, method) = (new_lead(), "double_block")
+    (attribute, list) = each(("area", "/areas"), ("medium", "/media"))
+    (not_north, not_south) = ("{attribute} != \"north\"", "{attribute} != \"south\"")
+    add_names(lead, list, ["north"])
+    _ = new_point(lead, json.object().put("tag", "V-1").put(attribute, "north").finish())
+    _ = post_rule(lead, not_north, method, "Not north")
+    by_point = lead.delete("{list}/1")
+    expect by_point.status() == 409
+    expect by_point.body == `{"error":"a point has that name","code":"name_in_use"}`
+    _ = put_point(lead, 1, 1, `{"tag":"V-1"}`)
+    by_rule = lead.delete("{list}/1")
+    expect is_conflict(by_rule, "name_in_use") and by_rule.text_at("field") == "Not north"
+
+    _ = put_rule(lead, 1, 1, not_north, method, is_retired: true)
+    expect put_name(lead, "{list}/1", "south").status() == 200
+    retired = lead.get("/rules/1")
+    expect retired.int_at("version") == 2 and retired.text_at("condition") == not_north
+    expect is_bad_field(put_rule(lead, 1, 2, not_north, method), "north")
+    expect put_rule(lead, 1, 2, not_south, method).int_at("version") == 3
+    expect is_conflict(lead.delete("{list}/1"), "name_in_use")
+  })
+}
+
+test "a repeat shows an entry until that's removed, whatever the other list has" {
+  with_server(() => {
+    lead = new_lead()
+    (list, other) = each(("/media", "/areas"), ("/areas", "/media"))
+    (adding, renaming) =
+      (lead.with_header("idempotency-key", "a"), lead.with_header("idempotency-key", "b"))
+    (added, renamed) = (post_name(adding, list, "steam"), put_name(renaming, "{list}/1", "oil"))
+    expect post_name(adding, list, "steam").body == added.body
+    expect put_name(renaming, "{list}/1", "oil").body == renamed.body
+
+    add_names(lead, other, ["oil"])
+    expect lead.delete("{list}/1").status() == 204
+    expect is_conflict(post_name(adding, list, "steam"), "already_done")
+    expect is_conflict(put_name(renaming, "{list}/1", "oil"), "already_done")
   })
 }
 

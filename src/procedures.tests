@@ -1,5 +1,8 @@
 import server/scenarios
-import ./helpers { new_lead, new_member, new_planner, new_point, new_procedure, plan, with_server }
+import ./helpers {
+  database_accepts, is_bad_field, new_lead, new_member, new_planner, new_point, new_procedure, plan,
+  with_server,
+}
 
 with scenarios
 
@@ -35,6 +38,32 @@ test "a procedure lists at least one point, each known and listed once" {
     }
 
     expect planner.get(path).body == before and planner.get("/procedures").int_at("items.size") == 1
+  })
+}
+
+fn single_valves(point_ids: [Int]) -> Text { plan(point_ids.map(id => (id, "single_valve"))) }
+
+test "a procedure has up to 200 steps, and the first bad one is what's refused" {
+  with_server(() => {
+    planner = new_planner()
+    expect database_accepts("insert into point (tag) select 'P' || generate_series(1, 201)")
+    too_many = planner.post("/procedures", single_valves(List.filled_by(201, at => at + 1)))
+    expect is_bad_field(too_many, "steps")
+    for (ids, code) in [([1, 999, 1], "unknown_point"), ([1, 1, 999], "repeated_point")] {
+      refused = planner.post("/procedures", single_valves(ids))
+      expect refused.status() == 400 and refused.text_at("code") == code
+    }
+  })
+}
+
+test "a title has 1 to 200 characters" {
+  with_server(() => {
+    (id, planner) = (new_point(new_lead(), `{"tag":"inlet"}`), new_planner())
+    steps: [(Int, Str)] = [(id, "single_valve")]
+    expect planner.post("/procedures", plan(steps, "é".repeat(200))).status() == 201
+    for title in ["é".repeat(201), ""] {
+      expect is_bad_field(planner.post("/procedures", plan(steps, title)), "title")
+    }
   })
 }
 

@@ -2,8 +2,8 @@ import json
 import random { Rng }
 import server/scenarios { anonymous }
 import ./helpers {
-  add_names, approved_procedure, database_accepts, new_lead, new_member, new_planner, new_point,
-  put_point, submit_saved, with_server,
+  add_names, approved_procedure, database_accepts, is_bad_field, is_conflict, new_lead, new_member,
+  new_planner, new_point, put_point, submit_saved, with_server,
 }
 import ./plain
 
@@ -268,5 +268,24 @@ test "everyone who's signed in reads the registry, and only a safety lead change
     expect member.post("/points", `{"tag":"HV-102"}`).status() == 403
     expect put_point(member, id, 1, `{"tag":"HV-102"}`).status() == 403
     expect anonymous().get("/points").status() == 401
+  })
+}
+
+test "a point's save with several faults is refused for the first, in a fixed order" {
+  with_server(() => {
+    (lead, planner) = (new_lead(), new_planner())
+    _ = new_point(lead, `{"tag":"HV-101","energy":"hydraulic"}`)
+    _ = new_point(lead, `{"tag":"HV-102"}`)
+    path = approved_procedure(planner, 1, "single_valve")
+
+    expect is_bad_field(put_point(lead, 99, 1, `{"tag":"HV  9"}`), "tag")
+    expect put_point(lead, 99, 1, `{"tag":"HV-9"}`).status() == 404
+    expect is_bad_field(put_point(lead, 1, 5, `{"tag":"HV  9"}`), "tag")
+    expect is_conflict(put_point(lead, 1, 5, `{"tag":"HV-102","medium":"oil"}`), "stale_version")
+    expect is_bad_field(put_point(lead, 1, 1, `{"tag":"HV-102","medium":"oil"}`), "medium")
+    expect is_conflict(put_point(lead, 1, 1, `{"tag":"HV-102"}`), "point_in_use")
+    _ = planner.post("{path}/close", "")
+    expect is_conflict(put_point(lead, 1, 1, `{"tag":"HV-102"}`), "tag_taken")
+    expect lead.get("/points/1").int_at("version") == 1
   })
 }

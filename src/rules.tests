@@ -1,8 +1,8 @@
 import server/scenarios { checkpoint }
 import ./helpers {
-  approved_procedure, database_accepts, high_pressure, new_lead, new_member, new_procedure,
-  post_rule, put_rule, put_rule_of_no_kind, set_up_plant, skip, strictest, submit_saved,
-  with_server,
+  approved_procedure, database_accepts, high_pressure, is_bad_field, is_conflict, new_lead,
+  new_member, new_procedure, post_rule, put_rule, put_rule_of_no_kind, set_up_plant, skip,
+  strictest, submit_saved, with_server,
 }
 
 with scenarios
@@ -107,5 +107,41 @@ test "a saved condition that can't be read holds up approvals, by name, until a 
     for waiting in [path, earlier] {
       expect submit_saved(planner, waiting).text_at("outcome") == "approved"
     }
+  })
+}
+
+test "a rule's name has up to 120 bytes, and its condition up to 1,000" {
+  with_server(() => {
+    lead = new_lead()
+    expect post_rule(lead, "false", "double_block", "é".repeat(60)).status() == 201
+    for name in ["é".repeat(61), ""] {
+      expect is_bad_field(post_rule(lead, "false", "double_block", name), "name")
+    }
+
+    expect post_rule(lead, "false".pad_end(1000), "double_block").status() == 201
+    expect is_bad_field(post_rule(lead, "false".pad_end(1001), "double_block"), "condition")
+  })
+}
+
+test "a retired rule doesn't count toward the 500 in force, and needs room to come back" {
+  with_server(() => {
+    (lead, method) = (new_lead(), "double_block")
+    _ = post_rule(lead, "false", method)
+    expect database_accepts(
+      "insert into rule (created_at) select now() from generate_series(2, 500)"
+    )
+    expect database_accepts("""
+      insert into rule_version
+      select rule.id, version, name, condition, method, is_retired, saved_by, saved_at, kind
+      from rule, rule_version where rule.id > 1
+      """)
+
+    expect put_rule(lead, 1, 1, "false", method, is_retired: true).status() == 200
+    expect post_rule(lead, "false", method).status() == 201
+    expect is_conflict(put_rule(lead, 1, 2, "false", method), "too_many_rules")
+    retitled = put_rule(lead, 1, 2, "false", method, is_retired: true, name: "Spare")
+    expect retitled.text_at("name") == "Spare" and retitled.int_at("version") == 3
+    expect put_rule(lead, 2, 1, "false", method, is_retired: true).status() == 200
+    expect put_rule(lead, 1, 3, "false", method).int_at("version") == 4
   })
 }

@@ -3,8 +3,8 @@ import json
 import sql
 import server/scenarios
 import ./helpers {
-  new_lead, new_planner, new_procedure, put_point, put_rule, skip, submit_new, submit_saved,
-  with_server_after,
+  is_bad_field, is_conflict, new_lead, new_planner, new_procedure, post_name, put_name, put_point,
+  put_rule, skip, submit_new, submit_saved, with_server_after,
 }
 
 with scenarios
@@ -180,8 +180,8 @@ test "a name that an earlier build's points have can be renamed, though not onto
   with_server_after(:before_lists, retagged_plant, () => {
     lead = new_lead()
     approval = lead.get("/judgements/1").body
-    expect helpers.put_name(lead, "/media/2", "h2s").text_at("code") == "rule_affected"
-    expect helpers.put_name(lead, "/media/1", "wet steam").int_at("point_count") == 2
+    expect put_name(lead, "/media/2", "h2s").text_at("code") == "rule_affected"
+    expect put_name(lead, "/media/1", "wet steam").int_at("point_count") == 2
     expect lead.get("/points/1").text_at("medium") == "wet steam"
     expect lead.get("/judgements/1").body == approval
   })
@@ -224,6 +224,21 @@ test "an old rule keeps holding up a breaker until a lead says which kind it is"
       \{"name":"Breakers","condition":"voltage_v > 600","method":"racked_out","replaces_version":2}
       """
     expect lead.put("/rules/1", retitled).status() == 200
+  })
+}
+
+test "an old rule's save with several faults is refused for the first, in a fixed order" {
+  with_server_after(:before_kinds, high_voltage_plant, () => {
+    (lead, condition, method) = (new_lead(), "flow_gpm > 10", "double_block")
+    expect is_conflict(put_rule(lead, 1, 5, condition, method, kind: "electrical"), "stale_version")
+    expect is_bad_field(put_rule(lead, 1, 1, condition, method, kind: "electrical"), "kind")
+    expect is_conflict(put_rule(lead, 1, 1, condition, method), "kind_needed")
+    for is_retired in [false, true] {
+      expect is_bad_field(put_rule(lead, 1, 1, condition, method, is_retired, "valve"), "flow_gpm")
+    }
+
+    shown = lead.get("/rules/1")
+    expect shown.text_at("kind") == "any" and shown.int_at("version") == 1
   })
 }
 
@@ -292,11 +307,27 @@ test "a name that was listed at over 100 bytes works as it reads, and can be ren
     expect lead.post("/points", "\{\"tag\":\"V-2\",{members}}").status() == 201
     rule = helpers.post_rule(lead, "medium = \"{name}\"", "double_block")
     expect rule.status() == 201 and rule.int_at("preview.covered.count") == 2
-    expect helpers.put_name(lead, "/media/1", name).status() == 200
-    expect helpers.post_name(lead, "/areas", name).status() == 400
+    expect put_name(lead, "/media/1", name).status() == 200
+    expect post_name(lead, "/areas", name).status() == 400
 
-    expect helpers.put_name(lead, "/media/1", "brine").status() == 200
+    expect put_name(lead, "/media/1", "brine").status() == 200
     for id in 1..=2 { expect lead.get("/points/{id}").text_at("medium") == "brine" }
     expect lead.get("/rules/1").text_at("condition") == `medium = "brine"`
+  })
+}
+
+test "a name of over 100 bytes is too long for any entry but the one that has it" {
+  media: sql.Sql = "insert into medium (name) values (repeat('i\u{307}', 50)), ('oil')"
+  with_server_after(:with_long_names, media, () => {
+    lead = new_lead()
+    name = lead.get("/media").text_at("items.0.name")
+    expect name.size == 150
+    expect is_bad_field(post_name(lead, "/media", name), "name")
+    expect is_bad_field(put_name(lead, "/media/2", name), "name")
+    expect put_name(lead, "/media/99", name).status() == 404
+    entry = json.object().put("tag", "V-1").put("area", name).finish()
+    expect is_bad_field(lead.post("/points", entry), "area")
+    expect lead.delete("/media/1").status() == 204
+    expect is_bad_field(post_name(lead, "/media", name), "name")
   })
 }
