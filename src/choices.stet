@@ -6,15 +6,15 @@ import server/db { Tx }
 import server/http { SignedIn }
 import server/verbs { Verbs }
 import ./access
-import ./judgements
 import ./method { Kind, Method }
 import ./point { Attribute, Point }
 import ./rules
+import ./timing
 import ./verdict { Citation, Reason, Rule, Step }
 
 pub fn add_routes(edit router: http.Router<Text>) {
   // This reads and tests every rule, as a submission does.
-  router.with(http.Options { cpu: judgements.max_judging_time }, group => {
+  router.with(http.Options { cpu: timing.max_judging_time }, group => {
     group.query("GET /points/:id/methods", show_choices)
   })
 }

@@ -13,14 +13,11 @@ import server/verbs { Verbs }
 import ./access { Judgements, Planner }
 import ./procedures
 import ./rules
+import ./timing
 import ./verdict { Citation, Shortfall, Step, Undecided, Unsuited, Verdict }
 
-// A transaction can't pause for other tasks. Ordinary rules take milliseconds, but the largest
-// procedure takes several seconds under the slowest rules that can be saved.
-pub const max_judging_time = 30s
-
 pub fn add_routes(edit router: http.Router<Text>) {
-  router.with(http.Options { cpu: max_judging_time, time_limit: 60s }, group => {
+  router.with(timing.slow_route, group => {
     group.writes(submission_route, answer_submission)
     group.read("GET /judgements/:id", show_judgement)  // The largest is over 70 MB of JSON.
   })

@@ -4,6 +4,7 @@ import ./helpers {
   new_point, new_procedure, plan, post_rule, put_name, put_point, put_rule, set_up_plant,
   submit_new, submit_saved, submit_with_key, with_server,
 }
+import ./timing
 
 with scenarios
 
@@ -138,7 +139,7 @@ test "whatever fails during a submission, sending it again leaves one whole judg
     first = simulate(only: [:crash, :lost_request, :lost_reply], () => submit_saved(retrying, path))
 
     // Until Postgres ends a transaction whose connection went silent, a repeat is told to wait.
-    wait(max_judging_time * 2)
+    wait(timing.max_judging_time * 2)
     again = submit_saved(retrying, path)
     expect again.text_at("outcome") == "approved"
     if first.end is :status(200) { expect again.body == first.body }

@@ -26,6 +26,7 @@ import ./registry
 import ./removals
 import ./renames
 import ./rules
+import ./timing
 
 // The claims on these two say what's recorded, and there's no other way to record a judgement.
 claim never uses judgements.record except [judgements.submit, judgements.flag_unless_compliant]
@@ -62,7 +63,7 @@ fn main() {
   http_config = http.Config {
     max_body: 65_536,
     staff_role: Role.admin.rank(),
-    max_background_slice: judgements.max_judging_time,
+    max_background_slice: timing.max_judging_time,
   }
 
   session.bearer_only()
@@ -73,7 +74,7 @@ fn main() {
   // Transactions behave as if they ran one at a time, across all copies of the server. So what a
   // handler has checked is still true when it commits.
   var opened = db.open_from_settings(db.all_serializable())
-  opened.idle_transaction_timeout = judgements.max_judging_time
+  opened.idle_transaction_timeout = timing.max_judging_time
   opened.migrate<database.Migrations>()
   with Db = opened {
     members.add_admin_from_env("ADMIN_NAME", "ADMIN_PASSWORD", database.accounts, Role.admin.rank())

@@ -9,6 +9,7 @@ import server/jobs
 import server/jobs_sql
 import ./access
 import ./judgements
+import ./timing
 
 // If the server is down at this hour, the recheck begins when it next starts.
 const hour = 2
@@ -38,7 +39,7 @@ fn recheck_when_due() {
     _ => (),
     (_, _, _) => (),
     jobs.Options {
-      limits: tasks.Limits { cpu: :total(judgements.max_judging_time) },
+      limits: tasks.Limits { cpu: :total(timing.max_judging_time) },
       max_concurrent: 1,  // Judging holds the core, so a second transaction would only sit idle.
       waits: jobs.doubling(1s, 1m),
     },

@@ -4,13 +4,13 @@ import server/db { Tx }
 import server/http
 import server/verbs { Verbs }
 import ./access { SafetyLead }
-import ./judgements
 import ./labels { Area, Kind, Medium }
 import ./rules
+import ./timing
 
 pub fn add_routes(edit router: http.Router<Text>) {
   // These read every rule, as a submission does.
-  router.with(http.Options { cpu: judgements.max_judging_time, time_limit: 60s }, group => {
+  router.with(timing.slow_route, group => {
     group.change("DELETE /media/:id", remove_medium)
     group.change("DELETE /areas/:id", remove_area)
   })

@@ -5,13 +5,13 @@ import server/http
 import server/verbs { Verbs }
 import ./access { SafetyLead }
 import ./condition { Rename }
-import ./judgements
 import ./labels { Area, Kind, Medium, NewName }
 import ./rules
+import ./timing
 
 pub fn add_routes(edit router: http.Router<Text>) {
   // These read and test every rule, as a submission does.
-  router.with(http.Options { cpu: judgements.max_judging_time, time_limit: 60s }, group => {
+  router.with(timing.slow_route, group => {
     group.change("PUT /media/:id", rename_medium)
     group.change("PUT /areas/:id", rename_area)
   })

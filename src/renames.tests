@@ -4,7 +4,7 @@ import ./helpers {
   add_names, approved_procedure, field_of_each, new_lead, new_member, new_planner, new_point,
   post_rule, put_name, put_rule, skip, strictest, submit_new, tags, with_server,
 }
-import ./judgements
+import ./timing
 
 with scenarios
 
@@ -275,7 +275,7 @@ test "a rename that's cut off happens whole or not at all, and once if it's sent
     )
 
     // Until Postgres ends a transaction whose connection went silent, a repeat is told to wait.
-    wait(judgements.max_judging_time * 2)
+    wait(timing.max_judging_time * 2)
     between = saved_rows()
     expect put_name(retrying, h2s, "sour gas").text_at("name") == "sour gas"
     expect versions(lead, "/points") == "2 1 1" and versions(lead, "/rules") == "2 2"
