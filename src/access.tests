@@ -10,9 +10,9 @@ import ./helpers {
 
 with scenarios
 
-fn entry(tag: Str, label: Str) -> Text {
-  labeled = json.object().put("tag", tag).put("medium", label).put("area", label)
-  measured = labeled.put("pressure_psi", 5).put("voltage_v", 0).put("temperature_f", 70)
+fn entry(tag: Str, name: Str) -> Text {
+  named = json.object().put("tag", tag).put("medium", name).put("area", name)
+  measured = named.put("pressure_psi", 5).put("voltage_v", 0).put("temperature_f", 70)
   measured.put("energy", "hydraulic").finish()
 }
 

@@ -54,7 +54,7 @@ spec fn suits(attribute: Attribute, comparison: Comparison, value: Value) -> Boo
     :medium | :area => comparison is :equal | :contains | :starts_with | :like and value is :text(_)
     :energy => comparison is :equal
       and value is :text(text)
-      and Energy.from_name(point.label(text)) is not none
+      and Energy.from_name(point.respelled(text)) is not none
   }
 }
 
@@ -82,13 +82,14 @@ spec fn all_say_the_same(written: [Filter], kept: [Filter]) -> Bool {
   kept.size == written.size and every at, part in written { says_the_same(part, kept[at]) }
 }
 
-// A number keeps its value. A text is spelled as a point's label is, or as a part of one.
+// A number keeps its value. A text is respelled as a name is, or as a pattern.
 spec fn is_respelled(written: Value, kept: Value, comparison: Comparison) -> Bool {
   match written {
     :int(whole) => kept is :decimal(number) and number == decimal.Unbounded.of_int(whole)
     :decimal(_) => identical(kept, written)
     :text(text) => kept is :text(spelled)
-      and spelled == if comparison == :equal { point.label(text) } else { point.label_part(text) }
+      and spelled
+        == if comparison == :equal { point.respelled(text) } else { point.respelled_pattern(text) }
     else => false
   }
 }
@@ -219,7 +220,7 @@ fn checked_value(attribute: Attribute, comparison: Comparison, value: Value) -> 
     :energy => {
       if comparison is :equal
           and value is :text(text)
-          and Energy.from_name(point.label(text)) is some(energy) {
+          and Energy.from_name(point.respelled(text)) is some(energy) {
         return :text(energy.name)
       }
 
@@ -232,8 +233,8 @@ fn checked_value(attribute: Attribute, comparison: Comparison, value: Value) -> 
       :text(text) =
         value else fail refusal(attribute.name, "has to be compared with a text in quotes")
       match comparison {
-        :equal => :text(point.label(text))
-        :contains | :starts_with | :like => :text(point.label_part(text))
+        :equal => :text(point.respelled(text))
+        :contains | :starts_with | :like => :text(point.respelled_pattern(text))
         :less | :at_most | :greater | :at_least =>
           fail refusal(attribute.name, "is a text, which has no order")
       }
@@ -251,7 +252,7 @@ fn refusal(name: Str, take reason: error.Sentence) -> error.Error {
 
 // ## Renaming
 
-// Both names are spelled as `point.label` does.
+// Both names have been through `point.respelled`.
 pub data Rename { attribute: Attribute, old_name: Text, new_name: Text }
 
 // Returns the text with the new name wherever `=`, `!=` or `in` compares that attribute with the

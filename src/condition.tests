@@ -196,7 +196,7 @@ test "a condition that doesn't compare that attribute with the name has nothing 
 }
 
 fn expect_name_reads_back(typed: Str) {
-  name = point.label(typed)
+  name = point.respelled(typed)
   there =
     with_medium_renamed(`medium in ("h2s") or area = 'a'`, "h2s", name) else panic("it's there")
   expect parse(there).exact_texts(:medium) == [name] and parse(there).exact_texts(:area) == ["a"]

@@ -128,7 +128,7 @@ test "the last admin who isn't disabled can't be disabled or demoted" {
   })
 }
 
-test "labels that an earlier build saved are respelled as new ones are" {
+test "names that an earlier build saved are respelled as new ones are" {
   // Each space and unseen character, with those on either side of it.
   near = (plain.spaces + plain.unseen).flat_map(c => [Int(c) - 1, Int(c), Int(c) + 1])
   codes = Set.of(near).keys().filter(code => code > 0)
@@ -143,8 +143,8 @@ test "labels that an earlier build saved are respelled as new ones are" {
     expect saved.size == codes.size
     for at, code in codes {
       c = Char.of(u32(code)) else panic("none of these is a surrogate")
-      area = point.label("{c}")
-      expect saved[at][1] == point.label("e{c}\u{301} {c} b")
+      area = point.respelled("{c}")
+      expect saved[at][1] == point.respelled("e{c}\u{301} {c} b")
       expect saved[at][2] == if area.is_empty() { none } else { some(area) }
     }
   })

@@ -19,7 +19,7 @@ import ./accounts
 import ./choices
 import ./database
 import ./judgements
-import ./labels
+import ./lists
 import ./procedures
 import ./recheck
 import ./registry
@@ -44,7 +44,7 @@ claim before rules.save_version(_, _, _, _, saved) {
 
 fn add_routes(edit router: http.Router<Text>, plant_zone: Zone) {
   accounts.add_routes(edit router)
-  labels.add_routes(edit router)
+  lists.add_routes(edit router)
   removals.add_routes(edit router)
   renames.add_routes(edit router)
   registry.add_routes(edit router)

@@ -22,7 +22,7 @@ pub type Volts = Measure where 0 <= it <= 1_000_000_000
 
 pub type Fahrenheit = Measure where -459.67 <= it <= 1_000_000_000
 
-// An attribute is none if it isn't known. `medium` and `area` are in the form that `label` returns.
+// An attribute is none if it isn't known. `medium` and `area` have been through `respelled`.
 pub data Point {
   id: Id<Points>,
   tag: Text,
@@ -100,12 +100,13 @@ fn Point.value_of(self, attribute: Attribute) -> Value? {
 
 fn number(measure: Measure) -> Value { :decimal(decimal.Unbounded.of(measure)) }
 
-// Points and rules both spell a medium or an area this way, so that a rule about "steam" covers a
-// point that was entered as "Steam ".
-pub fn label(text: Str) -> Text { unicode.trim(label_part(text)) }
+// Returns the one spelling of all the texts that read alike. Lists, points and rules keep a name
+// this way, so that a rule about "steam" covers a point that was entered as "Steam ". A tag is kept
+// as it's typed, and only compared this way.
+pub fn respelled(text: Str) -> Text { unicode.trim(respelled_pattern(text)) }
 
-// For what a rule looks for inside a label, where a space at either end counts.
-pub fn label_part(text: Str) -> Text { unicode.nfc(unicode.fold_full(as_seen(text))) }
+// For what a rule looks for inside a name, where a space at either end counts.
+pub fn respelled_pattern(text: Str) -> Text { unicode.nfc(unicode.fold_full(as_seen(text))) }
 
 // Leaves out the characters that don't show, and makes each gap one ordinary space.
 pub fn as_seen(text: Str) -> Text {
@@ -126,6 +127,6 @@ fn is_unseen(c: Char) -> Bool {
   unicode.is_default_ignorable(c) or (unicode.category(c) == :control and c != '\u{0}')
 }
 
-expect label(" Crude OIL\u{a0}") == "crude oil"
-expect label("E\u{301}thane") == label("éthane")
-expect label("\u{feff}crude\u{a0}\u{200b} oil") == "crude oil"
+expect respelled(" Crude OIL\u{a0}") == "crude oil"
+expect respelled("E\u{301}thane") == respelled("éthane")
+expect respelled("\u{feff}crude\u{a0}\u{200b} oil") == "crude oil"

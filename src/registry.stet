@@ -10,7 +10,7 @@ import server/owned
 import server/row
 import server/verbs { Verbs }
 import ./access { SafetyLead }
-import ./labels { Label }
+import ./lists { TypedName }
 import ./point { Energy, Fahrenheit, Point, Psi, Volts }
 
 pub fn add_routes(edit router: http.Router<Text>) {
@@ -53,14 +53,14 @@ data Entry is Json {
   pressure_psi: Psi? = none,
   voltage_v: Volts? = none,
   temperature_f: Fahrenheit? = none,
-  medium: Label? = none,
-  area: Label? = none,
+  medium: TypedName? = none,
+  area: TypedName? = none,
 }
 
 fn add_point(lead: SafetyLead, edit tx: Tx, entry: Entry) -> Created<Registered> {
   check_new_tag(entry.tag)
-  medium = listed_label(edit tx, :medium, entry.medium)
-  area = listed_label(edit tx, :area, entry.area)
+  medium = listed_name(edit tx, :medium, entry.medium)
+  area = listed_name(edit tx, :area, entry.area)
   check_tag_is_free(edit tx, entry.tag, except_id: none)
   Created(row.required(tx.execute_one<Registered>("""
     insert into {access.points_to_write(lead)}
@@ -84,8 +84,8 @@ fn replace_point(lead: SafetyLead, edit tx: Tx, id: Int, change: Change) -> Regi
     fail error.conflict("the latest version is {latest.version}", code: "stale_version")
   }
 
-  medium = listed_label(edit tx, :medium, entry.medium)
-  area = listed_label(edit tx, :area, entry.area)
+  medium = listed_name(edit tx, :medium, entry.medium)
+  area = listed_name(edit tx, :area, entry.area)
   if not is_same_tag(entry.tag, latest.point.value.tag) { check_no_approval_lists(edit tx, id) }
   check_tag_is_free(edit tx, entry.tag, except_id: id)
   row.required(tx.execute_one<Registered>("""
@@ -98,9 +98,9 @@ fn replace_point(lead: SafetyLead, edit tx: Tx, id: Int, change: Change) -> Regi
 }
 
 // Returns the name as its list spells it, or fails with a 400 if it isn't there.
-fn listed_label(edit tx: Tx, kind: labels.Kind, typed: Label?) -> Text? {
-  name = point.label(try typed)
-  if labels.find_unlisted(edit tx, kind, [name]) is not none {
+fn listed_name(edit tx: Tx, kind: lists.Kind, typed: TypedName?) -> Text? {
+  name = point.respelled(try typed)
+  if lists.find_unlisted(edit tx, kind, [name]) is not none {
     fail error.with_field(error.bad_request("isn't on the list"), kind.name)
   }
 
@@ -116,7 +116,7 @@ fn check_tag_is_free(edit tx: Tx, tag: Str, except_id: Int?) {
 
 // Returns whether the two differ at most in case, hidden characters, and the kind or width of a
 // gap. Where the gaps are counts, since the registry can hold both "HV 101" and "HV101".
-fn is_same_tag(a: Str, b: Str) -> Bool { point.label(a) == point.label(b) }
+fn is_same_tag(a: Str, b: Str) -> Bool { point.respelled(a) == point.respelled(b) }
 
 fn check_no_approval_lists(edit tx: Tx, point_id: Int) {
   approved = tx.one<Int>("""

@@ -4,7 +4,7 @@ import server/db { Tx }
 import server/http
 import server/verbs { Verbs }
 import ./access { SafetyLead }
-import ./labels { Area, Kind, Medium }
+import ./lists { Area, Kind, Medium }
 import ./rules
 import ./timing
 
@@ -17,13 +17,13 @@ pub fn add_routes(edit router: http.Router<Text>) {
 }
 
 fn remove_medium(lead: SafetyLead, edit tx: Tx, id: Int) {
-  medium = error.found(tx.find<Medium>(labels.counted_media(), id))
+  medium = error.found(tx.find<Medium>(lists.counted_media(), id))
   check_is_unused(edit tx, :medium, medium.name, medium.point_count)
   tx.must_change("delete from {access.media_to_write(lead)} where id = {id}")
 }
 
 fn remove_area(lead: SafetyLead, edit tx: Tx, id: Int) {
-  area = error.found(tx.find<Area>(labels.counted_areas(), id))
+  area = error.found(tx.find<Area>(lists.counted_areas(), id))
   check_is_unused(edit tx, :area, area.name, area.point_count)
   tx.must_change("delete from {access.areas_to_write(lead)} where id = {id}")
 }

@@ -5,7 +5,7 @@ import server/http
 import server/verbs { Verbs }
 import ./access { SafetyLead }
 import ./condition { Rename }
-import ./labels { Area, Kind, Medium, NewName }
+import ./lists { Area, Kind, Medium, NewName }
 import ./rules
 import ./timing
 
@@ -18,14 +18,14 @@ pub fn add_routes(edit router: http.Router<Text>) {
 }
 
 fn rename_medium(lead: SafetyLead, edit tx: Tx, id: Int, new: NewName) -> Medium {
-  medium = error.found(tx.find<Medium>(labels.counted_media(), id))
+  medium = error.found(tx.find<Medium>(lists.counted_media(), id))
   name = new.as_listed(own_name: medium.name)
   rename(lead, edit tx, :medium, medium.name, name)
   Medium { ..medium, name }
 }
 
 fn rename_area(lead: SafetyLead, edit tx: Tx, id: Int, new: NewName) -> Area {
-  area = error.found(tx.find<Area>(labels.counted_areas(), id))
+  area = error.found(tx.find<Area>(lists.counted_areas(), id))
   name = new.as_listed(own_name: area.name)
   rename(lead, edit tx, :area, area.name, name)
   Area { ..area, name }
@@ -56,7 +56,7 @@ fn rename_entry(lead: SafetyLead, edit tx: Tx, kind: Kind, change: Rename) {
       "update {access.areas_to_write(lead)} set name = {new_name} where name = {old_name}"
     )
   } catch error.Error { cause: :duplicate(_), .. } {
-    fail labels.listed_already()
+    fail lists.listed_already()
   }
 }
 

@@ -11,7 +11,7 @@ import server/row_ids { Id }
 import server/verbs { Verbs }
 import ./access { Rules, RuleVersions, SafetyLead }
 import ./condition { Condition, Rename }
-import ./labels
+import ./lists
 import ./method { Kind, Method }
 import ./point { Attribute }
 import ./preview { Cursors, Preview }
@@ -210,9 +210,9 @@ fn save_version(lead: SafetyLead, edit tx: Tx, id: Int, version: Int, wording: W
 // become.
 fn check_names_are_listed(edit tx: Tx, wording: Wording) {
   if wording.is_retired { return }
-  for kind in labels.Kind.all {
+  for kind in lists.Kind.all {
     names = wording.condition.exact_texts(kind.attribute)
-    if labels.find_unlisted(edit tx, kind, names) is some(name) {
+    if lists.find_unlisted(edit tx, kind, names) is some(name) {
       fail error.with_field(error.bad_request("isn't a listed {kind}"), name)
     }
   }

@@ -16,7 +16,7 @@ STRICTEST = "double_block_and_bleed_spool_removed"
 SLOWEST_FALSE_PART = f'area like"%{"_" * 30}b"or ' * 21
 LONG_AREA = "a" * 100
 
-# The character that takes the most JSON, which is six bytes. In a tag or a label, that's a quote.
+# The character that takes the most JSON, which is six bytes. In a tag or a listed name, that's a quote.
 WIDEST = "\x01"
 
 

@@ -19,19 +19,26 @@ pub fn add_routes(edit router: http.Router<Text>) {
   router.change("POST /areas", add_area)
 }
 
-// A medium or an area as it's typed. A blank one would count as known, and so let a point past the
-// rules that ask about it. An earlier build listed some longer names, which work as they read.
-pub type Label = Text
-  where (it.size <= 100 or point.label(it) == it) and not point.label(it).is_empty(),
+// ## Names
+// A new name has to fit both as it's typed and as it's listed, which may be longer. An earlier
+// build listed some that don't, and those work as they read. Only the list can tell them from new
+// ones, so a TypedName lets through whatever is spelled as a listed name is, and `as_listed` does
+// the rest.
+
+fn fits(name: Str) -> Bool { name.size <= 100 }
+
+// A blank one would count as known, and so let a point past the rules that ask about it.
+pub type TypedName = Text
+  where (fits(it) or point.respelled(it) == it) and not point.respelled(it).is_empty(),
     "must be up to 100 bytes, and not blank"
 
-pub data NewName is Json { name: Label }
+pub data NewName is Json { name: TypedName }
 
-// Returns the name as it would be listed, which may be longer than it was typed. Fails with a 400
-// if that's too long, unless it's the entry's own.
+// Returns the name as it would be listed. Fails with a 400 if that doesn't fit, unless it's the
+// entry's own.
 pub fn NewName.as_listed(self, own_name: Text? = none) -> Text {
-  name = point.label(@name)
-  if name.size > 100 and own_name != name {
+  name = point.respelled(@name)
+  if not fits(name) and own_name != name {
     fail error.with_field(error.bad_request("must be up to 100 bytes as it's listed"), "name")
   }
 
@@ -94,8 +101,8 @@ pub table Kind | attribute: Attribute {
   area         | :area
 }
 
-// Returns one of `names` that isn't on the list, if there's any. They have to be spelled as
-// `point.label` does.
+// Returns one of `names` that isn't on the list, if there's any. They have to have been through
+// `point.respelled`.
 pub fn find_unlisted(edit tx: Tx, kind: Kind, names: [Text]) -> Text? {
   if names.is_empty() { return none }
   listed = match kind {
