@@ -10,13 +10,59 @@ import server/row_ids { Id }
 import server/verbs { Verbs }
 import ./access { Areas, Media, SafetyLead }
 import ./point { Attribute }
+import ./rules
+import ./timing
 
+// A handler can't be generic, so each is a closure that names its list.
 pub fn add_routes(edit router: http.Router<Text>) {
-  router.read("GET /media", list_media)
-  router.change("POST /media", add_medium)
+  router.read("GET /media", (_: SignedIn<Text>, paging: Paging) => list_entries<Media>(paging))
+  router.read("GET /areas", (_: SignedIn<Text>, paging: Paging) => list_entries<Areas>(paging))
+  router.change("POST /media", (lead: SafetyLead, edit tx: Tx, new: NewName) => {
+    add_entry<Media>(lead, edit tx, new)
+  })
 
-  router.read("GET /areas", list_areas)
-  router.change("POST /areas", add_area)
+  router.change("POST /areas", (lead: SafetyLead, edit tx: Tx, new: NewName) => {
+    add_entry<Areas>(lead, edit tx, new)
+  })
+
+  // These read every rule, as a submission does.
+  router.with(timing.slow_route, group => {
+    group.change("DELETE /media/:id", (lead: SafetyLead, edit tx: Tx, id: Int) => {
+      remove_entry<Media>(lead, edit tx, id)
+    })
+
+    group.change("DELETE /areas/:id", (lead: SafetyLead, edit tx: Tx, id: Int) => {
+      remove_entry<Areas>(lead, edit tx, id)
+    })
+  })
+}
+
+// ## The two lists
+
+// All that differs between them. Each is a type, since a reply's Id has to say which table it's in.
+pub trait NameList: sql.Named + row_ids.Table of Int {
+  const attribute: Attribute
+  point_column() -> sql.Fragment<Self>
+  entries() -> sql.Rows<Self>
+  entries_to_write(lead: SafetyLead) -> sql.Writable<Self, sql.Everyone>
+}
+
+pub Media is NameList {
+  attribute = :medium
+  fn point_column() -> sql.Fragment<Media> { "medium" }
+  fn entries() -> sql.Rows<Media> { access.media() }
+  fn entries_to_write(lead: SafetyLead) -> sql.Writable<Media, sql.Everyone> {
+    access.media_to_write(lead)
+  }
+}
+
+pub Areas is NameList {
+  attribute = :area
+  fn point_column() -> sql.Fragment<Areas> { "area" }
+  fn entries() -> sql.Rows<Areas> { access.areas() }
+  fn entries_to_write(lead: SafetyLead) -> sql.Writable<Areas, sql.Everyone> {
+    access.areas_to_write(lead)
+  }
 }
 
 // ## Names
@@ -45,74 +91,68 @@ pub fn NewName.as_listed(self, own_name: Text? = none) -> Text {
   name
 }
 
-// ## Media
-
-pub data Medium is Json, Row { id: Id<Media>, name: Text, point_count: Int }
-
-pub fn counted_media() -> sql.Rows<Medium> {
-  """
-    select id, name,
-      (select count(*) from {access.points()} where point.medium = medium.name) as point_count
-    from {access.media()}
-    """
-}
-
-fn list_media(_: SignedIn<Text>, paging: owned.Wanted<100>) -> Page<Medium> {
-  db.page<Medium>(counted_media(), "id", paging.page())
-}
-
-fn add_medium(lead: SafetyLead, edit tx: Tx, new: NewName) -> Created<Medium> {
-  added = tx.execute_one<Medium>("""
-    insert into {access.media_to_write(lead)} (name) values ({new.as_listed()})
-    on conflict (name) do nothing returning id, name, 0 as point_count
-    """)
-  Created(added else fail listed_already())
-}
-
-// ## Areas
-
-pub data Area is Json, Row { id: Id<Areas>, name: Text, point_count: Int }
-
-pub fn counted_areas() -> sql.Rows<Area> {
-  """
-    select id, name,
-      (select count(*) from {access.points()} where point.area = area.name) as point_count
-    from {access.areas()}
-    """
-}
-
-fn list_areas(_: SignedIn<Text>, paging: owned.Wanted<100>) -> Page<Area> {
-  db.page<Area>(counted_areas(), "id", paging.page())
-}
-
-fn add_area(lead: SafetyLead, edit tx: Tx, new: NewName) -> Created<Area> {
-  added = tx.execute_one<Area>("""
-    insert into {access.areas_to_write(lead)} (name) values ({new.as_listed()})
-    on conflict (name) do nothing returning id, name, 0 as point_count
-    """)
-  Created(added else fail listed_already())
-}
-
-// ## Both
-
-// The attributes that have a list.
-pub table Kind | attribute: Attribute {
-  medium       | :medium
-  area         | :area
-}
-
 // Returns one of `names` that isn't on the list, if there's any. They have to have been through
 // `point.respelled`.
-pub fn find_unlisted(edit tx: Tx, kind: Kind, names: [Text]) -> Text? {
+pub fn find_unlisted<L: NameList>(edit tx: Tx, names: [Text]) -> Text? {
   if names.is_empty() { return none }
-  listed = match kind {
-    :medium => tx.all<Text>("select name from {access.media()} where name = any({names})")
-    :area => tx.all<Text>("select name from {access.areas()} where name = any({names})")
-  }
-
+  listed = tx.all<Text>("select name from {L.entries()} where name = any({names})")
   names.first_where(name => not listed.has(name))
 }
 
 pub fn listed_already() -> error.Error {
   error.conflict("that name is listed already", code: "name_taken")
+}
+
+// ## Entries
+
+pub data ListEntry<L: NameList> { id: Id<L>, name: Text, point_count: Int }
+
+pub ListEntry<L> is Json, Row
+
+fn counted_entries<L: NameList>() -> sql.Rows<ListEntry<L>> {
+  """
+    select id, name,
+      (select count(*) from {access.points()} where {L.point_column()} = entry.name) as point_count
+    from {L.entries()} entry
+    """
+}
+
+// Fails with a 404 if there's none.
+pub fn entry_with_id<L: NameList>(edit tx: Tx, id: Int) -> ListEntry<L> {
+  error.found(tx.find<ListEntry<L>>(counted_entries<L>(), id))
+}
+
+type Paging = owned.Wanted<100>
+
+fn list_entries<L: NameList>(paging: Paging) -> Page<ListEntry<L>> {
+  db.page<ListEntry<L>>(counted_entries<L>(), "id", paging.page())
+}
+
+fn add_entry<L: NameList>(lead: SafetyLead, edit tx: Tx, new: NewName) -> Created<ListEntry<L>> {
+  added = tx.execute_one<ListEntry<L>>("""
+    insert into {L.entries_to_write(lead)} (name) values ({new.as_listed()})
+    on conflict (name) do nothing returning id, name, 0 as point_count
+    """)
+  Created(added else fail listed_already())
+}
+
+fn remove_entry<L: NameList>(lead: SafetyLead, edit tx: Tx, id: Int) {
+  entry = entry_with_id<L>(edit tx, id)
+  if entry.point_count > 0 {
+    fail error.conflict("a point has that name", code: "name_in_use")
+  }
+
+  check_no_rule_compares_with(edit tx, L.attribute, entry.name)
+  tx.must_change("delete from {L.entries_to_write(lead)} where id = {id}")
+}
+
+// Fails with a 409 at the first rule in force that compares the attribute with the name by `=`,
+// `!=` or `in`. A condition that can't be read has no names.
+fn check_no_rule_compares_with(edit tx: Tx, attribute: Attribute, name: Str) {
+  for rule in rules.in_force(edit tx) {
+    if rule.condition is some(readable) and readable.exact_texts(attribute).has(name) {
+      refusal = error.conflict("rule {rule.citation.id} has that name", code: "name_in_use")
+      fail error.with_field(refusal, rule.citation.name)
+    }
+  }
 }

@@ -23,7 +23,6 @@ import ./lists
 import ./procedures
 import ./recheck
 import ./registry
-import ./removals
 import ./renames
 import ./rules
 import ./timing
@@ -45,7 +44,6 @@ claim before rules.save_version(_, _, _, _, saved) {
 fn add_routes(edit router: http.Router<Text>, plant_zone: Zone) {
   accounts.add_routes(edit router)
   lists.add_routes(edit router)
-  removals.add_routes(edit router)
   renames.add_routes(edit router)
   registry.add_routes(edit router)
   rules.add_routes(edit router)

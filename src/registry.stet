@@ -9,8 +9,8 @@ import server/http { Created, SignedIn }
 import server/owned
 import server/row
 import server/verbs { Verbs }
-import ./access { SafetyLead }
-import ./lists { TypedName }
+import ./access { Areas, Media, SafetyLead }
+import ./lists { NameList, TypedName }
 import ./point { Energy, Fahrenheit, Point, Psi, Volts }
 
 pub fn add_routes(edit router: http.Router<Text>) {
@@ -59,8 +59,8 @@ data Entry is Json {
 
 fn add_point(lead: SafetyLead, edit tx: Tx, entry: Entry) -> Created<Registered> {
   check_new_tag(entry.tag)
-  medium = listed_name(edit tx, :medium, entry.medium)
-  area = listed_name(edit tx, :area, entry.area)
+  medium = listed_name<Media>(edit tx, entry.medium)
+  area = listed_name<Areas>(edit tx, entry.area)
   check_tag_is_free(edit tx, entry.tag, except_id: none)
   Created(row.required(tx.execute_one<Registered>("""
     insert into {access.points_to_write(lead)}
@@ -84,8 +84,8 @@ fn replace_point(lead: SafetyLead, edit tx: Tx, id: Int, change: Change) -> Regi
     fail error.conflict("the latest version is {latest.version}", code: "stale_version")
   }
 
-  medium = listed_name(edit tx, :medium, entry.medium)
-  area = listed_name(edit tx, :area, entry.area)
+  medium = listed_name<Media>(edit tx, entry.medium)
+  area = listed_name<Areas>(edit tx, entry.area)
   if not is_same_tag(entry.tag, latest.point.value.tag) { check_no_approval_lists(edit tx, id) }
   check_tag_is_free(edit tx, entry.tag, except_id: id)
   row.required(tx.execute_one<Registered>("""
@@ -98,10 +98,10 @@ fn replace_point(lead: SafetyLead, edit tx: Tx, id: Int, change: Change) -> Regi
 }
 
 // Returns the name as its list spells it, or fails with a 400 if it isn't there.
-fn listed_name(edit tx: Tx, kind: lists.Kind, typed: TypedName?) -> Text? {
+fn listed_name<L: NameList>(edit tx: Tx, typed: TypedName?) -> Text? {
   name = point.respelled(try typed)
-  if lists.find_unlisted(edit tx, kind, [name]) is not none {
-    fail error.with_field(error.bad_request("isn't on the list"), kind.name)
+  if lists.find_unlisted<L>(edit tx, [name]) is not none {
+    fail error.with_field(error.bad_request("isn't on the list"), L.attribute.name)
   }
 
   name

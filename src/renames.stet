@@ -3,71 +3,55 @@ import error
 import server/db { Tx }
 import server/http
 import server/verbs { Verbs }
-import ./access { SafetyLead }
+import ./access { Areas, Media, SafetyLead }
 import ./condition { Rename }
-import ./lists { Area, Kind, Medium, NewName }
+import ./lists { ListEntry, NameList, NewName }
 import ./rules
 import ./timing
 
 pub fn add_routes(edit router: http.Router<Text>) {
   // These read and test every rule, as a submission does.
   router.with(timing.slow_route, group => {
-    group.change("PUT /media/:id", rename_medium)
-    group.change("PUT /areas/:id", rename_area)
+    group.change("PUT /media/:id", (lead: SafetyLead, edit tx: Tx, id: Int, new: NewName) => {
+      rename_entry<Media>(lead, edit tx, id, new)
+    })
+
+    group.change("PUT /areas/:id", (lead: SafetyLead, edit tx: Tx, id: Int, new: NewName) => {
+      rename_entry<Areas>(lead, edit tx, id, new)
+    })
   })
 }
 
-fn rename_medium(lead: SafetyLead, edit tx: Tx, id: Int, new: NewName) -> Medium {
-  medium = error.found(tx.find<Medium>(lists.counted_media(), id))
-  name = new.as_listed(own_name: medium.name)
-  rename(lead, edit tx, :medium, medium.name, name)
-  Medium { ..medium, name }
-}
-
-fn rename_area(lead: SafetyLead, edit tx: Tx, id: Int, new: NewName) -> Area {
-  area = error.found(tx.find<Area>(lists.counted_areas(), id))
-  name = new.as_listed(own_name: area.name)
-  rename(lead, edit tx, :area, area.name, name)
-  Area { ..area, name }
-}
-
-fn rename(lead: SafetyLead, edit tx: Tx, kind: Kind, old_name: Str, new_name: Str) {
-  if new_name == old_name { return }
-  change = Rename { attribute: kind.attribute, old_name, new_name }
+fn rename_entry<L: NameList>(lead: SafetyLead, edit tx: Tx, id: Int, new: NewName) -> ListEntry<L> {
+  entry = lists.entry_with_id<L>(edit tx, id)
+  name = new.as_listed(own_name: entry.name)
+  if name == entry.name { return entry }
+  rename = Rename { attribute: L.attribute, old_name: entry.name, new_name: name }
 
   // A point's name has to be listed, so neither table could otherwise change before the other.
   tx.execute("set constraints point_medium_fkey, point_area_fkey deferred")
-  rename_entry(lead, edit tx, kind, change)
+  rename_in_list<L>(lead, edit tx, rename)
 
   // The rules are tried against the points while those still have the old name.
-  rules.follow_rename(lead, edit tx, change)
-  rename_points(lead, edit tx, kind, change)
+  rules.follow_rename(lead, edit tx, rename)
+  rename_in_points<L>(lead, edit tx, rename)
+  ListEntry { ..entry, name }
 }
 
 // This goes by the list's unique index, since a look at the list would miss a name that's being
 // added.
-fn rename_entry(lead: SafetyLead, edit tx: Tx, kind: Kind, change: Rename) {
-  (old_name, new_name) = (change.old_name, change.new_name)
-  _ = match kind {
-    :medium => tx.execute_and_count(
-      "update {access.media_to_write(lead)} set name = {new_name} where name = {old_name}"
-    )
-    :area => tx.execute_and_count(
-      "update {access.areas_to_write(lead)} set name = {new_name} where name = {old_name}"
-    )
-  } catch error.Error { cause: :duplicate(_), .. } {
+fn rename_in_list<L: NameList>(lead: SafetyLead, edit tx: Tx, rename: Rename) {
+  _ = tx.execute_and_count(
+    "update {L.entries_to_write(lead)} set name = {rename.new_name} where name = {rename.old_name}"
+  ) catch error.Error { cause: :duplicate(_), .. } {
     fail lists.listed_already()
   }
 }
 
-fn rename_points(lead: SafetyLead, edit tx: Tx, kind: Kind, change: Rename) {
-  (points, old_name, new_name) = (access.points_to_write(lead), change.old_name, change.new_name)
-  match kind {
-    :medium => tx.execute(
-      "update {points} set medium = {new_name}, version = version + 1 where medium = {old_name}"
-    )
-    :area => tx.execute(
-      "update {points} set area = {new_name}, version = version + 1 where area = {old_name}"
-    )
-  }
+fn rename_in_points<L: NameList>(lead: SafetyLead, edit tx: Tx, rename: Rename) {
+  tx.execute("""
+    update {access.points_to_write(lead)}
+    set {L.point_column()} = {rename.new_name}, version = version + 1
+    where {L.point_column()} = {rename.old_name}
+    """)
 }

@@ -9,11 +9,10 @@ import server/owned
 import server/row
 import server/row_ids { Id }
 import server/verbs { Verbs }
-import ./access { Rules, RuleVersions, SafetyLead }
+import ./access { Areas, Media, Rules, RuleVersions, SafetyLead }
 import ./condition { Condition, Rename }
-import ./lists
+import ./lists { NameList }
 import ./method { Kind, Method }
-import ./point { Attribute }
 import ./preview { Cursors, Preview }
 import ./scope { Scope }
 import ./verdict { Citation, Rule }
@@ -210,24 +209,13 @@ fn save_version(lead: SafetyLead, edit tx: Tx, id: Int, version: Int, wording: W
 // become.
 fn check_names_are_listed(edit tx: Tx, wording: Wording) {
   if wording.is_retired { return }
-  for kind in lists.Kind.all {
-    names = wording.condition.exact_texts(kind.attribute)
-    if lists.find_unlisted(edit tx, kind, names) is some(name) {
-      fail error.with_field(error.bad_request("isn't a listed {kind}"), name)
-    }
-  }
+  check_list_has_names<Media>(edit tx, wording.condition)
+  check_list_has_names<Areas>(edit tx, wording.condition)
 }
 
-// ## Removals
-
-// Fails with a 409 at the first rule in force that compares the attribute with the name by `=`,
-// `!=` or `in`. A condition that can't be read has no names.
-pub fn check_none_compares_with(edit tx: Tx, attribute: Attribute, name: Str) {
-  for rule in in_force(edit tx) {
-    if rule.condition is some(readable) and readable.exact_texts(attribute).has(name) {
-      refusal = error.conflict("rule {rule.citation.id} has that name", code: "name_in_use")
-      fail error.with_field(refusal, rule.citation.name)
-    }
+fn check_list_has_names<L: NameList>(edit tx: Tx, wanted: Condition) {
+  if lists.find_unlisted<L>(edit tx, wanted.exact_texts(L.attribute)) is some(name) {
+    fail error.with_field(error.bad_request("isn't a listed {L.attribute}"), name)
   }
 }
 
