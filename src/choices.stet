@@ -8,9 +8,10 @@ import server/verbs { Verbs }
 import ./access
 import ./method { Kind, Method }
 import ./point { Attribute, Point }
+import ./rule { Citation, Rule }
 import ./rules
 import ./timing
-import ./verdict { Citation, Reason, Rule, Step }
+import ./verdict { Reason, Step }
 
 pub fn add_routes(edit router: http.Router<Text>) {
   // This reads and tests every rule, as a submission does.

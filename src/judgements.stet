@@ -12,9 +12,10 @@ import server/row_ids { Id }
 import server/verbs { Verbs }
 import ./access { Judgements, Planner }
 import ./procedures
+import ./rule { Citation }
 import ./rules
 import ./timing
-import ./verdict { Citation, Shortfall, Step, Undecided, Unsuited, Verdict }
+import ./verdict { Shortfall, Step, Undecided, Unsuited, Verdict }
 
 pub fn add_routes(edit router: http.Router<Text>) {
   router.with(timing.slow_route, group => {

@@ -10,7 +10,7 @@ import ./access
 import ./condition { Condition, Rename }
 import ./method { Kind }
 import ./point { Point }
-import ./scope { Reach, Scope }
+import ./rule { Reach }
 
 // `undecided` has the points that the rule can't be decided for. No procedure that lists one of
 // those would be approved.
@@ -31,18 +31,24 @@ pub fn of_condition(edit tx: Tx, wanted: Condition, cursors: Cursors = Cursors {
   }
 }
 
-pub fn of_rule(edit tx: Tx, wanted: Condition, scope: Scope, cursors: Cursors) -> Preview {
-  covered: Filter = :all_of([with_reach(scope, :inside), surely(wanted.filter, true)])
-  open: Filter = :none_of([with_reach(scope, :outside), covered, surely(wanted.filter, false)])
+// `reach` says how the rule bears on each kind of point.
+pub fn of_rule(
+  edit tx: Tx,
+  wanted: Condition,
+  reach: fn(Kind?) -> Reach,
+  cursors: Cursors,
+) -> Preview {
+  covered: Filter = :all_of([with_reach(reach, :inside), surely(wanted.filter, true)])
+  open: Filter = :none_of([with_reach(reach, :outside), covered, surely(wanted.filter, false)])
   Preview {
     covered: points_where(edit tx, covered, cursors.covered_after),
     undecided: points_where(edit tx, open, cursors.undecided_after),
   }
 }
 
-fn with_reach(scope: Scope, reach: Reach) -> Filter {
+fn with_reach(reach: fn(Kind?) -> Reach, wanted: Reach) -> Filter {
   kinds: List<Kind?> = [none, :valve, :electrical]
-  :any_of(kinds.filter(kind => scope.reach(kind) == reach).map(kind => of_kind(kind)))
+  :any_of(kinds.filter(kind => reach(kind) == wanted).map(kind => of_kind(kind)))
 }
 
 // The points for which `Point.kind` returns this.

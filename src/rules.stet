@@ -14,8 +14,7 @@ import ./condition { Condition, Rename }
 import ./lists { NameList }
 import ./method { Kind, Method }
 import ./preview { Cursors, Preview }
-import ./scope { Scope }
-import ./verdict { Citation, Rule }
+import ./rule { Citation, Rule, RuleKind, usual_reach }
 
 pub fn add_routes(edit router: http.Router<Text>) {
   router.read("GET /rules", list_rules)
@@ -29,12 +28,6 @@ pub fn add_routes(edit router: http.Router<Text>) {
 
 // A submission tests every point against every rule, so this bounds its work.
 const max_rules_in_force = 500
-
-// A version has its method's kind, or `any` if it was saved before there were kinds. A rename keeps
-// the kind.
-type RuleKind = valve | electrical | any
-RuleKind is Json
-RuleKind is Row
 
 data Version {
   id: Id<Rules>,
@@ -73,7 +66,7 @@ spec fn is_rule_of(rule: Rule, saved: Version) -> Bool {
     and rule.citation.version == saved.version
     and rule.citation.name == saved.name
     and rule.method == saved.method
-    and rule.predates_kinds == (saved.kind == :any)
+    and rule.kind == saved.kind
     and identical(rule.condition, saved.parsed_condition())
 }
 
@@ -93,7 +86,7 @@ fn as_rule(saved: Version) -> Rule {
     citation: Citation { id: saved.id, version: saved.version, name: saved.name },
     condition: saved.parsed_condition(),
     method: saved.method,
-    predates_kinds: saved.kind == :any,
+    kind: saved.kind,
   }
 }
 
@@ -190,11 +183,7 @@ fn save_version(lead: SafetyLead, edit tx: Tx, id: Int, version: Int, wording: W
     fail error.conflict("{max_rules_in_force} rules are in force already", code: "too_many_rules")
   }
 
-  kind: RuleKind = match wording.method.kind() {
-    :valve => :valve
-    :electrical => :electrical
-  }
-
+  kind = RuleKind.for_method(wording.method)
   saved = row.required(tx.execute_one<Version>("""
     insert into {access.rule_versions_to_write(lead)}
       (rule_id, version, name, condition, method, kind, is_retired, saved_by)
@@ -274,7 +263,7 @@ data Trial is http.Query { condition: ConditionText, kind: Kind? = none }
 fn preview_condition(_: SignedIn<Text>, edit tx: Tx, trial: Trial, cursors: Cursors) -> Preview {
   wanted = condition.parse(trial.condition)
   kind = trial.kind else return preview.of_condition(edit tx, wanted, cursors)
-  preview.of_rule(edit tx, wanted, Scope { kind }, cursors)
+  preview.of_rule(edit tx, wanted, point_kind => usual_reach(kind, point_kind), cursors)
 }
 
 // A retired rule covers nothing.
@@ -285,7 +274,7 @@ fn Version.preview(self, edit tx: Tx, cursors: Cursors) -> Preview {
 
   rule = as_rule(self)
   readable = rule.condition else return preview.all_undecided(edit tx, cursors)
-  preview.of_rule(edit tx, readable, rule.scope(), cursors)
+  preview.of_rule(edit tx, readable, point_kind => rule.reach(point_kind), cursors)
 }
 
 // It was parsed before it was saved, but that may have been by an earlier build.

@@ -1,33 +1,11 @@
 // Judges a procedure's steps by a set of rules.
-import filters { Record }
 import json { Json }
 import sql { Row }
 import server/row_ids { Id }
-import ./access { Points, Rules }
-import ./condition { Condition }
-import ./method { Kind, Method }
+import ./access { Points }
+import ./method { Method }
 import ./point { Attribute, Point }
-import ./scope { Scope }
-
-// One version of one rule.
-pub data Citation is Json { id: Id<Rules>, version: Int, name: Text }
-
-// `condition` is none if what was saved can't be read any more. Such a rule might cover any point.
-pub data Rule { citation: Citation, condition: Condition?, method: Method, predates_kinds: Bool }
-
-pub fn Rule.scope(self) -> Scope {
-  Scope { kind: @method.kind(), predates_kinds: @predates_kinds }
-}
-
-// Returns none if it's undecided.
-pub fn Rule.matches(self, point_kind: Kind?, point_values: Record) -> Bool? {
-  wording = try @condition
-  match @scope().reach(point_kind) {
-    :inside => wording.matches(point_values)
-    :doubtful => if wording.matches(point_values) == some(false) { false } else { none }
-    :outside => false
-  }
-}
+import ./rule { Citation, Rule }
 
 pub data Step is Json, Row { point: Point, method: Method }
 
@@ -111,7 +89,7 @@ pub spec fn cannot_decide(point: Point, rule: Rule) -> Bool {
   if kind == rule.method.kind() {
     answer is none
   } else {
-    rule.predates_kinds and answer != some(false)
+    rule.kind == :any and answer != some(false)
   }
 }
 
@@ -353,7 +331,7 @@ pub proof fn more_never_excuses(
 }
 
 // A crew is never sent to a breaker with a valve's method or the other way round, nor to a valve
-// that has a voltage. Nor does a rule of the point's kind, or one from before there were kinds, go
+// that has a voltage. Nor does a rule of the point's kind, or one of the kind `any`, go
 // unmet where its condition is true.
 pub proof fn approval_isolates(steps: [Step], rules: [Rule]) {
   require judge(steps, rules).is_approval()
@@ -368,7 +346,7 @@ pub proof fn approval_isolates(steps: [Step], rules: [Rule]) {
 
   claim every step in steps {
     every rule in rules {
-      if (rule.predates_kinds or rule.method.kind() == step.method.kind())
+      if (rule.kind == :any or rule.method.kind() == step.method.kind())
           and rule.condition is some(wording)
           and wording.matches(step.point.values()) != some(false) {
         rule.method == step.method or rule.method.is_weaker_than(step.method)

@@ -1,7 +1,10 @@
+import ./condition
 import ./point { Energy, Volts }
+import ./rule { RuleKind }
 
 fn rule(id: Int, text: Str, method: Method) -> Rule {
-  Rule { citation: cite(id), condition: condition.parse(text), method, predates_kinds: false }
+  kind = RuleKind.for_method(method)
+  Rule { citation: cite(id), condition: condition.parse(text), method, kind }
 }
 
 fn cite(id: Int) -> Citation { Citation { id: Id(id), version: 1, name: "Rule {id}" } }
