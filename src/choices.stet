@@ -9,9 +9,9 @@ import ./access
 import ./method { Kind, Method }
 import ./point { Attribute, Point }
 import ./rule { Citation, Rule }
-import ./rules
 import ./timing
 import ./verdict { Reason, Step }
+import ./versions
 
 pub fn add_routes(edit router: http.Router<Text>) {
   // This reads and tests every rule, as a submission does.
@@ -36,7 +36,7 @@ Choices is Json { writes_null = true }
 
 fn show_choices(_: SignedIn<Text>, edit tx: Tx, id: Int) -> Choices {
   point = error.found(tx.find<Point>(access.points(), id))
-  choices_for(point, rules.in_force(edit tx))
+  choices_for(point, versions.rules_in_force(edit tx))
 }
 
 // This tests each rule once, where judging each method in turn would test it eight times.

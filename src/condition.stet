@@ -4,6 +4,8 @@ import error
 import filters { Comparison, Filter, Operand, Record, Value }
 import ./point { Attribute, Energy }
 
+pub type ConditionText = Text where it.size <= 1000, "must be up to 1,000 bytes"
+
 // Only `parse` makes one. `text` is what the safety lead wrote, and is what's saved.
 pub type Condition {
   pub readonly text: Text,

@@ -13,9 +13,9 @@ import server/verbs { Verbs }
 import ./access { Judgements, Planner }
 import ./procedures
 import ./rule { Citation }
-import ./rules
 import ./timing
 import ./verdict { Shortfall, Step, Undecided, Unsuited, Verdict }
+import ./versions
 
 pub fn add_routes(edit router: http.Router<Text>) {
   router.with(timing.slow_route, group => {
@@ -57,7 +57,7 @@ data Judgement is Json { summary: format.Flat<Summary>, findings: format.Flat<Fi
 // in this call. Nothing has been added to it or left out.
 spec fn is_as_found(procedure_id: Int, findings: Findings) -> Bool {
   any steps_of(_, read_id) returned steps {
-    read_id == procedure_id and any rules.in_force(_) returned in_force {
+    read_id == procedure_id and any versions.rules_in_force(_) returned in_force {
       is_copy_of(findings, verdict.judge(steps, in_force))
     }
   }
@@ -145,8 +145,9 @@ pub fn flag_unless_compliant(edit tx: Tx, id: Int) {
   // It's only left alone if it would be approved now.
   claim if succeeds {
     record returned _ or any steps_of(_, read_id) returned steps {
-      read_id == id
-        and any rules.in_force(_) returned in_force { verdict.judge(steps, in_force).is_approval() }
+      read_id == id and any versions.rules_in_force(_) returned in_force {
+        verdict.judge(steps, in_force).is_approval()
+      }
     }
   }
 
@@ -160,7 +161,7 @@ pub fn flag_unless_compliant(edit tx: Tx, id: Int) {
 // Judges a procedure by the registry and the rules as this transaction sees them.
 fn judge_now(edit tx: Tx, procedure_id: Int) -> Verdict {
   steps = steps_of(edit tx, procedure_id)
-  in_force = rules.in_force(edit tx)
+  in_force = versions.rules_in_force(edit tx)
   for rule in in_force {
     if rule.condition is none {
       tx.log_after_commit(

@@ -10,8 +10,8 @@ import server/row_ids { Id }
 import server/verbs { Verbs }
 import ./access { Areas, Media, SafetyLead }
 import ./point { Attribute }
-import ./rules
 import ./timing
+import ./versions
 
 // A handler can't be generic, so each is a closure that names its list.
 pub fn add_routes(edit router: http.Router<Text>) {
@@ -149,7 +149,7 @@ fn remove_entry<L: NameList>(lead: SafetyLead, edit tx: Tx, id: Int) {
 // Fails with a 409 at the first rule in force that compares the attribute with the name by `=`,
 // `!=` or `in`. A condition that can't be read has no names.
 fn check_no_rule_compares_with(edit tx: Tx, attribute: Attribute, name: Str) {
-  for rule in rules.in_force(edit tx) {
+  for rule in versions.rules_in_force(edit tx) {
     if rule.condition is some(readable) and readable.exact_texts(attribute).has(name) {
       refusal = error.conflict("rule {rule.citation.id} has that name", code: "name_in_use")
       fail error.with_field(refusal, rule.citation.name)

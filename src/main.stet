@@ -20,21 +20,24 @@ import ./choices
 import ./database
 import ./judgements
 import ./lists
+import ./preview
 import ./procedures
 import ./recheck
 import ./registry
 import ./renames
 import ./rules
 import ./timing
+import ./versions
 
 // The claims on these two say what's recorded, and there's no other way to record a judgement.
 claim never uses judgements.record except [judgements.submit, judgements.flag_unless_compliant]
 claim never uses access.judgements_to_record except [judgements.record]
 claim never uses access.procedures_to_judge except [judgements.record]
 
-// These take a condition that has been checked. One that a lead wrote is checked against the lists
-// too, and one that a rename wrote is checked against the points.
-claim never uses access.rule_versions_to_write except [rules.save_version, rules.save_renamed]
+// A version takes a condition that has been checked. One that a lead wrote is checked against the
+// lists too, and one that a rename wrote is checked against the points.
+claim never uses access.rule_versions_to_write except [versions.add]
+claim never uses versions.add except [rules.save_version, rules.save_renamed]
 claim never uses rules.save_renamed except [rules.follow_rename]
 
 claim before rules.save_version(_, _, _, _, saved) {
@@ -47,6 +50,7 @@ fn add_routes(edit router: http.Router<Text>, plant_zone: Zone) {
   renames.add_routes(edit router)
   registry.add_routes(edit router)
   rules.add_routes(edit router)
+  preview.add_routes(edit router)
   procedures.add_routes(edit router)
   judgements.add_routes(edit router)
   choices.add_routes(edit router)

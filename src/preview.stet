@@ -3,14 +3,21 @@ import filters { Filter }
 import json { Json }
 import server/db { Tx }
 import server/db_query { column }
-import server/http
+import server/http { SignedIn }
 import server/row
 import server/row_ids
+import server/verbs { Verbs }
 import ./access
-import ./condition { Condition, Rename }
+import ./condition { Condition, ConditionText, Rename }
 import ./method { Kind }
 import ./point { Point }
-import ./rule { Reach }
+import ./rule { Reach, usual_reach }
+import ./versions { Version }
+
+pub fn add_routes(edit router: http.Router<Text>) {
+  router.query("GET /rules/:id/preview", preview_rule)
+  router.query("GET /preview", preview_condition)
+}
 
 // `undecided` has the points that the rule can't be decided for. No procedure that lists one of
 // those would be approved.
@@ -23,8 +30,32 @@ pub PointList is row_ids.Searchable { skip next }
 // Each is the `next` of that list's previous page.
 pub data Cursors is http.Query { covered_after: Text? = none, undecided_after: Text? = none }
 
+fn preview_rule(_: SignedIn<Text>, edit tx: Tx, id: Int, cursors: Cursors) -> Preview {
+  of_version(edit tx, versions.latest_of(edit tx, id), cursors)
+}
+
+data Trial is http.Query { condition: ConditionText, kind: Kind? = none }
+
+// Lets a lead try a condition before saving it.
+fn preview_condition(_: SignedIn<Text>, edit tx: Tx, trial: Trial, cursors: Cursors) -> Preview {
+  wanted = condition.parse(trial.condition)
+  kind = trial.kind else return of_condition(edit tx, wanted, cursors)
+  of_rule(edit tx, wanted, point_kind => usual_reach(kind, point_kind), cursors)
+}
+
+// A retired rule covers nothing.
+pub fn of_version(edit tx: Tx, saved: Version, cursors: Cursors) -> Preview {
+  if saved.is_retired {
+    return of_condition(edit tx, condition.parse("false"), cursors)
+  }
+
+  rule = saved.as_rule()
+  readable = rule.condition else return all_undecided(edit tx, cursors)
+  of_rule(edit tx, readable, point_kind => rule.reach(point_kind), cursors)
+}
+
 // This takes no account of a point's kind.
-pub fn of_condition(edit tx: Tx, wanted: Condition, cursors: Cursors = Cursors {}) -> Preview {
+fn of_condition(edit tx: Tx, wanted: Condition, cursors: Cursors) -> Preview {
   Preview {
     covered: points_where(edit tx, surely(wanted.filter, true), cursors.covered_after),
     undecided: points_where(edit tx, undecided(wanted.filter), cursors.undecided_after),
@@ -32,12 +63,7 @@ pub fn of_condition(edit tx: Tx, wanted: Condition, cursors: Cursors = Cursors {
 }
 
 // `reach` says how the rule bears on each kind of point.
-pub fn of_rule(
-  edit tx: Tx,
-  wanted: Condition,
-  reach: fn(Kind?) -> Reach,
-  cursors: Cursors,
-) -> Preview {
+fn of_rule(edit tx: Tx, wanted: Condition, reach: fn(Kind?) -> Reach, cursors: Cursors) -> Preview {
   covered: Filter = :all_of([with_reach(reach, :inside), surely(wanted.filter, true)])
   open: Filter = :none_of([with_reach(reach, :outside), covered, surely(wanted.filter, false)])
   Preview {
@@ -63,7 +89,7 @@ fn of_kind(kind: Kind?) -> Filter {
 }
 
 // For a saved rule whose condition can't be read.
-pub fn all_undecided(edit tx: Tx, cursors: Cursors) -> Preview {
+fn all_undecided(edit tx: Tx, cursors: Cursors) -> Preview {
   Preview {
     covered: points_where(edit tx, filters.no_rows(), cursors.covered_after),
     undecided: points_where(edit tx, filters.everything(), cursors.undecided_after),

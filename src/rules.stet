@@ -1,27 +1,24 @@
-// The routes for rules. A rule is a series of versions, of which the latest applies.
+// The routes by which rules are read, and safety leads save them.
 import error
 import format
 import json { Json }
-import sql { Row }
 import server/db { Page, Tx }
 import server/http { Created, SignedIn }
 import server/owned
 import server/row
-import server/row_ids { Id }
 import server/verbs { Verbs }
-import ./access { Areas, Media, Rules, RuleVersions, SafetyLead }
-import ./condition { Condition, Rename }
+import ./access { Areas, Media, SafetyLead }
+import ./condition { Condition, ConditionText, Rename }
 import ./lists { NameList }
 import ./method { Kind, Method }
 import ./preview { Cursors, Preview }
-import ./rule { Citation, Rule, RuleKind, usual_reach }
+import ./rule { RuleKind }
+import ./versions { Version, Wording }
 
 pub fn add_routes(edit router: http.Router<Text>) {
   router.read("GET /rules", list_rules)
   router.read("GET /rules/:id", show_rule)
   router.query("GET /rules/:id/versions", list_versions)
-  router.query("GET /rules/:id/preview", preview_rule)
-  router.query("GET /preview", preview_condition)
   router.change("POST /rules", add_rule)
   router.change("PUT /rules/:id", change_rule)
 }
@@ -29,73 +26,14 @@ pub fn add_routes(edit router: http.Router<Text>) {
 // A submission tests every point against every rule, so this bounds its work.
 const max_rules_in_force = 500
 
-data Version {
-  id: Id<Rules>,
-  version: Int,
-  name: Text,
-  condition: Text,
-  method: Method,
-  kind: RuleKind,
-  is_retired: Bool,
-  saved_by: Text,
-  saved_at: Moment,
-}
-
-Version is Json
-
-Version is Row {
-  id as "rule_id"
-  keyed_by = ["rule_id"]
-}
-
-fn latest_versions() -> sql.Rows<RuleVersions> {
-  access.rule_versions().where("""
-    not exists (
-      select 1 from {access.rule_versions()} later
-      where later.rule_id = rule_version.rule_id and later.version > rule_version.version)
-    """)
-}
-
-fn versions_in_force() -> sql.Rows<RuleVersions> { latest_versions().where("not is_retired") }
-
 // ## Reading
 
-// The rule demands this version's method, where this version's condition says, and cites it.
-spec fn is_rule_of(rule: Rule, saved: Version) -> Bool {
-  rule.citation.id == saved.id
-    and rule.citation.version == saved.version
-    and rule.citation.name == saved.name
-    and rule.method == saved.method
-    and rule.kind == saved.kind
-    and identical(rule.condition, saved.parsed_condition())
-}
-
-pub fn in_force(edit tx: Tx) -> List<Rule> {
-  // No version that the query finds is left out.
-  claim if succeeds {
-    any Tx.all<Version>(_, _) returned versions {
-      result.size == versions.size and every at, saved in versions { is_rule_of(result[at], saved) }
-    }
-  }
-
-  tx.all<Version>("select * from {versions_in_force()} order by rule_id").map(as_rule)
-}
-
-fn as_rule(saved: Version) -> Rule {
-  Rule {
-    citation: Citation { id: saved.id, version: saved.version, name: saved.name },
-    condition: saved.parsed_condition(),
-    method: saved.method,
-    kind: saved.kind,
-  }
-}
-
 fn list_rules(_: SignedIn<Text>, paging: owned.Wanted<100>) -> Page<Version> {
-  db.page<Version>(latest_versions(), "rule_id", paging.page())
+  db.page<Version>(versions.latest_rows(), "rule_id", paging.page())
 }
 
 fn show_rule(_: SignedIn<Text>, id: Int) -> Version {
-  error.found(db.find<Version>(latest_versions(), id))
+  error.found(db.find<Version>(versions.latest_rows(), id))
 }
 
 fn list_versions(
@@ -104,14 +42,13 @@ fn list_versions(
   id: Int,
   paging: owned.Wanted<100>,
 ) -> Page<Version> {
-  _ = error.found(tx.find<Version>(latest_versions(), id))
+  _ = versions.latest_of(edit tx, id)
   tx.page<Version>(access.rule_versions().where("rule_id = {id}"), "version", paging.page())
 }
 
 // ## Saving
 
 type Name = Text where 1 <= it.size <= 120, "must be 1 to 120 bytes"
-type ConditionText = Text where it.size <= 1000, "must be up to 1,000 bytes"
 
 data NewRule is Json { name: Name, condition: ConditionText, method: Method }
 
@@ -124,9 +61,6 @@ data Change is Json {
   kind: Kind? = none,
   is_retired: Bool = false,
 }
-
-// What a new version says. It holds a Condition, so it can't be saved until that's been checked.
-data Wording { name: Text, condition: Condition, method: Method, is_retired: Bool = false }
 
 data Saved is Json { rule: format.Flat<Version>, preview: Preview }
 
@@ -147,7 +81,7 @@ fn add_rule(lead: SafetyLead, edit tx: Tx, new: NewRule) -> Created<Saved> {
 }
 
 fn change_rule(lead: SafetyLead, edit tx: Tx, id: Int, change: Change) -> Saved {
-  latest = error.found(tx.find<Version>(latest_versions(), id))
+  latest = versions.latest_of(edit tx, id)
   if latest.version != change.replaces_version {
     fail error.conflict("the latest version is {latest.version}", code: "stale_version")
   }
@@ -177,21 +111,16 @@ fn check_kind(latest: Version, change: Change) {
 }
 
 fn save_version(lead: SafetyLead, edit tx: Tx, id: Int, version: Int, wording: Wording) -> Saved {
-  others =
-    row.required(tx.one<Int>("select count(*) from {versions_in_force()} where rule_id <> {id}"))
+  others = row.required(
+    tx.one<Int>("select count(*) from {versions.rows_in_force()} where rule_id <> {id}")
+  )
   if not wording.is_retired and others >= max_rules_in_force {
     fail error.conflict("{max_rules_in_force} rules are in force already", code: "too_many_rules")
   }
 
-  kind = RuleKind.for_method(wording.method)
-  saved = row.required(tx.execute_one<Version>("""
-    insert into {access.rule_versions_to_write(lead)}
-      (rule_id, version, name, condition, method, kind, is_retired, saved_by)
-    values ({id}, {version}, {wording.name}, {wording.condition.text}, {wording.method}, {kind},
-      {wording.is_retired}, {lead.id})
-    returning *
-    """))
-  Saved { preview: saved.preview(edit tx, Cursors {}), rule: format.Flat(saved) }
+  versions.add(lead, edit tx, id, version, RuleKind.for_method(wording.method), wording)
+  saved = versions.latest_of(edit tx, id)
+  Saved { preview: preview.of_version(edit tx, saved, Cursors {}), rule: format.Flat(saved) }
 }
 
 // This isn't part of `condition.parse`, since a saved rule keeps its meaning whatever the lists
@@ -222,7 +151,7 @@ pub fn follow_rename(lead: SafetyLead, edit tx: Tx, rename: Rename) {
       and identical(later, saved)
   }
 
-  for latest in tx.all<Version>("select * from {versions_in_force()} order by rule_id") {
+  for latest in versions.in_force(edit tx) {
     // One that can't be read is undecided for every point, whatever its names are.
     before = latest.parsed_condition() else continue
     text = ConditionText.of(before.text_after(rename) else before.text)
@@ -239,48 +168,10 @@ pub fn follow_rename(lead: SafetyLead, edit tx: Tx, rename: Rename) {
 // This keeps the kind, since a rule of the kind `any` would otherwise stop protecting electrical
 // points. Nor are its other names checked, since they may have left their lists.
 fn save_renamed(lead: SafetyLead, edit tx: Tx, latest: Version, renamed: Condition) {
-  tx.execute("""
-    insert into {access.rule_versions_to_write(lead)}
-      (rule_id, version, name, condition, method, kind, is_retired, saved_by)
-    values ({latest.id}, {latest.version + 1}, {latest.name}, {renamed.text}, {latest.method},
-      {latest.kind}, false, {lead.id})
-    """)
+  wording = Wording { name: latest.name, condition: renamed, method: latest.method }
+  versions.add(lead, edit tx, latest.id.value, latest.version + 1, latest.kind, wording)
 }
 
 fn affected(rule: Version, reason: error.Sentence) -> error.Error {
   error.with_field(error.conflict("rule {rule.id} {reason}", code: "rule_affected"), rule.name)
-}
-
-// ## Previews
-
-fn preview_rule(_: SignedIn<Text>, edit tx: Tx, id: Int, cursors: Cursors) -> Preview {
-  error.found(tx.find<Version>(latest_versions(), id)).preview(edit tx, cursors)
-}
-
-data Trial is http.Query { condition: ConditionText, kind: Kind? = none }
-
-// Lets a lead try a condition before saving it.
-fn preview_condition(_: SignedIn<Text>, edit tx: Tx, trial: Trial, cursors: Cursors) -> Preview {
-  wanted = condition.parse(trial.condition)
-  kind = trial.kind else return preview.of_condition(edit tx, wanted, cursors)
-  preview.of_rule(edit tx, wanted, point_kind => usual_reach(kind, point_kind), cursors)
-}
-
-// A retired rule covers nothing.
-fn Version.preview(self, edit tx: Tx, cursors: Cursors) -> Preview {
-  if @is_retired {
-    return preview.of_condition(edit tx, condition.parse("false"), cursors)
-  }
-
-  rule = as_rule(self)
-  readable = rule.condition else return preview.all_undecided(edit tx, cursors)
-  preview.of_rule(edit tx, readable, point_kind => rule.reach(point_kind), cursors)
-}
-
-// It was parsed before it was saved, but that may have been by an earlier build.
-fn Version.parsed_condition(self) -> Condition? {
-  claim if result is some(parsed) { parsed.text == @condition }
-  claim if condition.parse(@condition) returns parsed { identical(result, some(parsed)) }
-
-  condition.parse(@condition) catch _ { return none }
 }
