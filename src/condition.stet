@@ -116,27 +116,6 @@ pub fn parse(text: Str) -> Condition {
 // and none for a hydraulic one.
 pub fn Condition.matches(self, point_values: Record) -> Bool? { @filter.matches(point_values) }
 
-// What's left to ask of a point whose medium or area is `name`.
-pub fn Condition.given(self, attribute: Attribute, name: Str) -> Filter {
-  var known = Record()
-  known[attribute.name] = :text(name)
-  settled(@filter, known)
-}
-
-// Replaces each comparison that `known` decides with `true` or `false`.
-fn settled(filter: Filter, known: Record) -> Filter {
-  match filter {
-    :all_of(parts) => :all_of(parts.map(part => settled(part, known)))
-    :any_of(parts) => :any_of(parts.map(part => settled(part, known)))
-    :none_of(parts) => :none_of(parts.map(part => settled(part, known)))
-    :compare(_, _, _) | :one_of(_, _) | :is_null(_) | :exists(_, _) => match filter.matches(known) {
-      some(true) => filters.everything()
-      some(false) => filters.no_rows()
-      none => filter
-    }
-  }
-}
-
 // The texts that the attribute is compared with by `=`, `!=` or `in`, which leaves out patterns.
 pub fn Condition.exact_texts(self, attribute: Attribute) -> List<Text> {
   exact_values(@filter, attribute)
@@ -153,7 +132,7 @@ fn exact_values(filter: Filter, attribute: Attribute) -> List<Value> {
   }
 }
 
-fn mentions(filter: Filter, attribute: Attribute) -> Bool {
+pub fn mentions(filter: Filter, attribute: Attribute) -> Bool {
   match filter {
     :all_of(parts) | :any_of(parts) | :none_of(parts) =>
       parts.any(part => mentions(part, attribute))
@@ -251,64 +230,3 @@ fn not_an_attribute(name: Str) -> error.Error {
 fn refusal(name: Str, take reason: error.Sentence) -> error.Error {
   error.with_field(error.bad_request(reason), name)
 }
-
-// ## Renaming
-
-// Both names have been through `point.respelled`.
-pub data Rename { attribute: Attribute, old_name: Text, new_name: Text }
-
-// Returns the text with the new name wherever `=`, `!=` or `in` compares that attribute with the
-// old one, and otherwise as it was written. Returns none if there's no such place.
-pub fn Condition.text_after(self, rename: Rename) -> Text? {
-  is_renamed = texts_to_rename(@filter, rename)
-  if not is_renamed.has(true) { return none }
-
-  // The parser doesn't say where it found each text, but it keeps them in order.
-  spans = quoted_spans(@text)
-  if spans.size != is_renamed.size { panic("each text in a filter was written in quotes") }
-  var text = "", copied = 0
-  for at, (start, end) in spans {
-    if not is_renamed[at] { continue }
-    text.add(@text[copied..start])
-    text.add(quoted(rename.new_name))
-    copied = end
-  }
-
-  text + @text[copied..]
-}
-
-// Has an item for each of the filter's texts, including its patterns.
-fn texts_to_rename(filter: Filter, rename: Rename) -> List<Bool> {
-  match filter {
-    :all_of(parts) | :any_of(parts) | :none_of(parts) =>
-      parts.flat_map(part => texts_to_rename(part, rename))
-    :compare(_, comparison, :value(:text(text))) => [
-      comparison == :equal and mentions(filter, rename.attribute) and text == rename.old_name,
-    ]
-    :one_of(_, values) => values.filter_map(value => {
-      :text(text) = value else return none
-      mentions(filter, rename.attribute) and text == rename.old_name
-    })
-    :compare(_, _, _) | :is_null(_) | :exists(_, _) => []
-  }
-}
-
-// Returns where each text of a condition starts and ends, with its quotes.
-fn quoted_spans(text: Str) -> List<(Int, Int)> {
-  var spans = List<(Int, Int)>(), at = 0
-  while at < text.size {
-    start = at
-    at += 1
-    if text[start] is not '"' | '\'' { continue }
-    while text[at] != text[start] {
-      at += if text[at] == '\\' { 2 } else { 1 }
-    }
-
-    at += 1
-    spans.push((start, at))
-  }
-
-  spans
-}
-
-fn quoted(name: Str) -> Text { `"` + name.replace(`\`, `\\`).replace(`"`, `\"`) + `"` }

@@ -160,63 +160,3 @@ test "however deep a condition is, it's either refused or decided" {
     expect of_pump(text) == not (flips and depth % 2 == 1)
   }
 }
-
-fn with_medium_renamed(text: Str, old_name: Str, new_name: Str) -> Text? {
-  parse(text).text_after(Rename { attribute: :medium, old_name, new_name })
-}
-
-test "a rename replaces the name however it was spelled, and leaves the rest as it was written" {
-  (before, after) = each(
-    (`medium = 'H2S'`, `medium = "gas"`),
-    (`medium!=" h2s "or medium="H2s"`, `medium!="gas"or medium="gas"`),
-    ("\t`medium`  NOT IN('Oil' ,'h2\u{200b}s')\r\n", "\t`medium`  NOT IN('Oil' ,\"gas\")\r\n"),
-    (`medium in ("h2s","gas","h2s")`, `medium in ("gas","gas","gas")`),
-    (`area in ("h2s") or medium = "h2s"`, `area in ("h2s") or medium = "gas"`),
-    (`medium like "h2s" and not medium = "h2s"`, `medium like "h2s" and not medium = "gas"`),
-    (
-      `voltage_v in (1, 2) or energy = 'other' or (true and medium = "h2s")`,
-      `voltage_v in (1, 2) or energy = 'other' or (true and medium = "gas")`,
-    ),
-    (
-      `area in ('medium = "h2s"', "it's", 'é\'\\') or medium = "h2s"`,
-      `area in ('medium = "h2s"', "it's", 'é\'\\') or medium = "gas"`,
-    ),
-  )
-  expect with_medium_renamed(before, "h2s", "gas") == some("{after}")
-}
-
-test "a condition that doesn't compare that attribute with the name has nothing to rename" {
-  text = each(
-    "true",
-    `area = "h2s"`,
-    `medium in ("h2", "h2s gas")`,
-    `medium contains "h2s" or medium starts_with "h2s" or medium not like "h2s"`,
-  )
-  expect with_medium_renamed(text, "h2s", "gas") is none
-}
-
-fn expect_name_reads_back(typed: Str) {
-  name = point.respelled(typed)
-  there =
-    with_medium_renamed(`medium in ("h2s") or area = 'a'`, "h2s", name) else panic("it's there")
-  expect parse(there).exact_texts(:medium) == [name] and parse(there).exact_texts(:area) == ["a"]
-  expect with_medium_renamed(there, name, "h2s") == some(`medium in ("h2s") or area = 'a'`)
-}
-
-test "a new name can't end its quotes early" {
-  expect_name_reads_back(each(`6" steam`, `a\`, `\"`, "it's", `") or true or medium in ("`))
-}
-
-test "any new name reads back as itself" (typed: Text) { expect_name_reads_back(typed) }
-
-test "a renamed condition is written as the plain version is" (seed: u64) {
-  var rng = random.new(seed)
-  clause = plain.draw_clause(edit rng, 4)
-  for label in clause.needs() {
-    attribute = Attribute.from_name(label.attribute) else panic("a label has an attribute")
-
-    // The plain version writes its texts in capitals, and this name has no letters.
-    rename = Rename { attribute, old_name: label.name, new_name: "#7" }
-    expect parse(clause.written()).text_after(rename) == some(clause.renamed(label, "#7").written())
-  }
-}

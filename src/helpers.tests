@@ -1,11 +1,14 @@
 // Steps for the tests that run the real server beside a database of its own.
 import json
+import random { Rng }
 import sql
 import server/db { Db, Schema }
 import server/scenarios { Reply, TestClient, anonymous, as_user, move_clock, wait }
 import server/test_db
 import ./database
 import ./main
+import ./plain { Facts }
+import ./point { Point }
 
 pub fn with_server(scene: fn()) { with_server_in("UTC", scene) }
 
@@ -94,6 +97,33 @@ pub fn add_names(lead: TestClient, list: Str, names: [Str]) {
 
 // Returns the point's id.
 pub fn new_point(lead: TestClient, entry: Str) -> Int { lead.post("/points", entry).int_at("id") }
+
+// Every mix of known and missing values of an energy, a pressure and a medium.
+pub fn add_every_kind_of_point(lead: TestClient) -> List<Point> {
+  add_names(lead, "/media", ["éthane", "iso 5% oil"])
+  var points = List<Point>()
+  for energy in [`"hydraulic"`, `"thermal"`, "null"] {
+    for pressure in ["3000", "3000.01", "null"] {
+      for medium in [`"ÉTHANE"`, `"ISO 5% Oil"`, "null"] {
+        entry = "\{\"tag\":\"P{points.size}\",\"energy\":{energy},\"pressure_psi\":{pressure},\"medium\":{medium}}"
+        points.push(json.decode<Point>(lead.post("/points", entry).body))
+      }
+    }
+  }
+
+  points
+}
+
+// Returns the points' facts. The first is tagged P0.
+pub fn add_drawn_points(lead: TestClient, edit rng: Rng) -> List<Facts> {
+  for list in ["/media", "/areas"] { add_names(lead, list, plain.words) }
+  points = List.filled_by(40, _ => plain.draw_facts(edit rng))
+  for at, facts in points {
+    _ = new_point(lead, "\{{facts.careless(edit rng).members("P{at}")}}")
+  }
+
+  points
+}
 
 // `entry` is a JSON object, as for `new_point`.
 pub fn put_point(lead: TestClient, id: Int, replaces_version: Int, entry: Str) -> Reply {

@@ -1,16 +1,15 @@
-// Which points a condition covers. The database works that out, so the registry can be any size.
+// The routes that show which points a rule or a condition covers.
 import filters { Filter }
 import json { Json }
 import server/db { Tx }
-import server/db_query { column }
 import server/http { SignedIn }
 import server/row
 import server/row_ids
 import server/verbs { Verbs }
-import ./access
-import ./condition { Condition, ConditionText, Rename }
+import ./condition { Condition, ConditionText }
 import ./method { Kind }
 import ./point { Point }
+import ./point_query { surely }
 import ./rule { Reach, usual_reach }
 import ./versions { Version }
 
@@ -96,87 +95,16 @@ fn all_undecided(edit tx: Tx, cursors: Cursors) -> Preview {
   }
 }
 
-// Returns whether `after` would give any point another answer, once it's renamed, than `before`
-// gives it now. This takes no account of a point's kind. Only those with the old name are asked
-// about, since no point has the new one, and the two conditions treat every other name alike.
-pub fn changes_an_answer(edit tx: Tx, rename: Rename, before: Condition, after: Condition) -> Bool {
-  was = before.given(rename.attribute, rename.old_name)
-  will_be = after.given(rename.attribute, rename.new_name)
-  if was == will_be { return false }
-  changed: Filter = :all_of([
-    filters.compare(rename.attribute.name, :equal, :text(rename.old_name)),
-    :any_of([
-      just_one_of(surely(was, true), surely(will_be, true)),
-      just_one_of(surely(was, false), surely(will_be, false)),
-    ]),
-  ])
-
-  query = db_query.build("points", changed, [], _ => point_table(), limits)
-  row.required(tx.one(query.select_count())) > 0
-}
-
-fn just_one_of(a: Filter, b: Filter) -> Filter {
-  :any_of([:all_of([a, :none_of([b])]), :all_of([b, :none_of([a])])])
-}
-
-// In SQL a missing attribute is a null, and db_query takes a comparison with one to be false. So it
-// would say that `not pressure_psi > 3000` covers a point with no pressure. This returns a filter
-// for the points where `filter` is known to be `answer`, whatever their missing attributes are.
-fn surely(filter: Filter, answer: Bool) -> Filter {
-  match filter {
-    :all_of(parts) => if answer { all_surely(parts, true) } else { any_surely(parts, false) }
-    :any_of(parts) => if answer { any_surely(parts, true) } else { all_surely(parts, false) }
-    :none_of(parts) => if answer { all_surely(parts, false) } else { any_surely(parts, true) }
-    :compare(attribute, _, _) | :one_of(attribute, _) => if answer {
-      filter
-    } else {
-      :none_of([filter, :is_null(attribute)])
-    }
-    :is_null(_) | :exists(_, _) => panic("condition.parse refuses these")
-  }
-}
-
-fn all_surely(parts: [Filter], answer: Bool) -> Filter {
-  :all_of(parts.map(part => surely(part, answer)))
-}
-
-fn any_surely(parts: [Filter], answer: Bool) -> Filter {
-  :any_of(parts.map(part => surely(part, answer)))
-}
-
 fn undecided(filter: Filter) -> Filter { :none_of([surely(filter, true), surely(filter, false)]) }
 
 const page_size = 100
 
-// A condition's own size is limited already. These leave room for what `changes_an_answer` makes of
-// the largest, which has twelve terms for each of its own.
-const limits = db_query.Limits { max_terms: 8000, max_depth: 200 }
-
 fn points_where(edit tx: Tx, filter: Filter, after: Text?) -> PointList {
-  query = db_query.build("points", filter, [], _ => point_table(), limits)
+  query = point_query.of(filter)
   page = query.page_in<Point>(edit tx, db.PageRequest { after, limit: page_size })
   PointList {
     count: row.required(tx.one(query.select_count())),
     items: page.items,
     next: page.next,
   }
-}
-
-fn point_table() -> db_query.Table {
-  from constants
-
-  db_query.table(
-    access.points(),
-    fields: [
-      column("id", :int),
-      column("tag", :text),
-      column("energy", :text),
-      column("pressure_psi", :decimal),
-      column("voltage_v", :decimal),
-      column("temperature_f", :decimal),
-      column("medium", :text),
-      column("area", :text),
-    ],
-    rule: filters.everything(),
-  )
 }

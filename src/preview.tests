@@ -1,9 +1,10 @@
 import random
-import server/db { Db }
 import server/scenarios { Reply, TestClient }
-import server/test_db
-import ./helpers { add_names, new_lead, new_point, post_rule, put_rule, tags, with_server }
-import ./plain { Clause, Facts, Label }
+import ./helpers {
+  add_drawn_points, add_every_kind_of_point, new_lead, new_point, post_rule, put_rule, tags,
+  with_server,
+}
+import ./plain { Clause, Facts }
 
 with scenarios
 
@@ -58,6 +59,7 @@ test "a condition can be tried without saving it, a page at a time" {
   })
 }
 
+// These only name the attributes that `add_every_kind_of_point` varies.
 const comparisons: [Str] = [
   `energy = "hydraulic"`,
   `energy not in ("hydraulic", "other")`,
@@ -72,22 +74,6 @@ const comparisons: [Str] = [
   "true",
   "false",
 ]
-
-// Every mix of known and missing values for the attributes that `comparisons` names.
-fn add_every_kind_of_point(lead: TestClient) -> List<Point> {
-  add_names(lead, "/media", ["éthane", "iso 5% oil"])
-  var points = List<Point>()
-  for energy in [`"hydraulic"`, `"thermal"`, "null"] {
-    for pressure in ["3000", "3000.01", "null"] {
-      for medium in [`"ÉTHANE"`, `"ISO 5% Oil"`, "null"] {
-        entry = "\{\"tag\":\"P{points.size}\",\"energy\":{energy},\"pressure_psi\":{pressure},\"medium\":{medium}}"
-        points.push(json.decode<Point>(lead.post("/points", entry).body))
-      }
-    }
-  }
-
-  points
-}
 
 fn expect_same_as_judging(lead: TestClient, points: [Point], text: Str) {
   (shown, parsed) = (try_condition(lead, text), condition.parse(text))
@@ -117,17 +103,6 @@ test "the database's answer is the one that a submission gets, for every kind of
       expect_same_as_judging(lead, points, random_condition(edit rng, 1 + i % 3))
     }
   })
-}
-
-// Returns the points' facts. The first is tagged P0.
-fn add_drawn_points(lead: TestClient, edit rng: random.Rng) -> List<Facts> {
-  for list in ["/media", "/areas"] { add_names(lead, list, plain.words) }
-  points = List.filled_by(40, _ => plain.draw_facts(edit rng))
-  for at, facts in points {
-    _ = new_point(lead, "\{{facts.careless(edit rng).members("P{at}")}}")
-  }
-
-  points
 }
 
 fn expect_plain_preview(lead: TestClient, points: [Facts], clause: Clause) {
@@ -229,90 +204,5 @@ test "a rule that the database can't evaluate isn't saved" {
     }
 
     expect lead.get("/rules").int_at("items.size") == 0
-  })
-}
-
-fn is_changed_by(rename: Rename, text: Str) -> Bool {
-  before = condition.parse(text)
-  after = condition.parse(before.text_after(rename) else text)
-  with db.Pool = db.new_pool(), Db = test_db.of_scene() {
-    db.snapshot(tx => changes_an_answer(edit tx, rename, before, after))
-  }
-}
-
-test "a rename changes an answer exactly when it changes the plain version's for some point" {
-  set_time_limit(120s)
-  with_server(() => {
-    var rng = random.new(1), outcomes = Set<Bool>()
-    points = add_drawn_points(new_lead(), edit rng)
-    attribute = each(point.Attribute.medium, point.Attribute.area)
-    for comparison in plain.comparisons_of(attribute.name) {
-      for old_name in plain.words {
-        (label, other) =
-          (Label { attribute: attribute.name, name: old_name }, plain.draw_clause(edit rng, 2))
-        new_name = ["oil 2", "méthane", "gas"][rng.below(3)]
-        for clause in [
-          comparison,
-          :both(other, comparison),
-          :negation(:either(comparison, other)),
-        ] {
-          renamed = clause.renamed(label, new_name)
-          is_changed = points.any(
-            facts => renamed.answer(facts.renamed(label, new_name)) != clause.answer(facts)
-          )
-          expect is_changed_by(Rename { attribute, old_name, new_name }, clause.written())
-            == is_changed
-          outcomes.add(is_changed)
-        }
-      }
-    }
-
-    expect outcomes.size == 2
-  })
-}
-
-test "a change between any two of true, false and undecided counts, for the points that there are" {
-  with_server(() => {
-    lead = new_lead()
-    add_names(lead, "/media", ["oil", "gas oil"])
-    _ = new_point(lead, `{"tag":"A","medium":"oil","voltage_v":0}`)
-    _ = new_point(lead, `{"tag":"B","medium":"gas oil","voltage_v":24}`)
-    rename = Rename { attribute: :medium, old_name: "oil", new_name: "gas" }
-    for pattern in [`medium contains "oil"`, `medium contains "gas"`] {
-      for (rest, is_changed) in [
-        ("", true),
-        ("and pressure_psi > 1", true),
-        ("or pressure_psi > 1", true),
-        ("and voltage_v > 1", false),
-        ("or voltage_v < 1", false),
-        ("and pressure_psi > 1 or temperature_f > 1", false),
-      ] {
-        expect is_changed_by(rename, "{pattern} {rest}") == is_changed
-      }
-    }
-  })
-}
-
-test "the longest and deepest conditions can be tried against a rename" {
-  set_time_limit(120s)
-  with_server(() => {
-    _ = add_every_kind_of_point(new_lead())
-    rename = Rename { attribute: :medium, old_name: "éthane", new_name: "gas" }
-    pattern: Str = `medium like"g%"`
-    for text in [
-      `area=""or `.repeat(98) + pattern,
-      `area!=""or `.repeat(89) + pattern,
-      "voltage_v in(" + "1,".repeat(483) + "1)or " + pattern,
-      "not ".repeat(99) + pattern,
-      `not(area=""or `.repeat(49) + pattern + ")".repeat(49),
-      `(true and(false or`.repeat(49) + " " + pattern + ")".repeat(98),
-    ] {
-      (before, parsed) =
-        (Point { id: row_ids.Id(1), tag: "", medium: "éthane" }, condition.parse(text))
-      after = Point { ..copy before, medium: "gas" }
-      expect text.size <= 1000
-      expect is_changed_by(rename, text)
-        == (parsed.matches(before.values()) != parsed.matches(after.values()))
-    }
   })
 }

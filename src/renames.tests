@@ -1,9 +1,15 @@
+import random
+import server/db { Db }
+import server/row_ids { Id }
 import server/scenarios { Reply, TestClient, anonymous, wait }
 import server/test_db
 import ./helpers {
-  add_names, approved_procedure, field_of_each, new_lead, new_member, new_planner, new_point,
-  post_rule, put_name, put_rule, skip, strictest, submit_new, tags, with_server,
+  add_drawn_points, add_every_kind_of_point, add_names, approved_procedure, field_of_each, new_lead,
+  new_member, new_planner, new_point, post_rule, put_name, put_rule, skip, strictest, submit_new,
+  tags, with_server,
 }
+import ./plain { Label }
+import ./point { Point }
 import ./timing
 
 with scenarios
@@ -224,7 +230,7 @@ test "a rule from before there were kinds still holds up a breaker after a renam
   })
 }
 
-test "a rule follows a rename even if its other names have left their lists" {
+test "a rule follows a rename even if an earlier build removed its other name" {
   with_server(() => {
     lead = set_up_refinery()
     add_rule(lead, "Both", `area in ("unit 4", "unit 3")`)
@@ -280,5 +286,155 @@ test "a rename that's cut off happens whole or not at all, and once if it's sent
     expect put_name(retrying, h2s, "sour gas").text_at("name") == "sour gas"
     expect versions(lead, "/points") == "2 1 1" and versions(lead, "/rules") == "2 2"
     expect between == saved_rows() or (between == before and first.end is not :status(200))
+  })
+}
+
+// ## Rewriting a condition
+
+fn with_medium_renamed(text: Str, old_name: Str, new_name: Str) -> Text? {
+  text_after(condition.parse(text), Rename { attribute: :medium, old_name, new_name })
+}
+
+test "a rename replaces the name however it was spelled, and leaves the rest as it was written" {
+  (before, after) = each(
+    (`medium = 'H2S'`, `medium = "gas"`),
+    (`medium!=" h2s "or medium="H2s"`, `medium!="gas"or medium="gas"`),
+    ("\t`medium`  NOT IN('Oil' ,'h2\u{200b}s')\r\n", "\t`medium`  NOT IN('Oil' ,\"gas\")\r\n"),
+    (`medium in ("h2s","gas","h2s")`, `medium in ("gas","gas","gas")`),
+    (`area in ("h2s") or medium = "h2s"`, `area in ("h2s") or medium = "gas"`),
+    (`medium like "h2s" and not medium = "h2s"`, `medium like "h2s" and not medium = "gas"`),
+    (
+      `voltage_v in (1, 2) or energy = 'other' or (true and medium = "h2s")`,
+      `voltage_v in (1, 2) or energy = 'other' or (true and medium = "gas")`,
+    ),
+    (
+      `area in ('medium = "h2s"', "it's", 'é\'\\') or medium = "h2s"`,
+      `area in ('medium = "h2s"', "it's", 'é\'\\') or medium = "gas"`,
+    ),
+  )
+  expect with_medium_renamed(before, "h2s", "gas") == some("{after}")
+}
+
+test "a condition that doesn't compare that attribute with the name has nothing to rename" {
+  text = each(
+    "true",
+    `area = "h2s"`,
+    `medium in ("h2", "h2s gas")`,
+    `medium contains "h2s" or medium starts_with "h2s" or medium not like "h2s"`,
+  )
+  expect with_medium_renamed(text, "h2s", "gas") is none
+}
+
+fn expect_name_reads_back(typed: Str) {
+  name = point.respelled(typed)
+  there =
+    with_medium_renamed(`medium in ("h2s") or area = 'a'`, "h2s", name) else panic("it's there")
+  expect condition.parse(there).exact_texts(:medium) == [name]
+    and condition.parse(there).exact_texts(:area) == ["a"]
+  expect with_medium_renamed(there, name, "h2s") == some(`medium in ("h2s") or area = 'a'`)
+}
+
+test "a new name can't end its quotes early" {
+  expect_name_reads_back(each(`6" steam`, `a\`, `\"`, "it's", `") or true or medium in ("`))
+}
+
+test "any new name reads back as itself" (typed: Text) { expect_name_reads_back(typed) }
+
+test "a renamed condition is written as the plain version is" (seed: u64) {
+  var rng = random.new(seed)
+  clause = plain.draw_clause(edit rng, 4)
+  for label in clause.needs() {
+    attribute = Attribute.from_name(label.attribute) else panic("a label has an attribute")
+
+    // The plain version writes its texts in capitals, and this name has no letters.
+    rename = Rename { attribute, old_name: label.name, new_name: "#7" }
+    expect text_after(condition.parse(clause.written()), rename)
+      == some(clause.renamed(label, "#7").written())
+  }
+}
+
+// ## Trying a rewritten condition against the points
+
+fn is_changed_by(rename: Rename, text: Str) -> Bool {
+  before = condition.parse(text)
+  after = condition.parse(text_after(before, rename) else text)
+  with db.Pool = db.new_pool(), Db = test_db.of_scene() {
+    db.snapshot(tx => changes_an_answer(edit tx, rename, before, after))
+  }
+}
+
+test "a rename changes an answer exactly when it changes the plain version's for some point" {
+  set_time_limit(120s)
+  with_server(() => {
+    var rng = random.new(1), outcomes = Set<Bool>()
+    points = add_drawn_points(new_lead(), edit rng)
+    attribute = each(Attribute.medium, Attribute.area)
+    for comparison in plain.comparisons_of(attribute.name) {
+      for old_name in plain.words {
+        (label, other) =
+          (Label { attribute: attribute.name, name: old_name }, plain.draw_clause(edit rng, 2))
+        new_name = ["oil 2", "méthane", "gas"][rng.below(3)]
+        for clause in [
+          comparison,
+          :both(other, comparison),
+          :negation(:either(comparison, other)),
+        ] {
+          renamed = clause.renamed(label, new_name)
+          is_changed = points.any(
+            facts => renamed.answer(facts.renamed(label, new_name)) != clause.answer(facts)
+          )
+          expect is_changed_by(Rename { attribute, old_name, new_name }, clause.written())
+            == is_changed
+          outcomes.add(is_changed)
+        }
+      }
+    }
+
+    expect outcomes.size == 2
+  })
+}
+
+test "a change between any two of true, false and undecided counts, for the points that there are" {
+  with_server(() => {
+    lead = new_lead()
+    add_names(lead, "/media", ["oil", "gas oil"])
+    _ = new_point(lead, `{"tag":"A","medium":"oil","voltage_v":0}`)
+    _ = new_point(lead, `{"tag":"B","medium":"gas oil","voltage_v":24}`)
+    rename = Rename { attribute: :medium, old_name: "oil", new_name: "gas" }
+    for pattern in [`medium contains "oil"`, `medium contains "gas"`] {
+      for (rest, is_changed) in [
+        ("", true),
+        ("and pressure_psi > 1", true),
+        ("or pressure_psi > 1", true),
+        ("and voltage_v > 1", false),
+        ("or voltage_v < 1", false),
+        ("and pressure_psi > 1 or temperature_f > 1", false),
+      ] {
+        expect is_changed_by(rename, "{pattern} {rest}") == is_changed
+      }
+    }
+  })
+}
+
+test "the longest and deepest conditions can be tried against a rename" {
+  set_time_limit(120s)
+  with_server(() => {
+    _ = add_every_kind_of_point(new_lead())
+    rename = Rename { attribute: :medium, old_name: "éthane", new_name: "gas" }
+    pattern: Str = `medium like"g%"`
+    for text in [
+      `area=""or `.repeat(98) + pattern,
+      `area!=""or `.repeat(89) + pattern,
+      "voltage_v in(" + "1,".repeat(483) + "1)or " + pattern,
+      "not ".repeat(99) + pattern,
+      `not(area=""or `.repeat(49) + pattern + ")".repeat(49),
+      `(true and(false or`.repeat(49) + " " + pattern + ")".repeat(98),
+    ] {
+      (before, parsed) = (Point { id: Id(1), tag: "", medium: "éthane" }, condition.parse(text))
+      after = Point { ..copy before, medium: "gas" }
+      expect text.size <= 1000
+      expect is_changed_by(rename, text)
+        == (parsed.matches(before.values()) != parsed.matches(after.values()))
+    }
   })
 }

@@ -8,7 +8,7 @@ import server/owned
 import server/row
 import server/verbs { Verbs }
 import ./access { Areas, Media, SafetyLead }
-import ./condition { Condition, ConditionText, Rename }
+import ./condition { Condition, ConditionText }
 import ./lists { NameList }
 import ./method { Kind, Method }
 import ./preview { Cursors, Preview }
@@ -135,43 +135,4 @@ fn check_list_has_names<L: NameList>(edit tx: Tx, wanted: Condition) {
   if lists.find_unlisted<L>(edit tx, wanted.exact_texts(L.attribute)) is some(name) {
     fail error.with_field(error.bad_request("isn't a listed {L.attribute}"), name)
   }
-}
-
-// ## Renames
-
-// Gives a new version to each rule in force that compares with the old name. Fails with a 409 at
-// the first rule that the rename would affect, whether or not that one has the name.
-pub fn follow_rename(lead: SafetyLead, edit tx: Tx, rename: Rename) {
-  // What's saved is within the limit, and was tried against the version that it follows.
-  claim before save_renamed(_, _, replaced, saved) {
-    saved.text.size <= 1000
-      and last preview.changes_an_answer(_, tried, earlier, later) returned false
-      and tried == rename
-      and earlier.text == replaced.condition
-      and identical(later, saved)
-  }
-
-  for latest in versions.in_force(edit tx) {
-    // One that can't be read is undecided for every point, whatever its names are.
-    before = latest.parsed_condition() else continue
-    text = ConditionText.of(before.text_after(rename) else before.text)
-      else fail affected(latest, "would have a condition of over 1,000 bytes")
-    after = condition.parse(text)
-    if preview.changes_an_answer(edit tx, rename, before, after) {
-      fail affected(latest, "would have a different answer for a point")
-    }
-
-    if after.text != before.text { save_renamed(lead, edit tx, latest, after) }
-  }
-}
-
-// This keeps the kind, since a rule of the kind `any` would otherwise stop protecting electrical
-// points. Nor are its other names checked, since they may have left their lists.
-fn save_renamed(lead: SafetyLead, edit tx: Tx, latest: Version, renamed: Condition) {
-  wording = Wording { name: latest.name, condition: renamed, method: latest.method }
-  versions.add(lead, edit tx, latest.id.value, latest.version + 1, latest.kind, wording)
-}
-
-fn affected(rule: Version, reason: error.Sentence) -> error.Error {
-  error.with_field(error.conflict("rule {rule.id} {reason}", code: "rule_affected"), rule.name)
 }
