@@ -1,4 +1,4 @@
-// Submitting a procedure, and the permanent record of how it was judged.
+// Judging a procedure, and the permanent record of how it was judged.
 import error
 import format
 import json { Json }
@@ -6,7 +6,6 @@ import sql { Row }
 import server/db { Page, Tx }
 import server/http { SignedIn }
 import server/owned
-import server/repeats
 import server/row
 import server/row_ids { Id }
 import server/verbs { Verbs }
@@ -19,7 +18,6 @@ import ./versions
 
 pub fn add_routes(edit router: http.Router<Text>) {
   router.with(timing.slow_route, group => {
-    group.writes(submission_route, answer_submission)
     group.read("GET /judgements/:id", show_judgement)  // The largest is over 70 MB of JSON.
   })
 
@@ -27,11 +25,11 @@ pub fn add_routes(edit router: http.Router<Text>) {
 }
 
 // Each is also the status that the procedure gets.
-type Outcome = approved | returned | flagged
-Outcome is Json
-Outcome is Row
+pub type Outcome = approved | returned | flagged
+pub Outcome is Json
+pub Outcome is Row
 
-data Summary is Json, Row {
+pub data Summary is Json, Row {
   id: Id<Judgements>,
   procedure_id: Int,
   outcome: Outcome,
@@ -40,7 +38,7 @@ data Summary is Json, Row {
 }
 
 // A Verdict as it's saved. It has a copy of each point, since the registry may change afterward.
-data Findings {
+pub data Findings {
   shortfalls: List<Shortfall>,
   undecided: List<Undecided>,
   unsuited: List<Unsuited>? = none,  // none, and not shown, if it's from before there were kinds
@@ -48,10 +46,10 @@ data Findings {
   judged_by: List<Citation>,
 }
 
-Findings is Json { is_saved = true }
+pub Findings is Json { is_saved = true }
 
 data Stored is Row { summary: Summary, findings: json.AsText<Findings> }
-data Judgement is Json { summary: format.Flat<Summary>, findings: format.Flat<Findings> }
+pub data Judgement is Json { summary: format.Flat<Summary>, findings: format.Flat<Findings> }
 
 // These are the verdict on this procedure's steps, under the rules in force, as they were both read
 // in this call. Nothing has been added to it or left out.
@@ -79,44 +77,7 @@ spec fn finds_nothing(findings: Findings) -> Bool {
     and unsuited.is_empty()
 }
 
-data InPath { id: Int }
-
-const submission_route = http.plan<http.Writes, Text, SignedIn<Text>>(
-  "POST /procedures/:id/submit",
-  Planner.checks,
-  http.taken_by<InPath>,
-)
-
-// All that has to be read of the reply that was kept for a repeat.
-data Kept is Json { id: Int, outcome: Outcome }
-
-// This is `router.change`, with a check of repeats, which a change's handler never sees.
-fn answer_submission(call: http.Call<SignedIn<Text>>) -> http.Response {
-  response = verbs.change_once<http.Router<Text>, Planner, InPath, Judgement>(
-    call,
-    repeats.key_sent(call),
-    :optional,
-    (planner, tx) => submit(planner, edit tx, call.inputs<InPath>().id),
-  )
-
-  if response.is_repeat {
-    check_still_stands(json.decode<Kept>(response.bytes() else panic("a judgement is JSON")))
-  }
-
-  response
-}
-
-fn check_still_stands(judged: Kept) {
-  standing = db.one<Int>("""
-    select id from {access.procedures()}
-    where judgement_id = {judged.id} and status = {judged.outcome}
-    """)
-  if standing is none {
-    fail error.conflict("the procedure no longer stands on that judgement", code: "superseded")
-  }
-}
-
-fn submit(planner: Planner, edit tx: Tx, id: Int) -> Judgement {
+pub fn submit(planner: Planner, edit tx: Tx, id: Int) -> Judgement {
   claim before steps_of(_, _) { procedures.lock_unless_closed(id: id) returned _ }
   claim before record(_, procedure_id, findings, outcome, submitted_by) {
     procedure_id == id

@@ -26,6 +26,7 @@ import ./recheck
 import ./registry
 import ./renames
 import ./rules
+import ./submissions
 import ./timing
 import ./versions
 
@@ -52,6 +53,7 @@ fn add_routes(edit router: http.Router<Text>, plant_zone: Zone) {
   rules.add_routes(edit router)
   preview.add_routes(edit router)
   procedures.add_routes(edit router)
+  submissions.add_routes(edit router)
   judgements.add_routes(edit router)
   choices.add_routes(edit router)
   recheck.add_jobs(edit router, plant_zone)
