@@ -38,7 +38,9 @@ fn show_point(_: SignedIn<Text>, id: Int) -> Registered {
 // A tag is saved as it's typed, so it has just one spelling, or one point could pass for another.
 type NewTag = Text where 1 <= it.size <= 40 and unicode.nfc(unicode.trim(point.as_seen(it))) == it
 
-fn check_new_tag(tag: Str) {
+// Fails with a 400 unless it's a NewTag or the point's own, which an earlier build may have saved.
+fn check_tag(tag: Str, own_tag: Text? = none) {
+  if own_tag == tag { return }
   _ = error.check_field(
     "tag",
     NewTag.of(tag),
@@ -46,7 +48,7 @@ fn check_new_tag(tag: Str) {
   )
 }
 
-// The tag needn't be a NewTag, since a point may keep one that an earlier build saved.
+// The tag is left to `check_tag`, which needs the point.
 data Entry is Json {
   tag: Text,
   energy: Energy? = none,
@@ -58,7 +60,7 @@ data Entry is Json {
 }
 
 fn add_point(lead: SafetyLead, edit tx: Tx, entry: Entry) -> Created<Registered> {
-  check_new_tag(entry.tag)
+  check_tag(entry.tag)
   medium = listed_name<Media>(edit tx, entry.medium)
   area = listed_name<Areas>(edit tx, entry.area)
   check_tag_is_free(edit tx, entry.tag, except_id: none)
@@ -77,8 +79,10 @@ data Change is Json { replaces_version: Int, entry: format.Flat<Entry> }
 // An attribute that's left out becomes unknown.
 fn replace_point(lead: SafetyLead, edit tx: Tx, id: Int, change: Change) -> Registered {
   (entry, found) = (change.entry.value, tx.find<Registered>(access.points(), id))
-  keeps_tag = found is some(saved) and saved.point.value.tag == entry.tag
-  if not keeps_tag { check_new_tag(entry.tag) }
+
+  // A malformed field is 400 even if the id or the version is wrong, since the others are checked
+  // as the body is read. So the tag's check comes before the 404.
+  check_tag(entry.tag, own_tag: found?.point.value.tag)
   latest = error.found(found)
   if latest.version != change.replaces_version {
     fail error.conflict("the latest version is {latest.version}", code: "stale_version")
