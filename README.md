@@ -151,4 +151,4 @@ It doesn't evaluate rules, so it can't tell a forged judgement from a real one, 
 - Submissions and rechecks under crashes and lost messages, and the nightly schedule.
 - Starting on an earlier build's data (src/upgrade.tests), and that any build's point can be saved as it reads.
 - Signing in, who may call each route, and that no password is saved, logged or sent back.
-- The limits: test/largest.py submits, rechecks and reads back at them on the built server, and slow/ has the same with the slowest rules. test/largest_rename.py renames and removes names at them.
+- The limits: test/largest.py submits, rechecks and reads back at them on the built server, and slow/ has the same with the slowest rules. test/largest_lists.py renames and removes names at them.

@@ -97,7 +97,8 @@ spec fn is_respelled(written: Value, kept: Value, comparison: Comparison) -> Boo
 }
 
 // Fails with a 400 that says what's wrong. It refuses whatever couldn't be decided for a point that
-// has all of its attributes, so a missing attribute is the only reason that a rule is undecided.
+// has all of its attributes, so a condition is only undecided for a missing one. A rule has other
+// reasons too, such as the kind `any` (see `Rule.matches`).
 pub fn parse(text: Str) -> Condition {
   claim if filters.parse(text) returns written { succeeds == is_allowed(written) }
   claim if succeeds {

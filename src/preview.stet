@@ -57,17 +57,17 @@ pub fn of_version(edit tx: Tx, saved: Version, cursors: Cursors) -> Preview {
 fn of_condition(edit tx: Tx, wanted: Condition, cursors: Cursors) -> Preview {
   Preview {
     covered: points_where(edit tx, surely(wanted.filter, true), cursors.covered_after),
-    undecided: points_where(edit tx, undecided(wanted.filter), cursors.undecided_after),
+    undecided: points_where(edit tx, neither_way(wanted.filter), cursors.undecided_after),
   }
 }
 
 // `reach` says how the rule bears on each kind of point.
 fn of_rule(edit tx: Tx, wanted: Condition, reach: fn(Kind?) -> Reach, cursors: Cursors) -> Preview {
   covered: Filter = :all_of([with_reach(reach, :inside), surely(wanted.filter, true)])
-  open: Filter = :none_of([with_reach(reach, :outside), covered, surely(wanted.filter, false)])
+  undecided: Filter = :none_of([with_reach(reach, :outside), covered, surely(wanted.filter, false)])
   Preview {
     covered: points_where(edit tx, covered, cursors.covered_after),
-    undecided: points_where(edit tx, open, cursors.undecided_after),
+    undecided: points_where(edit tx, undecided, cursors.undecided_after),
   }
 }
 
@@ -95,7 +95,7 @@ fn all_undecided(edit tx: Tx, cursors: Cursors) -> Preview {
   }
 }
 
-fn undecided(filter: Filter) -> Filter { :none_of([surely(filter, true), surely(filter, false)]) }
+fn neither_way(filter: Filter) -> Filter { :none_of([surely(filter, true), surely(filter, false)]) }
 
 const page_size = 100
 

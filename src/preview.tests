@@ -111,18 +111,19 @@ fn expect_plain_preview(lead: TestClient, points: [Facts], clause: Clause) {
 
 // There's an answer for each point, from P0 on.
 fn expect_answers(shown: Reply, answers: [Bool?]) {
-  var covered = List<Text>(), open = List<Text>()
+  var covered = List<Text>(), undecided = List<Text>()
   for at, answer in answers {
     match answer {
       some(true) => covered.push("P{at}")
       some(false) => {}
-      none => open.push("P{at}")
+      none => undecided.push("P{at}")
     }
   }
 
   expect tags(shown, "covered") == covered.join(" ")
     and shown.int_at("covered.count") == covered.size
-  expect tags(shown, "undecided") == open.join(" ") and shown.int_at("undecided.count") == open.size
+  expect tags(shown, "undecided") == undecided.join(" ")
+    and shown.int_at("undecided.count") == undecided.size
 }
 
 test "a preview gives the plain version's answer, for every operator on every attribute" {

@@ -52,9 +52,9 @@ fn recheck(edit tx: Tx, due: Due, _was_cut_short: Bool) -> ()? {
   tx.must_change("update {procedures} set recheck_at = null where id = {id}")
 
   // A planner may have edited or closed it since it was marked.
-  is_open = tx.execute_and_count(
+  is_approved = tx.execute_and_count(
     "update {procedures} set rechecked_at = now() where id = {id} and status = 'approved'"
   ) == 1
-  if is_open { judgements.flag_unless_compliant(edit tx, id) }
+  if is_approved { judgements.flag_unless_compliant(edit tx, id) }
   none
 }

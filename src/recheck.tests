@@ -11,7 +11,7 @@ with scenarios
 
 fn status_of(client: TestClient, path: Str) -> Text { client.get(path).text_at("status") }
 
-test "overnight, the open procedures that a stricter rule fails are flagged, and no others" {
+test "overnight, the approved procedures that a stricter rule fails are flagged, and no others" {
   with_server(() => {
     (lead, planner) = set_up_plant()
     weak = approved_procedure(planner, 1, "double_block_and_bleed")

@@ -44,7 +44,7 @@ pub fn Rule.reach(self, point_kind: Kind?) -> Reach {
   if usual == :outside and @kind == :any { :doubtful } else { usual }
 }
 
-// Returns none if it's undecided.
+// Returns none if it's undecided, which is also so of a condition that can't be read.
 pub fn Rule.matches(self, point_kind: Kind?, point_values: Record) -> Bool? {
   wording = try @condition
   match @reach(point_kind) {

@@ -188,9 +188,9 @@ pub fn judge(steps: [Step], rules: [Rule]) -> Verdict {
       }
     }
 
-    found = examine(step, rules)
-    if found.shortfall is some(shortfall) { shortfalls.push(shortfall) }
-    if found.undecided is some(open) { undecided.push(open) }
+    objections = examine(step, rules)
+    if objections.shortfall is some(found) { shortfalls.push(found) }
+    if objections.undecided is some(found) { undecided.push(found) }
   }
 
   judged_by = rules.map(rule => copy rule.citation)
@@ -217,9 +217,10 @@ fn as_unsuited(step: Step) -> Unsuited? {
   Unsuited { point_id: step.point.id, tag: step.point.tag, chosen: step.method, reason }
 }
 
-data Finding { shortfall: Shortfall?, undecided: Undecided? }
+// What the rules have against one step.
+data Objections { shortfall: Shortfall?, undecided: Undecided? }
 
-fn examine(step: Step, rules: [Rule]) -> Finding {
+fn examine(step: Step, rules: [Rule]) -> Objections {
   claim (result.shortfall is none) == every rule in rules { not falls_short(step, rule) }
   claim if result.shortfall is some(found) {
     found.point_id == step.point.id and every rule in rules {
@@ -239,7 +240,7 @@ fn examine(step: Step, rules: [Rule]) -> Finding {
 
   (kind, values) = (step.point.kind(), step.point.values())
   var required = step.method, unmet = List<Citation>()
-  var needed = List<Attribute>(), open = List<Citation>()
+  var needed = List<Attribute>(), undecided = List<Citation>()
   for at, rule in rules {
     invariant if unmet.is_empty() {
       required == step.method
@@ -259,10 +260,10 @@ fn examine(step: Step, rules: [Rule]) -> Finding {
     }
 
     invariant every seen in rules[..at] {
-      if cannot_decide(step.point, seen) { open.has(seen.citation) }
+      if cannot_decide(step.point, seen) { undecided.has(seen.citation) }
     }
 
-    invariant every cited in open {
+    invariant every cited in undecided {
       any seen in rules[..at] { seen.citation == cited and cannot_decide(step.point, seen) }
     }
 
@@ -279,7 +280,7 @@ fn examine(step: Step, rules: [Rule]) -> Finding {
       }
       some(_) => {}
       none => {
-        open.push(rule.citation)
+        undecided.push(rule.citation)
         add_attributes(edit needed, rule)
       }
     }
@@ -287,16 +288,16 @@ fn examine(step: Step, rules: [Rule]) -> Finding {
 
   (point_id, tag) = (step.point.id, step.point.tag)
   missing = needed.filter(attribute => not values.has(attribute.name))
-  Finding {
+  Objections {
     shortfall: if unmet.is_empty() {
       none
     } else {
       Shortfall { point_id, tag, chosen: step.method, required, rules: unmet }
     },
-    undecided: if open.is_empty() {
+    undecided: if undecided.is_empty() {
       none
     } else {
-      Undecided { point_id, tag, missing, rules: open }
+      Undecided { point_id, tag, missing, rules: undecided }
     },
   }
 }

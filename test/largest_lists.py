@@ -1,7 +1,6 @@
 #!/usr/bin/env python3
-# Renames an area on the built server, under 500 rules of the longest condition. Each has to be
-# rewritten, and has a pattern that the database has to try against the points. Then removes
-# areas under the same rules.
+# Renames and removes areas on the built server, under 500 rules of the longest condition. The rename
+# has to rewrite each, and each has a pattern that the database has to try against the points.
 from plant import MAX_RULES, MAX_STEPS, WIDEST, add_points, call, list_names, new_member, send, start
 
 MAX_CONDITION = 1000
