@@ -37,8 +37,8 @@ claim never uses access.procedures_to_judge except [judgements.record]
 
 // A version takes a condition that has been checked. One that a lead wrote is checked against the
 // lists too, and one that a rename wrote is checked against the points.
-claim never uses access.rule_versions_to_write except [versions.add]
-claim never uses versions.add except [rules.save_version, renames.save_renamed]
+claim never uses access.rule_versions_to_write except [versions.insertion]
+claim never uses versions.insertion except [rules.save_version, renames.save_renamed]
 claim never uses renames.save_renamed except [renames.rename_in_rules]
 
 claim before rules.save_version(_, _, _, _, saved) {

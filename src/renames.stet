@@ -96,7 +96,7 @@ fn rename_in_rules(lead: SafetyLead, edit tx: Tx, rename: Rename) {
 // unlisted one has to follow a rename too.
 fn save_renamed(lead: SafetyLead, edit tx: Tx, latest: Version, renamed: Condition) {
   wording = Wording { name: latest.name, condition: renamed, method: latest.method }
-  versions.add(lead, edit tx, latest.id.value, latest.version + 1, latest.kind, wording)
+  tx.execute(versions.insertion(lead, latest.id.value, latest.version + 1, latest.kind, wording))
 }
 
 fn affected(rule: Version, reason: error.Sentence) -> error.Error {

@@ -118,8 +118,9 @@ fn save_version(lead: SafetyLead, edit tx: Tx, id: Int, version: Int, wording: W
     fail error.conflict("{max_rules_in_force} rules are in force already", code: "too_many_rules")
   }
 
-  versions.add(lead, edit tx, id, version, RuleKind.for_method(wording.method), wording)
-  saved = versions.latest_of(edit tx, id)
+  kind = RuleKind.for_method(wording.method)
+  saved =
+    row.required(tx.execute_one<Version>(versions.insertion(lead, id, version, kind, wording)))
   Saved { preview: preview.of_version(edit tx, saved, Cursors {}), rule: format.Flat(saved) }
 }
 

@@ -92,19 +92,20 @@ pub fn Version.parsed_condition(self) -> Condition? {
 // What a new version says. It holds a Condition, so it can't be saved until that's been checked.
 pub data Wording { name: Text, condition: Condition, method: Method, is_retired: Bool = false }
 
-// This returns nothing, so that a rename can send all of its versions without waiting for each.
-pub fn add(
+// Returns the statement that adds a version. A lead's save reads the row that it returns, and a
+// rename queues one for each rule without waiting.
+pub fn insertion<R: Row>(
   lead: SafetyLead,
-  edit tx: Tx,
   rule_id: Int,
   version: Int,
   kind: RuleKind,
   wording: Wording,
-) {
-  tx.execute("""
+) -> sql.Statement<R> {
+  """
     insert into {access.rule_versions_to_write(lead)}
       (rule_id, version, name, condition, method, kind, is_retired, saved_by)
     values ({rule_id}, {version}, {wording.name}, {wording.condition.text}, {wording.method},
       {kind}, {wording.is_retired}, {lead.id})
-    """)
+    returning *
+    """
 }
