@@ -21,35 +21,42 @@ None.
 15. There's always an admin who isn't disabled, even when two remove each other at once. Nobody disables or demotes themselves.
 
 ## Other rules
-- Any method of a point's kind is approved if no rule matches the point or is undecided for it, unless its energy is mixed. A rule whose condition is `true` sets a floor for the points of its own kind.
-- A rule is saved even if its condition only suits the other kind, as `energy = "electrical"` does with `double_block`. It then covers no points, as its preview shows.
-- A point that isn't electrical needs no voltage. So a motor valve is only `mixed_energy` if its voltage was entered, and leaving that out of an edit clears the reason just as 0 V does.
-- An electrical point isn't mixed for having a pressure or a medium, as switchgear that's filled with oil or gas does. No `valve` rule reaches it.
-- A point with mixed energy is of the kind `valve`, so a valve's method that's too weak for it is a shortfall as well as `mixed_energy`.
-- A saved condition that can't be read is undecided for every point of either kind, and is logged. It adds nothing to `missing`, apart from `energy` if the point has none. Until a lead changes or retires that rule, submissions are returned, and the recheck flags every open procedure.
-- A comparison on a missing attribute is undecided, but the rest of a condition may settle it. `energy = "hydraulic" and pressure_psi > 3000` doesn't match a thermal point that has no pressure, but `pressure_psi > 3000` alone is undecided for it.
-- An undecided rule holds up a procedure even if the chosen method would satisfy it.
+### Judging
+- Any method of a point's kind is approved if no rule matches the point or is undecided for it, unless its energy is mixed. An undecided rule holds up a procedure even if the chosen method would satisfy it.
+- The rest of a condition may settle a comparison on a missing attribute. `energy = "hydraulic" and pressure_psi > 3000` doesn't match a thermal point that has no pressure, but `pressure_psi > 3000` alone is undecided for it.
+- A point that isn't electrical needs no voltage, so leaving that out of an edit clears `mixed_energy` just as 0 V does. A point with mixed energy is of the kind `valve`, so it can have a shortfall too.
+- A saved condition that can't be read is logged, and is undecided for every point, so nothing is approved or passes a recheck until a lead changes or retires that rule. It adds nothing to `missing`, apart from `energy` if the point has none. It isn't rewritten by a rename, and stops neither a rename nor a removal.
+- Unsuited steps are listed in step order. A judgement from before there were kinds has no `unsuited`.
+
+### Rules
 - A condition can't test for null, since that would let a point through for lacking an attribute.
-- A medium or an area is saved in lower case, without the space around it or any character that doesn't show, and with one ordinary space for each gap. A condition's texts are read in the same way, except that a pattern keeps its outer spaces.
-- Patterns and previews aren't checked against the lists, so a misspelled pattern just covers no points, as its preview shows. Nor does a pattern keep a name from being removed.
-- A rule that has an unlisted medium or area, as an earlier build's may, keeps its meaning.
-- A rename's version of a rule keeps its name, its method and its kind, even if that's `any`. It's saved even if the rule has other names that are no longer listed.
-- Whether a rename changes an answer goes by the condition alone, so a point of the other kind counts too. Only the points that are registered count, so a pattern can stop fitting a name that no point has.
-- A saved condition that can't be read isn't rewritten by a rename, and doesn't stop a rename or a removal.
+- A rule is saved even if it can match nothing, as with a misspelled pattern, or `energy = "electrical"` with `double_block`. Only its empty preview shows that.
+- A `kind` that isn't the method's is 400. So is an unlisted medium or area, which is then the `field`, unless the version is retired or the condition is only being previewed.
+- `GET /rules` and `GET /rules/:id` show the latest version, even if it's retired. A retired rule covers no points.
+
+### Media and areas
+- A name is listed in lower case, without the space around it or any character that doesn't show, and with one ordinary space for each gap. Renaming an entry to its own name changes nothing.
+- When a rule stops a rename or a removal, the message has the first such rule's id and its name, which is also the `field`. If a point has the name too, a removal says that instead.
+- A rename writes the new name in double quotes, and goes ahead even if the rule has another name that an earlier build removed.
+- Whether a rename changes an answer goes by the condition alone, so a point of the other kind counts too. Only registered points count, so a pattern can stop fitting a name that no point has.
 - A name of over 100 bytes that an earlier build listed works as it reads, in a point, in a rule and as its entry's own name. For any other entry it's a new name, and so is 400 rather than `name_taken`.
 - On a database from before the lists, they start with the names that its points have, misspelled or not.
-- Tags are unique, whatever their case, which beyond ASCII is up to the database's locale. A new or changed tag is refused if it has a character that doesn't show, an accent that could be joined to its letter, or any gap but one ordinary space. A voltage is a magnitude, so it can't be negative.
+
+### Points
+- Tags are unique, whatever their case, which beyond ASCII is up to the database's locale. A new or changed tag is refused if it has a character that doesn't show, an accent that could be joined to its letter, or any gap but one ordinary space.
 - Adding or removing a space makes another tag, so "HV 101" can't become "HV101" while an approved procedure lists it. An earlier build's tag with a doubled, odd or outer space may still be retyped.
-- A tag that an earlier build changed can't be changed back while the approval stands, since a new tag is compared with the one that the point has now. Until a planner edits or closes the procedure, it shows the approved tag, and isn't flagged for that.
-- Saving a point with nothing changed still adds to its version. A preview's or a judgement's points have no version.
-- Changing a point's attributes leaves its approvals standing until that night's recheck.
+- A tag that an earlier build changed can't be changed back while the approval stands, and the procedure isn't flagged for it.
+- A voltage is a magnitude, so it can't be negative.
+- A point starts at version 1, and a save adds one even if nothing changed. An attribute that a save leaves out becomes unknown.
+
+### Procedures
 - A procedure lists each point once. Any planner may edit, submit or close any procedure.
 - An approved procedure can't be submitted again until it's edited or flagged, and a closed one can't be changed at all.
-- A superseded key stays so for the rest of its day, even if the steps are edited back. So use a new key for each submission.
-- The recheck takes the procedures that are approved. A draft or a returned one is judged when it's submitted.
-- A flag stays until a planner acts, even if the rule is relaxed again.
-- If the server is down at 02:00, the recheck runs when it next starts.
-- Nothing is ever deleted, apart from a name on a list. A rule is retired, a procedure is closed and an account is disabled.
+- A superseded key stays so for the rest of its day, even if the steps are edited back. A repeat whose judgement is over 1 MiB may be 409 `already_done`, so read that from `GET /procedures/:id/judgements`.
+- An approval stands until the night's recheck, whatever its points and rules become. If the server is down at 02:00, the recheck runs when it next starts.
+- A procedure whose recheck keeps failing, as when its point can't be read, stays approved with an old `rechecked_at`. That's logged, and tried again each minute.
+
+### Accounts
 - An admin may make accounts of any role, and so could change a rule through one and submit under it through another.
-- An admin who has been disabled or demoted stays so when the server restarts, even if `ADMIN_NAME` names them.
+- A change to an account holds from its next request. An admin who has been disabled or demoted stays so when the server restarts, even if `ADMIN_NAME` names them.
 - Nobody can reset a forgotten password, so the admin disables that account and adds another.
